@@ -3,8 +3,8 @@
 
 pub const block_width = 5
 pub const block_depth = 2
-pub const blocks_across = 10
-pub const blocks_down = 12
+pub const blocks_across = 11
+pub const blocks_down = 11
 pub const block_count = blocks_across * blocks_down
 
 // How far it is from one aisle to the next.

@@ -1,0 +1,118 @@
+// Which way each aisle runs. Every stretch between two crossings is one-way, and however the viewer
+// paints them, a robot can always get from any square to any other.
+import ./grid { Direction, Square, square_count }
+
+// How many ticks it takes to step onto a square.
+pub const plain_step_ticks = 5
+pub const painted_step_ticks = 3
+
+pub data Arrow { direction: Direction, is_painted: Bool = false }
+
+// The stretch of aisle that leaves a crossing in one direction, as far as the next crossing.
+pub data Lane { start: Square, direction: Direction }
+
+pub fn Lane.length(self) -> Int {
+  if @direction.dx == 0 { grid.pitch_down } else { grid.pitch_across }
+}
+
+// None if the lane would leave the floor.
+pub fn Lane.end(self) -> Square? { @square(@length()) }
+
+fn Lane.square(self, steps: Int) -> Square? {
+  grid.square_at(
+    grid.column(@start) + @direction.dx * steps,
+    grid.row(@start) + @direction.dy * steps,
+  )
+}
+
+// Crossings and spots have no arrow.
+pub type Aisles { pub readonly arrows: List<Arrow?> } where arrows.size == square_count
+
+// The aisles alternate, like the streets of Manhattan, and the outermost ones run clockwise.
+pub fn Aisles.new() -> Aisles {
+  Aisles { arrows: List.filled_by(square_count, square => first_arrow(square)) }
+}
+
+fn first_arrow(square: Square) -> Arrow? {
+  (x, y) = (grid.column(square), grid.row(square))
+  if grid.is_spot(square) or grid.is_crossing(square) { return none }
+  if y % grid.pitch_down == 0 {
+    return Arrow { direction: if y / grid.pitch_down % 2 == 0 { :east } else { :west } }
+  }
+
+  Arrow { direction: if x / grid.pitch_across % 2 == 0 { :north } else { :south } }
+}
+
+// The square that a robot would reach by this step, if the step is allowed.
+pub fn Aisles.step(self, from: Square, direction: Direction) -> Square? {
+  to = try grid.neighbor(from, direction)
+  is_allowed = if grid.is_spot(from) {
+    direction == grid.way_out(from)
+  } else if grid.is_spot(to) {
+    grid.opposite(direction) == grid.way_out(to)
+  } else {
+    (@arrows[from] else try @arrows[to]).direction == direction
+  }
+
+  if is_allowed { to } else { none }
+}
+
+pub fn Aisles.step_ticks(self, onto: Square) -> Int {
+  if @arrows[onto]?.is_painted == true { painted_step_ticks } else { plain_step_ticks }
+}
+
+// Paints a lane in its direction. If that would leave no way round, the lanes of one loop are
+// turned along with it, since reversing a whole loop can't cut anything off. Returns false, and
+// changes nothing, if every such loop has paint on it.
+pub fn Aisles.paint(edit self, lane: Lane) -> Bool {
+  end = lane.end() else return false
+  was_against = @arrow_along(lane) is none
+  reverse = Lane { start: end, direction: grid.opposite(lane.direction) }
+  if was_against and @find_way(end, lane.start, (other, _) => other != reverse) is none {
+    rest_of_loop = @find_way(lane.start, end, (_, arrow) => not arrow.is_painted) else return false
+    for other in rest_of_loop {
+      @mark(other, Arrow { direction: grid.opposite(other.direction) })
+    }
+  }
+
+  @mark(lane, Arrow { direction: lane.direction, is_painted: true })
+  true
+}
+
+fn Aisles.mark(edit self, lane: Lane, arrow: Arrow) {
+  for steps in 1..lane.length() {
+    square = lane.square(steps) else panic("a lane that has an end is on the floor")
+    @arrows[square] = arrow
+  }
+}
+
+// The lane's arrow, if traffic runs in the lane's direction.
+fn Aisles.arrow_along(self, lane: Lane) -> Arrow? { @arrows[try @step(lane.start, lane.direction)] }
+
+// The fewest lanes that lead from one crossing to another, from the last to the first.
+fn Aisles.find_way(
+  self,
+  from: Square,
+  to: Square,
+  may_use: fn(Lane, Arrow) -> Bool,
+) -> List<Lane>? {
+  var arrivals = Map<Square, Lane>(), queue = Deque<Square>.of([from])
+  while not arrivals.has(to) {
+    start = try queue.pop_front()
+    for direction in Direction.all {
+      lane = Lane { start, direction }
+      (some(arrow), some(end)) = (@arrow_along(lane), lane.end()) else continue
+      if end == from or arrivals.has(end) or not may_use(lane, arrow) { continue }
+      arrivals[end] = lane
+      queue.push_back(end)
+    }
+  }
+
+  var way = List<Lane>(), at = to
+  while arrivals.get(at) is some(lane) {
+    way.push(lane)
+    at = lane.start
+  }
+
+  way
+}
