@@ -37,23 +37,21 @@ pub fn first_slot(shelf: ShelfId) -> SlotId { shelf * slots_per_shelf }
 
 pub fn shelf_of(slot: SlotId) -> ShelfId { slot / slots_per_shelf }
 
-// A label for each slot. A shelf has a long run of one product, and two shorter runs of others that
-// sell about as well, so each shelf is a different mix but has a warmth of its own.
+// A label for each slot. A shelf has a long run of one product between shorter runs of two others
+// that sell about as well, so shelves differ in their mix but each has a warmth of its own.
 pub fn draw_labels(edit rng: Rng) -> List<Product> {
   var labels = List<Product>()
   for shelf in 0..shelf_count {
-    main = shelf % product_count
-    (first, second) = (rng.between(12, 28), rng.between(8, 22))
-    labels.grow_by(first, similar_to(main, edit rng))
-    labels.grow_by(slots_per_shelf - first - second, Product.all[main])
-    labels.grow_by(second, similar_to(main, edit rng))
+    main = Product.all[shelf % product_count]
+    similar = Product.all.filter(other => 1 <= (Int(other) - Int(main)).abs() <= 2)
+    others = rng.sample(similar, 2)
+    (first, last) = (rng.between(14, 30), rng.between(14, 30))
+    labels.grow_by(first, others[0])
+    labels.grow_by(slots_per_shelf - first - last, main)
+    labels.grow_by(last, others[1])
   }
 
   labels
-}
-
-fn similar_to(rank: Int, edit rng: Rng) -> Product {
-  Product.all[rng.between(max(rank - 3, 0), min(rank + 3, product_count - 1))]
 }
 
 expect Product.all.size == product_count

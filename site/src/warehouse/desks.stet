@@ -26,6 +26,8 @@ pub fn first_desks() -> List<Desk> {
     .list()
 }
 
+pub fn Desk.claims(self, block: Block) -> Bool { @block == block or @next_block == block }
+
 // The square where a robot stops to be served.
 pub fn Desk.dock(self, side: Side) -> Square {
   grid.corner_of(@block)
