@@ -12,6 +12,7 @@ pub const steps_for_a_better_fit = 6.0
 // desk stands on or is moving to, nearest first.
 pub type Districts {
   pub readonly open_spots: List<Square> = [],
+  closed_blocks: List<grid.Block> = [],
   distances: List<F64> = [],
   ideal_distances: List<F64> = [],
 }
@@ -38,13 +39,14 @@ fn Districts.survey(edit self, desks: [Desk]) {
     desks.map(desk => distance_to_block(square, desk.next_block else desk.block)).min() else 0.0
   })
 
+  @closed_blocks = desks.map(desk => desk.block) + desks.filter_map(desk => desk.next_block)
   @open_spots = List<Square>
     .filled_by(square_count, square => square)
-    .filter(
-      square => grid.is_spot(square) and not desks.any(desk => desk.claims(grid.block_of(square)))
-    )
+    .filter(square => grid.is_spot(square) and not @is_closed(square))
   @open_spots.sort_with((a, b) => @distances[a] < @distances[b])
 }
+
+pub fn Districts.is_closed(self, spot: Square) -> Bool { @closed_blocks.has(grid.block_of(spot)) }
 
 fn distance_to_block(square: Square, block: grid.Block) -> F64 {
   corner = grid.corner_of(block)

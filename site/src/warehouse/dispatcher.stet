@@ -1,0 +1,129 @@
+// Chooses the shelf that has something for the most of a desk's open orders. It only proposes:
+// Errands refuses any trip that no order needs.
+import ./catalog { Product, ShelfId, first_slot, product_count, shelf_count, slots_per_shelf }
+import ./desks { Desk }
+import ./districts { Districts, steps_for_a_better_fit }
+import ./errands { Errands }
+import ./grid { Square }
+import ./parking { Parking }
+import ./stock { OrderId, Stock, first_line, lines_per_order }
+import ./traffic { RobotId }
+
+// It has a bit for each product.
+type ProductSet = u32
+
+fn only(product: Product) -> ProductSet { u32(1) << Int(product) }
+
+// `offers` has what each shelf held when it was last parked.
+pub type Dispatcher { offers: List<ProductSet> }
+
+pub fn Dispatcher.new(stock: Stock) -> Dispatcher {
+  Dispatcher { offers: List.filled_by(shelf_count, shelf => offer_of(stock, shelf)) }
+}
+
+pub fn Dispatcher.note_parked(edit self, stock: Stock, shelf: ShelfId) {
+  @offers[shelf] = offer_of(stock, shelf)
+}
+
+fn offer_of(stock: Stock, shelf: ShelfId) -> ProductSet {
+  var offer: ProductSet = 0
+  for slot in first_slot(shelf)..first_slot(shelf) + slots_per_shelf {
+    if stock.slots[slot] is :stocked(_) { offer |= only(stock.labels[slot]) }
+  }
+
+  offer
+}
+
+// What an order wants, and hasn't yet been promised.
+fn wish_of(stock: Stock, order: OrderId) -> ProductSet {
+  var wish: ProductSet = 0
+  for line in stock.lines_of(order) {
+    if line is :wanted(product) { wish |= only(product) }
+  }
+
+  wish
+}
+
+pub data Choice { shelf: ShelfId, spot: Square }
+
+// Returns none if no parked shelf has anything for this desk. A shelf that's in the way of a desk
+// goes first, as soon as any order needs it. Among shelves that serve as many orders, it favors one
+// that's nearby or badly parked, since the trip gives that one a better spot.
+pub fn Dispatcher.choose(
+  self,
+  desk: Desk,
+  errands: Errands,
+  parking: Parking,
+  districts: Districts,
+) -> Choice? {
+  orders = desk.open_orders()
+  wishes = orders.map(order => wish_of(errands.stock, order)).filter(wish => wish != 0)
+  var best: Choice? = none, best_merit = (false, 0, 0)
+  for shelf, offer in @offers {
+    if errands.handlers[shelf] is not none { continue }
+    spot = parking.homes[shelf] else panic("a shelf that has no robot is parked")
+    is_in_the_way = districts.is_closed(spot)
+
+    // A shelf may run out before it has served every order that wants its products, so this quick
+    // count is only an upper limit.
+    at_most = wishes.count(wish => wish & offer != 0)
+    if at_most == 0 or (is_in_the_way, at_most) < (best_merit.0, best_merit.1) { continue }
+    convenience = (districts.misfit(shelf, spot) * steps_for_a_better_fit).to_int_clamped()
+      - grid.steps_between(spot, desk.dock(:north))
+    merit = (is_in_the_way, count_served(errands.stock, shelf, orders), convenience)
+    if merit > best_merit { (best, best_merit) = (Choice { shelf, spot }, merit) }
+  }
+
+  best
+}
+
+// How many of these orders would get something, if each in turn took all that it wants.
+fn count_served(stock: Stock, shelf: ShelfId, orders: [OrderId]) -> Int {
+  var left = [0; product_count], served = 0
+  for slot in first_slot(shelf)..first_slot(shelf) + slots_per_shelf {
+    if stock.slots[slot] is :stocked(_) { left[Int(stock.labels[slot])] += 1 }
+  }
+
+  for order in orders {
+    var is_served = false
+    for line in stock.lines_of(order) {
+      if line is :wanted(product) and left[Int(product)] > 0 {
+        left[Int(product)] -= 1
+        is_served = true
+      }
+    }
+
+    if is_served { served += 1 }
+  }
+
+  served
+}
+
+// Sends a robot for a shelf, and promises the desk's orders all that they want from it. Returns how
+// many orders that serves.
+pub fn send(edit errands: Errands, robot: RobotId, shelf: ShelfId, desk: Desk) -> Int {
+  var orders_served = 0
+  for order in desk.open_orders() {
+    var is_served = false
+    for line in first_line(order)..first_line(order) + lines_per_order {
+      if promise_from(edit errands, robot, shelf, line) { is_served = true }
+    }
+
+    if is_served { orders_served += 1 }
+  }
+
+  orders_served
+}
+
+fn promise_from(edit errands: Errands, robot: RobotId, shelf: ShelfId, line: stock.LineId) -> Bool {
+  if errands.stock.lines[line] is not :wanted(_) { return false }
+
+  // Each line starts looking at a different slot, so the gaps are spread over the shelf.
+  for k in 0..slots_per_shelf {
+    if errands.send_for(robot, first_slot(shelf) + (line + k * 37) % slots_per_shelf, line) {
+      return true
+    }
+  }
+
+  false
+}
