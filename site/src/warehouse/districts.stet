@@ -40,9 +40,7 @@ fn Districts.survey(edit self, desks: [Desk]) {
   })
 
   @closed_blocks = desks.map(desk => desk.block) + desks.filter_map(desk => desk.next_block)
-  @open_spots = List<Square>
-    .filled_by(square_count, square => square)
-    .filter(square => grid.is_spot(square) and not @is_closed(square))
+  @open_spots = grid.all_spots().filter(spot => not @is_closed(spot))
   @open_spots.sort_with((a, b) => @distances[a] < @distances[b])
 }
 

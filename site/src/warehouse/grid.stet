@@ -58,6 +58,10 @@ pub fn is_spot(square: Square) -> Bool {
   column(square) % pitch_across != 0 and row(square) % pitch_down != 0
 }
 
+pub fn all_spots() -> List<Square> {
+  List<Square>.filled_by(square_count, square => square).filter(square => is_spot(square))
+}
+
 // The only way out of a spot.
 pub fn way_out(spot: Square) -> Direction {
   if row(spot) % pitch_down == 1 { :north } else { :south }
