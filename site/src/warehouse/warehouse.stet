@@ -1,0 +1,189 @@
+// The whole warehouse, and what happens in one tick of it. Nothing here knows of the screen.
+import random { Rng }
+import ./aisles { Aisles }
+import ./catalog { ShelfId, shelf_count }
+import ./demand { Demand }
+import ./desks { Cubby, Desk, DeskId, Side, desk_count }
+import ./dispatcher { Dispatcher }
+import ./districts { Districts }
+import ./errands { Errands }
+import ./fleet { Fleet }
+import ./grid { Square }
+import ./orders { Orders }
+import ./parking { Parking }
+import ./ticks { Tick, ticks_per_second }
+import ./traffic { RobotId, robot_count }
+
+// Calling no more shelves than this keeps the queues short, and lets orders gather into batches.
+const most_inbound_per_desk = 13
+
+pub const lift_ticks = 6
+const pick_ticks = 2
+const wrapping_ticks = 15
+
+// A robot's latest trip. It does nothing before `busy_until`, as it's lifting or being picked from.
+pub data Trip {
+  desk: DeskId = 0,
+  side: Side = :north,
+  orders_served: Int = 0,
+  busy_until: Tick = 0,
+}
+
+pub type Warehouse {
+  pub readonly now: Tick = 0,
+  pub readonly aisles: Aisles = Aisles(),
+  pub readonly demand: Demand,
+  pub readonly desks: List<Desk>,
+  pub readonly districts: Districts,
+  pub readonly errands: Errands,
+  pub readonly fleet: Fleet,
+  pub readonly orders: Orders = Orders(),
+  pub readonly parking: Parking,
+  pub readonly shelf_popularity: List<F64>,
+  pub readonly trips: List<Trip> = List.filled(robot_count, Trip {}),
+  dispatcher: Dispatcher,
+  rng: Rng,
+}
+
+// The shelves begin scattered at random, and each robot begins at rest under one.
+pub fn Warehouse.new(seed: Int) -> Warehouse {
+  var rng = random.new(seed), parking = Parking()
+  (demand, desks) = (Demand(), desks.first_desks())
+  errands = Errands(catalog.draw_labels(edit rng))
+  shelf_popularity = districts.shelf_popularity(errands.stock.labels, demand.popularity)
+  districts = Districts(desks, shelf_popularity)
+  spots = rng.sample(districts.open_spots, shelf_count)
+  for shelf, spot in spots { parking.reserve(shelf, spot) }
+
+  (fleet, dispatcher) = (Fleet(spots[..robot_count]), Dispatcher(errands.stock))
+  Warehouse { demand, desks, districts, errands, fleet, parking, shelf_popularity, dispatcher, rng }
+}
+
+pub fn Warehouse.tick(edit self) {
+  @now += 1
+  @orders.receive_returns(@errands.stock, @now)
+  if @now % ticks_per_second == 0 { @rank_shelves() }
+  for desk in 0..desk_count { @tend_cubbies(desk) }
+
+  // The desks take turns, so that none gets all the robots when they're scarce.
+  @dispatch(@now % desk_count)
+
+  docks = @desks.flat_map(desk => [desk.dock(:north), desk.dock(:south)])
+  @fleet.finish_steps(@now)
+  for robot in @fleet.standing() {
+    if @now < @trips[robot].busy_until { continue }
+    goal = @goal_of(robot) else @fleet.square_of(robot)
+    if @fleet.is_standing_at(robot, goal) {
+      @work(robot)
+    } else {
+      @fleet.drive(robot, goal, @aisles, docks, @now)
+    }
+  }
+}
+
+fn Warehouse.rank_shelves(edit self) {
+  @shelf_popularity = districts.shelf_popularity(@errands.stock.labels, @demand.popularity)
+  @districts.rank(@shelf_popularity)
+}
+
+// ## The desks
+
+// Ships the orders that have been wrapped. Customers are always waiting, so an empty cubbyhole gets
+// a new order at once.
+fn Warehouse.tend_cubbies(edit self, desk: DeskId) {
+  for edit cubby in @desks[desk].cubbies {
+    match cubby {
+      none => cubby =
+        @orders.open(edit @errands, edit @demand, edit @rng, @now).map(order => Cubby { order })
+      some(Cubby { order, ships_at: none })
+        if orders.is_filled(@errands.stock, order) => cubby = Cubby {
+          order,
+          ships_at: @now + wrapping_ticks,
+        }
+      some(Cubby { order, ships_at: some(time) }) if time <= @now => {
+        @orders.ship(order, @now)
+        cubby = none
+      }
+      else => {}
+    }
+  }
+}
+
+fn Warehouse.dispatch(edit self, desk: DeskId) {
+  (north, south) = (@count_inbound(desk, :north), @count_inbound(desk, :south))
+  if north + south >= most_inbound_per_desk or not @errands.of_robot.has(:rest) { return }
+  choice = @dispatcher.choose(@desks[desk], @errands, @parking, @districts) else return
+  robot = @nearest_resting(choice.spot) else return
+  orders_served = dispatcher.send(edit @errands, robot, choice.shelf, @desks[desk])
+
+  // It goes to the nearer dock, unless that has much the longer queue.
+  is_above = grid.row(choice.spot) <= grid.row(@desks[desk].dock(:north)) + 1
+  side = if north - south < (if is_above { 2 } else { -1 }) { Side.north } else { Side.south }
+  @trips[robot] = Trip { ..@trips[robot], desk, side, orders_served }
+}
+
+fn Warehouse.count_inbound(self, desk: DeskId, side: Side) -> Int {
+  var count = 0
+  for robot, trip in @trips {
+    if trip.desk == desk and trip.side == side and @errands.of_robot[robot].inbound() is not none {
+      count += 1
+    }
+  }
+
+  count
+}
+
+// A robot only rests under a shelf, so it's the nearest when that one is wanted, and is never in
+// another robot's way.
+fn Warehouse.nearest_resting(self, spot: Square) -> RobotId? {
+  List<RobotId>
+    .filled_by(robot_count, robot => robot)
+    .filter(robot => @errands.of_robot[robot] is :rest)
+    .min_by(robot => grid.steps_between(@fleet.square_of(robot), spot))
+}
+
+// ## The robots
+
+// It's none for a robot that's at rest, or whose shelf is still being restocked.
+pub fn Warehouse.goal_of(self, robot: RobotId) -> Square? {
+  match @errands.of_robot[robot] {
+    :rest => none
+    :fetch(shelf) | :put_away(shelf) => @parking.homes[shelf]
+    :deliver(_) => @desks[@trips[robot].desk].dock(@trips[robot].side)
+  }
+}
+
+// Does the next piece of work for a robot that has reached its goal.
+fn Warehouse.work(edit self, robot: RobotId) {
+  match copy @errands.of_robot[robot] {
+    :rest => {}
+    :fetch(shelf) => {
+      @errands.lift(robot)
+      @parking.release(shelf)
+      @trips[robot].busy_until = @now + lift_ticks
+    }
+    :deliver(shelf) => {
+      _ = @restock(robot, shelf)
+      _ = @errands.pack_one(robot)
+      @trips[robot].busy_until = @now + pick_ticks
+    }
+    :put_away(shelf) if @parking.homes[shelf] is none => if not @restock(robot, shelf) {
+      @find_home(robot, shelf)
+    }
+    :put_away(shelf) => {
+      @errands.set_down(robot)
+      @dispatcher.note_parked(@errands.stock, shelf)
+      @trips[robot].busy_until = @now + lift_ticks
+    }
+  }
+}
+
+fn Warehouse.restock(edit self, robot: RobotId, shelf: ShelfId) -> Bool {
+  _ = @orders.restock_one(edit @errands, shelf) else return false
+  @trips[robot].busy_until = @now + pick_ticks
+  true
+}
+
+fn Warehouse.find_home(edit self, robot: RobotId, shelf: ShelfId) {
+  @parking.reserve(shelf, @districts.choose_spot(@parking, shelf, @fleet.square_of(robot)))
+}

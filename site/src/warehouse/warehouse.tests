@@ -1,0 +1,41 @@
+import ./audit { run_audited, run_for }
+import ./catalog { Product }
+
+// How many steps from the nearest dock the parked shelves that are mostly this product are, on
+// average.
+fn steps_out(house: Warehouse, product: Product) -> Int {
+  var steps = List<Int>()
+  for shelf, home in house.parking.homes {
+    if house.errands.stock.labels[shelf * 100 + 50] != product { continue }
+    spot = home else continue
+    steps.push(house.desks.map(desk => grid.steps_between(spot, desk.dock(:north))).min() else 0)
+  }
+
+  steps.sum() / steps.size
+}
+
+test "the warehouse passes its audit, and ships hundreds of orders a minute" {
+  var house = Warehouse(each(1, 2))
+  run_audited(edit house, 60)
+  expect house.orders.shipped_count > 800
+}
+
+test "best sellers gather round the desks, and the worst move out" {
+  var house = Warehouse(1)
+  expect (steps_out(house, :coffee) - steps_out(house, :anchors)).abs() <= 2
+  run_for(edit house, 150)
+  expect steps_out(house, :coffee) <= 5 and steps_out(house, :anchors) >= 13
+  expect house.districts.tidiness(house.parking) > 0.7
+}
+
+test "no order is passed over for long, though the dispatcher favors the many" {
+  var house = Warehouse(1)
+  run_for(edit house, 30)
+  var waiting = house.desks.flat_map(desk => desk.open_orders())
+  for _ in 0..90 {
+    run_for(edit house, 1)
+    waiting.retain(order => house.desks.any(desk => desk.cubby_of(order) is not none))
+  }
+
+  expect waiting.is_empty()
+}
