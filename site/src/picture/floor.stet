@@ -1,0 +1,54 @@
+// The concrete, with its parking spots and the arrows in its aisles.
+import gpu
+import graphics { Fragment, RenderPass, Texture }
+import shading { Camera2d, Rgb, Vec2, floor, noise, rgb, smoothstep, vec2 }
+import ../warehouse/aisles { Aisles }
+import ../warehouse/grid
+import ./motion { toward }
+import ./shapes { box, chevron, cover, facing }
+
+pub const size = vec2(F32(grid.width), F32(grid.height))
+
+// The floor and a margin round it, which is what the textures of light cover.
+pub const lit_area = Camera2d { top_left: vec2(-4, -4), size: size + 8 }
+
+const outside_color = rgb(0.003, 0.004, 0.008)
+const concrete_color = rgb(0.007, 0.008, 0.014)
+
+// `arrow` is zero where there's none.
+data Tile { arrow: Vec2, is_spot: Bool }
+
+fn tiles_of(aisles: Aisles) -> List<Tile> {
+  List.filled_by(grid.square_count, square => Tile {
+    arrow: aisles.arrows[square].map(arrow => toward(arrow.direction)) else Vec2.zero(),
+    is_spot: grid.is_spot(square),
+  })
+}
+
+pub fn draw(edit pass: RenderPass, aisles: Aisles, glow: Texture, pixel_size: F32) {
+  tiles = gpu.Buffer.of(tiles_of(aisles))
+  pass.fill(pixel => {
+    at = pixel.position_2d()
+    light = glow.sample((at - lit_area.top_left) / lit_area.size).rgb()
+    tile = tiles.items()[
+      at.y.to_int_clamped(0, grid.height - 1) * grid.width + at.x.to_int_clamped(0, grid.width - 1)
+    ]
+    concrete = (concrete_color + light * 0.045) * (0.88 + noise(at * 2.3) * 0.24)
+    inside = concrete * (1 + tile.marking(at - at.map(floor) - 0.5, pixel_size))
+
+    from_wall = box(at - size / 2, size / 2 + 0.12, 0.4)
+    wall =
+      (concrete * 3 + 0.012).mix(outside_color + light * 0.02, cover(0.12 - from_wall, pixel_size))
+    wall.mix(inside, cover(from_wall + 0.12, pixel_size))
+  })
+}
+
+// How much brighter the markings make a point of this tile.
+fn Tile.marking(self, at: Vec2, pixel_size: F32) -> F32 {
+  if @is_spot {
+    return cover(box(at, vec2(0.38, 0.38), 0.08).abs() - 0.012, pixel_size) * 1.2
+  }
+
+  if @arrow == Vec2.zero() { return 0 }
+  cover(chevron(facing(at, @arrow), 0.13, 0.025), pixel_size) * 1.8
+}

@@ -1,0 +1,129 @@
+// The shelves, seen from above as trays of ten by ten goods.
+import gpu
+import graphics { Fragment, RenderPass }
+import shading { Quad, Rgb, Rgba, Vec2, floor, fract, mix, random, rgb, smoothstep, vec2, white }
+import ../warehouse/catalog { first_slot, shelf_count, slot_count, slots_per_shelf }
+import ../warehouse/stock { Stock }
+import ../warehouse/warehouse { Warehouse }
+import ./motion
+import ./shapes { box, cover, disc }
+
+const goods_across = 10
+const tray_color = rgb(0.012, 0.013, 0.022)
+
+// These are half widths. A shelf looks a little larger when it's lifted.
+const parked_size: F32 = 0.45
+const lifted_size: F32 = 0.49
+
+// The goods take up this much of a shelf's width, and its frame takes the rest.
+const tray_share: F32 = 0.9
+
+// `color` is that of the shelf as a whole, for the light that it sheds.
+pub data Shelf { first_slot: u32, center: Vec2, lift: F32, color: Rgb }
+
+// Those that are lifted come last, so that they're drawn on top.
+pub fn all(house: Warehouse, colors: [Rgb], time: F64) -> List<Shelf> {
+  shelves = List.filled_by(shelf_count, shelf => Shelf {
+    first_slot: u32(first_slot(shelf)),
+    center: motion.shelf_center(house, shelf, time),
+    lift: motion.shelf_lift(house, shelf, time),
+    color: colors[Int(house.errands.stock.labels[first_slot(shelf) + slots_per_shelf / 2])],
+  })
+
+  shelves.filter(shelf => shelf.lift == 0) + shelves.filter(shelf => shelf.lift > 0)
+}
+
+// The GPU is told of each slot in one byte, which is its product plus one of these.
+const stocked_code = 32
+const promised_code = 64
+
+// Four slots go in each word.
+fn pack_codes(stock: Stock) -> List<u32> {
+  var words = List.filled(slot_count / 4, u32(0))
+  for slot, contents in stock.slots {
+    state: u32 = match contents {
+      :empty => 0
+      :stocked(_) => stocked_code
+      :promised(_, _) => promised_code
+    }
+
+    words[slot >> 2] |= (u32(Int(stock.labels[slot])) | state) <<% ((slot & 3) * 8)
+  }
+
+  words
+}
+
+fn code_of(words: [u32], slot: Int) -> u32 { (words[slot >> 2] >> ((slot & 3) * 8)) & 255 }
+
+pub fn draw(
+  edit pass: RenderPass,
+  shelves: gpu.Buffer<Shelf>,
+  stock: Stock,
+  colors: [Rgb],
+  pixel_size: F32,
+) {
+  (codes, palette) = (gpu.Buffer.of(pack_codes(stock)), gpu.Buffer.of(colors))
+  pass.draw_quads(
+    shelves,
+    :premultiplied,
+    shelf => Quad.square(shelf.center, 0.5 + shelf.lift * 0.3),
+    (pixel, shelf) => shelf.color_at(pixel, codes.items(), palette.items(), pixel_size),
+  )
+}
+
+fn Shelf.color_at(self, pixel: Fragment, codes: [u32], palette: [Rgb], pixel_size: F32) -> Rgba {
+  (at, size) = (pixel.position_2d() - @center, mix(parked_size, lifted_size, @lift))
+  edge = box(at, vec2(size, size), 0.06)
+  shadow = smoothstep(0.2, -0.1, box(at - vec2(0.05, 0.08), vec2(size, size), 0.1)) * @lift * 0.8
+  frame = (@color * 0.07 + 0.02).mix(white * 0.8, @lift)
+
+  tray_size = size * tray_share
+  on_tray = (at / tray_size + 1) * (F32(goods_across) / 2)
+  column = on_tray.x.to_int_clamped(0, goods_across - 1)
+  slot = Int(@first_slot) + on_tray.y.to_int_clamped(0, goods_across - 1) * goods_across + column
+  code = code_of(codes, slot)
+  good = good_color(
+    on_tray.map(fract) - 0.5,
+    slot,
+    code,
+    palette[Int(code % stocked_code)],
+    pixel_size * 5 / tray_size,
+  )
+
+  color = frame.mix(good, cover(box(at, vec2(tray_size, tray_size), 0), pixel_size))
+  inside = cover(edge, pixel_size)
+  (color * inside).with_alpha(max(inside, shadow))
+}
+
+// Here lengths are in slots, from the middle of this one.
+fn good_color(at: Vec2, slot: Int, code: u32, color: Rgb, pixel_size: F32) -> Rgb {
+  if code < stocked_code { return tray_color }
+  tint = if code >= promised_code { white * 1.2 } else { color * (0.6 + random(slot) * 0.55) }
+
+  // From far off the outlines would shimmer, so they fade to a flat patch.
+  closeness = smoothstep(0.4, 0.15, pixel_size)
+  edge = good_outline(at, code % stocked_code)
+  lit = tint * (1 - (at.x + at.y) * 0.6) + white * (0.3 * smoothstep(0.2, 0, (at + 0.13).length()))
+  (tint * 0.85).mix(tray_color.mix(lit, cover(edge, pixel_size)), closeness)
+}
+
+// Products that sell about as well have much the same color, so each has a different shape.
+fn good_outline(at: Vec2, product: u32) -> F32 {
+  match product % 5 {
+    0 => disc(at, 0.43)
+    1 => box(at, vec2(0.4, 0.4), 0.08)
+    2 => (at.x.abs() + at.y.abs()) * 0.707 - 0.35
+    3 => disc(at, 0.29).abs() - 0.15
+    else => min(box(at, vec2(0.44, 0.2), 0.1), box(at, vec2(0.2, 0.44), 0.1))
+  }
+}
+
+// Each shelf tints the floor around it, so that a district glows as one.
+pub fn draw_glow(edit pass: RenderPass, shelves: gpu.Buffer<Shelf>) {
+  pass.draw_quads(
+    shelves,
+    :add,
+    shelf => Quad.square(shelf.center, 3.5),
+    (pixel, shelf) => shelf.color.with_alpha(smoothstep(0.5, 0, (pixel.uv - 0.5).length()) * 0.18),
+  )
+}

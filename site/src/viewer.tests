@@ -1,0 +1,61 @@
+// Helpers for tests that look at the page. They work out where things should be drawn for
+// themselves, from a twin of the page's warehouse.
+import test_tabs { BrowserTab, TestColor, css, open_blank_tab, wait }
+import ./warehouse/grid { Square }
+import ./warehouse/warehouse { Warehouse }
+
+// Ten frames a second is three ticks to a frame.
+pub fn open_warehouse() -> BrowserTab {
+  tab = open_blank_tab()
+  tab.add_gpu()
+  tab.resize(1100, 700)
+  tab.set_frame_rate(10)
+  tab.set_gpu_drawing(false)
+  tab.visit("/")
+  watch(tab, 1s)
+  tab
+}
+
+// Lets time pass, and draws only the last two frames of it, since a test's GPU is slow.
+pub fn watch(tab: BrowserTab, time: Duration) {
+  wait(time - 200ms)
+  tab.set_gpu_drawing(true)
+  wait(200ms)
+  tab.set_gpu_drawing(false)
+}
+
+// The page's warehouse as it is when `open_warehouse` returns.
+pub fn twin() -> Warehouse {
+  var house = Warehouse(1)
+  for _ in 0..117 { house.tick() }
+  house
+}
+
+// A place on the floor, in squares.
+pub data Point { x: F64, y: F64 }
+
+pub fn middle_of(square: Square) -> Point {
+  Point { x: F64(grid.column(square)) + 0.5, y: F64(grid.row(square)) + 0.5 }
+}
+
+pub fn Point.plus(self, x: F64, y: F64) -> Point { Point { x: @x + x, y: @y + y } }
+
+// Where a point is on the canvas while the whole floor shows.
+pub fn pixel_of(tab: BrowserTab, point: Point) -> (F64, F64) {
+  box = tab.bounding_box(css("canvas"))
+  scale = min(box.width / 68.6, box.height / 35.6)
+  (box.width / 2.0 + (point.x - 33.5) * scale, box.height / 2.0 + (point.y - 17.0) * scale)
+}
+
+pub fn color_on(tab: BrowserTab, point: Point) -> TestColor {
+  (x, y) = pixel_of(tab, point)
+  tab.color_at(css("canvas"), x, y)
+}
+
+pub fn is_warm(color: TestColor) -> Bool { color.r > 170 and Int(color.r) > Int(color.b) + 80 }
+
+pub fn is_cool(color: TestColor) -> Bool { color.b > 110 and Int(color.b) > Int(color.r) + 60 }
+
+pub fn is_dark(color: TestColor) -> Bool { max(color.r, max(color.g, color.b)) < 80 }
+
+pub fn is_pale(color: TestColor) -> Bool { min(color.r, min(color.g, color.b)) > 170 }
