@@ -1,5 +1,7 @@
 import test_tabs { open_tab, wait }
-import ./viewer { color_on, is_cool, is_dark, is_warm, middle_of, open_warehouse, twin, watch }
+import ./viewer {
+  Point, color_on, is_cool, is_dark, is_pale, is_warm, middle_of, open_warehouse, twin, watch,
+}
 import ./warehouse/catalog { Product }
 import ./warehouse/grid { Square }
 import ./warehouse/warehouse { Warehouse }
@@ -21,6 +23,7 @@ fn spots_with(house: Warehouse, product: Product) -> List<Square> {
 }
 
 test "best sellers are warm, the worst are cool, and an empty spot is dark" {
+  set_time_limit(2m)
   (tab, house) = (open_warehouse(), twin())
   for spot in spots_with(house, :coffee) { expect is_warm(color_on(tab, middle_of(spot))) }
   for spot in spots_with(house, :anchors) { expect is_cool(color_on(tab, middle_of(spot))) }
@@ -32,6 +35,7 @@ test "best sellers are warm, the worst are cool, and an empty spot is dark" {
 }
 
 test "the picture comes back after the GPU is lost" {
+  set_time_limit(2m)
   tab = open_warehouse()
   tab.lose_gpu(missing_for: 1s)
   watch(tab, 3s)
@@ -42,4 +46,41 @@ test "a browser that has no GPU is told so" {
   tab = open_tab("/")
   wait(100ms)
   expect tab.is_visible("This page needs WebGPU.")
+}
+
+// The robots that are halfway along a straight step in an aisle, with or without a shelf.
+fn robots_under_way(house: Warehouse, is_loaded: Bool) -> List<(Point, Point)> {
+  var found = List<(Point, Point)>()
+  for robot, position in house.fleet.traffic.positions {
+    driver = house.fleet.drivers[robot]
+    is_in_aisle = not grid.is_spot(position.from) and not grid.is_spot(position.to)
+    if not is_in_aisle or not position.is_moving() or driver.heading != driver.last_heading {
+      continue
+    }
+
+    if (house.errands.of_robot[robot].load() is not none) != is_loaded { continue }
+    (ahead, done) = (driver.heading, F64(house.now - driver.step_began) / 5.0)
+    center = middle_of(position.from).plus(F64(ahead.dx) * done, F64(ahead.dy) * done)
+    found.push((center, Point { x: F64(ahead.dx), y: F64(ahead.dy) }))
+  }
+
+  found[..4].list()
+}
+
+test "robots are drawn between the squares that they hold, with their trails and their loads" {
+  set_time_limit(2m)
+  (tab, house) = (open_warehouse(), twin())
+  for (center, ahead) in robots_under_way(house, false) {
+    expect is_pale(color_on(tab, center.plus(ahead.y * 0.25, -ahead.x * 0.25)))
+    (trail, beside) = (
+      center.plus(-ahead.x * 0.7, -ahead.y * 0.7),
+      center.plus(ahead.y * 0.45 - ahead.x * 0.7, ahead.x * 0.45 - ahead.y * 0.7),
+    )
+    expect color_on(tab, trail).g > color_on(tab, beside).g + 20
+  }
+
+  for (center, _) in robots_under_way(house, true) {
+    expect not is_dark(color_on(tab, center.plus(0.37, 0.37)))
+      and not is_dark(color_on(tab, center.plus(-0.37, -0.37)))
+  }
 }

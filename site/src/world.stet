@@ -9,8 +9,9 @@ import ./warehouse/warehouse { Warehouse }
 // The viewer arrives this far into the shift, when the robots are already out in the aisles.
 const head_start_ticks = 3 * ticks_per_second
 
-// `time` is in ticks, and runs up to one ahead of the warehouse's.
-pub type World { house: Warehouse, time: F64, camera: Camera = Camera() }
+// `time` is in ticks, and runs up to one ahead of the warehouse's. `ticks_passed` is how far the
+// latest frame moved it.
+pub type World { house: Warehouse, time: F64, ticks_passed: F64 = 0.0, camera: Camera = Camera() }
 
 pub fn World.new(seed: Int) -> World {
   var house = Warehouse(seed)
@@ -21,10 +22,11 @@ pub fn World.new(seed: Int) -> World {
 pub fn World.resize(edit self, window: Vec2) { @camera.resize(window) }
 
 pub fn World.advance(edit self, seconds: F64) {
-  @time += seconds * F64(ticks_per_second)
+  @ticks_passed = seconds * F64(ticks_per_second)
+  @time += @ticks_passed
   while F64(@house.now + 1) <= @time { @house.tick() }
 }
 
 pub fn World.draw(self, canvas: HTMLCanvasElement) {
-  scene.draw(canvas, @house, @camera.view(), @time)
+  scene.draw(canvas, @house, @camera.view(), @time, F32(@ticks_passed))
 }

@@ -25,16 +25,24 @@ fn tiles_of(aisles: Aisles) -> List<Tile> {
   })
 }
 
-pub fn draw(edit pass: RenderPass, aisles: Aisles, glow: Texture, pixel_size: F32) {
+pub fn draw(
+  edit pass: RenderPass,
+  aisles: Aisles,
+  glow: Texture,
+  trails: Texture,
+  pixel_size: F32,
+) {
   tiles = gpu.Buffer.of(tiles_of(aisles))
   pass.fill(pixel => {
     at = pixel.position_2d()
-    light = glow.sample((at - lit_area.top_left) / lit_area.size).rgb()
+    uv = (at - lit_area.top_left) / lit_area.size
+    (light, trail) = (glow.sample(uv).rgb(), trails.sample(uv).rgb())
     tile = tiles.items()[
       at.y.to_int_clamped(0, grid.height - 1) * grid.width + at.x.to_int_clamped(0, grid.width - 1)
     ]
     concrete = (concrete_color + light * 0.045) * (0.88 + noise(at * 2.3) * 0.24)
-    inside = concrete * (1 + tile.marking(at - at.map(floor) - 0.5, pixel_size))
+    inside =
+      concrete * (1 + tile.marking(at - at.map(floor) - 0.5, pixel_size)) + trail * trail * 0.16
 
     from_wall = box(at - size / 2, size / 2 + 0.12, 0.4)
     wall =

@@ -6,23 +6,38 @@ import shading { Camera2d, black, transparent }
 import ../warehouse/warehouse { Warehouse }
 import ./floor { lit_area }
 import ./palette
+import ./robots
 import ./shelves
 
-// `time` is in ticks, and is less than one past the warehouse's own.
-pub fn draw(canvas: HTMLCanvasElement, house: Warehouse, camera: Camera2d, time: F64) {
+// `time` is in ticks, and is less than one past the warehouse's own. `ticks_passed` is since the
+// last frame.
+pub fn draw(
+  canvas: HTMLCanvasElement,
+  house: Warehouse,
+  camera: Camera2d,
+  time: F64,
+  ticks_passed: F32,
+) {
   var frame = Frame.new(canvas)
   pixel_size = camera.size.y / F32(frame.height)
   colors = palette.product_colors(house.demand.popularity)
   all_shelves = gpu.Buffer.of(shelves.all(house, colors, time))
+  all_robots = gpu.Buffer.of(robots.all(house, time))
 
   glow = frame.render_to_texture(150, 84, transparent, (edit pass) => {
     pass.camera = lit_area
     shelves.draw_glow(edit pass, all_shelves)
   })
 
+  trails = frame.render_to_persistent_texture(0, 750, 420, (edit pass, before) => {
+    pass.camera = lit_area
+    robots.draw_trails(edit pass, before, all_robots, ticks_passed)
+  })
+
   frame.render_to_screen(black, (edit pass) => {
     pass.camera = camera
-    floor.draw(edit pass, house.aisles, glow, pixel_size)
+    floor.draw(edit pass, house.aisles, glow, trails, pixel_size)
+    robots.draw(edit pass, all_robots, pixel_size)
     shelves.draw(edit pass, all_shelves, house.errands.stock, colors, pixel_size)
   })
 }
