@@ -1,4 +1,4 @@
-import test_tabs { open_tab, wait }
+import test_tabs { BrowserTab, open_tab, wait }
 import ./viewer {
   Point, color_on, is_cool, is_dark, is_pale, is_warm, middle_of, open_warehouse, twin, watch,
 }
@@ -82,5 +82,21 @@ test "robots are drawn between the squares that they hold, with their trails and
   for (center, _) in robots_under_way(house, true) {
     expect not is_dark(color_on(tab, center.plus(0.37, 0.37)))
       and not is_dark(color_on(tab, center.plus(-0.37, -0.37)))
+  }
+}
+
+fn middle_of_block(block: grid.Block) -> Point { middle_of(grid.corner_of(block)).plus(3.0, 1.5) }
+
+fn has_desk(tab: BrowserTab, block: grid.Block) -> Bool {
+  middle = middle_of_block(block)
+  vest = color_on(tab, middle.plus(0.22, 0.48))
+  is_pale(color_on(tab, middle.plus(0.4, 0.0))) and vest.g > 180 and vest.b < 120
+}
+
+test "each desk is drawn on its block, with a packer at it" {
+  set_time_limit(2m)
+  tab = open_warehouse()
+  for desk in twin().desks {
+    expect has_desk(tab, desk.block) and not has_desk(tab, desk.block + 1)
   }
 }

@@ -4,6 +4,7 @@ import gpu
 import graphics { Frame }
 import shading { Camera2d, black, transparent }
 import ../warehouse/warehouse { Warehouse }
+import ./desks
 import ./floor { lit_area }
 import ./palette
 import ./robots
@@ -37,6 +38,7 @@ pub fn draw(
   frame.render_to_screen(black, (edit pass) => {
     pass.camera = camera
     floor.draw(edit pass, house.aisles, glow, trails, pixel_size)
+    desks.draw(edit pass, house, colors, time, pixel_size)
     robots.draw(edit pass, all_robots, pixel_size)
     shelves.draw(edit pass, all_shelves, house.errands.stock, colors, pixel_size)
   })
