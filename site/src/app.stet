@@ -3,6 +3,7 @@ import browser
 import gpu
 import graphics
 import shading { vec2 }
+import ./controls
 import ./world { World }
 
 // A hidden tab gets no frames, so a longer gap than this is cut short.
@@ -37,18 +38,18 @@ task play {
 
     graphics.resize_to_display(canvas)
     world.resize(vec2(F32(canvas.client_width), F32(canvas.client_height)))
+    for input in controls.take_inputs() { world.handle(input) }
     world.advance(seconds)
     world.draw(canvas)
   }
 }
 
 view Page() {
-  <main>
-    <canvas
-      role="img"
-      aria-label="A warehouse from above, where robots carry shelves of colored goods to five packing desks."
-      on.mount={@screen = element}
-    ></canvas>
-    if @has_gpu == false { <p>"This page needs WebGPU."</p> }
+  <main class="dark">
+    <div class="stage">
+      <controls.Canvas on.ready={@screen = value}/>
+      <controls.ZoomButtons/>
+      if @has_gpu == false { <p class="no-gpu">"This page needs WebGPU."</p> }
+    </div>
   </main>
 }

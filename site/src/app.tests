@@ -1,6 +1,7 @@
 import test_tabs { BrowserTab, open_tab, wait }
 import ./viewer {
-  Point, color_on, is_cool, is_dark, is_pale, is_warm, middle_of, open_warehouse, twin, watch,
+  Point, color_on, is_cool, is_dark, is_pale, is_warm, middle_of, middle_of_block, open_warehouse,
+  twin, watch,
 }
 import ./warehouse/catalog { Product }
 import ./warehouse/grid { Square }
@@ -85,8 +86,6 @@ test "robots are drawn between the squares that they hold, with their trails and
   }
 }
 
-fn middle_of_block(block: grid.Block) -> Point { middle_of(grid.corner_of(block)).plus(3.0, 1.5) }
-
 fn has_desk(tab: BrowserTab, block: grid.Block) -> Bool {
   middle = middle_of_block(block)
   vest = color_on(tab, middle.plus(0.22, 0.48))
@@ -99,4 +98,44 @@ test "each desk is drawn on its block, with a packer at it" {
   for desk in twin().desks {
     expect has_desk(tab, desk.block) and not has_desk(tab, desk.block + 1)
   }
+}
+
+test "close up, each good can be seen on its shelf or in its order" {
+  set_time_limit(2m)
+  (tab, house) = (open_warehouse(), twin(seconds_later: 20))
+  tab.click("Zoom in")
+  tab.click("Zoom in")
+  watch(tab, 20s)
+
+  // These are the parked shelves near the middle desk. A ring's middle is a hole, so rings are left
+  // out.
+  var seen = Set<Text>()
+  for slot, contents in house.errands.stock.slots {
+    spot = house.parking.homes[slot / 100] else continue
+    is_carried = house.errands.of_robot.any(errand => errand.load() == slot / 100)
+    is_in_view = (grid.column(spot) - 33).abs() <= 7 and (grid.row(spot) - 17).abs() <= 3
+    if is_carried or not is_in_view or Int(house.errands.stock.labels[slot]) % 5 == 3 { continue }
+    if contents is :stocked(_) and slot % 211 != 0 { continue }
+    point =
+      middle_of(spot).plus((F64(slot % 10) - 4.5) * 0.081, (F64(slot / 10 % 10) - 4.5) * 0.081)
+    color = color_on(tab, point, zoom: 4.0)
+    expect (is_dark(color), is_pale(color)) == (contents is :empty, contents is :promised(_, _))
+    seen.add(if is_dark(color) { "gap" } else if is_pale(color) { "promised" } else { "stocked" })
+  }
+
+  // These are the orders along the top of that desk's left wall, and the row below.
+  desk = house.desks[2]
+  for index, cubby in desk.cubbies[..10] {
+    order = cubby?.order else continue
+    hole =
+      middle_of_block(desk.block).plus(F64(index % 5 - 2) * 0.34 - 1.5, F64(index / 5 - 2) * 0.34)
+    for k, line in house.errands.stock.lines_of(order) {
+      color =
+        color_on(tab, hole.plus((F64(k % 2) - 0.5) * 0.135, (F64(k / 2) - 0.5) * 0.135), zoom: 4.0)
+      expect is_dark(color) == (line is :blank | :wanted(_))
+      if line is :packed(_) and max(color.r, color.b) > 160 { seen.add("packed") }
+    }
+  }
+
+  expect seen.size == 4
 }

@@ -1,16 +1,22 @@
 // Which part of the floor the canvas shows.
 import shading { Camera2d, Vec2, vec2 }
+import extra/gestures { Motion }
 import ./picture/floor
 
 // This many squares are left round the floor when all of it shows.
 const margin: F32 = 0.8
+
+const most_pixels_per_square: F32 = 220
 
 // `window` is the canvas's size in CSS pixels. At a `zoom` of 1.0 the whole floor fits.
 pub type Camera { window: Vec2 = vec2(1, 1), center: Vec2 = floor.size / 2, zoom: F32 = 1 }
 
 pub fn Camera.new() -> Camera { Camera {} }
 
-pub fn Camera.resize(edit self, window: Vec2) { @window = window.max(vec2(1, 1)) }
+pub fn Camera.resize(edit self, window: Vec2) {
+  @window = window.max(vec2(1, 1))
+  @stay_over_floor()
+}
 
 fn Camera.pixels_per_square(self) -> F32 {
   fit = @window / (floor.size + 2 * margin)
@@ -20,4 +26,43 @@ fn Camera.pixels_per_square(self) -> F32 {
 pub fn Camera.view(self) -> Camera2d {
   size = @window / @pixels_per_square()
   Camera2d { top_left: @center - size / 2, size }
+}
+
+// The place on the floor that's under this pixel of the canvas.
+pub fn Camera.point_under(self, pixel: Vec2) -> Vec2 {
+  @center + (pixel - @window / 2) / @pixels_per_square()
+}
+
+// Pans and zooms, so that what was under the gesture stays under it until an edge is reached.
+pub fn Camera.follow(edit self, motion: Motion) {
+  pixel = vec2(F32(motion.x), F32(motion.y))
+  held = @point_under(pixel - vec2(F32(motion.dx), F32(motion.dy)))
+  @zoom_by(F32(motion.scale))
+  @center += held - @point_under(pixel)
+  @stay_over_floor()
+}
+
+pub fn Camera.zoom_by(edit self, factor: F32) {
+  @zoom = max(@zoom * min(factor, most_pixels_per_square / @pixels_per_square()), 1)
+  @stay_over_floor()
+}
+
+fn Camera.stay_over_floor(edit self) {
+  slack = ((floor.size - @view().size) / 2 + margin).max(Vec2.zero())
+  @center = @center.max(floor.size / 2 - slack).min(floor.size / 2 + slack)
+}
+
+test "zooming keeps the point under the pointer, and no drag loses the floor" {
+  var camera = Camera()
+  camera.resize(vec2(686, 356))
+  expect (camera.point_under(vec2(108, 108)) - vec2(10, 10)).length() < 0.01
+
+  camera.follow(Motion { x: 108.0, y: 108.0, scale: 4.0 })
+  expect (camera.point_under(vec2(148, 108)) - vec2(11, 10)).length() < 0.01
+
+  camera.follow(Motion { x: 0.0, y: 0.0, dx: 9000.0, dy: 9000.0 })
+  expect (camera.view().top_left + margin).length() < 0.01
+
+  camera.zoom_by(0)
+  expect (camera.point_under(vec2(108, 108)) - vec2(10, 10)).length() < 0.01
 }

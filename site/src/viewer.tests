@@ -25,9 +25,9 @@ pub fn watch(tab: BrowserTab, time: Duration) {
 }
 
 // The page's warehouse as it is when `open_warehouse` returns, four seconds into its shift.
-pub fn twin() -> Warehouse {
+pub fn twin(seconds_later: Int = 0) -> Warehouse {
   var house = Warehouse(1)
-  for _ in 0..120 { house.tick() }
+  for _ in 0..(4 + seconds_later) * 30 { house.tick() }
   house
 }
 
@@ -38,17 +38,21 @@ pub fn middle_of(square: Square) -> Point {
   Point { x: F64(grid.column(square)) + 0.5, y: F64(grid.row(square)) + 0.5 }
 }
 
+pub fn middle_of_block(block: grid.Block) -> Point {
+  middle_of(grid.corner_of(block)).plus(3.0, 1.5)
+}
+
 pub fn Point.plus(self, x: F64, y: F64) -> Point { Point { x: @x + x, y: @y + y } }
 
-// Where a point is on the canvas while the whole floor shows.
-pub fn pixel_of(tab: BrowserTab, point: Point) -> (F64, F64) {
+// Where a point is on the canvas while the camera is over the middle of the floor.
+pub fn pixel_of(tab: BrowserTab, point: Point, zoom: F64 = 1.0) -> (F64, F64) {
   box = tab.bounding_box(css("canvas"))
-  scale = min(box.width / 68.6, box.height / 35.6)
+  scale = min(box.width / 68.6, box.height / 35.6) * zoom
   (box.width / 2.0 + (point.x - 33.5) * scale, box.height / 2.0 + (point.y - 17.0) * scale)
 }
 
-pub fn color_on(tab: BrowserTab, point: Point) -> TestColor {
-  (x, y) = pixel_of(tab, point)
+pub fn color_on(tab: BrowserTab, point: Point, zoom: F64 = 1.0) -> TestColor {
+  (x, y) = pixel_of(tab, point, zoom)
   tab.color_at(css("canvas"), x, y)
 }
 

@@ -2,6 +2,7 @@
 import browser
 import shading { Vec2 }
 import ./camera { Camera }
+import ./input { Input }
 import ./picture/scene
 import ./warehouse/ticks { ticks_per_second }
 import ./warehouse/warehouse { Warehouse }
@@ -20,6 +21,13 @@ pub fn World.new(seed: Int) -> World {
 }
 
 pub fn World.resize(edit self, window: Vec2) { @camera.resize(window) }
+
+pub fn World.handle(edit self, input: Input) {
+  match input {
+    :gesture(motion) => @camera.follow(motion)
+    :zoom(factor) => @camera.zoom_by(factor)
+  }
+}
 
 pub fn World.advance(edit self, seconds: F64) {
   @ticks_passed = seconds * F64(ticks_per_second)

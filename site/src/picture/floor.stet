@@ -13,7 +13,8 @@ pub const size = vec2(F32(grid.width), F32(grid.height))
 pub const lit_area = Camera2d { top_left: vec2(-4, -4), size: size + 8 }
 
 const outside_color = rgb(0.003, 0.004, 0.008)
-const concrete_color = rgb(0.007, 0.008, 0.014)
+const concrete_color = rgb(0.004, 0.005, 0.011)
+const trail_color = rgb(0.06, 0.07, 0.09)
 
 // `arrow` is zero where there's none.
 data Tile { arrow: Vec2, is_spot: Bool }
@@ -36,13 +37,13 @@ pub fn draw(
   pass.fill(pixel => {
     at = pixel.position_2d()
     uv = (at - lit_area.top_left) / lit_area.size
-    (light, trail) = (glow.sample(uv).rgb(), trails.sample(uv).rgb())
+    (light, trail) = (glow.sample(uv).rgb(), trails.sample(uv).r)
     tile = tiles.items()[
       at.y.to_int_clamped(0, grid.height - 1) * grid.width + at.x.to_int_clamped(0, grid.width - 1)
     ]
-    concrete = (concrete_color + light * 0.045) * (0.88 + noise(at * 2.3) * 0.24)
-    inside =
-      concrete * (1 + tile.marking(at - at.map(floor) - 0.5, pixel_size)) + trail * trail * 0.16
+    concrete = (concrete_color + light * 0.038) * (0.88 + noise(at * 2.3) * 0.24)
+    inside = concrete * (1 + tile.marking(at - at.map(floor) - 0.5, pixel_size))
+      + (light * 0.6 + trail_color) * trail * trail
 
     from_wall = box(at - size / 2, size / 2 + 0.12, 0.4)
     wall =

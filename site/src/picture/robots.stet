@@ -77,7 +77,7 @@ pub fn draw_trails(
     (pixel, robot) => {
       distance =
         shapes.stroke(pixel.position_2d(), robot.center, robot.center - robot.heading * reach, 0)
-      (lamp_color * smoothstep(0.3, 0, distance)).opaque()
+      (white * smoothstep(0.26, 0, distance)).opaque()
     },
   )
 }
