@@ -1,11 +1,16 @@
+import math { tau }
+import shading
 import test_tabs { BrowserTab, open_tab, wait }
 import ./viewer {
-  Point, color_on, is_cool, is_dark, is_pale, is_warm, middle_of, middle_of_block, open_warehouse,
-  twin, watch,
+  Point, color_on, cubby_in, is_close, is_cool, is_dark, is_pale, is_warm, line_in, middle_of,
+  middle_of_block, open_warehouse, twin, watch, watch_until,
 }
 import ./warehouse/catalog { Product }
+import ./warehouse/desks { Cubby }
+import ./warehouse/events { Event }
 import ./warehouse/grid { Square }
 import ./warehouse/warehouse { Warehouse }
+import ./picture/palette
 
 with test_tabs
 
@@ -100,42 +105,108 @@ test "each desk is drawn on its block, with a packer at it" {
   }
 }
 
-test "close up, each good can be seen on its shelf or in its order" {
-  set_time_limit(2m)
-  (tab, house) = (open_warehouse(), twin(seconds_later: 20))
+// The middle desk and its neighbors, at four times the size.
+fn open_close_up() -> BrowserTab {
+  tab = open_warehouse()
   tab.click("Zoom in")
   tab.click("Zoom in")
-  watch(tab, 20s)
+  tab
+}
 
-  // These are the parked shelves near the middle desk. A ring's middle is a hole, so rings are left
-  // out.
-  var seen = Set<Text>()
+fn middle_events(house: Warehouse) -> List<Event> {
+  house.events.filter(event => event.block == house.desks[2].block).into_list()
+}
+
+type Look = gap | promised | stocked | wanted | packed
+
+// Some slots of the parked shelves near the middle desk, and the lines of its first ten orders.
+fn goods_in_view(house: Warehouse) -> List<(Point, Look)> {
+  var goods = List<(Point, Look)>()
   for slot, contents in house.errands.stock.slots {
     spot = house.parking.homes[slot / 100] else continue
-    is_carried = house.errands.of_robot.any(errand => errand.load() == slot / 100)
-    is_in_view = (grid.column(spot) - 33).abs() <= 7 and (grid.row(spot) - 17).abs() <= 3
-    if is_carried or not is_in_view or Int(house.errands.stock.labels[slot]) % 5 == 3 { continue }
-    if contents is :stocked(_) and slot % 211 != 0 { continue }
+    is_in_view = (grid.column(spot) - 33).abs() <= 7 and (grid.row(spot) - 17).abs() <= 4
+    if not is_in_view or house.errands.of_robot.has(:put_away(slot / 100)) { continue }
+
+    // A ring has a hole in its middle, where this would look.
+    if Int(house.errands.stock.labels[slot]) % 5 == 3 { continue }
     point =
       middle_of(spot).plus((F64(slot % 10) - 4.5) * 0.081, (F64(slot / 10 % 10) - 4.5) * 0.081)
-    color = color_on(tab, point, zoom: 4.0)
-    expect (is_dark(color), is_pale(color)) == (contents is :empty, contents is :promised(_, _))
-    seen.add(if is_dark(color) { "gap" } else if is_pale(color) { "promised" } else { "stocked" })
-  }
-
-  // These are the orders along the top of that desk's left wall, and the row below.
-  desk = house.desks[2]
-  for index, cubby in desk.cubbies[..10] {
-    order = cubby?.order else continue
-    hole =
-      middle_of_block(desk.block).plus(F64(index % 5 - 2) * 0.34 - 1.5, F64(index / 5 - 2) * 0.34)
-    for k, line in house.errands.stock.lines_of(order) {
-      color =
-        color_on(tab, hole.plus((F64(k % 2) - 0.5) * 0.135, (F64(k / 2) - 0.5) * 0.135), zoom: 4.0)
-      expect is_dark(color) == (line is :blank | :wanted(_))
-      if line is :packed(_) and max(color.r, color.b) > 160 { seen.add("packed") }
+    match contents {
+      :empty => if slot % 3 == 0 { goods.push((point, :gap)) }
+      :promised(_, _) => goods.push((point, :promised))
+      :stocked(_) => if slot % 311 == 0 { goods.push((point, :stocked)) }
     }
   }
 
-  expect seen.size == 4
+  for index, cubby in house.desks[2].cubbies[..10] {
+    some(Cubby { order, ships_at: none }) = cubby else continue
+    for k, line in house.errands.stock.lines_of(order) {
+      point = line_in(middle_of_block(house.desks[2].block), index, k)
+      if line is :wanted(_) { goods.push((point, :wanted)) }
+      if line is :packed(_) { goods.push((point, :packed)) }
+    }
+  }
+
+  goods
+}
+
+test "close up, each good can be seen on its shelf or in its order" {
+  set_time_limit(2m)
+  tab = open_close_up()
+
+  // It waits until nothing is flying over the desk, and there's something of every look.
+  house = watch_until(tab, later => {
+    middle_events(later).all(event => later.now - event.time > 45)
+      and Set.of(goods_in_view(later).map(((_, look)) => look)).size == Look.all.size
+  })
+
+  for (point, look) in goods_in_view(house) {
+    color = color_on(tab, point, zoom: 4.0)
+    expect is_dark(color) == (look is :gap | :wanted) and is_pale(color) == (look is :promised)
+  }
+}
+
+test "picked goods fly to their orders, and drones take the parcels away" {
+  set_time_limit(2m)
+  tab = open_close_up()
+  house = watch_until(tab, later => {
+    middle_events(later).any(event => event.what is :shipped(_) and later.now - event.time == 28)
+      and middle_events(later)
+        .any(event => event.what is :packed(_, _, _, _) and later.now - event.time == 3)
+  })
+
+  desk = middle_of_block(house.desks[2].block)
+  colors = palette.product_colors(house.demand.popularity)
+  var tosses = 0, drones = 0
+  for event in middle_events(house) {
+    age = F64(house.now - event.time)
+    match event.what {
+      :packed(slot, dock, cubby, line) if age == 3.0 => {
+        from =
+          middle_of(dock).plus((F64(slot % 10) - 4.5) * 0.088, (F64(slot / 10 % 10) - 4.5) * 0.088)
+        to = line_in(desk, cubby, line % 4)
+        seen = color_on(
+          tab,
+          from.plus((to.x - from.x) * age / 7.0 + 0.03, (to.y - from.y) * age / 7.0 + 0.03),
+          zoom: 4.0,
+        )
+        expect is_close(seen, colors[Int(house.errands.stock.labels[slot])])
+        tosses += 1
+      }
+      :shipped(cubby) if age == 28.0 => {
+        angle = F64(shading.random(event.time * 50 + cubby)) * tau
+        distance = age / 60.0 * (1.0 + age / 60.0) * 3.0
+        hub = cubby_in(desk, cubby).plus(angle.cos() * distance, angle.sin() * distance)
+        expect is_pale(color_on(tab, hub, zoom: 4.0))
+        expect is_close(
+          color_on(tab, hub.plus(angle.cos() * 0.08, angle.sin() * 0.08), zoom: 4.0),
+          shading.rgb(0.55, 0.32, 0.13),
+        )
+        drones += 1
+      }
+      else => {}
+    }
+  }
+
+  expect tosses > 0 and drones > 0
 }

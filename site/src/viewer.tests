@@ -1,5 +1,6 @@
 // Helpers for tests that look at the page. They work out where things should be drawn for
 // themselves, from a twin of the page's warehouse.
+import shading { Rgb }
 import test_tabs { BrowserTab, TestColor, css, open_blank_tab, wait }
 import ./warehouse/grid { Square }
 import ./warehouse/warehouse { Warehouse }
@@ -25,9 +26,22 @@ pub fn watch(tab: BrowserTab, time: Duration) {
 }
 
 // The page's warehouse as it is when `open_warehouse` returns, four seconds into its shift.
-pub fn twin(seconds_later: Int = 0) -> Warehouse {
+pub fn twin() -> Warehouse {
   var house = Warehouse(1)
-  for _ in 0..(4 + seconds_later) * 30 { house.tick() }
+  for _ in 0..120 { house.tick() }
+  house
+}
+
+// Watches a tab that has just opened until the first frame at which its twin is worth a look, and
+// returns the twin.
+pub fn watch_until(tab: BrowserTab, is_ready: fn(Warehouse) -> Bool) -> Warehouse {
+  var house = twin(), frames = 0
+  while frames < 2 or not is_ready(house) {
+    for _ in 0..3 { house.tick() }
+    frames += 1
+  }
+
+  watch(tab, 100ms * frames)
   house
 }
 
@@ -40,6 +54,18 @@ pub fn middle_of(square: Square) -> Point {
 
 pub fn middle_of_block(block: grid.Block) -> Point {
   middle_of(grid.corner_of(block)).plus(3.0, 1.5)
+}
+
+// The middle of a cubbyhole, on the desk that has its middle here.
+pub fn cubby_in(desk: Point, cubby: Int) -> Point {
+  desk.plus(
+    F64(cubby % 5 - 2) * 0.34 + (if cubby < 25 { -1.5 } else { 1.5 }),
+    F64(cubby / 5 % 5 - 2) * 0.34,
+  )
+}
+
+pub fn line_in(desk: Point, cubby: Int, line: Int) -> Point {
+  cubby_in(desk, cubby).plus((F64(line % 2) - 0.5) * 0.135, (F64(line / 2) - 0.5) * 0.135)
 }
 
 pub fn Point.plus(self, x: F64, y: F64) -> Point { Point { x: @x + x, y: @y + y } }
@@ -63,3 +89,8 @@ pub fn is_cool(color: TestColor) -> Bool { color.b > 110 and Int(color.b) > Int(
 pub fn is_dark(color: TestColor) -> Bool { max(color.r, max(color.g, color.b)) < 80 }
 
 pub fn is_pale(color: TestColor) -> Bool { min(color.r, min(color.g, color.b)) > 170 }
+
+pub fn is_close(seen: TestColor, expected: Rgb) -> Bool {
+  bytes = expected.to_srgb() * 255
+  (F32(seen.r) - bytes.r).abs() + (F32(seen.g) - bytes.g).abs() + (F32(seen.b) - bytes.b).abs() < 30
+}

@@ -15,6 +15,9 @@ const skin_color = rgb(0.55, 0.3, 0.17)
 const hair_color = rgb(0.05, 0.025, 0.015)
 pub const cardboard_color = rgb(0.55, 0.32, 0.13)
 
+// A finished order is shown in its box for this long before it leaves.
+const boxed_ticks = 7
+
 // There's a square wall of five by five cubbyholes at each end of a desk.
 const cubby_pitch: F32 = 0.34
 const wall_offset: F32 = 1.5
@@ -48,7 +51,9 @@ pub fn draw(edit pass: RenderPass, house: Warehouse, colors: [Rgb], time: F64, p
     (pixel, top) => top.color_at(pixel.position_2d() - top.center, pixel_size),
   )
   pass.draw_quads(
-    gpu.Buffer.of(house.desks.flat_map(desk => marks_of(desk, house.errands.stock, colors))),
+    gpu.Buffer.of(
+      house.desks.flat_map(desk => marks_of(desk, house.errands.stock, colors, house.now))
+    ),
     :alpha,
     mark => Quad.square(mark.center, mark.size + pixel_size),
     (pixel, mark) => mark.color_at(pixel.position_2d() - mark.center, pixel_size),
@@ -70,6 +75,7 @@ fn Top.color_at(self, at: Vec2, pixel_size: F32) -> Rgba {
   bay = box(vec2(at.x, abs(at.y) - 0.75), vec2(0.5, 0.55), 0.2)
   desk = (top_color * (1 - smoothstep(-0.05, 0, edge) * 0.35))
     .mix(cubby_color, cover(hole, pixel_size))
+    .mix(cubby_color, cover(box(at, vec2(0.26, 0.11), 0.11), pixel_size))
     .mix(top_color * 0.16, cover(bay, pixel_size))
 
   reach = if at.y < 0 { @north_reach } else { @south_reach }
@@ -98,11 +104,16 @@ fn with_packer(under: Rgb, at: Vec2, reach: F32, pixel_size: F32) -> Rgb {
 data Mark { center: Vec2, size: F32, color: Rgb, fill: F32 }
 
 // An item is an outline while it's wanted, faint once it's promised, and solid when it's packed.
-fn marks_of(desk: Desk, stock: Stock, colors: [Rgb]) -> List<Mark> {
+fn marks_of(desk: Desk, stock: Stock, colors: [Rgb], now: Int) -> List<Mark> {
   var marks = List<Mark>()
   for index, place in desk.cubbies {
     cubby = place else continue
     center = center_of_block(desk.block) + cubby_offset(index)
+    if cubby.ships_at is some(time) and time - now <= boxed_ticks {
+      marks.push(Mark { center, size: 0.12, color: cardboard_color, fill: 1 })
+      continue
+    }
+
     for k, line in stock.lines_of(cubby.order) {
       (product, fill) = match line {
         :blank => continue

@@ -5,6 +5,7 @@ import graphics { Frame }
 import shading { Camera2d, black, transparent }
 import ../warehouse/warehouse { Warehouse }
 import ./desks
+import ./flights
 import ./floor { lit_area }
 import ./palette
 import ./robots
@@ -41,5 +42,6 @@ pub fn draw(
     desks.draw(edit pass, house, colors, time, pixel_size)
     robots.draw(edit pass, all_robots, pixel_size)
     shelves.draw(edit pass, all_shelves, house.errands.stock, colors, pixel_size)
+    flights.draw(edit pass, house, colors, time, pixel_size)
   })
 }

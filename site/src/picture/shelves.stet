@@ -18,6 +18,12 @@ const lifted_size: F32 = 0.49
 // The goods take up this much of a shelf's width, and its frame takes the rest.
 const tray_share: F32 = 0.9
 
+// Where a slot is, from the middle of its shelf while that's carried.
+pub fn slot_offset(slot: Int) -> Vec2 {
+  on_tray = vec2(F32(slot % goods_across), F32(slot % slots_per_shelf / goods_across)) + 0.5
+  (on_tray / F32(goods_across) - 0.5) * (2 * lifted_size * tray_share)
+}
+
 // `color` is that of the shelf as a whole, for the light that it sheds.
 pub data Shelf { first_slot: u32, center: Vec2, lift: F32, color: Rgb }
 

@@ -7,10 +7,12 @@ import ./desks { Cubby, Desk, DeskId, Side, desk_count }
 import ./dispatcher { Dispatcher }
 import ./districts { Districts }
 import ./errands { Errands }
+import ./events { Event, Happening, remembered_ticks }
 import ./fleet { Fleet }
 import ./grid { Square }
 import ./orders { Orders }
 import ./parking { Parking }
+import ./stock
 import ./ticks { Tick, ticks_per_second }
 import ./traffic { RobotId, robot_count }
 
@@ -36,6 +38,7 @@ pub type Warehouse {
   pub readonly desks: List<Desk>,
   pub readonly districts: Districts,
   pub readonly errands: Errands,
+  pub readonly events: Deque<Event> = Deque(),
   pub readonly fleet: Fleet,
   pub readonly orders: Orders = Orders(),
   pub readonly parking: Parking,
@@ -61,6 +64,10 @@ pub fn Warehouse.new(seed: Int) -> Warehouse {
 
 pub fn Warehouse.tick(edit self) {
   @now += 1
+  while @events.first() is some(event) and event.time <= @now - remembered_ticks {
+    @events.pop_front()
+  }
+
   @orders.receive_returns(@errands.stock, @now)
   if @now % ticks_per_second == 0 { @rank_shelves() }
   for desk in 0..desk_count { @tend_cubbies(desk) }
@@ -91,7 +98,8 @@ fn Warehouse.rank_shelves(edit self) {
 // Ships the orders that have been wrapped. Customers are always waiting, so an empty cubbyhole gets
 // a new order at once.
 fn Warehouse.tend_cubbies(edit self, desk: DeskId) {
-  for edit cubby in @desks[desk].cubbies {
+  block = @desks[desk].block
+  for index, edit cubby in @desks[desk].cubbies {
     match cubby {
       none => cubby =
         @orders.open(edit @errands, edit @demand, edit @rng, @now).map(order => Cubby { order })
@@ -102,6 +110,7 @@ fn Warehouse.tend_cubbies(edit self, desk: DeskId) {
         }
       some(Cubby { order, ships_at: some(time) }) if time <= @now => {
         @orders.ship(order, @now)
+        @events.push_back(Event { time: @now, block, what: :shipped(index) })
         cubby = none
       }
       else => {}
@@ -164,8 +173,7 @@ fn Warehouse.work(edit self, robot: RobotId) {
     }
     :deliver(shelf) => {
       _ = @restock(robot, shelf)
-      _ = @errands.pack_one(robot)
-      @trips[robot].busy_until = @now + pick_ticks
+      @pack(robot)
     }
     :put_away(shelf) if @parking.homes[shelf] is none => if not @restock(robot, shelf) {
       @find_home(robot, shelf)
@@ -178,10 +186,22 @@ fn Warehouse.work(edit self, robot: RobotId) {
   }
 }
 
+fn Warehouse.pack(edit self, robot: RobotId) {
+  (slot, line) = @errands.pack_one(robot)
+  cubby = @desks[@trips[robot].desk].cubby_of(stock.order_of(line))
+    else panic("a shelf goes to the desk that called it")
+  @hand_over(robot, :packed(slot, @fleet.square_of(robot), cubby, line))
+}
+
 fn Warehouse.restock(edit self, robot: RobotId, shelf: ShelfId) -> Bool {
-  _ = @orders.restock_one(edit @errands, shelf) else return false
-  @trips[robot].busy_until = @now + pick_ticks
+  slot = @orders.restock_one(edit @errands, shelf) else return false
+  @hand_over(robot, :restocked(slot))
   true
+}
+
+fn Warehouse.hand_over(edit self, robot: RobotId, what: Happening) {
+  @events.push_back(Event { time: @now, block: @desks[@trips[robot].desk].block, what })
+  @trips[robot].busy_until = @now + pick_ticks
 }
 
 fn Warehouse.find_home(edit self, robot: RobotId, shelf: ShelfId) {
