@@ -3,12 +3,19 @@ import browser
 import gpu
 import graphics
 import shading { vec2 }
+import widgets/tooltips { Tooltips }
 import ./controls
+import ./figures { Figures }
+import ./report { Report }
 import ./world { World }
 
 // A hidden tab gets no frames, so a longer gap than this is cut short.
 const longest_frame_seconds = 0.25
 
+// Figures that changed at every frame would be too quick to read.
+const report_milliseconds = 250.0
+
+var report = Report {}
 var screen: HTMLCanvasElement? = none
 var has_gpu: Bool? = none
 
@@ -29,7 +36,7 @@ task find_gpu {
 task play {
   run while @screen is some(canvas)
 
-  var world = World.new(1), last_frame = await Window.next_frame()
+  var world = World.new(1), last_frame = await Window.next_frame(), next_report = 0.0
   loop {
     now = await Window.next_frame()
     seconds = min((now - last_frame) / 1000.0, longest_frame_seconds)
@@ -39,17 +46,29 @@ task play {
     graphics.resize_to_display(canvas)
     world.resize(vec2(F32(canvas.client_width), F32(canvas.client_height)))
     for input in controls.take_inputs() { world.handle(input) }
-    world.advance(seconds)
+    world.advance(seconds * controls.speed.factor)
     world.draw(canvas)
+    if now >= next_report {
+      (@report, next_report) = (world.report(), now + report_milliseconds)
+    }
   }
 }
 
 view Page() {
   <main class="dark">
+    <header>
+      <hgroup>
+        <h1>"The Shelves Come to You"</h1>
+        <p>"Warm goods are popular, and get parked near the desks."</p>
+      </hgroup>
+      <Figures report={@report}/>
+    </header>
     <div class="stage">
       <controls.Canvas on.ready={@screen = value}/>
       <controls.ZoomButtons/>
       if @has_gpu == false { <p class="no-gpu">"This page needs WebGPU."</p> }
     </div>
+    <footer><controls.SpeedButtons/></footer>
+    <Tooltips/>
   </main>
 }

@@ -1,6 +1,6 @@
 import math { tau }
 import shading
-import test_tabs { BrowserTab, open_tab, wait }
+import test_tabs { BrowserTab, css, open_tab, wait }
 import ./viewer {
   Point, color_on, cubby_in, is_close, is_cool, is_dark, is_pale, is_warm, line_in, middle_of,
   middle_of_block, open_warehouse, twin, watch, watch_until,
@@ -117,9 +117,23 @@ fn middle_events(house: Warehouse) -> List<Event> {
   house.events.filter(event => event.block == house.desks[2].block).into_list()
 }
 
+// Where the drone for this event has got to, and the angle that it flies at.
+fn drone_of(event: Event, house: Warehouse) -> (Point, F64)? {
+  :shipped(cubby) = event.what else return none
+  (done, angle) =
+    (F64(house.now - event.time) / 60.0, F64(shading.random(event.time * 50 + cubby)) * tau)
+  distance = done * (1.0 + done) * 3.0
+  (
+    cubby_in(middle_of_block(event.block), cubby)
+      .plus(angle.cos() * distance, angle.sin() * distance),
+    angle,
+  )
+}
+
 type Look = gap | promised | stocked | wanted | packed
 
-// Some slots of the parked shelves near the middle desk, and the lines of its first ten orders.
+// Some slots of the parked shelves near the middle desk, and the lines of its first ten orders,
+// apart from any that a drone hides.
 fn goods_in_view(house: Warehouse) -> List<(Point, Look)> {
   var goods = List<(Point, Look)>()
   for slot, contents in house.errands.stock.slots {
@@ -147,16 +161,21 @@ fn goods_in_view(house: Warehouse) -> List<(Point, Look)> {
     }
   }
 
-  goods
+  drones = house.events.filter_map(event => drone_of(event, house)?.0)
+  goods.filter(
+    ((point, _)) => drones.all(
+      drone => max((drone.x - point.x).abs(), (drone.y - point.y).abs()) > 0.5
+    )
+  )
 }
 
 test "close up, each good can be seen on its shelf or in its order" {
   set_time_limit(2m)
   tab = open_close_up()
 
-  // It waits until nothing is flying over the desk, and there's something of every look.
+  // It waits until no goods are in the air, and there's something of every look.
   house = watch_until(tab, later => {
-    middle_events(later).all(event => later.now - event.time > 45)
+    middle_events(later).all(event => event.what is :shipped(_) or later.now - event.time > 7)
       and Set.of(goods_in_view(later).map(((_, look)) => look)).size == Look.all.size
   })
 
@@ -193,10 +212,7 @@ test "picked goods fly to their orders, and drones take the parcels away" {
         expect is_close(seen, colors[Int(house.errands.stock.labels[slot])])
         tosses += 1
       }
-      :shipped(cubby) if age == 28.0 => {
-        angle = F64(shading.random(event.time * 50 + cubby)) * tau
-        distance = age / 60.0 * (1.0 + age / 60.0) * 3.0
-        hub = cubby_in(desk, cubby).plus(angle.cos() * distance, angle.sin() * distance)
+      :shipped(_) if age == 28.0 and drone_of(event, house) is some((hub, angle)) => {
         expect is_pale(color_on(tab, hub, zoom: 4.0))
         expect is_close(
           color_on(tab, hub.plus(angle.cos() * 0.08, angle.sin() * 0.08), zoom: 4.0),
@@ -209,4 +225,36 @@ test "picked goods fly to their orders, and drones take the parcels away" {
   }
 
   expect tosses > 0 and drones > 0
+}
+
+test "the figures are the warehouse's own, and stand still while it's paused" {
+  set_time_limit(2m)
+  tab = open_warehouse()
+  house = watch_until(tab, later => later.now == 900)
+  tab.click("Pause")
+  wait(2s)
+
+  gaps = house.errands.stock.slots.count(slot => slot is :empty)
+  visits = house.trips.filter(trip => trip.orders_served > 0).map(trip => F64(trip.orders_served))
+  expect tab.texts(css(".figures dd")) == [
+    "{(house.districts.tidiness(house.parking) * 100.0).floor().to_fixed(0)}%",
+    (house.orders.shipped_count * 2).with_commas(),
+    (visits.sum() / F64(visits.size)).to_fixed(1),
+    "{(100_000 - gaps).with_commas()} + {gaps.with_commas()}",
+  ]
+}
+
+test "after a couple of minutes the floor is warm round the desks, and cool far from them" {
+  set_time_limit(3m)
+  tab = open_warehouse()
+  tab.click("Fast")
+  watch(tab, 24s)
+  near = grid.all_spots().filter(spot => grid.block_of(spot) is 49 | 71)
+  far = grid.all_spots().filter(spot => grid.block_of(spot) is 5 | 115)
+  (near_colors, far_colors) = (
+    near.map(spot => color_on(tab, middle_of(spot))),
+    far.map(spot => color_on(tab, middle_of(spot))),
+  )
+  expect near_colors.count(is_warm) >= 12 and near_colors.count(is_cool) <= 1
+  expect far_colors.count(is_cool) >= 8 and far_colors.count(is_warm) <= 1
 }

@@ -1,8 +1,18 @@
 // The canvas and the buttons. They only queue Inputs, which the world takes at its next frame.
 import browser
+import icons { Icon }
 import extra/gestures
 import extra/zoomable/buttons
 import ./input { Input }
+
+pub table Speed | label: Str | factor: F64 | icon: icons.Drawing {
+  paused        | "Pause"    | 0.0         | icons.pause
+  slow          | "Slow"     | 0.2         | icons.snail
+  normal        | "Normal"   | 1.0         | icons.play
+  fast          | "Fast"     | 5.0         | icons.fast_forward
+}
+
+pub var speed = Speed.normal
 
 var inputs: List<Input> = []
 var pointers = gestures.Pointers.new()
@@ -23,6 +33,22 @@ pub view Canvas(on.ready: HTMLCanvasElement) {
     on.pointercancel={@pointers.cancel(event)}
     on.wheel.prevent={send(:gesture(gestures.wheel(event, always_zooms: true)))}
   ></canvas>
+}
+
+pub view SpeedButtons() {
+  <div class="segmented" role="group" aria-label="Speed">
+    for choice in Speed.all {
+      <button
+        class="icon"
+        aria-label={choice.label}
+        data-tip={choice.label}
+        aria-pressed={@speed == choice}
+        on.click={@speed = choice}
+      >
+        <Icon name={choice.icon}/>
+      </button>
+    }
+  </div>
 }
 
 pub view ZoomButtons() {

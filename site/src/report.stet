@@ -1,0 +1,55 @@
+// The figures that the page shows about the warehouse.
+import ./warehouse/ticks { ticks_per_second }
+import ./warehouse/warehouse { Warehouse }
+
+// The rate of shipping is measured over this many seconds.
+const rate_seconds = 30
+
+// It has the number of orders that had been shipped at each of the last few seconds.
+pub type Meter { shipped: Deque<Int> = Deque.of([0]) }
+
+pub fn Meter.new() -> Meter { Meter {} }
+
+// Call this after each tick.
+pub fn Meter.observe(edit self, house: Warehouse) {
+  if house.now % ticks_per_second != 0 { return }
+  @shipped.push_back(house.orders.shipped_count)
+  if @shipped.size > rate_seconds + 1 { @shipped.pop_front() }
+}
+
+fn Meter.orders_a_minute(self) -> Int {
+  seconds = @shipped.size - 1
+  (@shipped[seconds] - @shipped[0]) * 60 / max(seconds, 1)
+}
+
+// The items on shelves and in orders are counted separately, so the viewer can see that they add
+// up.
+pub data Report {
+  orders_a_minute: Int = 0,
+  orders_a_visit: F64 = 0.0,
+  percent_sorted: Int = 0,
+  on_shelves: Int = 0,
+  in_orders: Int = 0,
+}
+
+pub fn Report.new(house: Warehouse, meter: Meter) -> Report {
+  visits = house.trips.filter(trip => trip.orders_served > 0)
+  Report {
+    orders_a_minute: meter.orders_a_minute(),
+    orders_a_visit: F64(visits.sum(trip => trip.orders_served)) / F64(max(visits.size, 1)),
+    percent_sorted: (house.districts.tidiness(house.parking) * 100.0).to_int_clamped(0, 100),
+    on_shelves: house.errands.stock.slots.count(slot => slot is not :empty),
+    in_orders: house.errands.stock.lines.count(line => line is :packed(_)),
+  }
+}
+
+test "the rate is that of the last half minute" {
+  var house = Warehouse(1), meter = Meter(), shipped_before = 0
+  for _ in 0..40 * ticks_per_second {
+    house.tick()
+    meter.observe(house)
+    if house.now == 10 * ticks_per_second { shipped_before = house.orders.shipped_count }
+  }
+
+  expect Report(house, meter).orders_a_minute == (house.orders.shipped_count - shipped_before) * 2
+}
