@@ -3,9 +3,11 @@ import browser
 import gpu
 import graphics
 import shading { vec2 }
+import widgets/toasts
 import widgets/tooltips { Tooltips }
 import ./controls
 import ./figures { Figures }
+import ./products { Products }
 import ./report { Report }
 import ./world { World }
 
@@ -49,9 +51,21 @@ task play {
     world.advance(seconds * controls.speed.factor)
     world.draw(canvas)
     if now >= next_report {
-      (@report, next_report) = (world.report(), now + report_milliseconds)
+      show(world.report())
+      next_report = now + report_milliseconds
     }
   }
+}
+
+// Announces each craze as it begins, whoever began it.
+fn show(latest: Report) {
+  for index, before in @report.products {
+    if before.craze_left == 0.0 and latest.products[index].craze_left > 0.0 {
+      toasts.show("Suddenly everyone wants {before.product.title.lower_ascii()}.")
+    }
+  }
+
+  @report = latest
 }
 
 view Page() {
@@ -68,7 +82,11 @@ view Page() {
       <controls.ZoomButtons/>
       if @has_gpu == false { <p class="no-gpu">"This page needs WebGPU."</p> }
     </div>
-    <footer><controls.SpeedButtons/></footer>
+    <footer>
+      <Products reports={@report.products}/>
+      <controls.SpeedButtons/>
+    </footer>
+    <toasts.ToastList/>
     <Tooltips/>
   </main>
 }

@@ -5,6 +5,7 @@ import ./viewer {
   Point, color_on, cubby_in, is_close, is_cool, is_dark, is_pale, is_warm, line_in, middle_of,
   middle_of_block, open_warehouse, twin, watch, watch_until,
 }
+import ./warehouse/audit
 import ./warehouse/catalog { Product }
 import ./warehouse/desks { Cubby }
 import ./warehouse/events { Event }
@@ -257,4 +258,42 @@ test "after a couple of minutes the floor is warm round the desks, and cool far 
   )
   expect near_colors.count(is_warm) >= 12 and near_colors.count(is_cool) <= 1
   expect far_colors.count(is_cool) >= 8 and far_colors.count(is_warm) <= 1
+}
+
+test "a craze is announced, and turns a cool product's goods bright" {
+  set_time_limit(2m)
+  (tab, house) = (open_warehouse(), twin())
+  tab.click("Anchors")
+  tab.hover(css("h1"))
+  wait(1s)
+  expect tab.is_visible("Suddenly everyone wants anchors.")
+  expect tab.attribute("Anchors", "aria-pressed") == "true"
+    and tab.attribute("Drums", "aria-pressed") == "false"
+
+  watch(tab, 19s)
+  var crazed = house
+  crazed.start_craze(:anchors)
+  audit.run_for(edit crazed, 20)
+  for spot in spots_with(crazed, :anchors) {
+    color = color_on(tab, middle_of(spot))
+    expect color.r > 170 and color.g > 130
+  }
+
+  tab.click("Anchors")
+  wait(1s)
+  expect tab.attribute("Anchors", "aria-pressed") == "false"
+}
+
+test "pointing at a product's button dims the others, and a tap on its shelf starts a craze" {
+  set_time_limit(2m)
+  (tab, house) = (open_warehouse(), twin())
+  tab.hover("Tents")
+  watch(tab, 200ms)
+  (tents, coffee) =
+    (middle_of(spots_with(house, :tents)[0]), middle_of(spots_with(house, :coffee)[0]))
+  expect is_cool(color_on(tab, tents)) and is_dark(color_on(tab, coffee))
+
+  viewer.drag(tab, [tents])
+  watch(tab, 1s)
+  expect tab.is_visible("Suddenly everyone wants tents.") and is_warm(color_on(tab, coffee))
 }

@@ -1,6 +1,7 @@
 // The canvas and the buttons. They only queue Inputs, which the world takes at its next frame.
 import browser
 import icons { Icon }
+import shading { Vec2, vec2 }
 import extra/gestures
 import extra/zoomable/buttons
 import ./input { Input }
@@ -21,6 +22,8 @@ pub fn send(input: Input) { @inputs.push(input) }
 
 pub fn take_inputs() -> List<Input> { replace(edit @inputs, []) }
 
+fn pixel_of(event: PointerEvent) -> Vec2 { vec2(F32(event.x), F32(event.y)) }
+
 pub view Canvas(on.ready: HTMLCanvasElement) {
   <canvas
     role="img"
@@ -29,7 +32,7 @@ pub view Canvas(on.ready: HTMLCanvasElement) {
     on.mount={on.ready(element)}
     on.pointerdown={@pointers.press(event)}
     on.pointermove={if @pointers.move(event) is some(motion) { send(:gesture(motion)) }}
-    on.pointerup={@pointers.lift(event)}
+    on.pointerup={if @pointers.lift(event) { send(:tap(pixel_of(event))) }}
     on.pointercancel={@pointers.cancel(event)}
     on.wheel.prevent={send(:gesture(gestures.wheel(event, always_zooms: true)))}
   ></canvas>

@@ -1,4 +1,12 @@
 // What the viewer can ask of the world.
+import shading { Vec2 }
 import extra/gestures { Motion }
+import ./warehouse/catalog { Product }
 
-pub type Input = gesture(Motion) | zoom(F32)
+// A Vec2 here is a place on the canvas, in CSS pixels.
+pub type Input =
+  | gesture(Motion)
+  | zoom(F32)
+  | tap(Vec2)
+  | toggle_craze(Product)
+  | highlight(Product?)

@@ -1,4 +1,8 @@
 // The figures that the page shows about the warehouse.
+import shading { Rgb }
+import ./picture/palette
+import ./warehouse/catalog { Product }
+import ./warehouse/demand { craze_ticks }
 import ./warehouse/ticks { ticks_per_second }
 import ./warehouse/warehouse { Warehouse }
 
@@ -22,6 +26,28 @@ fn Meter.orders_a_minute(self) -> Int {
   (@shipped[seconds] - @shipped[0]) * 60 / max(seconds, 1)
 }
 
+// `craze_left` runs down from 1.0 over a craze, and is 0.0 otherwise.
+pub data ProductReport {
+  product: Product,
+  percent: F64,
+  craze_left: F64,
+  red: Int,
+  green: Int,
+  blue: Int,
+}
+
+fn ProductReport.new(house: Warehouse, product: Product, color: Rgb) -> ProductReport {
+  bytes = color.to_srgb() * 255
+  ProductReport {
+    product,
+    percent: house.demand.popularity[Int(product)] * 100.0,
+    craze_left: F64(house.demand.craze_left(product, house.now)) / F64(craze_ticks),
+    red: bytes.r.to_int_clamped(0, 255),
+    green: bytes.g.to_int_clamped(0, 255),
+    blue: bytes.b.to_int_clamped(0, 255),
+  }
+}
+
 // The items on shelves and in orders are counted separately, so the viewer can see that they add
 // up.
 pub data Report {
@@ -30,16 +56,19 @@ pub data Report {
   percent_sorted: Int = 0,
   on_shelves: Int = 0,
   in_orders: Int = 0,
+  products: List<ProductReport> = [],
 }
 
 pub fn Report.new(house: Warehouse, meter: Meter) -> Report {
   visits = house.trips.filter(trip => trip.orders_served > 0)
+  colors = palette.product_colors(house.demand.popularity)
   Report {
     orders_a_minute: meter.orders_a_minute(),
     orders_a_visit: F64(visits.sum(trip => trip.orders_served)) / F64(max(visits.size, 1)),
     percent_sorted: (house.districts.tidiness(house.parking) * 100.0).to_int_clamped(0, 100),
     on_shelves: house.errands.stock.slots.count(slot => slot is not :empty),
     in_orders: house.errands.stock.lines.count(line => line is :packed(_)),
+    products: Product.all.map(product => ProductReport(house, product, colors[Int(product)])),
   }
 }
 

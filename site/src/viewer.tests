@@ -94,3 +94,14 @@ pub fn is_close(seen: TestColor, expected: Rgb) -> Bool {
   bytes = expected.to_srgb() * 255
   (F32(seen.r) - bytes.r).abs() + (F32(seen.g) - bytes.g).abs() + (F32(seen.b) - bytes.b).abs() < 30
 }
+
+// Presses at the first point, and lets go at the last.
+pub fn drag(tab: BrowserTab, path: [Point]) {
+  for index, point in path {
+    (x, y) = pixel_of(tab, point)
+    tab.point_at(css("canvas"), x, y)
+    if index == 0 { tab.pointer_down() }
+  }
+
+  tab.pointer_up()
+}

@@ -4,7 +4,10 @@ import shading { Vec2 }
 import ./camera { Camera }
 import ./input { Input }
 import ./picture/scene
+import ./picture/shapes
+import ./picture/shelves
 import ./report { Meter, Report }
+import ./warehouse/catalog { Product }
 import ./warehouse/ticks { ticks_per_second }
 import ./warehouse/warehouse { Warehouse }
 
@@ -19,6 +22,7 @@ pub type World {
   ticks_passed: F64 = 0.0,
   meter: Meter = Meter(),
   camera: Camera = Camera(),
+  highlight: Product? = none,
 }
 
 pub fn World.new(seed: Int) -> World {
@@ -33,7 +37,25 @@ pub fn World.handle(edit self, input: Input) {
   match input {
     :gesture(motion) => @camera.follow(motion)
     :zoom(factor) => @camera.zoom_by(factor)
+    :tap(pixel) => if @product_under(@camera.point_under(pixel)) is some(product) {
+      @house.start_craze(product)
+    }
+    :toggle_craze(product) => if @house.is_craze(product) {
+      @house.end_craze(product)
+    } else {
+      @house.start_craze(product)
+    }
+    :highlight(product) => @highlight = product
   }
+}
+
+fn World.product_under(self, point: Vec2) -> Product? {
+  square = try shapes.square_under(point)
+  shelf = try @house.parking.tenants[square]
+
+  // A shelf that's on its way to a spot already counts as its tenant.
+  if @house.errands.of_robot.has(:put_away(shelf)) { return none }
+  @house.errands.stock.labels[shelves.slot_at(shelf, point - shapes.center_of(square))]
 }
 
 pub fn World.advance(edit self, seconds: F64) {
@@ -48,5 +70,10 @@ pub fn World.advance(edit self, seconds: F64) {
 pub fn World.report(self) -> Report { Report(@house, @meter) }
 
 pub fn World.draw(self, canvas: HTMLCanvasElement) {
-  scene.draw(canvas, @house, @camera.view(), @time, F32(@ticks_passed))
+  scene.draw(canvas, @house, scene.Shot {
+    camera: @camera.view(),
+    time: @time,
+    ticks_passed: F32(@ticks_passed),
+    highlight: @highlight,
+  })
 }

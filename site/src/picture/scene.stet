@@ -3,6 +3,7 @@ import browser
 import gpu
 import graphics { Frame }
 import shading { Camera2d, black, transparent }
+import ../warehouse/catalog { Product }
 import ../warehouse/warehouse { Warehouse }
 import ./desks
 import ./flights
@@ -11,18 +12,14 @@ import ./palette
 import ./robots
 import ./shelves
 
-// `time` is in ticks, and is less than one past the warehouse's own. `ticks_passed` is since the
-// last frame.
-pub fn draw(
-  canvas: HTMLCanvasElement,
-  house: Warehouse,
-  camera: Camera2d,
-  time: F64,
-  ticks_passed: F32,
-) {
+// How a frame is to be taken. `time` is in ticks, and is less than one past the warehouse's own.
+// `ticks_passed` is since the last frame. All but a `highlight` are dimmed, if there is one.
+pub data Shot { camera: Camera2d, time: F64, ticks_passed: F32, highlight: Product? }
+
+pub fn draw(canvas: HTMLCanvasElement, house: Warehouse, shot: Shot) {
   var frame = Frame.new(canvas)
-  pixel_size = camera.size.y / F32(frame.height)
-  colors = palette.product_colors(house.demand.popularity)
+  (time, pixel_size) = (shot.time, shot.camera.size.y / F32(frame.height))
+  colors = palette.highlighted(palette.product_colors(house.demand.popularity), shot.highlight)
   all_shelves = gpu.Buffer.of(shelves.all(house, colors, time))
   all_robots = gpu.Buffer.of(robots.all(house, time))
 
@@ -33,15 +30,15 @@ pub fn draw(
 
   trails = frame.render_to_persistent_texture(0, 750, 420, (edit pass, before) => {
     pass.camera = lit_area
-    robots.draw_trails(edit pass, before, all_robots, ticks_passed)
+    robots.draw_trails(edit pass, before, all_robots, shot.ticks_passed)
   })
 
   frame.render_to_screen(black, (edit pass) => {
-    pass.camera = camera
+    pass.camera = shot.camera
     floor.draw(edit pass, house.aisles, glow, trails, pixel_size)
     desks.draw(edit pass, house, colors, time, pixel_size)
     robots.draw(edit pass, all_robots, pixel_size)
-    shelves.draw(edit pass, all_shelves, house.errands.stock, colors, pixel_size)
+    shelves.draw(edit pass, all_shelves, house, colors, time, pixel_size)
     flights.draw(edit pass, house, colors, time, pixel_size)
   })
 }

@@ -7,6 +7,10 @@ pub fn center_of(square: Square) -> Vec2 {
   vec2(F32(grid.column(square)) + 0.5, F32(grid.row(square)) + 0.5)
 }
 
+pub fn square_under(point: Vec2) -> Square? {
+  grid.square_at(try point.x.floor().to_int(), try point.y.floor().to_int())
+}
+
 pub fn center_of_block(block: Block) -> Vec2 {
   center_of(grid.corner_of(block)) + vec2(F32(grid.pitch_across), F32(grid.pitch_down)) / 2
 }

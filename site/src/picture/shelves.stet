@@ -2,7 +2,9 @@
 import gpu
 import graphics { Fragment, RenderPass }
 import shading { Quad, Rgb, Rgba, Vec2, floor, fract, mix, random, rgb, smoothstep, vec2, white }
-import ../warehouse/catalog { first_slot, shelf_count, slot_count, slots_per_shelf }
+import ../warehouse/catalog {
+  Product, ShelfId, first_slot, shelf_count, slot_count, slots_per_shelf,
+}
 import ../warehouse/stock { Stock }
 import ../warehouse/warehouse { Warehouse }
 import ./motion
@@ -10,6 +12,8 @@ import ./shapes { box, cover, disc }
 
 const goods_across = 10
 const tray_color = rgb(0.012, 0.013, 0.022)
+const glint_color = rgb(1, 0.8, 0.4)
+const twinkle_ticks = 45.0
 
 // These are half widths. A shelf looks a little larger when it's lifted.
 const parked_size: F32 = 0.45
@@ -24,6 +28,16 @@ pub fn slot_offset(slot: Int) -> Vec2 {
   (on_tray / F32(goods_across) - 0.5) * (2 * lifted_size * tray_share)
 }
 
+// The slot that's nearest to a place on a parked shelf, which is measured from the shelf's middle.
+pub fn slot_at(shelf: ShelfId, offset: Vec2) -> Int {
+  on_tray = (offset / (parked_size * tray_share) + 1) * (F32(goods_across) / 2)
+  first_slot(shelf) + index_on_tray(on_tray)
+}
+
+fn index_on_tray(at: Vec2) -> Int {
+  at.y.to_int_clamped(0, goods_across - 1) * goods_across + at.x.to_int_clamped(0, goods_across - 1)
+}
+
 // `color` is that of the shelf as a whole, for the light that it sheds.
 pub data Shelf { first_slot: u32, center: Vec2, lift: F32, color: Rgb }
 
@@ -33,10 +47,17 @@ pub fn all(house: Warehouse, colors: [Rgb], time: F64) -> List<Shelf> {
     first_slot: u32(first_slot(shelf)),
     center: motion.shelf_center(house, shelf, time),
     lift: motion.shelf_lift(house, shelf, time),
-    color: colors[Int(house.errands.stock.labels[first_slot(shelf) + slots_per_shelf / 2])],
+    color: average_color(house.errands.stock, shelf, colors),
   })
 
   shelves.filter(shelf => shelf.lift == 0) + shelves.filter(shelf => shelf.lift > 0)
+}
+
+// A shelf has three runs of goods, and the middle one is about half of it.
+fn average_color(stock: Stock, shelf: ShelfId, colors: [Rgb]) -> Rgb {
+  labels = stock.labels[first_slot(shelf)..first_slot(shelf) + slots_per_shelf]
+  ends = colors[Int(labels[0])].mix(colors[Int(labels[slots_per_shelf - 1])], 0.5)
+  ends.mix(colors[Int(labels[slots_per_shelf / 2])], 0.5)
 }
 
 // The GPU is told of each slot in one byte, which is its product plus one of these.
@@ -61,14 +82,31 @@ fn pack_codes(stock: Stock) -> List<u32> {
 
 fn code_of(words: [u32], slot: Int) -> u32 { (words[slot >> 2] >> ((slot & 3) * 8)) & 255 }
 
+// How a product looks. Its goods twinkle during a craze, and `phase` runs from 0.0 to 1.0 over each
+// twinkle.
+data Paint { color: Rgb, twinkle: F32, phase: F32 }
+
+fn Paint.color_in(self, slot: Int) -> Rgb {
+  glint = smoothstep(0.16, 0, (fract(@phase + random(slot +% slot_count)) - 0.5).abs()) * @twinkle
+  @color * (0.6 + random(slot) * 0.55) + glint_color * glint
+}
+
 pub fn draw(
   edit pass: RenderPass,
   shelves: gpu.Buffer<Shelf>,
-  stock: Stock,
+  house: Warehouse,
   colors: [Rgb],
+  time: F64,
   pixel_size: F32,
 ) {
-  (codes, palette) = (gpu.Buffer.of(pack_codes(stock)), gpu.Buffer.of(colors))
+  codes = gpu.Buffer.of(pack_codes(house.errands.stock))
+  phase = F32(time % twinkle_ticks / twinkle_ticks)
+  palette = gpu.Buffer.of(Product.all.map(product => Paint {
+    color: colors[Int(product)],
+    twinkle: if house.is_craze(product) { 1 } else { 0 },
+    phase,
+  }))
+
   pass.draw_quads(
     shelves,
     :premultiplied,
@@ -77,7 +115,7 @@ pub fn draw(
   )
 }
 
-fn Shelf.color_at(self, pixel: Fragment, codes: [u32], palette: [Rgb], pixel_size: F32) -> Rgba {
+fn Shelf.color_at(self, pixel: Fragment, codes: [u32], palette: [Paint], pixel_size: F32) -> Rgba {
   (at, size) = (pixel.position_2d() - @center, mix(parked_size, lifted_size, @lift))
   edge = box(at, vec2(size, size), 0.06)
   shadow = smoothstep(0.2, -0.1, box(at - vec2(0.05, 0.08), vec2(size, size), 0.1)) * @lift * 0.8
@@ -85,8 +123,7 @@ fn Shelf.color_at(self, pixel: Fragment, codes: [u32], palette: [Rgb], pixel_siz
 
   tray_size = size * tray_share
   on_tray = (at / tray_size + 1) * (F32(goods_across) / 2)
-  column = on_tray.x.to_int_clamped(0, goods_across - 1)
-  slot = Int(@first_slot) + on_tray.y.to_int_clamped(0, goods_across - 1) * goods_across + column
+  slot = Int(@first_slot) + index_on_tray(on_tray)
   code = code_of(codes, slot)
   good = good_color(
     on_tray.map(fract) - 0.5,
@@ -102,9 +139,9 @@ fn Shelf.color_at(self, pixel: Fragment, codes: [u32], palette: [Rgb], pixel_siz
 }
 
 // Here lengths are in slots, from the middle of this one.
-fn good_color(at: Vec2, slot: Int, code: u32, color: Rgb, pixel_size: F32) -> Rgb {
+fn good_color(at: Vec2, slot: Int, code: u32, paint: Paint, pixel_size: F32) -> Rgb {
   if code < stocked_code { return tray_color }
-  tint = if code >= promised_code { white * 1.2 } else { color * (0.6 + random(slot) * 0.55) }
+  tint = if code >= promised_code { white * 1.2 } else { paint.color_in(slot) }
 
   // From far off the outlines would shimmer, so they fade to a flat patch.
   closeness = smoothstep(0.4, 0.15, pixel_size)

@@ -3,16 +3,19 @@ import random { Rng }
 import ./catalog { Product, product_count }
 import ./ticks { Tick, ticks_per_second }
 
-pub const craze_ticks = 90 * ticks_per_second
+pub const craze_ticks = 75 * ticks_per_second
+
+// After this long without a craze, word of mouth starts one.
+const quiet_ticks = 210 * ticks_per_second
 
 // The usual best seller is ordered this many times as often as the worst.
-const usual_spread = 10.0
+const usual_spread = 6.0
 
 // A craze adds this much to a product's share, where the usual shares add up to 1.0.
-const craze_boost = 0.5
+const craze_boost = 0.4
 
 // Popularity is an average over about this many of the latest items that were ordered.
-const memory = 2000.0
+const memory = 1400.0
 
 // The warehouse isn't told of a craze. It only sees `popularity`, which is each product's share of
 // the recent orders.
@@ -29,7 +32,15 @@ pub fn Demand.start_craze(edit self, product: Product, now: Tick) {
   @craze_ends[Int(product)] = now + craze_ticks
 }
 
-pub fn Demand.end_craze(edit self, product: Product) { @craze_ends[Int(product)] = 0 }
+pub fn Demand.end_craze(edit self, product: Product, now: Tick) {
+  @craze_ends[Int(product)] = min(@craze_ends[Int(product)], now)
+}
+
+// It picks a slow seller, since that has the farthest to come.
+pub fn Demand.spread_word(edit self, edit rng: Rng, now: Tick) {
+  if @craze_ends.any(end => now < end + quiet_ticks) { return }
+  @start_craze(Product.all[rng.between(product_count / 2, product_count - 1)], now)
+}
 
 pub fn Demand.craze_left(self, product: Product, now: Tick) -> Int {
   max(@craze_ends[Int(product)] - now, 0)
@@ -54,6 +65,16 @@ test "a craze makes the worst seller the most popular, and is forgotten after it
   expect demand.popularity.max() == demand.popularity[Int(Product.anchors)]
 
   for _ in 0..15_000 { _ = demand.choose(edit rng, craze_ticks) }
-  expect demand.popularity[Int(Product.anchors)] < 0.02
+  expect demand.popularity[Int(Product.anchors)] < 0.03
   expect (demand.popularity.sum() - 1.0).abs() < 0.001
+}
+
+test "word of mouth starts a craze only after a long quiet" {
+  var demand = Demand(), rng = random.new(1)
+  demand.start_craze(:coffee, 0)
+  demand.end_craze(:coffee, 100)
+  for (now, crazes) in [(99 + quiet_ticks, 0), (100 + quiet_ticks, 1), (101 + quiet_ticks, 1)] {
+    demand.spread_word(edit rng, now)
+    expect Product.all.count(product => demand.craze_left(product, now) > 0) == crazes
+  }
 }

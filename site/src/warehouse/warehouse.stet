@@ -1,7 +1,7 @@
 // The whole warehouse, and what happens in one tick of it. Nothing here knows of the screen.
 import random { Rng }
 import ./aisles { Aisles }
-import ./catalog { ShelfId, shelf_count }
+import ./catalog { Product, ShelfId, shelf_count }
 import ./demand { Demand }
 import ./desks { Cubby, Desk, DeskId, Side, desk_count }
 import ./dispatcher { Dispatcher }
@@ -69,6 +69,7 @@ pub fn Warehouse.tick(edit self) {
   }
 
   @orders.receive_returns(@errands.stock, @now)
+  @demand.spread_word(edit @rng, @now)
   if @now % ticks_per_second == 0 { @rank_shelves() }
   for desk in 0..desk_count { @tend_cubbies(desk) }
 
@@ -92,6 +93,14 @@ fn Warehouse.rank_shelves(edit self) {
   @shelf_popularity = districts.shelf_popularity(@errands.stock.labels, @demand.popularity)
   @districts.rank(@shelf_popularity)
 }
+
+// ## What the viewer can change
+
+pub fn Warehouse.start_craze(edit self, product: Product) { @demand.start_craze(product, @now) }
+
+pub fn Warehouse.end_craze(edit self, product: Product) { @demand.end_craze(product, @now) }
+
+pub fn Warehouse.is_craze(self, product: Product) -> Bool { @demand.craze_left(product, @now) > 0 }
 
 // ## The desks
 

@@ -39,3 +39,14 @@ test "no order is passed over for long, though the dispatcher favors the many" {
 
   expect waiting.is_empty()
 }
+
+test "a craze brings the worst seller in from the edges, and it moves out again afterward" {
+  var house = Warehouse(1)
+  run_for(edit house, 120)
+  expect steps_out(house, :anchors) >= 12
+  house.start_craze(:anchors)
+  run_audited(edit house, 75)
+  expect steps_out(house, :anchors) <= 6
+  run_for(edit house, 210)
+  expect steps_out(house, :anchors) >= 10
+}
