@@ -48,6 +48,7 @@ task play {
     graphics.resize_to_display(canvas)
     world.resize(vec2(F32(canvas.client_width), F32(canvas.client_height)))
     for input in controls.take_inputs() { world.handle(input) }
+    for notice in world.take_notices() { toasts.show(notice) }
     world.advance(seconds * controls.speed.factor)
     world.draw(canvas)
     if now >= next_report {

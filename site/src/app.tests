@@ -297,3 +297,24 @@ test "pointing at a product's button dims the others, and a tap on its shelf sta
   watch(tab, 1s)
   expect tab.is_visible("Suddenly everyone wants tents.") and is_warm(color_on(tab, coffee))
 }
+
+fn is_hazard_striped(tab: BrowserTab, block: grid.Block) -> Bool {
+  border = List.filled_by(8, k => color_on(tab, middle_of_block(block).plus(F64(k) * 0.1, -1.12)))
+  border.any(color => color.r > 220 and color.g > 190 and color.b < 90) and border.any(is_dark)
+}
+
+test "a dragged desk marks its new block, and stands there once that's cleared" {
+  set_time_limit(3m)
+  tab = open_warehouse()
+  viewer.drag(tab, [middle_of_block(60), middle_of_block(23)])
+  watch(tab, 200ms)
+  expect tab.is_visible("Another desk has that block.") and not is_hazard_striped(tab, 23)
+
+  viewer.drag(tab, [middle_of_block(60), middle_of_block(16)])
+  watch(tab, 200ms)
+  expect is_hazard_striped(tab, 16) and has_desk(tab, 60) and not has_desk(tab, 16)
+
+  tab.click("Fast")
+  watch(tab, 5s)
+  expect has_desk(tab, 16) and not has_desk(tab, 60) and not is_hazard_striped(tab, 16)
+}

@@ -24,16 +24,30 @@ pub fn take_inputs() -> List<Input> { replace(edit @inputs, []) }
 
 fn pixel_of(event: PointerEvent) -> Vec2 { vec2(F32(event.x), F32(event.y)) }
 
+// A second finger, or another button of the mouse, only moves the camera.
+fn press(event: PointerEvent) {
+  @pointers.press(event)
+  send(if @pointers.count() == 1 and event.button == 0 { :press(pixel_of(event)) } else { :cancel })
+}
+
+fn lift(event: PointerEvent) {
+  is_tap = @pointers.lift(event) and event.button == 0
+  send(if is_tap { :tap(pixel_of(event)) } else { :release })
+}
+
 pub view Canvas(on.ready: HTMLCanvasElement) {
   <canvas
     role="img"
     aria-label="A warehouse from above, where robots carry shelves of colored goods to five packing desks."
     tabindex="0"
     on.mount={on.ready(element)}
-    on.pointerdown={@pointers.press(event)}
+    on.pointerdown={press(event)}
     on.pointermove={if @pointers.move(event) is some(motion) { send(:gesture(motion)) }}
-    on.pointerup={if @pointers.lift(event) { send(:tap(pixel_of(event))) }}
-    on.pointercancel={@pointers.cancel(event)}
+    on.pointerup={lift(event)}
+    on.pointercancel={
+      @pointers.cancel(event)
+      send(:cancel)
+    }
     on.wheel.prevent={send(:gesture(gestures.wheel(event, always_zooms: true)))}
   ></canvas>
 }

@@ -7,6 +7,9 @@ import ./warehouse/catalog { Product }
 pub type Input =
   | gesture(Motion)
   | zoom(F32)
+  | press(Vec2)
+  | release
+  | cancel
   | tap(Vec2)
   | toggle_craze(Product)
   | highlight(Product?)

@@ -1,18 +1,24 @@
 // The warehouse as the viewer meets it, with a clock and a camera.
 import browser
-import shading { Vec2 }
+import shading { Vec2, vec2 }
+import extra/gestures { Motion }
 import ./camera { Camera }
 import ./input { Input }
 import ./picture/scene
 import ./picture/shapes
 import ./picture/shelves
+import ./picture/sites { Grip }
 import ./report { Meter, Report }
 import ./warehouse/catalog { Product }
+import ./warehouse/grid
 import ./warehouse/ticks { ticks_per_second }
 import ./warehouse/warehouse { Warehouse }
 
 // The viewer arrives this far into the shift, when the robots are already out in the aisles.
 const head_start_seconds = 3.0
+
+// What a drag will do. With an empty hand, it pans.
+type Hand = empty | holding(Grip)
 
 // `time` is in ticks, and runs up to one ahead of the warehouse's. `ticks_passed` is how far the
 // latest frame moved it.
@@ -23,6 +29,8 @@ pub type World {
   meter: Meter = Meter(),
   camera: Camera = Camera(),
   highlight: Product? = none,
+  hand: Hand = :empty,
+  notices: List<Text> = [],
 }
 
 pub fn World.new(seed: Int) -> World {
@@ -35,11 +43,12 @@ pub fn World.resize(edit self, window: Vec2) { @camera.resize(window) }
 
 pub fn World.handle(edit self, input: Input) {
   match input {
-    :gesture(motion) => @camera.follow(motion)
+    :press(pixel) => @hand = @grasp(@camera.point_under(pixel))
+    :gesture(motion) => @follow(motion)
+    :release => @let_go()
+    :cancel => @hand = :empty
     :zoom(factor) => @camera.zoom_by(factor)
-    :tap(pixel) => if @product_under(@camera.point_under(pixel)) is some(product) {
-      @house.start_craze(product)
-    }
+    :tap(pixel) => @tap(@camera.point_under(pixel))
     :toggle_craze(product) => if @house.is_craze(product) {
       @house.end_craze(product)
     } else {
@@ -48,6 +57,39 @@ pub fn World.handle(edit self, input: Input) {
     :highlight(product) => @highlight = product
   }
 }
+
+fn World.grasp(self, point: Vec2) -> Hand {
+  block = grid.block_of(shapes.square_under(point) else return :empty)
+  desk = @house.desks.find_where(desk => desk.block == block) else return :empty
+  :holding(Grip { desk, block })
+}
+
+fn World.follow(edit self, motion: Motion) {
+  point = @camera.point_under(vec2(F32(motion.x), F32(motion.y)))
+  match edit @hand {
+    :holding(grip) if motion.pointer_count == 1 =>
+      grip.block = grid.block_of(shapes.square_nearest(point))
+    else => @camera.follow(motion)
+  }
+}
+
+fn World.let_go(edit self) {
+  if @hand is :holding(grip) and not @house.move_desk(grip.desk, grip.block) {
+    @notices.push("Another desk has that block.")
+  }
+
+  @hand = :empty
+}
+
+fn World.tap(edit self, point: Vec2) {
+  match replace(edit @hand, :empty) {
+    :empty => if @product_under(point) is some(product) { @house.start_craze(product) }
+    :holding(_) => @notices.push("Drag a desk to move it.")
+  }
+}
+
+// What the viewer should be told, since this was last called.
+pub fn World.take_notices(edit self) -> List<Text> { @notices.take() }
 
 fn World.product_under(self, point: Vec2) -> Product? {
   square = try shapes.square_under(point)
@@ -75,5 +117,6 @@ pub fn World.draw(self, canvas: HTMLCanvasElement) {
     time: @time,
     ticks_passed: F32(@ticks_passed),
     highlight: @highlight,
+    grip: if @hand is :holding(grip) { grip } else { none },
   })
 }

@@ -5,7 +5,7 @@ import shading { Camera2d, Rgb, Vec2, floor, noise, rgb, smoothstep, vec2 }
 import ../warehouse/aisles { Aisles }
 import ../warehouse/grid
 import ./motion { toward }
-import ./shapes { box, chevron, cover, facing }
+import ./shapes { box, chevron, cover, facing, square_nearest }
 
 pub const size = vec2(F32(grid.width), F32(grid.height))
 
@@ -38,9 +38,7 @@ pub fn draw(
     at = pixel.position_2d()
     uv = (at - lit_area.top_left) / lit_area.size
     (light, trail) = (glow.sample(uv).rgb(), trails.sample(uv).r)
-    tile = tiles.items()[
-      at.y.to_int_clamped(0, grid.height - 1) * grid.width + at.x.to_int_clamped(0, grid.width - 1)
-    ]
+    tile = tiles.items()[square_nearest(at)]
     concrete = (concrete_color + light * 0.038) * (0.88 + noise(at * 2.3) * 0.24)
     inside = concrete * (1 + tile.marking(at - at.map(floor) - 0.5, pixel_size))
       + (light * 0.6 + trail_color) * trail * trail

@@ -11,10 +11,17 @@ import ./floor { lit_area }
 import ./palette
 import ./robots
 import ./shelves
+import ./sites
 
 // How a frame is to be taken. `time` is in ticks, and is less than one past the warehouse's own.
 // `ticks_passed` is since the last frame. All but a `highlight` are dimmed, if there is one.
-pub data Shot { camera: Camera2d, time: F64, ticks_passed: F32, highlight: Product? }
+pub data Shot {
+  camera: Camera2d,
+  time: F64,
+  ticks_passed: F32,
+  highlight: Product?,
+  grip: sites.Grip?,
+}
 
 pub fn draw(canvas: HTMLCanvasElement, house: Warehouse, shot: Shot) {
   var frame = Frame.new(canvas)
@@ -39,6 +46,7 @@ pub fn draw(canvas: HTMLCanvasElement, house: Warehouse, shot: Shot) {
     desks.draw(edit pass, house, colors, time, pixel_size)
     robots.draw(edit pass, all_robots, pixel_size)
     shelves.draw(edit pass, all_shelves, house, colors, time, pixel_size)
+    sites.draw(edit pass, house, shot.grip, time, pixel_size)
     flights.draw(edit pass, house, colors, time, pixel_size)
   })
 }

@@ -11,6 +11,11 @@ pub fn square_under(point: Vec2) -> Square? {
   grid.square_at(try point.x.floor().to_int(), try point.y.floor().to_int())
 }
 
+pub fn square_nearest(point: Vec2) -> Square {
+  point.y.to_int_clamped(0, grid.height - 1) * grid.width
+    + point.x.to_int_clamped(0, grid.width - 1)
+}
+
 pub fn center_of_block(block: Block) -> Vec2 {
   center_of(grid.corner_of(block)) + vec2(F32(grid.pitch_across), F32(grid.pitch_down)) / 2
 }

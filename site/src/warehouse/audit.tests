@@ -16,6 +16,7 @@ pub fn run_audited(edit house: Warehouse, seconds: Int) {
     (positions, errands, homes) =
       (copy house.fleet.traffic.positions, copy house.errands.of_robot, copy house.parking.homes)
     house.tick()
+    check_desks(house)
     for robot, position in house.fleet.traffic.positions {
       if position.is_moving() and position != positions[robot] { check_step(house, position) }
       match (errands[robot], house.errands.of_robot[robot]) {
@@ -31,6 +32,15 @@ pub fn run_audited(edit house: Warehouse, seconds: Int) {
   }
 
   check_items(house)
+}
+
+fn check_desks(house: Warehouse) {
+  for desk in house.desks {
+    expect house.desks.count(other => other.block == desk.block) == 1
+    for spot in grid.spots_in(desk.block) {
+      expect house.parking.tenants[spot] is none and house.fleet.traffic.robot_on(spot) is none
+    }
+  }
 }
 
 fn check_step(house: Warehouse, position: traffic.Position) {

@@ -78,6 +78,13 @@ pub fn corner_of(block: Block) -> Square {
   block / blocks_across * pitch_down * width + block % blocks_across * pitch_across
 }
 
+pub fn spots_in(block: Block) -> List<Square> {
+  first = corner_of(block) + width + 1
+  List.filled_by(block_width * block_depth, k => first + k / block_width * width + k % block_width)
+}
+
+expect spots_in(13) == all_spots().filter(spot => block_of(spot) == 13)
+
 test "no step leads off one edge and onto the other" {
   expect neighbor(width - 1, :east) is none and neighbor(width, :west) is none
   expect neighbor(3, :north) is none and neighbor(square_count - 1, :south) is none

@@ -9,7 +9,7 @@ import ./districts { Districts }
 import ./errands { Errands }
 import ./events { Event, Happening, remembered_ticks }
 import ./fleet { Fleet }
-import ./grid { Square }
+import ./grid { Block, Square }
 import ./orders { Orders }
 import ./parking { Parking }
 import ./stock
@@ -71,7 +71,10 @@ pub fn Warehouse.tick(edit self) {
   @orders.receive_returns(@errands.stock, @now)
   @demand.spread_word(edit @rng, @now)
   if @now % ticks_per_second == 0 { @rank_shelves() }
-  for desk in 0..desk_count { @tend_cubbies(desk) }
+  for desk in 0..desk_count {
+    @tend_cubbies(desk)
+    @move_if_clear(desk)
+  }
 
   // The desks take turns, so that none gets all the robots when they're scarce.
   @dispatch(@now % desk_count)
@@ -102,7 +105,42 @@ pub fn Warehouse.end_craze(edit self, product: Product) { @demand.end_craze(prod
 
 pub fn Warehouse.is_craze(self, product: Product) -> Bool { @demand.craze_left(product, @now) > 0 }
 
+pub fn Warehouse.can_move_desk(self, desk: DeskId, block: Block) -> Bool {
+  @desks[desk].claims(block) or not @desks.any(other => other.claims(block))
+}
+
+// Has a block cleared for a desk. Asking for the block that it's on calls off its move.
+pub fn Warehouse.move_desk(edit self, desk: DeskId, block: Block) -> Bool {
+  if not @can_move_desk(desk, block) { return false }
+  @desks[desk].next_block = if block == @desks[desk].block { none } else { block }
+  @districts = Districts(@desks, @shelf_popularity)
+
+  // A robot that was about to park there has to go elsewhere.
+  for robot in 0..robot_count {
+    :put_away(shelf) = @errands.of_robot[robot] else continue
+    if @parking.homes[shelf] is some(spot) and @districts.is_closed(spot) {
+      @parking.release(shelf)
+      @find_home(robot, shelf)
+    }
+  }
+
+  true
+}
+
 // ## The desks
+
+// The shelves in the way only leave as orders need them, so a move takes a few seconds.
+fn Warehouse.move_if_clear(edit self, desk: DeskId) {
+  block = @desks[desk].next_block else return
+  if grid.spots_in(block).any(
+    spot => @parking.tenants[spot] is not none or @fleet.traffic.robot_on(spot) is not none
+  ) {
+    return
+  }
+
+  (@desks[desk].block, @desks[desk].next_block) = (block, none)
+  @districts = Districts(@desks, @shelf_popularity)
+}
 
 // Ships the orders that have been wrapped. Customers are always waiting, so an empty cubbyhole gets
 // a new order at once.

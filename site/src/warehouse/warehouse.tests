@@ -50,3 +50,29 @@ test "a craze brings the worst seller in from the edges, and it moves out again 
   run_for(edit house, 210)
   expect steps_out(house, :anchors) >= 10
 }
+
+test "a desk moves once robots have cleared its new block, and the warm district follows it" {
+  var house = Warehouse(1)
+  run_for(edit house, 120)
+  expect house.move_desk(2, 5)
+  run_audited(edit house, 1)
+  expect house.desks[2].block == 60
+  run_audited(edit house, 29)
+  expect house.desks[2].block == 5 and house.desks[2].next_block is none
+
+  run_for(edit house, 50)
+  popularity_in = [16, 60].map(block => {
+    shelves = grid.spots_in(block).filter_map(spot => house.parking.tenants[spot])
+    shelves.sum(shelf => house.shelf_popularity[shelf]) / F64(shelves.size)
+  })
+
+  expect popularity_in[0] > 0.07 and popularity_in[1] < 0.05
+}
+
+test "a desk can't take another's block, or the one that it's moving to, and a move can be called off" {
+  var house = Warehouse(1)
+  expect house.move_desk(0, 0)
+  expect not house.move_desk(1, 0) and not house.move_desk(1, house.desks[0].block)
+  expect house.move_desk(0, house.desks[0].block) and house.desks[0].next_block is none
+  expect house.move_desk(1, 0)
+}
