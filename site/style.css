@@ -16,6 +16,9 @@ hgroup p { margin: 0; color: var(--muted-foreground); }
 
 .stage { position: relative; flex: 1; min-height: 0; }
 canvas { position: absolute; inset: 0; width: 100%; height: 100%; touch-action: none; outline: none; }
+canvas.move { cursor: grab; }
+canvas.move:active { cursor: grabbing; }
+canvas.paint { cursor: crosshair; }
 .no-gpu { position: absolute; inset: 40% 0 auto; text-align: center; }
 
 .products { display: flex; align-items: center; gap: 2px; min-width: 0; overflow-x: auto; }

@@ -84,6 +84,7 @@ view Page() {
       if @has_gpu == false { <p class="no-gpu">"This page needs WebGPU."</p> }
     </div>
     <footer>
+      <div class="row"><controls.ToolButtons has_paint={@report.has_paint}/></div>
       <Products reports={@report.products}/>
       <controls.SpeedButtons/>
     </footer>

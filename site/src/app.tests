@@ -318,3 +318,36 @@ test "a dragged desk marks its new block, and stands there once that's cleared" 
   watch(tab, 5s)
   expect has_desk(tab, 16) and not has_desk(tab, 60) and not is_hazard_striped(tab, 16)
 }
+
+// How many of a dozen points along the side of this row's aisle are green, from x = 13 to 24.
+fn count_painted(tab: BrowserTab, row: F64) -> Int {
+  List
+    .filled_by(12, k => color_on(tab, Point { x: F64(13 + k), y: row + 0.75 }))
+    .count(color => Int(color.g) > Int(max(color.r, color.b)) + 20 and color.g > 85)
+}
+
+test "a stroke paints the aisle under it, until the paint is cleared" {
+  set_time_limit(3m)
+  tab = open_warehouse()
+  expect tab.is_disabled("Clear the paint")
+  tab.click("Paint aisles")
+  viewer.drag(tab, [Point { x: 24.0, y: 12.5 }, Point { x: 12.0, y: 12.5 }])
+  watch(tab, 1s)
+  expect count_painted(tab, 12.0) >= 8 and count_painted(tab, 15.0) == 0
+
+  tab.click("Clear the paint")
+  watch(tab, 200ms)
+  expect count_painted(tab, 12.0) == 0
+}
+
+test "two strokes into one corner are refused, with the reason" {
+  set_time_limit(3m)
+  tab = open_warehouse()
+  tab.click("Paint aisles")
+  viewer.drag(tab, [Point { x: 6.5, y: 0.5 }, Point { x: 0.5, y: 0.5 }])
+  wait(200ms)
+  expect not tab.is_visible("That would make a dead end.")
+  viewer.drag(tab, [Point { x: 0.5, y: 3.5 }, Point { x: 0.5, y: 0.5 }])
+  wait(200ms)
+  expect tab.is_visible("That would make a dead end.")
+}

@@ -4,7 +4,7 @@ import icons { Icon }
 import shading { Vec2, vec2 }
 import extra/gestures
 import extra/zoomable/buttons
-import ./input { Input }
+import ./input { Input, Tool }
 
 pub table Speed | label: Str | factor: F64 | icon: icons.Drawing {
   paused        | "Pause"    | 0.0         | icons.pause
@@ -14,6 +14,7 @@ pub table Speed | label: Str | factor: F64 | icon: icons.Drawing {
 }
 
 pub var speed = Speed.normal
+pub var tool = Tool.move
 
 var inputs: List<Input> = []
 var pointers = gestures.Pointers.new()
@@ -27,7 +28,13 @@ fn pixel_of(event: PointerEvent) -> Vec2 { vec2(F32(event.x), F32(event.y)) }
 // A second finger, or another button of the mouse, only moves the camera.
 fn press(event: PointerEvent) {
   @pointers.press(event)
-  send(if @pointers.count() == 1 and event.button == 0 { :press(pixel_of(event)) } else { :cancel })
+  send(
+    if @pointers.count() == 1 and event.button == 0 {
+      :press(pixel_of(event), @tool)
+    } else {
+      :cancel
+    }
+  )
 }
 
 fn lift(event: PointerEvent) {
@@ -40,6 +47,7 @@ pub view Canvas(on.ready: HTMLCanvasElement) {
     role="img"
     aria-label="A warehouse from above, where robots carry shelves of colored goods to five packing desks."
     tabindex="0"
+    class={@tool.name}
     on.mount={on.ready(element)}
     on.pointerdown={press(event)}
     on.pointermove={if @pointers.move(event) is some(motion) { send(:gesture(motion)) }}
@@ -50,6 +58,34 @@ pub view Canvas(on.ready: HTMLCanvasElement) {
     }
     on.wheel.prevent={send(:gesture(gestures.wheel(event, always_zooms: true)))}
   ></canvas>
+}
+
+pub view ToolButtons(has_paint: Bool) {
+  <div class="segmented" role="group" aria-label="Tool">
+    <button
+      aria-pressed={@tool == :move}
+      data-tip="Drag a desk to move it, or the floor to look around"
+      on.click={@tool = :move}
+    >
+      <Icon name={icons.hand}/>"Move desks"
+    </button>
+    <button
+      aria-pressed={@tool == :paint}
+      data-tip="Draw a one-way express lane"
+      on.click={@tool = :paint}
+    >
+      <Icon name={icons.paint_roller}/>"Paint aisles"
+    </button>
+  </div>
+  <button
+    class="ghost icon"
+    aria-label="Clear the paint"
+    data-tip="Clear the paint"
+    disabled={not has_paint}
+    on.click={send(:clear_paint)}
+  >
+    <Icon name={icons.eraser}/>
+  </button>
 }
 
 pub view SpeedButtons() {

@@ -3,13 +3,16 @@ import shading { Vec2 }
 import extra/gestures { Motion }
 import ./warehouse/catalog { Product }
 
+pub type Tool = move | paint
+
 // A Vec2 here is a place on the canvas, in CSS pixels.
 pub type Input =
   | gesture(Motion)
   | zoom(F32)
-  | press(Vec2)
+  | press(Vec2, Tool)
   | release
   | cancel
   | tap(Vec2)
+  | clear_paint
   | toggle_craze(Product)
   | highlight(Product?)

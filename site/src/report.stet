@@ -56,6 +56,7 @@ pub data Report {
   percent_sorted: Int = 0,
   on_shelves: Int = 0,
   in_orders: Int = 0,
+  has_paint: Bool = false,
   products: List<ProductReport> = [],
 }
 
@@ -68,6 +69,7 @@ pub fn Report.new(house: Warehouse, meter: Meter) -> Report {
     percent_sorted: (house.districts.tidiness(house.parking) * 100.0).to_int_clamped(0, 100),
     on_shelves: house.errands.stock.slots.count(slot => slot is not :empty),
     in_orders: house.errands.stock.lines.count(line => line is :packed(_)),
+    has_paint: not house.aisles.painted_lanes().is_empty(),
     products: Product.all.map(product => ProductReport(house, product, colors[Int(product)])),
   }
 }

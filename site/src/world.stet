@@ -2,6 +2,7 @@
 import browser
 import shading { Vec2, vec2 }
 import extra/gestures { Motion }
+import ./brush { Brush }
 import ./camera { Camera }
 import ./input { Input }
 import ./picture/scene
@@ -18,7 +19,7 @@ import ./warehouse/warehouse { Warehouse }
 const head_start_seconds = 3.0
 
 // What a drag will do. With an empty hand, it pans.
-type Hand = empty | holding(Grip)
+type Hand = empty | holding(Grip) | painting(Brush)
 
 // `time` is in ticks, and runs up to one ahead of the warehouse's. `ticks_passed` is how far the
 // latest frame moved it.
@@ -43,12 +44,14 @@ pub fn World.resize(edit self, window: Vec2) { @camera.resize(window) }
 
 pub fn World.handle(edit self, input: Input) {
   match input {
-    :press(pixel) => @hand = @grasp(@camera.point_under(pixel))
+    :press(pixel, :move) => @hand = @grasp(@camera.point_under(pixel))
+    :press(pixel, :paint) => @hand = :painting(Brush(@camera.point_under(pixel)))
     :gesture(motion) => @follow(motion)
     :release => @let_go()
     :cancel => @hand = :empty
     :zoom(factor) => @camera.zoom_by(factor)
     :tap(pixel) => @tap(@camera.point_under(pixel))
+    :clear_paint => @house.clear_paint()
     :toggle_craze(product) => if @house.is_craze(product) {
       @house.end_craze(product)
     } else {
@@ -69,6 +72,9 @@ fn World.follow(edit self, motion: Motion) {
   match edit @hand {
     :holding(grip) if motion.pointer_count == 1 =>
       grip.block = grid.block_of(shapes.square_nearest(point))
+    :painting(brush) if motion.pointer_count == 1 => for lane in brush.drag_to(point) {
+      if not @house.paint(lane) { @notices.push_unique("That would make a dead end.") }
+    }
     else => @camera.follow(motion)
   }
 }
@@ -85,6 +91,7 @@ fn World.tap(edit self, point: Vec2) {
   match replace(edit @hand, :empty) {
     :empty => if @product_under(point) is some(product) { @house.start_craze(product) }
     :holding(_) => @notices.push("Drag a desk to move it.")
+    :painting(_) => @notices.push("Drag along an aisle, the way that robots should go.")
   }
 }
 

@@ -8,6 +8,7 @@ import ../warehouse/warehouse { Warehouse }
 import ./desks
 import ./flights
 import ./floor { lit_area }
+import ./paint
 import ./palette
 import ./robots
 import ./shelves
@@ -43,6 +44,7 @@ pub fn draw(canvas: HTMLCanvasElement, house: Warehouse, shot: Shot) {
   frame.render_to_screen(black, (edit pass) => {
     pass.camera = shot.camera
     floor.draw(edit pass, house.aisles, glow, trails, pixel_size)
+    paint.draw(edit pass, house.aisles, time, pixel_size)
     desks.draw(edit pass, house, colors, time, pixel_size)
     robots.draw(edit pass, all_robots, pixel_size)
     shelves.draw(edit pass, all_shelves, house, colors, time, pixel_size)

@@ -79,6 +79,19 @@ pub fn Aisles.paint(edit self, lane: Lane) -> Bool {
   true
 }
 
+pub fn Aisles.painted_lanes(self) -> List<Lane> {
+  var lanes = List<Lane>()
+  for start in 0..square_count {
+    if not grid.is_crossing(start) { continue }
+    for direction in Direction.all {
+      lane = Lane { start, direction }
+      if @arrow_along(lane)?.is_painted == true { lanes.push(lane) }
+    }
+  }
+
+  lanes
+}
+
 fn Aisles.mark(edit self, lane: Lane, arrow: Arrow) {
   for steps in 1..lane.length() {
     square = lane.square(steps) else panic("a lane that has an end is on the floor")

@@ -1,6 +1,6 @@
 // The whole warehouse, and what happens in one tick of it. Nothing here knows of the screen.
 import random { Rng }
-import ./aisles { Aisles }
+import ./aisles { Aisles, Lane }
 import ./catalog { Product, ShelfId, shelf_count }
 import ./demand { Demand }
 import ./desks { Cubby, Desk, DeskId, Side, desk_count }
@@ -104,6 +104,17 @@ pub fn Warehouse.start_craze(edit self, product: Product) { @demand.start_craze(
 pub fn Warehouse.end_craze(edit self, product: Product) { @demand.end_craze(product, @now) }
 
 pub fn Warehouse.is_craze(self, product: Product) -> Bool { @demand.craze_left(product, @now) > 0 }
+
+// Returns false if the lane can't run that way without undoing other paint.
+pub fn Warehouse.paint(edit self, lane: Lane) -> Bool {
+  @fleet.forget_routes()
+  @aisles.paint(lane)
+}
+
+pub fn Warehouse.clear_paint(edit self) {
+  @fleet.forget_routes()
+  @aisles = Aisles()
+}
 
 pub fn Warehouse.can_move_desk(self, desk: DeskId, block: Block) -> Bool {
   @desks[desk].claims(block) or not @desks.any(other => other.claims(block))

@@ -76,3 +76,61 @@ test "a desk can't take another's block, or the one that it's moving to, and a m
   expect house.move_desk(0, house.desks[0].block) and house.desks[0].next_block is none
   expect house.move_desk(1, 0)
 }
+
+// Paints `strokes` lanes at random, over the whole floor.
+fn scribble(edit house: Warehouse, edit rng: Rng, strokes: Int) {
+  for _ in 0..strokes {
+    start = grid.corner_of(rng.below(grid.block_count))
+    _ = house.paint(Lane { start, direction: grid.Direction.all[rng.below(4)] })
+  }
+}
+
+test "painting every aisle the way that it already runs speeds up the shipping" {
+  var plain = Warehouse(1), painted = Warehouse(1)
+  for start in 0..grid.square_count {
+    for direction in grid.Direction.all {
+      if grid.is_crossing(start) and plain.aisles.step(start, direction) is not none {
+        expect painted.paint(Lane { start, direction })
+      }
+    }
+  }
+
+  run_for(edit plain, 60)
+  run_for(edit painted, 60)
+  expect painted.orders.shipped_count > plain.orders.shipped_count * 5 / 4
+}
+
+test "whatever the viewer does, the audit passes and every desk goes on shipping" {
+  set_time_limit(5m)
+  seed = each(0..12)
+  var house = Warehouse(seed), rng = random.new(seed)
+  for _ in 0..12 {
+    match rng.below(4) {
+      0 => house.start_craze(Product.all[rng.below(catalog.product_count)])
+      1 => scribble(edit house, edit rng, 120)
+      // Half the time the desks are crowded into the top left corner.
+      else => _ = house.move_desk(
+        rng.below(desk_count),
+        if seed % 2 == 0 {
+          rng.below(grid.block_count)
+        } else {
+          rng.below(3) * grid.blocks_across + rng.below(2)
+        },
+      )
+    }
+
+    run_audited(edit house, rng.between(1, 6))
+  }
+
+  run_for(edit house, 90)
+  expect house.desks.all(desk => desk.next_block is none)
+  var shipped_from = Set<grid.Block>()
+  for _ in 0..30 {
+    run_audited(edit house, 2)
+    for event in house.events {
+      if event.what is :shipped(_) { shipped_from.add(event.block) }
+    }
+  }
+
+  expect shipped_from.size == desk_count
+}

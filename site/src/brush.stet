@@ -1,0 +1,53 @@
+// Turns a freehand stroke into the lanes that it passes along.
+import shading { Vec2, vec2 }
+import ./picture/shapes { center_of, square_nearest }
+import ./warehouse/aisles { Lane }
+import ./warehouse/grid { Direction, Square }
+
+const pitch = vec2(F32(grid.pitch_across), F32(grid.pitch_down))
+
+// The brush moves on when the pointer is this much of the way to the next crossing. It's over a
+// half, so that a stroke down the middle of a block doesn't flit between the aisles on either side.
+const tipping_point: F32 = 0.65
+
+pub type Brush { crossing: Square }
+
+pub fn Brush.new(point: Vec2) -> Brush {
+  on_floor = center_of(square_nearest(point)) - 0.5
+  Brush { crossing: square_nearest((on_floor / pitch).map(shading.round) * pitch + 0.5) }
+}
+
+pub fn Brush.drag_to(edit self, point: Vec2) -> List<Lane> {
+  var lanes = List<Lane>()
+  while @direction_to(point) is some(direction) {
+    lane = Lane { start: @crossing, direction }
+    @crossing = lane.end() else panic("the brush only heads for points on the floor")
+    lanes.push(lane)
+  }
+
+  lanes
+}
+
+fn Brush.direction_to(self, point: Vec2) -> Direction? {
+  gap = (center_of(square_nearest(point)) - center_of(@crossing)) / pitch
+  if gap.max_abs_component() < tipping_point { return none }
+  if gap.x.abs() >= gap.y.abs() {
+    return if gap.x > 0 { :east } else { :west }
+  }
+
+  if gap.y > 0 { :south } else { :north }
+}
+
+test "a wobbly stroke paints one straight aisle, and stops at the wall" {
+  var brush = Brush(vec2(13, 7))
+  lanes = [vec2(17, 7.9), vec2(22, 5.2), vec2(500, 6)].flat_map(point => brush.drag_to(point))
+  expect lanes.size == 9
+    and lanes.all(lane => lane.direction == :east and grid.row(lane.start) == 6)
+  expect grid.column(lanes[0].start) == 12
+}
+
+test "a stroke can turn a corner" {
+  var brush = Brush(vec2(-3, -3))
+  expect brush.drag_to(vec2(0.5, 3.5)) == [Lane { start: 0, direction: :south }]
+  expect brush.drag_to(vec2(6, 3)) == [Lane { start: 3 * grid.width, direction: :east }]
+}
