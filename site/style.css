@@ -20,6 +20,7 @@ canvas.move { cursor: grab; }
 canvas.move:active { cursor: grabbing; }
 canvas.paint { cursor: crosshair; }
 .no-gpu { position: absolute; inset: 40% 0 auto; text-align: center; }
+.caption { position: absolute; inset: 14px 14px auto; width: fit-content; margin: 0 auto; padding: 8px 16px; border-radius: 18px; background: #0a0d15e0; font-size: 1.05rem; text-align: center; pointer-events: none; }
 
 .products { display: flex; align-items: center; gap: 2px; min-width: 0; overflow-x: auto; }
 .products > span { margin-inline-end: 8px; white-space: nowrap; }

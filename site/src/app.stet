@@ -49,7 +49,7 @@ task play {
     world.resize(vec2(F32(canvas.client_width), F32(canvas.client_height)))
     for input in controls.take_inputs() { world.handle(input) }
     for notice in world.take_notices() { toasts.show(notice) }
-    world.advance(seconds * controls.speed.factor)
+    world.advance(seconds, controls.speed.factor)
     world.draw(canvas)
     if now >= next_report {
       show(world.report())
@@ -80,13 +80,17 @@ view Page() {
     </header>
     <div class="stage">
       <controls.Canvas on.ready={@screen = value}/>
-      <controls.ZoomButtons/>
+      <controls.ZoomButtons can_zoom_in={@report.can_zoom_in} can_zoom_out={@report.can_zoom_out}/>
+      if @report.ride is some(caption) { <p class="caption" role="status">{caption}</p> }
       if @has_gpu == false { <p class="no-gpu">"This page needs WebGPU."</p> }
     </div>
     <footer>
       <div class="row"><controls.ToolButtons has_paint={@report.has_paint}/></div>
       <Products reports={@report.products}/>
-      <controls.SpeedButtons/>
+      <div class="row">
+        <controls.RideButton is_riding={@report.ride is not none}/>
+        <controls.SpeedButtons/>
+      </div>
     </footer>
     <toasts.ToastList/>
     <Tooltips/>

@@ -12,6 +12,7 @@ import ./warehouse/events { Event }
 import ./warehouse/grid { Square }
 import ./warehouse/warehouse { Warehouse }
 import ./picture/palette
+import ./ride
 
 with test_tabs
 
@@ -350,4 +351,30 @@ test "two strokes into one corner are refused, with the reason" {
   viewer.drag(tab, [Point { x: 0.5, y: 3.5 }, Point { x: 0.5, y: 0.5 }])
   wait(200ms)
   expect tab.is_visible("That would make a dead end.")
+}
+
+test "a ride centers on a robot, rings it and says what it's doing, until the viewer leaves" {
+  set_time_limit(3m)
+  (tab, house) = (open_warehouse(), twin())
+  robot = ride.choose_robot(house, 17 * grid.width + 33) else panic("many are fetching")
+  tab.click("Pause")
+  tab.click("Ride along")
+  watch(tab, 4s)
+  expect tab.texts(css(".caption")) == [ride.describe(house, robot)]
+
+  // The canvas is twelve squares high by now.
+  box = tab.bounding_box(css("canvas"))
+  for (x, y) in [(0.566, 0.566), (-0.566, 0.566), (0.566, -0.566), (-0.566, -0.566)] {
+    expect is_pale(
+      tab.color_at(
+        css("canvas"),
+        box.width / 2.0 + x * box.height / 12.0,
+        box.height * (0.5 + y / 12.0),
+      )
+    )
+  }
+
+  tab.click("Ride along")
+  watch(tab, 1s)
+  expect tab.count(css(".caption")) == 0 and has_desk(tab, 60)
 }

@@ -8,6 +8,10 @@ const margin: F32 = 0.8
 
 const most_pixels_per_square: F32 = 220
 
+// A chase closes most of the gap in a third of a second, and keeps this many squares in view.
+const chase_rate: F32 = 3
+const chase_squares: F32 = 12
+
 // `window` is the canvas's size in CSS pixels. At a `zoom` of 1.0 the whole floor fits.
 pub type Camera { window: Vec2 = vec2(1, 1), center: Vec2 = floor.size / 2, zoom: F32 = 1 }
 
@@ -46,6 +50,17 @@ pub fn Camera.zoom_by(edit self, factor: F32) {
   @zoom = max(@zoom * min(factor, most_pixels_per_square / @pixels_per_square()), 1)
   @stay_over_floor()
 }
+
+// Glides toward a close view of a point that may be moving.
+pub fn Camera.chase(edit self, point: Vec2, seconds: F32) {
+  share = 1 - (-seconds * chase_rate).exp()
+  @center = @center.mix(point, share)
+  @zoom_by((min(@window.x, @window.y) / chase_squares / @pixels_per_square()).pow(share))
+}
+
+pub fn Camera.can_zoom_in(self) -> Bool { @pixels_per_square() < most_pixels_per_square - 1 }
+
+pub fn Camera.can_zoom_out(self) -> Bool { @zoom > 1 }
 
 fn Camera.stay_over_floor(edit self) {
   slack = ((floor.size - @view().size) / 2 + margin).max(Vec2.zero())

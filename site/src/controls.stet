@@ -104,6 +104,21 @@ pub view SpeedButtons() {
   </div>
 }
 
-pub view ZoomButtons() {
-  <buttons.Buttons can_zoom_in={true} can_zoom_out={true} on.zoom={send(:zoom(F32(value)))}/>
+pub view RideButton(is_riding: Bool) {
+  <button
+    class="ghost"
+    aria-pressed={is_riding}
+    data-tip="Follow a robot through its trip"
+    on.click={send(:toggle_ride)}
+  >
+    <Icon name={icons.bot}/>"Ride along"
+  </button>
+}
+
+pub view ZoomButtons(can_zoom_in: Bool, can_zoom_out: Bool) {
+  <buttons.Buttons
+    can_zoom_in={can_zoom_in}
+    can_zoom_out={can_zoom_out}
+    on.zoom={send(:zoom(F32(value)))}
+  />
 }

@@ -14,5 +14,6 @@ pub type Input =
   | cancel
   | tap(Vec2)
   | clear_paint
+  | toggle_ride
   | toggle_craze(Product)
   | highlight(Product?)

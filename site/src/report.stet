@@ -58,6 +58,9 @@ pub data Report {
   in_orders: Int = 0,
   has_paint: Bool = false,
   products: List<ProductReport> = [],
+  ride: Text? = none,
+  can_zoom_in: Bool = true,
+  can_zoom_out: Bool = false,
 }
 
 pub fn Report.new(house: Warehouse, meter: Meter) -> Report {

@@ -5,14 +5,17 @@ import extra/gestures { Motion }
 import ./brush { Brush }
 import ./camera { Camera }
 import ./input { Input }
+import ./picture/motion { robot_center }
 import ./picture/scene
 import ./picture/shapes
 import ./picture/shelves
 import ./picture/sites { Grip }
 import ./report { Meter, Report }
+import ./ride
 import ./warehouse/catalog { Product }
 import ./warehouse/grid
 import ./warehouse/ticks { ticks_per_second }
+import ./warehouse/traffic { RobotId }
 import ./warehouse/warehouse { Warehouse }
 
 // The viewer arrives this far into the shift, when the robots are already out in the aisles.
@@ -30,13 +33,14 @@ pub type World {
   meter: Meter = Meter(),
   camera: Camera = Camera(),
   highlight: Product? = none,
+  ridden: RobotId? = none,
   hand: Hand = :empty,
   notices: List<Text> = [],
 }
 
 pub fn World.new(seed: Int) -> World {
   var world = World { house: Warehouse(seed) }
-  world.advance(head_start_seconds)
+  world.advance(head_start_seconds, 1.0)
   world
 }
 
@@ -49,7 +53,8 @@ pub fn World.handle(edit self, input: Input) {
     :gesture(motion) => @follow(motion)
     :release => @let_go()
     :cancel => @hand = :empty
-    :zoom(factor) => @camera.zoom_by(factor)
+    :zoom(factor) => @zoom_by(factor)
+    :toggle_ride => if @ridden is none { @catch_ride() } else { @zoom_by(0) }
     :tap(pixel) => @tap(@camera.point_under(pixel))
     :clear_paint => @house.clear_paint()
     :toggle_craze(product) => if @house.is_craze(product) {
@@ -75,8 +80,21 @@ fn World.follow(edit self, motion: Motion) {
     :painting(brush) if motion.pointer_count == 1 => for lane in brush.drag_to(point) {
       if not @house.paint(lane) { @notices.push_unique("That would make a dead end.") }
     }
-    else => @camera.follow(motion)
+    else => {
+      @ridden = none
+      @camera.follow(motion)
+    }
   }
+}
+
+fn World.zoom_by(edit self, factor: F32) {
+  @ridden = none
+  @camera.zoom_by(factor)
+}
+
+fn World.catch_ride(edit self) {
+  seen = @camera.view()
+  @ridden = ride.choose_robot(@house, shapes.square_nearest(seen.top_left + seen.size / 2))
 }
 
 fn World.let_go(edit self) {
@@ -107,16 +125,30 @@ fn World.product_under(self, point: Vec2) -> Product? {
   @house.errands.stock.labels[shelves.slot_at(shelf, point - shapes.center_of(square))]
 }
 
-pub fn World.advance(edit self, seconds: F64) {
-  @ticks_passed = seconds * F64(ticks_per_second)
+// `seconds` are the viewer's, and the warehouse runs `speed` times as fast.
+pub fn World.advance(edit self, seconds: F64, speed: F64) {
+  @ticks_passed = seconds * speed * F64(ticks_per_second)
   @time += @ticks_passed
   while F64(@house.now + 1) <= @time {
     @house.tick()
     @meter.observe(@house)
   }
+
+  robot = @ridden else return
+  @camera.chase(robot_center(@house, robot, @time), F32(seconds * max(speed, 1.0)))
+
+  // A robot may rest for a long while, so the viewer hops onto another.
+  if @house.errands.of_robot[robot] is :rest { @catch_ride() }
 }
 
-pub fn World.report(self) -> Report { Report(@house, @meter) }
+pub fn World.report(self) -> Report {
+  Report {
+    ..Report(@house, @meter),
+    ride: @ridden.map(robot => ride.describe(@house, robot)),
+    can_zoom_in: @camera.can_zoom_in(),
+    can_zoom_out: @camera.can_zoom_out(),
+  }
+}
 
 pub fn World.draw(self, canvas: HTMLCanvasElement) {
   scene.draw(canvas, @house, scene.Shot {
@@ -124,6 +156,7 @@ pub fn World.draw(self, canvas: HTMLCanvasElement) {
     time: @time,
     ticks_passed: F32(@ticks_passed),
     highlight: @highlight,
+    ridden: @ridden,
     grip: if @hand is :holding(grip) { grip } else { none },
   })
 }

@@ -4,6 +4,7 @@ import gpu
 import graphics { Frame }
 import shading { Camera2d, black, transparent }
 import ../warehouse/catalog { Product }
+import ../warehouse/traffic { RobotId }
 import ../warehouse/warehouse { Warehouse }
 import ./desks
 import ./flights
@@ -11,6 +12,7 @@ import ./floor { lit_area }
 import ./paint
 import ./palette
 import ./robots
+import ./route
 import ./shelves
 import ./sites
 
@@ -22,6 +24,7 @@ pub data Shot {
   ticks_passed: F32,
   highlight: Product?,
   grip: sites.Grip?,
+  ridden: RobotId?,
 }
 
 pub fn draw(canvas: HTMLCanvasElement, house: Warehouse, shot: Shot) {
@@ -49,6 +52,7 @@ pub fn draw(canvas: HTMLCanvasElement, house: Warehouse, shot: Shot) {
     robots.draw(edit pass, all_robots, pixel_size)
     shelves.draw(edit pass, all_shelves, house, colors, time, pixel_size)
     sites.draw(edit pass, house, shot.grip, time, pixel_size)
+    if shot.ridden is some(robot) { route.draw(edit pass, house, robot, time, pixel_size) }
     flights.draw(edit pass, house, colors, time, pixel_size)
   })
 }

@@ -1,0 +1,56 @@
+// Riding along with one robot, and being told what it's doing and why.
+import ./warehouse/catalog { ShelfId, first_slot, slots_per_shelf }
+import ./warehouse/grid { Square }
+import ./warehouse/traffic { RobotId, robot_count }
+import ./warehouse/warehouse { Warehouse }
+
+// The nearest robot that's just setting out, so that the viewer sees a whole trip.
+pub fn choose_robot(house: Warehouse, near: Square) -> RobotId? {
+  List<RobotId>
+    .filled_by(robot_count, robot => robot)
+    .filter(robot => house.errands.of_robot[robot] is :fetch(_))
+    .min_by(robot => grid.steps_between(house.fleet.square_of(robot), near))
+}
+
+pub fn describe(house: Warehouse, robot: RobotId) -> Text {
+  orders = house.trips[robot].orders_served.with_noun("order", "orders")
+  doing = match house.errands.of_robot[robot] {
+    :rest => "is resting"
+    :fetch(shelf) => "is fetching a shelf of {contents(house, shelf)}, which serves {orders}"
+    :deliver(_) => "is bringing the goods marked in white to a packer, for {orders}"
+    :put_away(shelf) => "is parking the shelf {destination(house, shelf)}"
+  }
+
+  "Robot {robot + 1} {doing}."
+}
+
+fn contents(house: Warehouse, shelf: ShelfId) -> Text {
+  names = [0, slots_per_shelf / 2, slots_per_shelf - 1].map(
+    k => house.errands.stock.labels[first_slot(shelf) + k].title.lower_ascii()
+  )
+  "{names[0]}, {names[1]} and {names[2]}"
+}
+
+fn destination(house: Warehouse, shelf: ShelfId) -> Text {
+  rank = house.shelf_popularity.count(other => other > house.shelf_popularity[shelf]) + 1
+  district = match rank {
+    1..=300 => "close to a desk"
+    301..=700 => "partway out"
+    else => "far from the desks"
+  }
+
+  "{district}, since it's number {rank} of 1,000 in popularity"
+}
+
+test "a ride tells the story of a whole trip" {
+  var house = Warehouse(1), story = List<Text>()
+  house.tick()
+  robot = choose_robot(house, 0) else panic("one has been sent")
+  shelf = house.errands.of_robot[robot].shelf() else panic("it's fetching")
+  while house.errands.of_robot[robot].shelf() == shelf {
+    story.push_unique(describe(house, robot).split(' ').list()[3])
+    house.tick()
+  }
+
+  expect story == ["fetching", "bringing", "parking"]
+}
