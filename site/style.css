@@ -1,17 +1,18 @@
 @import "stet/look";
 @palette { color: #ffb321; gray: cool }
 
-:root { color-scheme: dark; --font-size: 14px; }
-html, body { height: 100%; margin: 0; overflow: hidden; background: #0a0d15; }
-main { background: #0a0d15; display: flex; flex-direction: column; height: 100dvh; }
-main > header, main > footer { display: flex; flex-wrap: wrap; align-items: center; justify-content: space-between; gap: 8px 20px; padding: 10px 20px; }
+:root { color-scheme: dark; --font-size: 14px; --night: #0a0d15; }
+html, body { height: 100%; margin: 0; overflow: hidden; }
+main { display: flex; flex-direction: column; height: 100dvh; background: var(--night); }
+main > header, main > footer { display: flex; align-items: center; justify-content: space-between; gap: 8px 20px; padding: 10px 20px; }
+main > footer > .row { flex: none; flex-wrap: nowrap; }
 
 h1 { font-size: 1.25rem; }
 hgroup p { margin: 0; color: var(--muted-foreground); }
 
-.figures { display: flex; gap: 28px; margin: 0; }
+.figures { display: flex; gap: 28px; margin: 0; white-space: nowrap; }
 .figures div { text-align: end; }
-.figures dt { color: var(--muted-foreground); font-size: 0.75rem; white-space: nowrap; }
+.figures dt { color: var(--muted-foreground); font-size: 0.75rem; }
 .figures dd { margin: 0; font-size: 1.15rem; font-weight: 600; font-variant-numeric: tabular-nums; }
 
 .stage { position: relative; flex: 1; min-height: 0; }
@@ -20,13 +21,36 @@ canvas.move { cursor: grab; }
 canvas.move:active { cursor: grabbing; }
 canvas.paint { cursor: crosshair; }
 .no-gpu { position: absolute; inset: 40% 0 auto; text-align: center; }
-.caption { position: absolute; inset: 14px 14px auto; width: fit-content; margin: 0 auto; padding: 8px 16px; border-radius: 18px; background: #0a0d15e0; font-size: 1.05rem; text-align: center; pointer-events: none; }
+.caption { position: absolute; inset: 14px 14px auto; width: fit-content; margin: 0 auto; padding: 8px 16px; border-radius: 18px; background: var(--night); font-size: 1.05rem; text-align: center; pointer-events: none; }
+.toasts { --toasts-inset: 72px 16px auto auto; }
 
-.products { display: flex; align-items: center; gap: 2px; min-width: 0; overflow-x: auto; }
+.products { display: flex; flex: 1; align-items: center; justify-content: center; gap: 2px; min-width: 0; }
 .products > span { margin-inline-end: 8px; white-space: nowrap; }
-.products button { position: relative; display: grid; place-items: center; flex: none; width: 32px; height: 34px; border-radius: 7px; overflow: hidden; background: color-mix(in srgb, currentColor 13%, transparent); cursor: pointer; transition: none; }
-.products button:hover, .products button[aria-pressed="true"] { background: color-mix(in srgb, currentColor 35%, transparent); }
 .products svg { width: 19px; height: 19px; }
+
+/* Their colors change several times a second, so a transition would never stop running. */
+.products button { position: relative; display: grid; place-items: center; flex: 0 1 32px; min-width: 0; height: 34px; border-radius: 7px; overflow: hidden; background: color-mix(in srgb, currentColor 13%, transparent); cursor: pointer; transition: none; }
+.products button:hover, .products button[aria-pressed="true"] { background: color-mix(in srgb, currentColor 35%, transparent); }
 .craze-left { position: absolute; inset: auto auto 0 0; height: 3px; background: white; }
 
-.toasts { --toasts-inset: 72px 16px auto auto; }
+dialog.help { width: min(38rem, 92vw); }
+dialog.help p, dialog.help ul { margin: 0 0 12px; color: inherit; }
+dialog.help dl.shortcuts { display: block; columns: 2; column-gap: 32px; }
+
+@media (max-width: 1200px) {
+  hgroup p { display: none; }
+  main > footer { flex-wrap: wrap; }
+  .products { order: -1; flex-basis: 100%; }
+}
+
+/* On a phone the buttons keep their icons, and their words are left for screen readers. */
+@media (max-width: 680px) {
+  main > header, main > footer { flex-wrap: wrap; gap: 6px 0; padding: 8px 10px; }
+  main > footer > .row { --gap: 2px; }
+  main > footer > .row button { width: 36px; min-width: 0; padding-inline: 0; }
+  main > footer > .row button > span { position: absolute; width: 1px; height: 1px; overflow: hidden; clip-path: inset(50%); }
+  .products { display: grid; grid-template-columns: repeat(10, 1fr); }
+  .products > span { display: none; }
+  .figures { flex-basis: 100%; justify-content: space-between; }
+  .figures div { text-align: start; }
+}

@@ -7,6 +7,7 @@ import widgets/toasts
 import widgets/tooltips { Tooltips }
 import ./controls
 import ./figures { Figures }
+import ./help
 import ./products { Products }
 import ./report { Report }
 import ./world { World }
@@ -70,11 +71,13 @@ fn show(latest: Report) {
 }
 
 view Page() {
-  <main class="dark">
+  <main class="dark" on.keydown={help.press(event)}>
     <header>
       <hgroup>
         <h1>"The Shelves Come to You"</h1>
-        <p>"Warm goods are popular, and get parked near the desks."</p>
+        <p>
+          "Popular goods are warm, and robots park them near the desks. Drag a desk, paint an aisle or start a craze."
+        </p>
       </hgroup>
       <Figures report={@report}/>
     </header>
@@ -90,6 +93,7 @@ view Page() {
       <div class="row">
         <controls.RideButton is_riding={@report.ride is not none}/>
         <controls.SpeedButtons/>
+        <help.Help/>
       </div>
     </footer>
     <toasts.ToastList/>

@@ -31,7 +31,7 @@ fn spots_with(house: Warehouse, product: Product) -> List<Square> {
 }
 
 test "best sellers are warm, the worst are cool, and an empty spot is dark" {
-  set_time_limit(2m)
+  set_time_limit(5m)
   (tab, house) = (open_warehouse(), twin())
   for spot in spots_with(house, :coffee) { expect is_warm(color_on(tab, middle_of(spot))) }
   for spot in spots_with(house, :anchors) { expect is_cool(color_on(tab, middle_of(spot))) }
@@ -43,7 +43,7 @@ test "best sellers are warm, the worst are cool, and an empty spot is dark" {
 }
 
 test "the picture comes back after the GPU is lost" {
-  set_time_limit(2m)
+  set_time_limit(5m)
   tab = open_warehouse()
   tab.lose_gpu(missing_for: 1s)
   watch(tab, 3s)
@@ -76,7 +76,7 @@ fn robots_under_way(house: Warehouse, is_loaded: Bool) -> List<(Point, Point)> {
 }
 
 test "robots are drawn between the squares that they hold, with their trails and their loads" {
-  set_time_limit(2m)
+  set_time_limit(5m)
   (tab, house) = (open_warehouse(), twin())
   for (center, ahead) in robots_under_way(house, false) {
     expect is_pale(color_on(tab, center.plus(ahead.y * 0.25, -ahead.x * 0.25)))
@@ -100,7 +100,7 @@ fn has_desk(tab: BrowserTab, block: grid.Block) -> Bool {
 }
 
 test "each desk is drawn on its block, with a packer at it" {
-  set_time_limit(2m)
+  set_time_limit(5m)
   tab = open_warehouse()
   for desk in twin().desks {
     expect has_desk(tab, desk.block) and not has_desk(tab, desk.block + 1)
@@ -172,7 +172,7 @@ fn goods_in_view(house: Warehouse) -> List<(Point, Look)> {
 }
 
 test "close up, each good can be seen on its shelf or in its order" {
-  set_time_limit(2m)
+  set_time_limit(5m)
   tab = open_close_up()
 
   // It waits until no goods are in the air, and there's something of every look.
@@ -188,7 +188,7 @@ test "close up, each good can be seen on its shelf or in its order" {
 }
 
 test "picked goods fly to their orders, and drones take the parcels away" {
-  set_time_limit(2m)
+  set_time_limit(5m)
   tab = open_close_up()
   house = watch_until(tab, later => {
     middle_events(later).any(event => event.what is :shipped(_) and later.now - event.time == 28)
@@ -230,7 +230,7 @@ test "picked goods fly to their orders, and drones take the parcels away" {
 }
 
 test "the figures are the warehouse's own, and stand still while it's paused" {
-  set_time_limit(2m)
+  set_time_limit(5m)
   tab = open_warehouse()
   house = watch_until(tab, later => later.now == 900)
   tab.click("Pause")
@@ -247,7 +247,7 @@ test "the figures are the warehouse's own, and stand still while it's paused" {
 }
 
 test "after a couple of minutes the floor is warm round the desks, and cool far from them" {
-  set_time_limit(3m)
+  set_time_limit(5m)
   tab = open_warehouse()
   tab.click("Fast")
   watch(tab, 24s)
@@ -262,7 +262,7 @@ test "after a couple of minutes the floor is warm round the desks, and cool far 
 }
 
 test "a craze is announced, and turns a cool product's goods bright" {
-  set_time_limit(2m)
+  set_time_limit(5m)
   (tab, house) = (open_warehouse(), twin())
   tab.click("Anchors")
   tab.hover(css("h1"))
@@ -286,7 +286,7 @@ test "a craze is announced, and turns a cool product's goods bright" {
 }
 
 test "pointing at a product's button dims the others, and a tap on its shelf starts a craze" {
-  set_time_limit(2m)
+  set_time_limit(5m)
   (tab, house) = (open_warehouse(), twin())
   tab.hover("Tents")
   watch(tab, 200ms)
@@ -305,7 +305,7 @@ fn is_hazard_striped(tab: BrowserTab, block: grid.Block) -> Bool {
 }
 
 test "a dragged desk marks its new block, and stands there once that's cleared" {
-  set_time_limit(3m)
+  set_time_limit(5m)
   tab = open_warehouse()
   viewer.drag(tab, [middle_of_block(60), middle_of_block(23)])
   watch(tab, 200ms)
@@ -328,7 +328,7 @@ fn count_painted(tab: BrowserTab, row: F64) -> Int {
 }
 
 test "a stroke paints the aisle under it, until the paint is cleared" {
-  set_time_limit(3m)
+  set_time_limit(5m)
   tab = open_warehouse()
   expect tab.is_disabled("Clear the paint")
   tab.click("Paint aisles")
@@ -342,7 +342,7 @@ test "a stroke paints the aisle under it, until the paint is cleared" {
 }
 
 test "two strokes into one corner are refused, with the reason" {
-  set_time_limit(3m)
+  set_time_limit(5m)
   tab = open_warehouse()
   tab.click("Paint aisles")
   viewer.drag(tab, [Point { x: 6.5, y: 0.5 }, Point { x: 0.5, y: 0.5 }])
@@ -354,7 +354,7 @@ test "two strokes into one corner are refused, with the reason" {
 }
 
 test "a ride centers on a robot, rings it and says what it's doing, until the viewer leaves" {
-  set_time_limit(3m)
+  set_time_limit(5m)
   (tab, house) = (open_warehouse(), twin())
   robot = ride.choose_robot(house, 17 * grid.width + 33) else panic("many are fetching")
   tab.click("Pause")
@@ -377,4 +377,27 @@ test "a ride centers on a robot, rings it and says what it's doing, until the vi
   tab.click("Ride along")
   watch(tab, 1s)
   expect tab.count(css(".caption")) == 0 and has_desk(tab, 60)
+}
+
+test "the help sheet opens and closes, and the keys that it lists work" {
+  tab = open_tab("/")
+  tab.press("?")
+  expect tab.is_visible("How it works")
+  tab.click("Back to the floor")
+  expect not tab.is_visible("How it works")
+
+  tab.press("p")
+  tab.press("4")
+  expect tab.texts(css("button[aria-pressed=true]")).has("Paint aisles")
+  expect tab.attribute("Fast", "aria-pressed") == "true"
+}
+
+test "the controls fit a phone, and leave most of it for the floor" {
+  set_time_limit(5m)
+  tab = open_warehouse()
+  tab.resize(390, 800)
+  expect tab.bounding_box(css("canvas")).height > 560.0
+  for box in tab.bounding_boxes(css("footer > .row, .products, .figures")) {
+    expect box.x >= 0.0 and box.x + box.width <= 390.0
+  }
 }

@@ -18,7 +18,11 @@ pub type Camera { window: Vec2 = vec2(1, 1), center: Vec2 = floor.size / 2, zoom
 pub fn Camera.new() -> Camera { Camera {} }
 
 pub fn Camera.resize(edit self, window: Vec2) {
+  is_first = @window == vec2(1, 1)
   @window = window.max(vec2(1, 1))
+
+  // On a phone that's held upright, the whole floor would be a thin strip, so it opens closer in.
+  if is_first and @window.y > @window.x { @zoom_by(@view().size.y / (floor.size.y + 2 * margin)) }
   @stay_over_floor()
 }
 

@@ -14,10 +14,14 @@ pub table Speed | label: Str | factor: F64 | icon: icons.Drawing {
 }
 
 pub var speed = Speed.normal
-pub var tool = Tool.move
+var tool = Tool.move
 
 var inputs: List<Input> = []
 var pointers = gestures.Pointers.new()
+
+pub fn use_tool(choice: Tool) { @tool = choice }
+
+pub fn set_speed(choice: Speed) { @speed = choice }
 
 pub fn send(input: Input) { @inputs.push(input) }
 
@@ -67,14 +71,14 @@ pub view ToolButtons(has_paint: Bool) {
       data-tip="Drag a desk to move it, or the floor to look around"
       on.click={@tool = :move}
     >
-      <Icon name={icons.hand}/>"Move desks"
+      <Icon name={icons.hand}/><span>"Move desks"</span>
     </button>
     <button
       aria-pressed={@tool == :paint}
       data-tip="Draw a one-way express lane"
       on.click={@tool = :paint}
     >
-      <Icon name={icons.paint_roller}/>"Paint aisles"
+      <Icon name={icons.paint_roller}/><span>"Paint aisles"</span>
     </button>
   </div>
   <button
@@ -111,7 +115,7 @@ pub view RideButton(is_riding: Bool) {
     data-tip="Follow a robot through its trip"
     on.click={send(:toggle_ride)}
   >
-    <Icon name={icons.bot}/>"Ride along"
+    <Icon name={icons.bot}/><span>"Ride along"</span>
   </button>
 }
 

@@ -18,8 +18,8 @@ import ./warehouse/ticks { ticks_per_second }
 import ./warehouse/traffic { RobotId }
 import ./warehouse/warehouse { Warehouse }
 
-// The viewer arrives this far into the shift, when the robots are already out in the aisles.
-const head_start_seconds = 3.0
+// The viewer arrives this far into the shift, when the first parcels are already leaving.
+const head_start_seconds = 11.0
 
 // What a drag will do. With an empty hand, it pans.
 type Hand = empty | holding(Grip) | painting(Brush)

@@ -1,0 +1,79 @@
+// The help sheet, and the keyboard's shortcuts, which it lists.
+import icons { Icon }
+import extra/gestures { Motion }
+import widgets/dialog { Dialog }
+import widgets/shortcuts { Command, Listener }
+import ./controls { Speed }
+import ./input { Input, Tool }
+
+// An arrow key pans by this many pixels.
+const pan_pixels = 80.0
+
+type Action = use_tool(Tool) | set_speed(Speed) | send(Input) | show_help
+
+var listener = Listener()
+var shows_help = false
+
+live commands: List<Command<Action>> = [
+  Command { id: :use_tool(:move), label: "Move desks", keys: "m" },
+  Command { id: :use_tool(:paint), label: "Paint aisles", keys: "p" },
+  Command { id: :send(:toggle_ride), label: "Ride along", keys: "r" },
+  Command { id: :show_help, label: "Help", keys: "?" },
+  Command { id: :set_speed(:paused), label: "Pause", keys: "1" },
+  Command { id: :set_speed(:slow), label: "Slow", keys: "2" },
+  Command { id: :set_speed(:normal), label: "Normal", keys: "3" },
+  Command { id: :set_speed(:fast), label: "Fast", keys: "4" },
+  Command { id: :send(:zoom(2)), label: "Zoom in", keys: "plus" },
+  Command { id: :send(:zoom(0.5)), label: "Zoom out", keys: "-" },
+  Command { id: pan(1.0, 0.0), label: "Look left", keys: "left" },
+  Command { id: pan(-1.0, 0.0), label: "Look right", keys: "right" },
+  Command { id: pan(0.0, 1.0), label: "Look up", keys: "up" },
+  Command { id: pan(0.0, -1.0), label: "Look down", keys: "down" },
+]
+
+fn pan(across: F64, down: F64) -> Action {
+  :send(:gesture(Motion { x: 0.0, y: 0.0, dx: across * pan_pixels, dy: down * pan_pixels }))
+}
+
+pub fn press(key: KeyEvent) {
+  chosen = @listener.press(key, @commands) else return
+  match chosen {
+    :use_tool(tool) => controls.use_tool(tool)
+    :set_speed(speed) => controls.set_speed(speed)
+    :send(input) => controls.send(input)
+    :show_help => @shows_help = true
+  }
+}
+
+pub view Help() {
+  <button class="ghost icon" aria-label="Help" data-tip="Help" on.click={@shows_help = true}>
+    <Icon name={icons.circle_question_mark}/>
+  </button>
+  if @shows_help {
+    <Dialog class="help" aria-label="How it works" on.close={@shows_help = false}>
+      <h2>"How it works"</h2>
+      <p>
+        "The packers stand still. Each desk calls for the shelf that serves the most of its fifty open orders, and a robot brings it. "
+        "Then the robot parks it: close by if its goods are warm, which means popular of late, and far out if they're cool."
+      </p>
+      <p>
+        "Zoom in to see all 100,000 goods. White ones are promised to an order. "
+        "Drones take the parcels away, and since everything here is rented, it all comes back to fill the gaps."
+      </p>
+      <ul>
+        <li>
+          <b>"Drag a desk"</b>
+          " to any block. Robots clear the block, and the warm district follows."
+        </li>
+        <li>
+          <b>"Paint an aisle"</b>" to make it an express lane, which runs the way that you draw it."
+        </li>
+        <li><b>"Start a craze"</b>" by clicking a product, below or on its shelf."</li>
+      </ul>
+      <div class="wide-only"><shortcuts.Sheet commands={@commands}/></div>
+      <footer>
+        <button class="primary" on.click={@shows_help = false}>"Back to the floor"</button>
+      </footer>
+    </Dialog>
+  }
+}
