@@ -1,13 +1,12 @@
 // Riding along with one robot, and being told what it's doing and why.
 import ./warehouse/catalog { ShelfId, first_slot, slots_per_shelf }
 import ./warehouse/grid { Square }
-import ./warehouse/traffic { RobotId, robot_count }
+import ./warehouse/traffic { RobotId, all_robots }
 import ./warehouse/warehouse { Warehouse }
 
 // The nearest robot that's just setting out, so that the viewer sees a whole trip.
 pub fn choose_robot(house: Warehouse, near: Square) -> RobotId? {
-  List<RobotId>
-    .filled_by(robot_count, robot => robot)
+  all_robots
     .filter(robot => house.errands.of_robot[robot] is :fetch(_))
     .min_by(robot => grid.steps_between(house.fleet.square_of(robot), near))
 }

@@ -1,9 +1,9 @@
 // The packing desks, with their packers and the orders in their cubbyholes.
 import gpu
 import graphics { RenderPass }
-import shading { Quad, Rgb, Rgba, Vec2, abs, floor, rgb, sign, sin, smoothstep, vec2, white }
+import shading { Quad, Rgb, Rgba, Vec2, abs, floor, rgb, smoothstep, vec2 }
 import ../warehouse/desks { Desk, Side }
-import ../warehouse/stock { Line, Stock }
+import ../warehouse/stock { Stock }
 import ../warehouse/warehouse { Warehouse }
 import ./shapes { box, center_of_block, cover, disc, stroke }
 

@@ -1,7 +1,7 @@
 // The concrete, with its parking spots and the arrows in its aisles.
 import gpu
-import graphics { Fragment, RenderPass, Texture }
-import shading { Camera2d, Rgb, Vec2, floor, noise, rgb, smoothstep, vec2 }
+import graphics { RenderPass, Texture }
+import shading { Camera2d, Vec2, floor, noise, rgb, vec2 }
 import ../warehouse/aisles { Aisles }
 import ../warehouse/grid
 import ./motion { toward }

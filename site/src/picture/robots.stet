@@ -1,7 +1,7 @@
 // The robots, and the light that they leave behind them.
 import gpu
 import graphics { RenderPass, Texture }
-import shading { Quad, Rgba, Vec2, exp, rgb, smoothstep, transparent, vec2, white }
+import shading { Quad, Rgba, Vec2, exp, rgb, smoothstep, vec2, white }
 import ../warehouse/traffic { RobotId, robot_count }
 import ../warehouse/warehouse { Warehouse }
 import ./motion { progress, toward }
@@ -15,13 +15,15 @@ const turn_ticks = 3
 // A trail fades to about a third in this many ticks.
 const trail_ticks: F32 = 22
 
-// `heading` has a length of 1.0.
-pub data Robot { center: Vec2, heading: Vec2, is_moving: Bool }
+// `heading` is the way that it faces, which lags a little behind `travel` in a turn. Both have a
+// length of 1.0.
+pub data Robot { center: Vec2, heading: Vec2, travel: Vec2, is_moving: Bool }
 
 pub fn all(house: Warehouse, time: F64) -> List<Robot> {
   List.filled_by(robot_count, robot => Robot {
     center: motion.robot_center(house, robot, time),
     heading: heading_of(house, robot, time),
+    travel: toward(house.fleet.drivers[robot].heading),
     is_moving: house.fleet.traffic.positions[robot].is_moving(),
   })
 }
@@ -76,7 +78,7 @@ pub fn draw_trails(
     robot => Quad.square(robot.center, if robot.is_moving { 0.4 + reach } else { 0 }),
     (pixel, robot) => {
       distance =
-        shapes.stroke(pixel.position_2d(), robot.center, robot.center - robot.heading * reach, 0)
+        shapes.stroke(pixel.position_2d(), robot.center, robot.center - robot.travel * reach, 0)
       (white * smoothstep(0.26, 0, distance)).opaque()
     },
   )

@@ -1,19 +1,15 @@
 // The shelves, seen from above as trays of ten by ten goods.
 import gpu
 import graphics { Fragment, RenderPass }
-import shading { Quad, Rgb, Rgba, Vec2, floor, fract, mix, random, rgb, smoothstep, vec2, white }
-import ../warehouse/catalog {
-  Product, ShelfId, first_slot, shelf_count, slot_count, slots_per_shelf,
-}
+import shading { Quad, Rgb, Rgba, Vec2, fract, mix, smoothstep, vec2, white }
+import ../warehouse/catalog { ShelfId, first_slot, shelf_count, slots_per_shelf }
 import ../warehouse/stock { Stock }
 import ../warehouse/warehouse { Warehouse }
+import ./goods
 import ./motion
-import ./shapes { box, cover, disc }
+import ./shapes { box, cover }
 
 const goods_across = 10
-const tray_color = rgb(0.012, 0.013, 0.022)
-const glint_color = rgb(1, 0.8, 0.4)
-const twinkle_ticks = 45.0
 
 // These are half widths. A shelf looks a little larger when it's lifted.
 const parked_size: F32 = 0.45
@@ -60,37 +56,6 @@ fn average_color(stock: Stock, shelf: ShelfId, colors: [Rgb]) -> Rgb {
   ends.mix(colors[Int(labels[slots_per_shelf / 2])], 0.5)
 }
 
-// The GPU is told of each slot in one byte, which is its product plus one of these.
-const stocked_code = 32
-const promised_code = 64
-
-// Four slots go in each word.
-fn pack_codes(stock: Stock) -> List<u32> {
-  var words = List.filled(slot_count / 4, u32(0))
-  for slot, contents in stock.slots {
-    state: u32 = match contents {
-      :empty => 0
-      :stocked(_) => stocked_code
-      :promised(_, _) => promised_code
-    }
-
-    words[slot >> 2] |= (u32(Int(stock.labels[slot])) | state) <<% ((slot & 3) * 8)
-  }
-
-  words
-}
-
-fn code_of(words: [u32], slot: Int) -> u32 { (words[slot >> 2] >> ((slot & 3) * 8)) & 255 }
-
-// How a product looks. Its goods twinkle during a craze, and `phase` runs from 0.0 to 1.0 over each
-// twinkle.
-data Paint { color: Rgb, twinkle: F32, phase: F32 }
-
-fn Paint.color_in(self, slot: Int) -> Rgb {
-  glint = smoothstep(0.16, 0, (fract(@phase + random(slot +% slot_count)) - 0.5).abs()) * @twinkle
-  @color * (0.6 + random(slot) * 0.55) + glint_color * glint
-}
-
 pub fn draw(
   edit pass: RenderPass,
   shelves: gpu.Buffer<Shelf>,
@@ -99,23 +64,23 @@ pub fn draw(
   time: F64,
   pixel_size: F32,
 ) {
-  codes = gpu.Buffer.of(pack_codes(house.errands.stock))
-  phase = F32(time % twinkle_ticks / twinkle_ticks)
-  palette = gpu.Buffer.of(Product.all.map(product => Paint {
-    color: colors[Int(product)],
-    twinkle: if house.is_craze(product) { 1 } else { 0 },
-    phase,
-  }))
-
+  codes = gpu.Buffer.of(goods.pack_codes(house.errands.stock))
+  looks = gpu.Buffer.of(goods.looks(house, colors, time))
   pass.draw_quads(
     shelves,
     :premultiplied,
     shelf => Quad.square(shelf.center, 0.5 + shelf.lift * 0.3),
-    (pixel, shelf) => shelf.color_at(pixel, codes.items(), palette.items(), pixel_size),
+    (pixel, shelf) => shelf.color_at(pixel, codes.items(), looks.items(), pixel_size),
   )
 }
 
-fn Shelf.color_at(self, pixel: Fragment, codes: [u32], palette: [Paint], pixel_size: F32) -> Rgba {
+fn Shelf.color_at(
+  self,
+  pixel: Fragment,
+  codes: [u32],
+  looks: [goods.Look],
+  pixel_size: F32,
+) -> Rgba {
   (at, size) = (pixel.position_2d() - @center, mix(parked_size, lifted_size, @lift))
   edge = box(at, vec2(size, size), 0.06)
   shadow = smoothstep(0.2, -0.1, box(at - vec2(0.05, 0.08), vec2(size, size), 0.1)) * @lift * 0.8
@@ -124,41 +89,12 @@ fn Shelf.color_at(self, pixel: Fragment, codes: [u32], palette: [Paint], pixel_s
   tray_size = size * tray_share
   on_tray = (at / tray_size + 1) * (F32(goods_across) / 2)
   slot = Int(@first_slot) + index_on_tray(on_tray)
-  code = code_of(codes, slot)
-  good = good_color(
-    on_tray.map(fract) - 0.5,
-    slot,
-    code,
-    palette[Int(code % stocked_code)],
-    pixel_size * 5 / tray_size,
-  )
+  slot_size = 2 * tray_size / F32(goods_across)
+  good = goods.color_at(on_tray.map(fract) - 0.5, slot, codes, looks, pixel_size / slot_size)
 
   color = frame.mix(good, cover(box(at, vec2(tray_size, tray_size), 0), pixel_size))
   inside = cover(edge, pixel_size)
   (color * inside).with_alpha(max(inside, shadow))
-}
-
-// Here lengths are in slots, from the middle of this one.
-fn good_color(at: Vec2, slot: Int, code: u32, paint: Paint, pixel_size: F32) -> Rgb {
-  if code < stocked_code { return tray_color }
-  tint = if code >= promised_code { white * 1.2 } else { paint.color_in(slot) }
-
-  // From far off the outlines would shimmer, so they fade to a flat patch.
-  closeness = smoothstep(0.4, 0.15, pixel_size)
-  edge = good_outline(at, code % stocked_code)
-  lit = tint * (1 - (at.x + at.y) * 0.6) + white * (0.3 * smoothstep(0.2, 0, (at + 0.13).length()))
-  (tint * 0.85).mix(tray_color.mix(lit, cover(edge, pixel_size)), closeness)
-}
-
-// Products that sell about as well have much the same color, so each has a different shape.
-fn good_outline(at: Vec2, product: u32) -> F32 {
-  match product % 5 {
-    0 => disc(at, 0.43)
-    1 => box(at, vec2(0.4, 0.4), 0.08)
-    2 => (at.x.abs() + at.y.abs()) * 0.707 - 0.35
-    3 => disc(at, 0.29).abs() - 0.15
-    else => min(box(at, vec2(0.44, 0.2), 0.1), box(at, vec2(0.2, 0.44), 0.1))
-  }
 }
 
 // Each shelf tints the floor around it, so that a district glows as one.

@@ -3,7 +3,7 @@ import ./aisles { Aisles }
 import ./grid { Direction, Square }
 import ./routes
 import ./ticks { Tick }
-import ./traffic { RobotId, Traffic, robot_count }
+import ./traffic { RobotId, all_robots, Traffic, robot_count }
 
 // A robot that's been held up for this many ticks takes any other way that's free. That undoes a
 // ring of robots who are each waiting for the next.
@@ -51,8 +51,7 @@ pub fn Fleet.finish_steps(edit self, now: Tick) {
 // The robots that are standing still. Those that have waited longest come first, so that one can
 // pull out into a busy aisle.
 pub fn Fleet.standing(self) -> List<RobotId> {
-  List<RobotId>
-    .filled_by(robot_count, robot => robot)
+  all_robots
     .filter(robot => not @traffic.positions[robot].is_moving())
     .sorted_by(robot => -@drivers[robot].ticks_blocked)
 }

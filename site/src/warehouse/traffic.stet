@@ -6,6 +6,8 @@ pub const robot_count = 110
 
 pub type RobotId = Int where 0 <= it < robot_count
 
+pub const all_robots: List<RobotId> = List.filled_by(robot_count, robot => robot)
+
 // The two are the same while a robot stands still.
 pub data Position { from: Square, to: Square }
 

@@ -3,7 +3,7 @@ import random { Rng }
 import ./aisles { Aisles, Lane }
 import ./catalog { Product, ShelfId, shelf_count }
 import ./demand { Demand }
-import ./desks { Cubby, Desk, DeskId, Side, desk_count }
+import ./desks { Cubby, Desk, DeskId, Side, cubbies_per_desk, desk_count }
 import ./dispatcher { Dispatcher }
 import ./districts { Districts }
 import ./errands { Errands }
@@ -14,7 +14,7 @@ import ./orders { Orders }
 import ./parking { Parking }
 import ./stock
 import ./ticks { Tick, ticks_per_second }
-import ./traffic { RobotId, robot_count }
+import ./traffic { RobotId, all_robots, robot_count }
 
 // Calling no more shelves than this keeps the queues short, and lets orders gather into batches.
 const most_inbound_per_desk = 13
@@ -78,18 +78,7 @@ pub fn Warehouse.tick(edit self) {
 
   // The desks take turns, so that none gets all the robots when they're scarce.
   @dispatch(@now % desk_count)
-
-  docks = @desks.flat_map(desk => [desk.dock(:north), desk.dock(:south)])
-  @fleet.finish_steps(@now)
-  for robot in @fleet.standing() {
-    if @now < @trips[robot].busy_until { continue }
-    goal = @goal_of(robot) else @fleet.square_of(robot)
-    if @fleet.is_standing_at(robot, goal) {
-      @work(robot)
-    } else {
-      @fleet.drive(robot, goal, @aisles, docks, @now)
-    }
-  }
+  @run_robots()
 }
 
 fn Warehouse.rank_shelves(edit self) {
@@ -143,10 +132,8 @@ pub fn Warehouse.move_desk(edit self, desk: DeskId, block: Block) -> Bool {
 // The shelves in the way only leave as orders need them, so a move takes a few seconds.
 fn Warehouse.move_if_clear(edit self, desk: DeskId) {
   block = @desks[desk].next_block else return
-  if grid.spots_in(block).any(
-    spot => @parking.tenants[spot] is not none or @fleet.traffic.robot_on(spot) is not none
-  ) {
-    return
+  for spot in grid.spots_in(block) {
+    if @parking.tenants[spot] is not none or @fleet.traffic.robot_on(spot) is not none { return }
   }
 
   (@desks[desk].block, @desks[desk].next_block) = (block, none)
@@ -156,24 +143,26 @@ fn Warehouse.move_if_clear(edit self, desk: DeskId) {
 // Ships the orders that have been wrapped. Customers are always waiting, so an empty cubbyhole gets
 // a new order at once.
 fn Warehouse.tend_cubbies(edit self, desk: DeskId) {
-  block = @desks[desk].block
-  for index, edit cubby in @desks[desk].cubbies {
-    match cubby {
-      none => cubby =
-        @orders.open(edit @errands, edit @demand, edit @rng, @now).map(order => Cubby { order })
-      some(Cubby { order, ships_at: none })
-        if orders.is_filled(@errands.stock, order) => cubby = Cubby {
-          order,
-          ships_at: @now + wrapping_ticks,
-        }
-      some(Cubby { order, ships_at: some(time) }) if time <= @now => {
-        @orders.ship(order, @now)
-        @events.push_back(Event { time: @now, block, what: :shipped(index) })
-        cubby = none
-      }
-      else => {}
+  for index in 0..cubbies_per_desk {
+    @desks[desk].cubbies[index] = match copy @desks[desk].cubbies[index] {
+      none => @take_order()
+      some(cubby) => @wrap_or_ship(cubby, desk, index)
     }
   }
+}
+
+fn Warehouse.take_order(edit self) -> Cubby? {
+  Cubby { order: try @orders.open(edit @errands, edit @demand, edit @rng, @now) }
+}
+
+// Returns what's left in the cubbyhole.
+fn Warehouse.wrap_or_ship(edit self, cubby: Cubby, desk: DeskId, index: Int) -> Cubby? {
+  if not orders.is_filled(@errands.stock, cubby.order) { return cubby }
+  ships_at = cubby.ships_at else (@now + wrapping_ticks)
+  if @now < ships_at { return Cubby { ..cubby, ships_at } }
+  @orders.ship(cubby.order, @now)
+  @events.push_back(Event { time: @now, block: @desks[desk].block, what: :shipped(index) })
+  none
 }
 
 fn Warehouse.dispatch(edit self, desk: DeskId) {
@@ -203,13 +192,26 @@ fn Warehouse.count_inbound(self, desk: DeskId, side: Side) -> Int {
 // A robot only rests under a shelf, so it's the nearest when that one is wanted, and is never in
 // another robot's way.
 fn Warehouse.nearest_resting(self, spot: Square) -> RobotId? {
-  List<RobotId>
-    .filled_by(robot_count, robot => robot)
+  all_robots
     .filter(robot => @errands.of_robot[robot] is :rest)
     .min_by(robot => grid.steps_between(@fleet.square_of(robot), spot))
 }
 
 // ## The robots
+
+fn Warehouse.run_robots(edit self) {
+  docks = @desks.flat_map(desk => [desk.dock(:north), desk.dock(:south)])
+  @fleet.finish_steps(@now)
+  for robot in @fleet.standing() {
+    if @now < @trips[robot].busy_until { continue }
+    goal = @goal_of(robot) else @fleet.square_of(robot)
+    if @fleet.is_standing_at(robot, goal) {
+      @work(robot)
+    } else {
+      @fleet.drive(robot, goal, @aisles, docks, @now)
+    }
+  }
+}
 
 // It's none for a robot that's at rest, or whose shelf is still being restocked.
 pub fn Warehouse.goal_of(self, robot: RobotId) -> Square? {
@@ -233,15 +235,18 @@ fn Warehouse.work(edit self, robot: RobotId) {
       _ = @restock(robot, shelf)
       @pack(robot)
     }
-    :put_away(shelf) if @parking.homes[shelf] is none => if not @restock(robot, shelf) {
-      @find_home(robot, shelf)
-    }
+    :put_away(shelf) if @parking.homes[shelf] is none => @finish_visit(robot, shelf)
     :put_away(shelf) => {
       @errands.set_down(robot)
       @dispatcher.note_parked(@errands.stock, shelf)
       @trips[robot].busy_until = @now + lift_ticks
     }
   }
+}
+
+// The shelf stays until no more returns fit its gaps.
+fn Warehouse.finish_visit(edit self, robot: RobotId, shelf: ShelfId) {
+  if not @restock(robot, shelf) { @find_home(robot, shelf) }
 }
 
 fn Warehouse.pack(edit self, robot: RobotId) {
