@@ -1,6 +1,6 @@
 import math { tau }
 import shading
-import test_tabs { BrowserTab, css, open_tab, wait }
+import test_tabs { BrowserTab, TestColor, css, open_tab, wait }
 import ./viewer {
   Point, color_on, cubby_in, is_close, is_cool, is_dark, is_pale, is_warm, line_in, middle_of,
   middle_of_block, open_warehouse, twin, watch, watch_until,
@@ -259,6 +259,13 @@ test "after a couple of minutes the floor is warm round the desks, and cool far 
   )
   expect near_colors.count(is_warm) >= 12 and near_colors.count(is_cool) <= 1
   expect far_colors.count(is_cool) >= 8 and far_colors.count(is_warm) <= 1
+
+  // The concrete takes on the color of its district.
+  (warm, cool) = (
+    color_on(tab, middle_of_block(49).plus(2.52, 0.0)),
+    color_on(tab, middle_of_block(5).plus(2.52, 0.0)),
+  )
+  expect warm.r > warm.b and cool.b > cool.r + 5
 }
 
 test "a craze is announced, and turns a cool product's goods bright" {
@@ -307,7 +314,12 @@ fn is_hazard_striped(tab: BrowserTab, block: grid.Block) -> Bool {
 test "a dragged desk marks its new block, and stands there once that's cleared" {
   set_time_limit(5m)
   tab = open_warehouse()
-  viewer.drag(tab, [middle_of_block(60), middle_of_block(23)])
+  viewer.hold(tab, [middle_of_block(60), middle_of_block(23)])
+  watch(tab, 200ms)
+  outline = color_on(tab, middle_of_block(23).plus(1.5, -1.12))
+  expect outline.r > 200 and outline.g < 90
+
+  tab.pointer_up()
   watch(tab, 200ms)
   expect tab.is_visible("Another desk has that block.") and not is_hazard_striped(tab, 23)
 
@@ -374,6 +386,20 @@ test "a ride centers on a robot, rings it and says what it's doing, until the vi
     )
   }
 
+  // Its route is dotted, starting from the square after the one that it's entering.
+  (position, driver) = (house.fleet.traffic.positions[robot], house.fleet.drivers[robot])
+  left = if position.is_moving() { F64(driver.step_ends - house.now) / 5.0 } else { 0.0 }
+  next = driver.route.last() else panic("it has some way to go")
+  (across, down) =
+    (F64(driver.heading.dx) * left + F64(next.dx), F64(driver.heading.dy) * left + F64(next.dy))
+  expect is_pale(
+    tab.color_at(
+      css("canvas"),
+      box.width / 2.0 + across * box.height / 12.0,
+      box.height * (0.5 + down / 12.0),
+    )
+  )
+
   tab.click("Ride along")
   watch(tab, 1s)
   expect tab.count(css(".caption")) == 0 and has_desk(tab, 60)
@@ -400,4 +426,63 @@ test "the controls fit a phone, and leave most of it for the floor" {
   for box in tab.bounding_boxes(css("footer > .row, .products, .figures")) {
     expect box.x >= 0.0 and box.x + box.width <= 390.0
   }
+}
+
+fn brightness(color: TestColor) -> Int { Int(color.r) + Int(color.g) + Int(color.b) }
+
+// The squares of row 18, which runs east under the middle desk, that have no robot on or beside
+// them.
+fn clear_squares(house: Warehouse) -> List<Square> {
+  List<Square>.filled_by(15, k => 18 * grid.width + 26 + k).filter(square => {
+    not grid.is_crossing(square)
+      and house.fleet.traffic.positions.all(position => grid.steps_between(position.to, square) > 1)
+  })
+}
+
+test "the arrows on the floor point the way that robots go, and painted ones the way of the stroke" {
+  set_time_limit(5m)
+  (tab, house) = (open_warehouse(), twin())
+  tab.click("Pause")
+  tab.click("Zoom in")
+  tab.click("Zoom in")
+  watch(tab, 200ms)
+  middle = middle_of(clear_squares(house)[0])
+
+  // An arrowhead's wings trail behind its tip.
+  (behind, ahead) = (
+    color_on(tab, middle.plus(-0.055, 0.12), zoom: 4.0),
+    color_on(tab, middle.plus(0.055, 0.12), zoom: 4.0),
+  )
+  expect brightness(behind) > brightness(ahead) + 25
+
+  tab.click("Paint aisles")
+  viewer.drag(tab, [Point { x: 41.5, y: 18.5 }, Point { x: 25.5, y: 18.5 }], zoom: 4.0)
+  watch(tab, 200ms)
+  steps = List.filled_by(20, k => F64(k) / 20.0 - 0.5)
+  tip = steps.max_by(x => color_on(tab, middle.plus(x, 0.0), zoom: 4.0).g)
+    else panic("there are steps")
+  (east, west) = (
+    color_on(tab, middle.plus(tip + 0.2, 0.18), zoom: 4.0),
+    color_on(tab, middle.plus(tip - 0.2, 0.18), zoom: 4.0),
+  )
+  expect east.g > 200 and west.g < 150
+}
+
+test "a drag on the floor pans, and the wheel zooms back out" {
+  set_time_limit(5m)
+  tab = open_warehouse()
+  tab.click("Pause")
+  tab.click("Zoom in")
+
+  // This brings the desk at the bottom left into view.
+  start = Point { x: 21.0, y: 21.5 }
+  viewer.drag(tab, [start, start.plus(12.0, -8.0)], zoom: 2.0)
+  watch(tab, 200ms)
+  shifted = middle_of_block(90).plus(12.0, -8.0)
+  expect is_pale(color_on(tab, shifted.plus(0.4, 0.0), zoom: 2.0))
+    and not is_pale(color_on(tab, middle_of_block(60).plus(0.4, 0.0), zoom: 2.0))
+
+  for _ in 0..8 { tab.scroll_by(css("canvas"), 0.0, 120.0) }
+  watch(tab, 1s)
+  expect has_desk(tab, 60) and tab.is_disabled("Zoom out")
 }

@@ -96,12 +96,16 @@ pub fn is_close(seen: TestColor, expected: Rgb) -> Bool {
 }
 
 // Presses at the first point, and lets go at the last.
-pub fn drag(tab: BrowserTab, path: [Point]) {
+pub fn drag(tab: BrowserTab, path: [Point], zoom: F64 = 1.0) {
+  hold(tab, path, zoom)
+  tab.pointer_up()
+}
+
+// The same, without letting go.
+pub fn hold(tab: BrowserTab, path: [Point], zoom: F64 = 1.0) {
   for index, point in path {
-    (x, y) = pixel_of(tab, point)
+    (x, y) = pixel_of(tab, point, zoom)
     tab.point_at(css("canvas"), x, y)
     if index == 0 { tab.pointer_down() }
   }
-
-  tab.pointer_up()
 }
