@@ -14,21 +14,17 @@ type ProductSet = u32
 
 fn only(product: Product) -> ProductSet { u32(1) << Int(product) }
 
-// `offers` has what each shelf held when it was last parked.
+// `offers` has the products that each shelf is labeled for, whether or not they're in stock.
 pub type Dispatcher { offers: List<ProductSet> }
 
 pub fn Dispatcher.new(stock: Stock) -> Dispatcher {
   Dispatcher { offers: List.filled_by(shelf_count, shelf => offer_of(stock, shelf)) }
 }
 
-pub fn Dispatcher.note_parked(edit self, stock: Stock, shelf: ShelfId) {
-  @offers[shelf] = offer_of(stock, shelf)
-}
-
 fn offer_of(stock: Stock, shelf: ShelfId) -> ProductSet {
   var offer: ProductSet = 0
   for slot in first_slot(shelf)..first_slot(shelf) + slots_per_shelf {
-    if stock.slots[slot] is :stocked(_) { offer |= only(stock.labels[slot]) }
+    offer |= only(stock.labels[slot])
   }
 
   offer
@@ -68,9 +64,11 @@ pub fn Dispatcher.choose(
     // count is only an upper limit.
     at_most = wishes.count(wish => wish & offer != 0)
     if at_most == 0 or (is_in_the_way, at_most) < (best_merit.0, best_merit.1) { continue }
+    served = count_served(errands.stock, shelf, orders)
+    if served == 0 { continue }
     convenience = (districts.misfit(shelf, spot) * steps_for_a_better_fit).to_int_clamped()
       - grid.steps_between(spot, desk.dock(:north))
-    merit = (is_in_the_way, count_served(errands.stock, shelf, orders), convenience)
+    merit = (is_in_the_way, served, convenience)
     if merit > best_merit { (best, best_merit) = (Choice { shelf, spot }, merit) }
   }
 

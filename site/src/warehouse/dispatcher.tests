@@ -83,3 +83,27 @@ test "a shelf gets no credit for orders that it would run out before serving" {
   expect is_best_chosen(List<List<Product>>.filled(14, [:coffee, :coffee]) + [[:coffee], [:shirts]])
   expect is_best_chosen(List<List<Product>>.filled(50, [:drums]))
 }
+
+test "a shelf that has sold out isn't chosen, even if it's in a desk's way" {
+  var scene = scene_with([[:coffee]]), moving = desks.first_desks()
+  spot = scene.parking.homes[500] else panic("it's parked")
+  moving[0].next_block = grid.block_of(spot)
+  scene.districts = Districts(moving, List.filled(shelf_count, 0.0))
+
+  // Other orders take all the coffee from that block.
+  var line = 100
+  for shelf in grid.spots_in(grid.block_of(spot))
+      .filter_map(other => scene.parking.tenants[other]) {
+    for slot in shelf * 100..shelf * 100 + 100 {
+      if scene.errands.stock.labels[slot] != :coffee { continue }
+      scene.errands.request(line, :coffee)
+      expect scene.errands.send_for(0, slot, line)
+      scene.errands.lift(0)
+      _ = scene.errands.pack_one(0)
+      scene.errands.set_down(0)
+      line += 1
+    }
+  }
+
+  expect scene.choice() is some(choice) and grid.block_of(choice.spot) != grid.block_of(spot)
+}

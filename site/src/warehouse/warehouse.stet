@@ -236,9 +236,8 @@ fn Warehouse.work(edit self, robot: RobotId) {
       @pack(robot)
     }
     :put_away(shelf) if @parking.homes[shelf] is none => @finish_visit(robot, shelf)
-    :put_away(shelf) => {
+    :put_away(_) => {
       @errands.set_down(robot)
-      @dispatcher.note_parked(@errands.stock, shelf)
       @trips[robot].busy_until = @now + lift_ticks
     }
   }

@@ -134,3 +134,14 @@ test "whatever the viewer does, the audit passes and every desk goes on shipping
 
   expect shipped_from.size == desk_count
 }
+
+test "half an hour on, the returns are still keeping up and the floor is still sorted" {
+  set_time_limit(5m)
+  var house = Warehouse(1)
+  run_for(edit house, 29 * 60)
+  shipped_before = house.orders.shipped_count
+  run_audited(edit house, 60)
+  expect house.orders.shipped_count - shipped_before > 1000
+  expect house.errands.stock.slots.count(slot => slot is :empty) < 2500
+  expect house.districts.tidiness(house.parking) > 0.5
+}
