@@ -35,6 +35,7 @@ These are only tested.
 - Customers are always waiting, so a desk's 50 cubbyholes are always full, and the rate of orders shows how well the warehouse is running.
 - A shelf *serves* an order if it has at least one item that the order still wants. Among shelves that serve as many, one that's nearby or badly parked wins.
 - There's one exception to choosing the best shelf. One that's in the way of a moving desk goes first, though still only when an order needs it. For the same reason, a shelf that has cooled stays near a desk until somebody orders from it.
+- A desk calls no more shelves while one of its own is 15 seconds on the way, and no desk does while any is 30. That lets a jam drain, where more robots would only feed it.
 - Every aisle is one-way from the start. If a stroke would make a dead end, the unpainted lanes of one loop are turned round with it. If every such loop has paint on it, that part of the stroke is refused.
 - Each visit begins with the same warehouse, and nothing is saved.
 

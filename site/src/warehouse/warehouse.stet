@@ -19,6 +19,11 @@ import ./traffic { RobotId, all_robots, robot_count }
 // Calling no more shelves than this keeps the queues short, and lets orders gather into batches.
 const most_inbound_per_desk = 13
 
+// A shelf that takes this long to come is probably in a jam, which more robots would only feed. So
+// its desk calls no others until it has come, and once it's very late, no desk does.
+const late_ticks = 15 * ticks_per_second
+const very_late_ticks = 30 * ticks_per_second
+
 pub const lift_ticks = 6
 const pick_ticks = 2
 const wrapping_ticks = 15
@@ -28,6 +33,7 @@ pub data Trip {
   desk: DeskId = 0,
   side: Side = :north,
   orders_served: Int = 0,
+  sent_at: Tick = 0,
   busy_until: Tick = 0,
 }
 
@@ -168,6 +174,7 @@ fn Warehouse.wrap_or_ship(edit self, cubby: Cubby, desk: DeskId, index: Int) -> 
 fn Warehouse.dispatch(edit self, desk: DeskId) {
   (north, south) = (@count_inbound(desk, :north), @count_inbound(desk, :south))
   if north + south >= most_inbound_per_desk or not @errands.of_robot.has(:rest) { return }
+  if @is_held_back(desk) { return }
   choice = @dispatcher.choose(@desks[desk], @errands, @parking, @districts) else return
   robot = @nearest_resting(choice.spot) else return
   orders_served = dispatcher.send(edit @errands, robot, choice.shelf, @desks[desk])
@@ -175,7 +182,15 @@ fn Warehouse.dispatch(edit self, desk: DeskId) {
   // It goes to the nearer dock, unless that has much the longer queue.
   is_above = grid.row(choice.spot) <= grid.row(@desks[desk].dock(:north)) + 1
   side = if north - south < (if is_above { 2 } else { -1 }) { Side.north } else { Side.south }
-  @trips[robot] = Trip { ..@trips[robot], desk, side, orders_served }
+  @trips[robot] = Trip { ..@trips[robot], desk, side, orders_served, sent_at: @now }
+}
+
+fn Warehouse.is_held_back(self, desk: DeskId) -> Bool {
+  all_robots.any(robot => {
+    trip = @trips[robot]
+    allowed = if trip.desk == desk { late_ticks } else { very_late_ticks }
+    @errands.of_robot[robot].inbound() is not none and @now - trip.sent_at > allowed
+  })
 }
 
 fn Warehouse.count_inbound(self, desk: DeskId, side: Side) -> Int {

@@ -40,6 +40,58 @@ test "no order is passed over for long, though the dispatcher favors the many" {
   expect waiting.is_empty()
 }
 
+// Runs a warehouse, and returns the most seconds that any order spent at its desk meanwhile.
+fn longest_wait(edit house: Warehouse, seconds: Int) -> Int {
+  var waits = Map<stock.OrderId, Int>(), longest = 0
+  for _ in 0..seconds {
+    run_for(edit house, 1)
+    open = house.desks.flat_map(desk => desk.open_orders())
+    waits = Map.of(open, order => (order, (waits.get(order) else 0) + 1))
+    longest = max(longest, waits.values().max() else 0)
+  }
+
+  longest
+}
+
+// The page's warehouse, half a minute after its desks were sent to these blocks.
+fn with_desks_on(blocks: [Block]) -> Warehouse {
+  var house = Warehouse(1)
+  run_for(edit house, 11)
+  for desk, block in blocks { _ = house.move_desk(desk, block) }
+  run_for(edit house, 30)
+  house
+}
+
+// `x` and `y` count aisles, and not squares.
+fn lane_from(x: Int, y: Int, direction: grid.Direction) -> Lane {
+  Lane { start: y * grid.pitch_down * grid.width + x * grid.pitch_across, direction }
+}
+
+test "no order waits three minutes, though the desks share a corner that has one way out" {
+  set_time_limit(5m)
+  var house = with_desks_on([108, 109, 119, 120, 98])
+  expect house.paint(lane_from(9, 11, :east)) and house.paint(lane_from(9, 10, :north))
+  expect house.paint(lane_from(9, 9, :east)) and house.paint(lane_from(9, 11, :north))
+  shipped_before = house.orders.shipped_count
+  expect longest_wait(edit house, 10 * 60) < 180
+  expect house.orders.shipped_count - shipped_before > 10 * 250
+}
+
+test "no order waits three minutes, wherever the desks are crowded and scribbled round" {
+  set_time_limit(5m)
+  (left, top) = (each(0, 4, 9), each(0, 4, 8))
+  var rng = random.new(left * 11 + top)
+  huddle = List<Block>.filled_by(6, k => (top + k / 2) * grid.blocks_across + left + k % 2)
+  var house = with_desks_on(rng.sample(huddle, desk_count))
+  for _ in 0..30 {
+    direction = grid.Direction.all[rng.below(4)]
+    _ = house.paint(lane_from(left + rng.below(3), top + rng.below(4), direction))
+  }
+
+  house.start_craze(Product.all[rng.below(catalog.product_count)])
+  expect longest_wait(edit house, 6 * 60) < 180
+}
+
 test "a craze brings the worst seller in from the edges, and it moves out again afterward" {
   var house = Warehouse(1)
   run_for(edit house, 120)
