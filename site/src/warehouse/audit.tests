@@ -1,37 +1,92 @@
 // Runs a warehouse and checks it from outside, as an inspector would. These are the things that
 // the proved types can't say, since they tie one type to another.
 import ./desks
+import ./errands { Errand }
 import ./grid
-import ./traffic
-import ./stock { item_count }
+import ./stock { Line, LineId, item_count }
 import ./ticks { ticks_per_second }
+import ./traffic { RobotId, all_robots }
 import ./warehouse { Warehouse }
 
 pub fn run_for(edit house: Warehouse, seconds: Int) {
   for _ in 0..seconds * ticks_per_second { house.tick() }
 }
 
+// What the inspector noted just before a tick.
+data Before {
+  positions: List<traffic.Position>,
+  errands: List<Errand>,
+  homes: List<grid.Square?>,
+  lines: List<Line>,
+}
+
+fn Before.new(house: Warehouse) -> Before {
+  Before {
+    positions: house.fleet.traffic.positions,
+    errands: house.errands.of_robot,
+    homes: house.parking.homes,
+    lines: house.errands.stock.lines,
+  }
+}
+
 pub fn run_audited(edit house: Warehouse, seconds: Int) {
-  for _ in 0..seconds * ticks_per_second {
-    (positions, errands, homes) =
-      (copy house.fleet.traffic.positions, copy house.errands.of_robot, copy house.parking.homes)
-    house.tick()
-    check_desks(house)
-    for robot, position in house.fleet.traffic.positions {
-      if position.is_moving() and position != positions[robot] { check_step(house, position) }
-      match (errands[robot], house.errands.of_robot[robot]) {
-        (:fetch(shelf), :deliver(_)) => expect homes[shelf] == position.from == position.to
-        (:put_away(shelf), :rest) =>
-          expect house.parking.homes[shelf] == position.from == position.to
-        (:rest, :fetch(shelf)) => check_needed(house, shelf, house.desks[house.trips[robot].desk])
-        (:deliver(_), :put_away(_)) =>
-          expect position.to == house.desks[house.trips[robot].desk].dock(house.trips[robot].side)
-        else => {}
-      }
-    }
+  for _ in 0..seconds * ticks_per_second { tick_audited(edit house) }
+  check_items(house)
+}
+
+pub fn tick_audited(edit house: Warehouse) {
+  before = Before(house)
+  house.tick()
+  check_desks(house)
+  for robot in all_robots { check_robot(house, before, robot) }
+  for line, state in house.errands.stock.lines {
+    if state != before.lines[line] { check_line(house, before, line) }
+  }
+}
+
+fn check_robot(house: Warehouse, before: Before, robot: RobotId) {
+  position = house.fleet.traffic.positions[robot]
+  if position.is_moving() and position != before.positions[robot] { check_step(house, position) }
+  (was, errand) = (before.errands[robot], house.errands.of_robot[robot])
+
+  // A robot that was resting under the shelf is sent for it, and lifts it, in the same tick.
+  if was is :rest and errand.shelf() is some(shelf) {
+    check_needed(house, shelf, house.desks[house.trips[robot].desk])
   }
 
-  check_items(house)
+  match (was, errand) {
+    (:rest | :fetch(_), :deliver(shelf)) =>
+      expect before.homes[shelf] == position.from == position.to
+    (:put_away(shelf), :rest) => expect house.parking.homes[shelf] == position.from == position.to
+    (:deliver(shelf), :put_away(_)) => _ = desk_beside(house, shelf)
+    else => {}
+  }
+}
+
+// Goods only leave a shelf, or come back to one, while it's at a desk.
+fn check_line(house: Warehouse, before: Before, line: LineId) {
+  match (before.lines[line], house.errands.stock.lines[line]) {
+    (:blank, :wanted(_)) | (:blank | :wanted(_), :promised(_)) => {}
+    (:promised(slot), :packed(_)) =>
+      expect desk_beside(house, slot / 100).open_orders().has(line / 4)
+    (:packed(item), :blank) => {
+      slot = house.events
+          .filter_map(event => if event.what is :restocked(slot) { slot } else { none })
+          .first_where(slot => house.errands.stock.slots[slot] == :stocked(item))
+        else panic("an item that's put back is shown flying to its slot")
+      _ = desk_beside(house, slot / 100)
+    }
+    else => panic("a line goes through its states in turn")
+  }
+}
+
+// Checks that a shelf is standing at its desk's dock, on a robot's back, and returns that desk.
+fn desk_beside(house: Warehouse, shelf: Int) -> desks.Desk {
+  robot = house.errands.of_robot.find_where(errand => errand.load() == shelf)
+    else panic("no robot is carrying the shelf")
+  (trip, position) = (house.trips[robot], house.fleet.traffic.positions[robot])
+  expect position.from == position.to == house.desks[trip.desk].dock(trip.side)
+  house.desks[trip.desk]
 }
 
 fn check_desks(house: Warehouse) {

@@ -52,7 +52,7 @@ pub type Warehouse {
   pub readonly trips: List<Trip> = List.filled(robot_count, Trip {}),
   dispatcher: Dispatcher,
   rng: Rng,
-}
+} where desks.size == desk_count and trips.size == robot_count
 
 // The shelves begin scattered at random, and each robot begins at rest under one.
 pub fn Warehouse.new(seed: Int) -> Warehouse {
@@ -233,12 +233,22 @@ pub fn Warehouse.goal_of(self, robot: RobotId) -> Square? {
   match @errands.of_robot[robot] {
     :rest => none
     :fetch(shelf) | :put_away(shelf) => @parking.homes[shelf]
-    :deliver(_) => @desks[@trips[robot].desk].dock(@trips[robot].side)
+    :deliver(_) => @dock_of(robot)
   }
+}
+
+fn Warehouse.dock_of(self, robot: RobotId) -> Square {
+  @desks[@trips[robot].desk].dock(@trips[robot].side)
+}
+
+fn Warehouse.is_at_dock(self, robot: RobotId) -> Bool {
+  @fleet.is_standing_at(robot, @dock_of(robot))
 }
 
 // Does the next piece of work for a robot that has reached its goal.
 fn Warehouse.work(edit self, robot: RobotId) {
+  proved require if @goal_of(robot) is some(goal) { @fleet.is_standing_at(robot, goal) }
+
   match copy @errands.of_robot[robot] {
     :rest => {}
     :fetch(shelf) => {
@@ -258,12 +268,17 @@ fn Warehouse.work(edit self, robot: RobotId) {
   }
 }
 
-// The shelf stays until no more returns fit its gaps.
+// The shelf stays until no more returns fit its gaps, or the desk moves off.
 fn Warehouse.finish_visit(edit self, robot: RobotId, shelf: ShelfId) {
-  if not @restock(robot, shelf) { @find_home(robot, shelf) }
+  proved require @errands.of_robot[robot].load() == shelf
+
+  if @is_at_dock(robot) and @restock(robot, shelf) { return }
+  @find_home(robot, shelf)
 }
 
 fn Warehouse.pack(edit self, robot: RobotId) {
+  proved require @is_at_dock(robot)
+
   (slot, line) = @errands.pack_one(robot)
   cubby = @desks[@trips[robot].desk].cubby_of(stock.order_of(line))
     else panic("a shelf goes to the desk that called it")
@@ -271,6 +286,8 @@ fn Warehouse.pack(edit self, robot: RobotId) {
 }
 
 fn Warehouse.restock(edit self, robot: RobotId, shelf: ShelfId) -> Bool {
+  proved require @is_at_dock(robot) and @errands.of_robot[robot].load() == shelf
+
   slot = @orders.restock_one(edit @errands, shelf) else return false
   @hand_over(robot, :restocked(slot))
   true

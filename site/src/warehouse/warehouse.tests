@@ -121,6 +121,31 @@ test "a desk moves once robots have cleared its new block, and the warm district
   expect popularity_in[0] > 0.07 and popularity_in[1] < 0.05
 }
 
+test "a shelf takes no more returns once its desk has moved off" {
+  var house = Warehouse(1), left_behind = 0
+  run_for(edit house, 60)
+  for hop in 0..30 {
+    for desk in 0..desk_count {
+      expect house.move_desk(desk, house.desks[desk].block + (if hop % 2 == 0 { 1 } else { -1 }))
+    }
+
+    while house.desks.any(desk => desk.next_block is not none) {
+      blocks = house.desks.map(desk => desk.block)
+      restocking = all_robots.filter(
+        robot => house.errands.of_robot[robot] is :put_away(_) and house.goal_of(robot) is none
+      )
+      audit.tick_audited(edit house)
+      left_behind += restocking.count(robot => {
+        house.desks[house.trips[robot].desk].block != blocks[house.trips[robot].desk]
+      })
+    }
+
+    run_for(edit house, 3)
+  }
+
+  expect left_behind >= 3
+}
+
 test "a desk can't take another's block, or the one that it's moving to, and a move can be called off" {
   var house = Warehouse(1)
   expect house.move_desk(0, 0)
