@@ -102,6 +102,14 @@ fn check_step(house: Warehouse, position: traffic.Position) {
   expect grid.Direction.all.any(
     direction => house.aisles.step(position.from, direction) == position.to
   )
+
+  // This reads the arrows on the floor for itself, at both ends of a step along an aisle.
+  if not grid.is_spot(position.from) and not grid.is_spot(position.to) {
+    arrows = [position.from, position.to].filter_map(square => house.aisles.arrows[square])
+    expect not arrows.is_empty()
+      and arrows.all(arrow => grid.neighbor(position.from, arrow.direction) == position.to)
+  }
+
   expect not grid.is_spot(position.to)
     or house.desks.all(desk => desk.block != grid.block_of(position.to))
 }

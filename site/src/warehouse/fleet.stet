@@ -26,8 +26,29 @@ pub data Driver {
 }
 
 pub type Fleet { pub readonly traffic: Traffic, pub readonly drivers: List<Driver> }
+  where drivers.size == robot_count
+
+// Every step that the robots have planned is one that these arrows allow.
+pub spec fn Fleet.has_routes_along(self, aisles: Aisles) -> Bool {
+  every robot: RobotId {
+    routes.end_of(aisles, @square_of(robot), @drivers[robot].route) is not none
+  }
+}
+
+// Each robot is still on the square that it had reached, or is taking one step from there that
+// these arrows allow.
+pub spec fn Fleet.has_obeyed(self, aisles: Aisles, since: Fleet) -> Bool {
+  every robot: RobotId {
+    (from, to) = (since.square_of(robot), @square_of(robot))
+    to == from
+      or (@traffic.positions[robot].from == from
+        and any direction: Direction { aisles.step(from, direction) == to })
+  }
+}
 
 pub fn Fleet.new(starts: [Square]) -> Fleet {
+  claim every driver in result.drivers { driver.route.is_empty() }
+
   Fleet {
     traffic: Traffic.new(starts) else panic("each robot needs a square of its own"),
     drivers: starts.map(square => Driver { goal: square }),
@@ -43,6 +64,9 @@ pub fn Fleet.is_standing_at(self, robot: RobotId, square: Square) -> Bool {
 
 // Call this first in each tick, so that the squares which it frees can be taken at once.
 pub fn Fleet.finish_steps(edit self, now: Tick) {
+  claim every robot: RobotId { @square_of(robot) == (old self).square_of(robot) }
+  claim @drivers == old @drivers
+
   for robot, driver in @drivers {
     if driver.step_ends <= now { @traffic.finish_step(robot) }
   }
@@ -58,6 +82,9 @@ pub fn Fleet.standing(self) -> List<RobotId> {
 
 // Call this when the arrows have changed.
 pub fn Fleet.forget_routes(edit self) {
+  claim every driver in @drivers { driver.route.is_empty() }
+  claim @traffic == old @traffic
+
   for edit driver in @drivers { driver.route.clear() }
 }
 
@@ -71,6 +98,9 @@ pub fn Fleet.drive(
   docks: [Square],
   now: Tick,
 ) {
+  proved require @has_routes_along(aisles)
+  claim @has_routes_along(aisles) and @has_obeyed(aisles, old self)
+
   here = @square_of(robot)
   if @drivers[robot].goal != goal or @drivers[robot].route.is_empty() {
     @drivers[robot].route = routes.plan(aisles, here, goal, square => @delay_on(square, docks))
@@ -94,6 +124,9 @@ fn Fleet.delay_on(self, square: Square, docks: [Square]) -> Int {
 }
 
 fn Fleet.take_detour(edit self, robot: RobotId, aisles: Aisles, now: Tick) {
+  proved require @has_routes_along(aisles)
+  claim @has_routes_along(aisles) and @has_obeyed(aisles, old self)
+
   for direction in Direction.all {
     square = aisles.step(@square_of(robot), direction) else continue
     if not grid.is_spot(square) and @try_step(robot, direction, aisles, now) {
@@ -110,6 +143,8 @@ fn Fleet.try_step(
   aisles: Aisles,
   now: Tick,
 ) -> Bool {
+  proved require aisles.step(@square_of(robot), direction) is not none
+
   if not @traffic.start_step(robot, direction) { return false }
   ticks = aisles.step_ticks(@square_of(robot))
   edit driver = @drivers[robot]

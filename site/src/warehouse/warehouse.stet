@@ -53,6 +53,9 @@ pub type Warehouse {
   dispatcher: Dispatcher,
   rng: Rng,
 } where desks.size == desk_count and trips.size == robot_count
+  // Robots obey the arrows, however they're painted or cleared.
+  claim @fleet.has_routes_along(@aisles)
+  claim every pub method { @fleet.has_obeyed(@aisles, old @fleet) }
 
 // The shelves begin scattered at random, and each robot begins at rest under one.
 pub fn Warehouse.new(seed: Int) -> Warehouse {

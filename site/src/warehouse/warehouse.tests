@@ -177,14 +177,26 @@ test "painting every aisle the way that it already runs speeds up the shipping" 
   expect painted.orders.shipped_count > plain.orders.shipped_count * 5 / 4
 }
 
+test "robots obey the first arrows again as soon as the paint is cleared" {
+  var house = Warehouse(1), rng = random.new(1)
+  for _ in 0..3 {
+    scribble(edit house, edit rng, 300)
+    run_audited(edit house, 10)
+    house.clear_paint()
+    expect house.aisles == Aisles()
+    run_audited(edit house, 5)
+  }
+}
+
 test "whatever the viewer does, the audit passes and every desk goes on shipping" {
   set_time_limit(5m)
-  seed = each(0..12)
+  seed = each(0..16)
   var house = Warehouse(seed), rng = random.new(seed)
   for _ in 0..12 {
-    match rng.below(4) {
+    match rng.below(5) {
       0 => house.start_craze(Product.all[rng.below(catalog.product_count)])
       1 => scribble(edit house, edit rng, 120)
+      2 => house.clear_paint()
       // Half the time the desks are crowded into the top left corner.
       else => _ = house.move_desk(
         rng.below(desk_count),
