@@ -1,12 +1,11 @@
 // Which way each aisle runs. Every stretch between two crossings is one-way, and however the viewer
 // paints them, a robot can always get from any square to any other.
 import ./grid { Direction, Square, square_count }
+import ./links { Arrow }
 
 // How many ticks it takes to step onto a square.
 pub const plain_step_ticks = 5
 pub const painted_step_ticks = 3
-
-pub data Arrow { direction: Direction, is_painted: Bool = false }
 
 // The stretch of aisle that leaves a crossing in one direction, as far as the next crossing.
 pub data Lane { start: Square, direction: Direction }
@@ -27,10 +26,14 @@ fn Lane.square(self, steps: Int) -> Square? {
 
 // Crossings and spots have no arrow.
 pub type Aisles { pub readonly arrows: List<Arrow?> } where arrows.size == square_count
+  // No square is ever cut off.
+  claim links.has_no_trap(@arrows)
 
 // The aisles alternate, like the streets of Manhattan, and the outermost ones run clockwise.
 pub fn Aisles.new() -> Aisles {
-  Aisles { arrows: List.filled_by(square_count, square => first_arrow(square)) }
+  arrows = List.filled_by(square_count, square => first_arrow(square))
+  if not links.is_linked(arrows) { panic("the first aisles link every square to every other") }
+  Aisles { arrows }
 }
 
 fn first_arrow(square: Square) -> Arrow? {
@@ -43,40 +46,41 @@ fn first_arrow(square: Square) -> Arrow? {
   Arrow { direction: if x / grid.pitch_across % 2 == 0 { :north } else { :south } }
 }
 
-// The square that a robot would reach by this step, if the step is allowed.
 pub fn Aisles.step(self, from: Square, direction: Direction) -> Square? {
-  to = try grid.neighbor(from, direction)
-  is_allowed = if grid.is_spot(from) {
-    direction == grid.way_out(from)
-  } else if grid.is_spot(to) {
-    grid.opposite(direction) == grid.way_out(to)
-  } else {
-    (@arrows[from] else try @arrows[to]).direction == direction
-  }
-
-  if is_allowed { to } else { none }
+  links.step(@arrows, from, direction)
 }
 
 pub fn Aisles.step_ticks(self, onto: Square) -> Int {
   if @arrows[onto]?.is_painted == true { painted_step_ticks } else { plain_step_ticks }
 }
 
-// Paints a lane in its direction. If that would leave no way round, the lanes of one loop are
-// turned along with it, since reversing a whole loop can't cut anything off. Returns false, and
-// changes nothing, if every such loop has paint on it.
+// Paints a lane in its direction. Returns false if that can't be done without undoing other paint.
 pub fn Aisles.paint(edit self, lane: Lane) -> Bool {
-  end = lane.end() else return false
+  claim if not result { identical(self, old self) }
+
+  arrows = @propose(lane) else return false
+  if not links.is_linked(arrows) { return false }
+  @arrows = arrows
+  true
+}
+
+// The arrows with a lane painted. If that would leave no way round, the lanes of one loop are
+// turned along with it, since reversing a whole loop can't cut anything off. It's none if every
+// such loop has paint on it.
+fn Aisles.propose(self, lane: Lane) -> List<Arrow?>? {
+  end = try lane.end()
+  var arrows = @arrows
   was_against = @arrow_along(lane) is none
   reverse = Lane { start: end, direction: grid.opposite(lane.direction) }
   if was_against and @find_way(end, lane.start, (other, _) => other != reverse) is none {
-    rest_of_loop = @find_way(lane.start, end, (_, arrow) => not arrow.is_painted) else return false
+    rest_of_loop = try @find_way(lane.start, end, (_, arrow) => not arrow.is_painted)
     for other in rest_of_loop {
-      @mark(other, Arrow { direction: grid.opposite(other.direction) })
+      mark(edit arrows, other, Arrow { direction: grid.opposite(other.direction) })
     }
   }
 
-  @mark(lane, Arrow { direction: lane.direction, is_painted: true })
-  true
+  mark(edit arrows, lane, Arrow { direction: lane.direction, is_painted: true })
+  arrows
 }
 
 pub fn Aisles.painted_lanes(self) -> List<Lane> {
@@ -92,10 +96,10 @@ pub fn Aisles.painted_lanes(self) -> List<Lane> {
   lanes
 }
 
-fn Aisles.mark(edit self, lane: Lane, arrow: Arrow) {
+fn mark(edit arrows: [Arrow?], lane: Lane, arrow: Arrow) {
   for steps in 1..lane.length() {
     square = lane.square(steps) else panic("a lane that has an end is on the floor")
-    @arrows[square] = arrow
+    arrows[square] = arrow
   }
 }
 
