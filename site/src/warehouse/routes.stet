@@ -1,6 +1,7 @@
 // Finds a robot's quickest way across the floor, by the A* search.
 import ./aisles { Aisles, painted_step_ticks }
 import ./grid { Direction, Square, square_count }
+import ./links
 
 // `estimate` is the ticks spent in reaching the square, plus the fewest that could remain.
 data Lead { square: Square, spent: Int, estimate: Int }
@@ -23,29 +24,53 @@ pub fn plan(
 ) -> List<Direction> {
   claim end_of(aisles, start, result) == goal
 
-  var least_spent = List.filled(square_count, Int.max_value())
+  arrivals = search(aisles, start, goal, delay) else never
+  trace_back(aisles, arrivals, start, goal)
+}
+
+// The step by which the search entered each square that it reached.
+fn search(
+  aisles: Aisles,
+  start: Square,
+  goal: Square,
+  delay: fn(Square) -> Int,
+) -> List<Direction?>? {
+  // It never runs out of squares to try before it reaches the goal.
+  claim result is some(found) and are_allowed(aisles, found)
+
+  var least_spent: List<Int?> = List.filled(square_count, none)
   var arrivals: List<Direction?> = List.filled(square_count, none)
   var leads = Heap<Lead>()
   leads.push(Lead { square: start, spent: 0, estimate: 0 }, is_more_promising)
   least_spent[start] = 0
-  loop {
-    invariant are_allowed(aisles, arrivals)
+  while leads.pop(is_more_promising) is some(lead) {
+    invariant are_allowed(aisles, arrivals) and least_spent[start] is not none
+    invariant every square: Square { is_seen_to(aisles, goal, least_spent, leads.items(), square) }
 
-    lead = leads.pop(is_more_promising) else panic("the aisles link every square to every other")
-    if lead.square == goal { return trace_back(aisles, arrivals, start, goal) }
-    if lead.spent > least_spent[lead.square] { continue }
-    for direction in Direction.all {
-      invariant are_allowed(aisles, arrivals)
+    if lead.square == goal { return arrivals }
+    if least_spent[lead.square] is some(least) and lead.spent > least { continue }
+    for tried, direction in Direction.all {
+      invariant are_allowed(aisles, arrivals) and least_spent[start] is not none
+      invariant every square: Square {
+        square == lead.square or is_seen_to(aisles, goal, least_spent, leads.items(), square)
+      }
+
+      invariant every earlier in Direction.all[..tried] {
+        has_tried(aisles, goal, least_spent, lead.square, earlier)
+      }
 
       square = aisles.step(lead.square, direction) else continue
       if grid.is_spot(square) and square != goal { continue }
       spent = lead.spent + aisles.step_ticks(square) + delay(square)
-      if spent >= least_spent[square] { continue }
+      if least_spent[square] is some(least) and spent >= least { continue }
       (least_spent[square], arrivals[square]) = (spent, direction)
       estimate = spent + grid.steps_between(square, goal) * painted_step_ticks
       leads.push(Lead { square, spent, estimate }, is_more_promising)
     }
   }
+
+  proof goal_is_never_missed(aisles, start, goal, least_spent)
+  none
 }
 
 // Each square that has been reached was entered by a step that the arrows allow.
@@ -77,4 +102,59 @@ fn trace_back(
   }
 
   steps
+}
+
+// ## Why the search always reaches its goal
+
+// The search has reached the square that this step leads to, unless that's a spot, which is a dead
+// end.
+spec fn has_tried(
+  aisles: Aisles,
+  goal: Square,
+  least_spent: [Int?],
+  from: Square,
+  direction: Direction,
+) -> Bool {
+  least_spent.size == square_count
+    and if aisles.step(from, direction) is some(to) {
+      least_spent[to] is not none or (grid.is_spot(to) and to != goal)
+    }
+}
+
+// A square that the search has reached is still a lead, or else every step from it has been tried.
+spec fn is_seen_to(
+  aisles: Aisles,
+  goal: Square,
+  least_spent: [Int?],
+  leads: [Lead],
+  square: Square,
+) -> Bool {
+  least_spent.size == square_count
+    and if least_spent[square] is some(least) {
+      (any lead in leads { lead.square == square and lead.spent <= least })
+        or (square != goal and every direction: Direction {
+          has_tried(aisles, goal, least_spent, square, direction)
+        })
+    }
+}
+
+// If no leads were left, the squares that were reached would make a trap, along with their spots.
+proof fn goal_is_never_missed(aisles: Aisles, start: Square, goal: Square, least_spent: [Int?]) {
+  require least_spent.size == square_count and least_spent[start] is not none
+  claim not every square: Square { is_seen_to(aisles, goal, least_spent, [], square) }
+
+  spec area = range_list(0, square_count).map(square => is_inside(goal, least_spent, square))
+  if every square: Square { is_seen_to(aisles, goal, least_spent, [], square) } {
+    prove links.has_no_way_out(aisles.arrows, area)
+    prove area[start] and not area[goal]
+  }
+}
+
+spec fn is_inside(goal: Square, least_spent: [Int?], square: Square) -> Bool {
+  least_spent.size == square_count
+    and (least_spent[square] is not none
+      or (grid.is_spot(square)
+        and square != goal
+        and grid.neighbor(square, grid.way_out(square)) is some(door)
+        and least_spent[door] is not none))
 }
