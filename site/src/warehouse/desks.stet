@@ -8,6 +8,7 @@ pub const desk_count = 5
 pub const cubbies_per_desk = 50
 
 pub type DeskId = Int where 0 <= it < desk_count
+pub type CubbyId = Int where 0 <= it < cubbies_per_desk
 pub type Side = north | south
 
 // A finished order stays a moment longer, while it's wrapped.
@@ -18,7 +19,7 @@ pub data Desk {
   block: Block,
   next_block: Block? = none,
   cubbies: List<Cubby?> = List.filled(cubbies_per_desk, none),
-}
+} where cubbies.size == cubbies_per_desk
 
 pub fn first_desks() -> List<Desk> {
   [(1, 2), (9, 2), (5, 5), (2, 8), (8, 8)]

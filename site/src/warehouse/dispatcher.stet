@@ -1,12 +1,14 @@
 // Chooses the shelf that has something for the most of a desk's open orders. It only proposes:
 // Errands refuses any trip that no order needs.
-import ./catalog { Product, ShelfId, first_slot, product_count, shelf_count, slots_per_shelf }
+import ./catalog {
+  Product, ShelfId, first_slot, product_count, shelf_count, shelf_of, slots_per_shelf,
+}
 import ./desks { Desk }
 import ./districts { Districts, steps_for_a_better_fit }
 import ./errands { Errands }
 import ./grid { Square }
 import ./parking { Parking }
-import ./stock { OrderId, Stock, first_line, lines_per_order }
+import ./stock { LineId, OrderId, Stock, first_line, lines_per_order, order_of }
 import ./traffic { RobotId }
 
 // It has a bit for each product.
@@ -100,10 +102,16 @@ fn count_served(stock: Stock, shelf: ShelfId, orders: [OrderId]) -> Int {
 // Sends a robot for a shelf, and promises the desk's orders all that they want from it. Returns how
 // many orders that serves.
 pub fn send(edit errands: Errands, robot: RobotId, shelf: ShelfId, desk: Desk) -> Int {
+  claim only_promised(errands, old errands, robot, desk)
+
   var orders_served = 0
   for order in desk.open_orders() {
+    invariant only_promised(errands, old errands, robot, desk)
+
     var is_served = false
     for line in first_line(order)..first_line(order) + lines_per_order {
+      invariant only_promised(errands, old errands, robot, desk)
+
       if promise_from(edit errands, robot, shelf, line) { is_served = true }
     }
 
@@ -113,7 +121,23 @@ pub fn send(edit errands: Errands, robot: RobotId, shelf: ShelfId, desk: Desk) -
   orders_served
 }
 
-fn promise_from(edit errands: Errands, robot: RobotId, shelf: ShelfId, line: stock.LineId) -> Bool {
+// All that has changed is that this robot is bringing items for lines that this desk's orders
+// wanted.
+pub spec fn only_promised(errands: Errands, before: Errands, robot: RobotId, desk: Desk) -> Bool {
+  errands.stock.labels == before.stock.labels
+    and (every other: RobotId {
+      other == robot or errands.of_robot[other] == before.of_robot[other]
+    })
+    and every line: LineId {
+      errands.stock.lines[line] == before.stock.lines[line]
+        or (before.stock.lines[line] is :wanted(_)
+          and errands.stock.lines[line] is :promised(slot)
+          and errands.of_robot[robot] == :fetch(shelf_of(slot))
+          and any cubby in desk.cubbies { cubby?.order == order_of(line) })
+    }
+}
+
+fn promise_from(edit errands: Errands, robot: RobotId, shelf: ShelfId, line: LineId) -> Bool {
   if errands.stock.lines[line] is not :wanted(_) { return false }
 
   // Each line starts looking at a different slot, so the gaps are spread over the shelf.

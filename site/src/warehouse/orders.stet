@@ -3,20 +3,46 @@
 import random { Rng }
 import ./catalog { ShelfId, SlotId, first_slot, product_count, slots_per_shelf }
 import ./demand { Demand }
+import ./desks { CubbyId, DeskId }
 import ./errands { Errands }
-import ./stock { LineId, OrderId, Stock, first_line, lines_per_order, order_count }
+import ./stock { LineId, OrderId, Stock, first_line, lines_per_order, order_count, order_of }
 import ./ticks { Tick, ticks_per_second }
 
 const rental_ticks = 15 * ticks_per_second
 
-data Rental { order: OrderId, due: Tick }
+// An order goes through these in turn, and then round again.
+pub type Stage = unused | open(desk: DeskId, cubby: CubbyId) | away(since: Tick) | back
 
-// `returns` has a queue for each product, of the lines that have come back.
+// `rentals` has the orders that are away. `returns` has a queue for each product, of the lines that
+// have come back.
 pub type Orders {
   pub readonly shipped_count: Int = 0,
+  pub readonly stages: List<Stage> = List.filled(order_count, Stage.unused),
   unused: List<OrderId>,
-  rentals: Deque<Rental> = Deque(),
+  rentals: Deque<OrderId> = Deque(),
   returns: List<Deque<LineId>>,
+} where stages.size == order_count and returns.size == product_count
+  claim has_no_repeats(@unused) and every order in @unused { @stages[order] is :unused }
+
+spec fn has_no_repeats<T: Equal>(items: [T]) -> Bool {
+  every later in 0..items.size {
+    every earlier in 0..later { items[earlier] != items[later] }
+  }
+}
+
+// Only an open order is waiting for anything, so none ships until it's filled. The queues have only
+// items whose orders have come back.
+pub spec fn Orders.agree_with(self, stock: Stock) -> Bool {
+  (every line: LineId {
+    if stock.lines[line] is :wanted(_) | :promised(_) { @stages[order_of(line)] is :open(_, _) }
+  })
+    and every product in 0..product_count {
+      has_no_repeats(@returns[product].items()) and every line in @returns[product].items() {
+        @stages[order_of(line)] is :back
+          and stock.lines[line] is :packed(item)
+          and Int(stock.labels[item]) == product
+      }
+    }
 }
 
 pub fn Orders.new() -> Orders {
@@ -26,15 +52,21 @@ pub fn Orders.new() -> Orders {
   }
 }
 
-// Takes a customer's order, unless every order is in use.
+// Takes a customer's order for a cubbyhole, unless every order is in use.
 pub fn Orders.open(
   edit self,
   edit errands: Errands,
   edit demand: Demand,
   edit rng: Rng,
+  desk: DeskId,
+  cubby: CubbyId,
   now: Tick,
 ) -> OrderId? {
+  proved require @agree_with(errands.stock)
+  claim @agree_with(errands.stock)
+
   order = try @unused.pop()
+  @stages[order] = :open(desk, cubby)
   for k in 0..rng.between(1, lines_per_order) {
     errands.request(first_line(order) + k, demand.choose(edit rng, now))
   }
@@ -43,33 +75,85 @@ pub fn Orders.open(
 }
 
 pub fn is_filled(stock: Stock, order: OrderId) -> Bool {
+  claim result == every line: LineId {
+    if order_of(line) == order { stock.lines[line] is :blank | :packed(_) }
+  }
+
   stock.lines_of(order).all(line => line is :blank | :packed(_))
 }
 
 pub fn Orders.ship(edit self, order: OrderId, now: Tick) {
-  @rentals.push_back(Rental { order, due: now + rental_ticks })
+  proved require @stages[order] is :open(_, _)
+
+  @stages[order] = :away(now)
+  @rentals.push_back(order)
   @shipped_count += 1
 }
 
 pub fn Orders.receive_returns(edit self, stock: Stock, now: Tick) {
-  while @rentals.first() is some(rental) and rental.due <= now {
-    for k, line in stock.lines_of(rental.order) {
-      :packed(item) = line else continue
-      @returns[Int(stock.product_of(item))].push_back(first_line(rental.order) + k)
+  proved require @agree_with(stock)
+  claim @agree_with(stock)
+  claim every order: OrderId {
+    @stages[order] == (old @stages)[order]
+      or (@stages[order] is :back
+        and (old @stages)[order] is :away(since)
+        and since + rental_ticks <= now)
+  }
+
+  while @rentals.first() is some(order)
+      and @stages[order] is :away(since)
+      and since + rental_ticks <= now {
+    invariant @agree_with(stock)
+
+    @take_back(stock, order)
+    @rentals.pop_front()
+  }
+}
+
+fn Orders.take_back(edit self, stock: Stock, order: OrderId) {
+  proved require @agree_with(stock) and @stages[order] is :away(_)
+  claim @agree_with(stock)
+  claim @stages == (old @stages).with_item_at(order, :back)
+
+  @stages[order] = :back
+  for line in first_line(order)..first_line(order) + lines_per_order {
+    invariant @agree_with(stock)
+    invariant every product in 0..product_count {
+      every queued in @returns[product].items() { order_of(queued) != order or queued < line }
     }
 
-    @rentals.pop_front()
+    :packed(item) = stock.lines[line] else continue
+    @returns[Int(stock.product_of(item))].push_back(line)
   }
 }
 
 // Puts one returned item into a gap on this shelf, and returns where, if any has come back for it.
 pub fn Orders.restock_one(edit self, edit errands: Errands, shelf: ShelfId) -> SlotId? {
+  proved require @agree_with(errands.stock)
+  claim @agree_with(errands.stock)
+  claim errands.of_robot == old errands.of_robot and errands.handlers == old errands.handlers
+
+  // It only touches orders that have come back.
+  claim every order: OrderId {
+    @stages[order] == (old @stages)[order]
+      or ((old @stages)[order] is :back and @stages[order] is :unused)
+  }
+
+  claim every line: LineId {
+    errands.stock.lines[line] == (old errands.stock.lines)[line]
+      or ((old @stages)[order_of(line)] is :back and errands.stock.lines[line] is :blank)
+  }
+
   for slot in first_slot(shelf)..first_slot(shelf) + slots_per_shelf {
     if errands.stock.slots[slot] is not :empty { continue }
     line = @returns[Int(errands.stock.labels[slot])].pop_front() else continue
     if not errands.restock(line, slot) { panic("a return fits any gap that has its label") }
-    order = stock.order_of(line)
-    if errands.stock.lines_of(order).all(other => other is :blank) { @unused.push(order) }
+    order = order_of(line)
+    if errands.stock.lines_of(order).all(other => other is :blank) {
+      @stages[order] = :unused
+      @unused.push(order)
+    }
+
     return slot
   }
 

@@ -1,9 +1,9 @@
 // The whole warehouse, and what happens in one tick of it. Nothing here knows of the screen.
 import random { Rng }
 import ./aisles { Aisles, Lane }
-import ./catalog { Product, ShelfId, shelf_count }
+import ./catalog { Product, ShelfId, shelf_count, shelf_of }
 import ./demand { Demand }
-import ./desks { Cubby, Desk, DeskId, Side, cubbies_per_desk, desk_count }
+import ./desks { Cubby, CubbyId, Desk, DeskId, Side, cubbies_per_desk, desk_count }
 import ./dispatcher { Dispatcher }
 import ./districts { Districts }
 import ./errands { Errands }
@@ -12,7 +12,7 @@ import ./fleet { Fleet }
 import ./grid { Block, Square }
 import ./orders { Orders }
 import ./parking { Parking }
-import ./stock
+import ./stock { LineId, OrderId, order_of }
 import ./ticks { Tick, ticks_per_second }
 import ./traffic { RobotId, all_robots, robot_count }
 
@@ -56,6 +56,27 @@ pub type Warehouse {
   // Robots obey the arrows, however they're painted or cleared.
   claim @fleet.has_routes_along(@aisles)
   claim every pub method { @fleet.has_obeyed(@aisles, old @fleet) }
+  // An order ships only when it's filled.
+  claim @orders.agree_with(@errands.stock)
+  // The open orders are exactly those in the cubbyholes.
+  claim every desk: DeskId {
+    every index: CubbyId {
+      if @desks[desk].cubbies[index] is some(cubby) {
+        @orders.stages[cubby.order] == :open(desk, index)
+      }
+    }
+  }
+  claim every order: OrderId {
+    if @orders.stages[order] is :open(desk, index) { @desks[desk].cubbies[index]?.order == order }
+  }
+  // Each promised item is on its way to the desk where its order is open.
+  claim every line: LineId {
+    if @errands.stock.lines[line] is :promised(slot) {
+      @errands.handlers[shelf_of(slot)] is some(robot)
+        and @orders.stages[order_of(line)] is :open(desk, _)
+        and @trips[robot].desk == desk
+    }
+  }
 
 // The shelves begin scattered at random, and each robot begins at rest under one.
 pub fn Warehouse.new(seed: Int) -> Warehouse {
@@ -153,25 +174,33 @@ fn Warehouse.move_if_clear(edit self, desk: DeskId) {
 // a new order at once.
 fn Warehouse.tend_cubbies(edit self, desk: DeskId) {
   for index in 0..cubbies_per_desk {
-    @desks[desk].cubbies[index] = match copy @desks[desk].cubbies[index] {
-      none => @take_order()
-      some(cubby) => @wrap_or_ship(cubby, desk, index)
+    if @desks[desk].cubbies[index] is none {
+      @take_order(desk, index)
+    } else {
+      @wrap_or_ship(desk, index)
     }
   }
 }
 
-fn Warehouse.take_order(edit self) -> Cubby? {
-  Cubby { order: try @orders.open(edit @errands, edit @demand, edit @rng, @now) }
+fn Warehouse.take_order(edit self, desk: DeskId, index: CubbyId) {
+  proved require @desks[desk].cubbies[index] is none
+
+  order = @orders.open(edit @errands, edit @demand, edit @rng, desk, index, @now) else return
+  @desks[desk].cubbies[index] = Cubby { order }
 }
 
-// Returns what's left in the cubbyhole.
-fn Warehouse.wrap_or_ship(edit self, cubby: Cubby, desk: DeskId, index: Int) -> Cubby? {
-  if not orders.is_filled(@errands.stock, cubby.order) { return cubby }
+fn Warehouse.wrap_or_ship(edit self, desk: DeskId, index: CubbyId) {
+  cubby = copy @desks[desk].cubbies[index] else return
+  if not orders.is_filled(@errands.stock, cubby.order) { return }
   ships_at = cubby.ships_at else (@now + wrapping_ticks)
-  if @now < ships_at { return Cubby { ..cubby, ships_at } }
+  if @now < ships_at {
+    @desks[desk].cubbies[index] = Cubby { ..cubby, ships_at }
+    return
+  }
+
   @orders.ship(cubby.order, @now)
+  @desks[desk].cubbies[index] = none
   @events.push_back(Event { time: @now, block: @desks[desk].block, what: :shipped(index) })
-  none
 }
 
 fn Warehouse.dispatch(edit self, desk: DeskId) {
@@ -283,7 +312,7 @@ fn Warehouse.pack(edit self, robot: RobotId) {
   proved require @is_at_dock(robot)
 
   (slot, line) = @errands.pack_one(robot)
-  cubby = @desks[@trips[robot].desk].cubby_of(stock.order_of(line))
+  cubby = @desks[@trips[robot].desk].cubby_of(order_of(line))
     else panic("a shelf goes to the desk that called it")
   @hand_over(robot, :packed(slot, @fleet.square_of(robot), cubby, line))
 }
@@ -303,4 +332,27 @@ fn Warehouse.hand_over(edit self, robot: RobotId, what: Happening) {
 
 fn Warehouse.find_home(edit self, robot: RobotId, shelf: ShelfId) {
   @parking.reserve(shelf, @districts.choose_spot(@parking, shelf, @fleet.square_of(robot)))
+}
+
+// ## The rules, in the words of the brief
+
+pub proof fn a_fetched_shelf_is_needed_at_its_desk(house: Warehouse, robot: RobotId) {
+  claim if house.errands.of_robot[robot] is :fetch(shelf) | :deliver(shelf) {
+    any cubby in house.desks[house.trips[robot].desk].cubbies {
+      any line: LineId {
+        cubby?.order == line / stock.lines_per_order
+          and house.errands.stock.lines[line] is :promised(slot)
+          and slot / catalog.slots_per_shelf == shelf
+          and house.errands.stock.slots[slot].item() is not none
+      }
+    }
+  }
+}
+
+pub proof fn an_unfilled_order_is_still_at_a_desk(house: Warehouse, line: LineId) {
+  claim if house.errands.stock.lines[line] is :wanted(_) | :promised(_) {
+    any desk in house.desks {
+      any cubby in desk.cubbies { cubby?.order == line / stock.lines_per_order }
+    }
+  }
 }
