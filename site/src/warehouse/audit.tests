@@ -1,10 +1,11 @@
-// Runs a warehouse and checks it from outside, as an inspector would. These are the things that
-// the proved types can't say, since they tie one type to another.
+// Runs a warehouse and checks it from outside, as an inspector would. It works things out
+// for itself, so that it doesn't share a mistake with the code or its claims.
+import ./catalog { Product }
 import ./desks
 import ./errands { Errand }
 import ./grid
-import ./stock { Line, LineId, item_count }
-import ./ticks { ticks_per_second }
+import ./stock { Line, LineId, OrderId, item_count }
+import ./ticks { Tick, ticks_per_second }
 import ./traffic { RobotId, all_robots }
 import ./warehouse { Warehouse }
 
@@ -18,6 +19,8 @@ data Before {
   errands: List<Errand>,
   homes: List<grid.Square?>,
   lines: List<Line>,
+  desks: List<desks.Desk>,
+  shipped_count: Int,
 }
 
 fn Before.new(house: Warehouse) -> Before {
@@ -26,21 +29,83 @@ fn Before.new(house: Warehouse) -> Before {
     errands: house.errands.of_robot,
     homes: house.parking.homes,
     lines: house.errands.stock.lines,
+    desks: house.desks,
+    shipped_count: house.orders.shipped_count,
   }
 }
 
+// It notes when each order shipped, and doesn't rely on the warehouse's own record of that. So it
+// has to see every tick from its first.
+pub type Audit { shipped_at: Map<OrderId, Tick> = Map() }
+
+pub fn Audit.new() -> Audit { Audit {} }
+
 pub fn run_audited(edit house: Warehouse, seconds: Int) {
-  for _ in 0..seconds * ticks_per_second { tick_audited(edit house) }
+  var audit = Audit()
+  for _ in 0..seconds * ticks_per_second { audit.tick(edit house) }
   check_items(house)
 }
 
-pub fn tick_audited(edit house: Warehouse) {
+pub fn Audit.tick(edit self, edit house: Warehouse) {
   before = Before(house)
   house.tick()
   check_desks(house)
+  @check_shipping(house, before)
   for robot in all_robots { check_robot(house, before, robot) }
   for line, state in house.errands.stock.lines {
-    if state != before.lines[line] { check_line(house, before, line) }
+    if state != before.lines[line] { @check_line(house, before, line) }
+  }
+
+  for shelf, home in house.parking.homes {
+    if before.homes[shelf] is none and home is not none { @check_restocked(house, shelf) }
+  }
+}
+
+// An order only leaves its cubbyhole when it's filled, and the next tick brings another.
+fn Audit.check_shipping(edit self, house: Warehouse, before: Before) {
+  var shipped = 0
+  for number, desk in house.desks {
+    for index, cubby in desk.cubbies {
+      match (before.desks[number].cubbies[index]?.order, cubby?.order) {
+        (none, opened) => {
+          expect opened is some(order)
+            and before.lines[order * 4..order * 4 + 4].all(line => line is :blank)
+          _ = @shipped_at.swap_remove(opened else never)
+        }
+        (some(order), some(same)) => expect order == same
+        (some(order), none) => {
+          lines = house.errands.stock.lines_of(order)
+          expect lines[0] is :packed(_) and lines.all(line => line is :blank | :packed(_))
+          @shipped_at[order] = house.now
+          shipped += 1
+        }
+      }
+    }
+  }
+
+  expect house.orders.shipped_count == before.shipped_count + shipped
+}
+
+// It's none for an order that this audit hasn't seen ship.
+fn Audit.is_back(self, order: OrderId, now: Tick) -> Bool? {
+  now - try @shipped_at.get(order) >= 15 * ticks_per_second
+}
+
+// A shelf doesn't leave its desk while something that has come back would fit one of its gaps.
+fn Audit.check_restocked(self, house: Warehouse, shelf: Int) {
+  robot = house.errands.handlers[shelf] else panic("a shelf is given its spot while it's carried")
+  trip = house.trips[robot]
+  if house.fleet.square_of(robot) != house.desks[trip.desk].dock(trip.side) { return }
+  goods = house.errands.stock
+  var gaps = Set<Product>()
+  for slot in shelf * 100..shelf * 100 + 100 {
+    if goods.slots[slot] is :empty { gaps.add(goods.labels[slot]) }
+  }
+
+  for order, _ in @shipped_at {
+    if @is_back(order, house.now) == false { continue }
+    expect not goods.lines_of(order)
+      .any(line => line is :packed(item) and gaps.has(goods.product_of(item)))
   }
 }
 
@@ -64,12 +129,14 @@ fn check_robot(house: Warehouse, before: Before, robot: RobotId) {
 }
 
 // Goods only leave a shelf, or come back to one, while it's at a desk.
-fn check_line(house: Warehouse, before: Before, line: LineId) {
+fn Audit.check_line(self, house: Warehouse, before: Before, line: LineId) {
   match (before.lines[line], house.errands.stock.lines[line]) {
     (:blank, :wanted(_)) | (:blank | :wanted(_), :promised(_)) => {}
     (:promised(slot), :packed(_)) =>
       expect desk_beside(house, slot / 100).open_orders().has(line / 4)
     (:packed(item), :blank) => {
+      expect house.desks.all(desk => not desk.open_orders().has(line / 4))
+      expect @is_back(line / 4, house.now) != false
       slot = house.events
           .filter_map(event => if event.what is :restocked(slot) { slot } else { none })
           .first_where(slot => house.errands.stock.slots[slot] == :stocked(item))

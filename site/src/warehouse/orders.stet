@@ -23,6 +23,17 @@ pub type Orders {
   returns: List<Deque<LineId>>,
 } where stages.size == order_count and returns.size == product_count
   claim has_no_repeats(@unused) and every order in @unused { @stages[order] is :unused }
+  claim has_no_repeats(@rentals.items())
+  claim every order: OrderId { @rentals.items().has(order) == (@stages[order] is :away(_)) }
+
+  // The rentals are in the order that they left, so the first is the first that's due.
+  claim every later in 0..@rentals.size {
+    every earlier in 0..later {
+      @stages[@rentals.items()[earlier]] is :away(first)
+        and @stages[@rentals.items()[later]] is :away(second)
+        and first <= second
+    }
+  }
 
 spec fn has_no_repeats<T: Equal>(items: [T]) -> Bool {
   every later in 0..items.size {
@@ -84,6 +95,9 @@ pub fn is_filled(stock: Stock, order: OrderId) -> Bool {
 
 pub fn Orders.ship(edit self, order: OrderId, now: Tick) {
   proved require @stages[order] is :open(_, _)
+  proved require every stage in @stages {
+    if stage is :away(since) { since <= now }
+  }
 
   @stages[order] = :away(now)
   @rentals.push_back(order)
@@ -93,11 +107,9 @@ pub fn Orders.ship(edit self, order: OrderId, now: Tick) {
 pub fn Orders.receive_returns(edit self, stock: Stock, now: Tick) {
   proved require @agree_with(stock)
   claim @agree_with(stock)
-  claim every order: OrderId {
-    @stages[order] == (old @stages)[order]
-      or (@stages[order] is :back
-        and (old @stages)[order] is :away(since)
-        and since + rental_ticks <= now)
+  claim every order, was in old @stages {
+    @stages[order]
+      == if was is :away(since) and since + rental_ticks <= now { Stage.back } else { was }
   }
 
   while @rentals.first() is some(order)
@@ -105,16 +117,21 @@ pub fn Orders.receive_returns(edit self, stock: Stock, now: Tick) {
       and since + rental_ticks <= now {
     invariant @agree_with(stock)
 
-    @take_back(stock, order)
-    @rentals.pop_front()
+    invariant every other, was in old @stages {
+      @stages[other] == was
+        or (@stages[other] is :back and was is :away(left) and left + rental_ticks <= now)
+    }
+
+    @take_back_first(stock)
   }
 }
 
-fn Orders.take_back(edit self, stock: Stock, order: OrderId) {
-  proved require @agree_with(stock) and @stages[order] is :away(_)
+fn Orders.take_back_first(edit self, stock: Stock) {
+  proved require @agree_with(stock) and not @rentals.is_empty()
   claim @agree_with(stock)
-  claim @stages == (old @stages).with_item_at(order, :back)
+  claim @stages == (old @stages).with_item_at((old @rentals).items()[0], :back)
 
+  order = @rentals.pop_front() else never
   @stages[order] = :back
   for line in first_line(order)..first_line(order) + lines_per_order {
     invariant @agree_with(stock)

@@ -12,6 +12,7 @@ import ./fleet { Fleet }
 import ./grid { Block, Square }
 import ./orders { Orders }
 import ./parking { Parking }
+import ./rules
 import ./stock { LineId, OrderId, order_of }
 import ./ticks { Tick, ticks_per_second }
 import ./traffic { RobotId, all_robots, robot_count }
@@ -77,6 +78,12 @@ pub type Warehouse {
         and @trips[robot].desk == desk
     }
   }
+  // A shipped order is away for 15 seconds exactly, and keeps its items until it has come back.
+  claim every stage in @orders.stages {
+    if stage is :away(since) { since <= @now < since + rules.fifteen_seconds }
+  }
+  claim every method { rules.honors_rentals(self, old self) }
+  claim every method except [tick] { @now == old @now }
 
 // The shelves begin scattered at random, and each robot begins at rest under one.
 pub fn Warehouse.new(seed: Int) -> Warehouse {
@@ -93,6 +100,8 @@ pub fn Warehouse.new(seed: Int) -> Warehouse {
 }
 
 pub fn Warehouse.tick(edit self) {
+  claim @now == old @now + 1
+
   @now += 1
   while @events.first() is some(event) and event.time <= @now - remembered_ticks {
     @events.pop_front()
@@ -102,6 +111,8 @@ pub fn Warehouse.tick(edit self) {
   @demand.spread_word(edit @rng, @now)
   if @now % ticks_per_second == 0 { @rank_shelves() }
   for desk in 0..desk_count {
+    invariant rules.honors_rentals(self, old self)
+
     @tend_cubbies(desk)
     @move_if_clear(desk)
   }
@@ -174,6 +185,8 @@ fn Warehouse.move_if_clear(edit self, desk: DeskId) {
 // a new order at once.
 fn Warehouse.tend_cubbies(edit self, desk: DeskId) {
   for index in 0..cubbies_per_desk {
+    invariant rules.honors_rentals(self, old self)
+
     if @desks[desk].cubbies[index] is none {
       @take_order(desk, index)
     } else {
@@ -250,6 +263,8 @@ fn Warehouse.run_robots(edit self) {
   docks = @desks.flat_map(desk => [desk.dock(:north), desk.dock(:south)])
   @fleet.finish_steps(@now)
   for robot in @fleet.standing() {
+    invariant rules.honors_rentals(self, old self)
+
     if @now < @trips[robot].busy_until { continue }
     goal = @goal_of(robot) else @fleet.square_of(robot)
     if @fleet.is_standing_at(robot, goal) {
@@ -332,27 +347,4 @@ fn Warehouse.hand_over(edit self, robot: RobotId, what: Happening) {
 
 fn Warehouse.find_home(edit self, robot: RobotId, shelf: ShelfId) {
   @parking.reserve(shelf, @districts.choose_spot(@parking, shelf, @fleet.square_of(robot)))
-}
-
-// ## The rules, in the words of the brief
-
-pub proof fn a_fetched_shelf_is_needed_at_its_desk(house: Warehouse, robot: RobotId) {
-  claim if house.errands.of_robot[robot] is :fetch(shelf) | :deliver(shelf) {
-    any cubby in house.desks[house.trips[robot].desk].cubbies {
-      any line: LineId {
-        cubby?.order == line / stock.lines_per_order
-          and house.errands.stock.lines[line] is :promised(slot)
-          and slot / catalog.slots_per_shelf == shelf
-          and house.errands.stock.slots[slot].item() is not none
-      }
-    }
-  }
-}
-
-pub proof fn an_unfilled_order_is_still_at_a_desk(house: Warehouse, line: LineId) {
-  claim if house.errands.stock.lines[line] is :wanted(_) | :promised(_) {
-    any desk in house.desks {
-      any cubby in desk.cubbies { cubby?.order == line / stock.lines_per_order }
-    }
-  }
 }

@@ -1,4 +1,4 @@
-import ./audit { run_audited, run_for }
+import ./audit { Audit, run_audited, run_for }
 import ./catalog { Product }
 
 // How many steps from the nearest dock the parked shelves that are mostly this product are, on
@@ -122,7 +122,7 @@ test "a desk moves once robots have cleared its new block, and the warm district
 }
 
 test "a shelf takes no more returns once its desk has moved off" {
-  var house = Warehouse(1), left_behind = 0
+  var house = Warehouse(1), audit = Audit(), left_behind = 0
   run_for(edit house, 60)
   for hop in 0..30 {
     for desk in 0..desk_count {
@@ -134,13 +134,13 @@ test "a shelf takes no more returns once its desk has moved off" {
       restocking = all_robots.filter(
         robot => house.errands.of_robot[robot] is :put_away(_) and house.goal_of(robot) is none
       )
-      audit.tick_audited(edit house)
+      audit.tick(edit house)
       left_behind += restocking.count(robot => {
         house.desks[house.trips[robot].desk].block != blocks[house.trips[robot].desk]
       })
     }
 
-    run_for(edit house, 3)
+    for _ in 0..3 * ticks_per_second { audit.tick(edit house) }
   }
 
   expect left_behind >= 3
