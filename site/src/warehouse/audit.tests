@@ -4,7 +4,7 @@ import ./catalog { Product }
 import ./desks
 import ./errands { Errand }
 import ./grid
-import ./stock { Line, LineId, OrderId, item_count }
+import ./stock { Line, LineId, OrderId, Stock, item_count }
 import ./ticks { Tick, ticks_per_second }
 import ./traffic { RobotId, all_robots }
 import ./warehouse { Warehouse }
@@ -117,6 +117,7 @@ fn check_robot(house: Warehouse, before: Before, robot: RobotId) {
   // A robot that was resting under the shelf is sent for it, and lifts it, in the same tick.
   if was is :rest and errand.shelf() is some(shelf) {
     check_needed(house, shelf, house.desks[house.trips[robot].desk])
+    check_choice(house, before, robot, shelf)
   }
 
   match (was, errand) {
@@ -186,6 +187,50 @@ fn check_needed(house: Warehouse, shelf: Int, desk: desks.Desk) {
   expect desk.open_orders().any(order => {
     house.errands.stock.lines_of(order).any(line => line is :promised(slot) and slot / 100 == shelf)
   })
+}
+
+// No shelf that was free would have served more of the desk's orders, and the chosen one serves as
+// many as it can. Shelves that are in a desk's way rank above the rest.
+fn check_choice(house: Warehouse, before: Before, robot: RobotId, chosen: Int) {
+  (goods, trip) = (house.errands.stock, house.trips[robot])
+  orders = house.desks[trip.desk].open_orders().map(order => goods.lines_of(order).list())
+  served =
+    orders.count(lines => lines.any(line => line is :promised(slot) and slot / 100 == chosen))
+  expect trip.orders_served == served
+
+  // This is what the orders wanted before this shelf's goods were promised to them.
+  wants = orders.map(lines => lines.filter_map(line => match line {
+    :wanted(product) => some(product)
+    :promised(slot) if slot / 100 == chosen => some(goods.labels[slot])
+    else => none
+  }))
+
+  busy = Set<Int>.of(before.errands.filter_map(errand => errand.shelf()))
+  var best = (false, 0)
+  for shelf, home in before.homes {
+    if busy.has(shelf) { continue }
+    block = grid.block_of(home else panic("a shelf that has no robot is parked"))
+    rank = (house.desks.any(desk => desk.next_block == block), served_by_hand(goods, shelf, wants))
+    if rank.1 > 0 and rank > best { best = rank }
+  }
+
+  block = grid.block_of(before.homes[chosen] else panic("it was parked"))
+  expect (house.desks.any(desk => desk.next_block == block), served) == best
+}
+
+// Heaps up a shelf's goods by product, and lets each order in turn take what it wants.
+fn served_by_hand(goods: Stock, shelf: Int, wants: [List<Product>]) -> Int {
+  var heaps = List.filled(Product.all.size, 0), served = 0
+  for slot in shelf * 100..shelf * 100 + 100 {
+    if goods.slots[slot].item() is some(item) { heaps[Int(goods.product_of(item))] += 1 }
+  }
+
+  for products in wants {
+    if products.any(product => heaps[Int(product)] > 0) { served += 1 }
+    for product in products { heaps[Int(product)] -= 1 }
+  }
+
+  served
 }
 
 fn check_items(house: Warehouse) {

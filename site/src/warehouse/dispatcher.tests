@@ -52,6 +52,20 @@ test "a shelf that's in a desk's way is fetched first, though it serves fewer or
   expect scene.choice() is some(choice) and grid.block_of(choice.spot) == grid.block_of(spot)
 }
 
+test "of the shelves that serve as many orders, one that's nearby or badly parked wins" {
+  var scene = scene_with([[:coffee]])
+  dock = scene.desk.dock(:north)
+  expect scene.choice() is some(near) and grid.steps_between(near.spot, dock) <= 4
+
+  // Shelf 20 belongs beside a desk, and is moved to the farthest spot that's free.
+  expect scene.labels_on(20).has(:coffee)
+  far = scene.districts.open_spots.last_where(spot => scene.parking.tenants[spot] is none)
+    else panic("there are more spots than shelves")
+  scene.parking.release(20)
+  scene.parking.reserve(20, far)
+  expect scene.choice() == Choice { shelf: 20, spot: far }
+}
+
 // Takes the goods off a copy of the shelf one by one, and counts the orders that get any.
 fn Scene.served_by_hand(self, shelf: ShelfId, orders: [List<Product>]) -> Int {
   var goods = @labels_on(shelf).list(), served = 0
