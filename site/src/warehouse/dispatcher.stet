@@ -1,13 +1,14 @@
 // Chooses the shelf that has something for the most of a desk's open orders. It only proposes:
 // Errands refuses any trip that no order needs.
 import ./catalog {
-  Product, ShelfId, first_slot, product_count, shelf_count, shelf_of, slots_per_shelf,
+  Product, ShelfId, SlotId, first_slot, product_count, shelf_count, shelf_of, slots_per_shelf,
 }
 import ./desks { Desk }
 import ./districts { Districts, steps_for_a_better_fit }
 import ./errands { Errands }
 import ./grid { Square }
 import ./parking { Parking }
+import ./serving { count_free, count_wanted, orders_served }
 import ./stock { LineId, OrderId, Stock, first_line, lines_per_order, order_of }
 import ./traffic { RobotId }
 
@@ -19,11 +20,22 @@ fn only(product: Product) -> ProductSet { u32(1) << Int(product) }
 // `offers` has the products that each shelf is labeled for, whether or not they're in stock.
 pub type Dispatcher { offers: List<ProductSet> }
 
+pub spec fn Dispatcher.knows_labels(self, stock: Stock) -> Bool {
+  @offers.size == shelf_count
+    and every slot: SlotId { @offers[shelf_of(slot)] & only(stock.labels[slot]) != 0 }
+}
+
 pub fn Dispatcher.new(stock: Stock) -> Dispatcher {
+  claim result.knows_labels(stock)
+
   Dispatcher { offers: List.filled_by(shelf_count, shelf => offer_of(stock, shelf)) }
 }
 
 fn offer_of(stock: Stock, shelf: ShelfId) -> ProductSet {
+  claim every slot in first_slot(shelf)..first_slot(shelf) + slots_per_shelf {
+    result & only(stock.labels[slot]) != 0
+  }
+
   var offer: ProductSet = 0
   for slot in first_slot(shelf)..first_slot(shelf) + slots_per_shelf {
     offer |= only(stock.labels[slot])
@@ -34,6 +46,10 @@ fn offer_of(stock: Stock, shelf: ShelfId) -> ProductSet {
 
 // What an order wants, and hasn't yet been promised.
 fn wish_of(stock: Stock, order: OrderId) -> ProductSet {
+  claim every line in stock.lines_of(order) {
+    if line is :wanted(product) { result & only(product) != 0 }
+  }
+
   var wish: ProductSet = 0
   for line in stock.lines_of(order) {
     if line is :wanted(product) { wish |= only(product) }
@@ -43,6 +59,45 @@ fn wish_of(stock: Stock, order: OrderId) -> ProductSet {
 }
 
 pub data Choice { shelf: ShelfId, spot: Square }
+
+// Whether this choice is of a free shelf that some order needs, and no other free shelf outranks
+// it.
+pub spec fn is_best(
+  choice: Choice?,
+  orders: [OrderId],
+  errands: Errands,
+  parking: Parking,
+  districts: Districts,
+) -> Bool {
+  is_best_of(shelf_count, choice, orders, errands, parking, districts)
+}
+
+spec fn is_best_of(
+  count: Int,
+  choice: Choice?,
+  orders: [OrderId],
+  errands: Errands,
+  parking: Parking,
+  districts: Districts,
+) -> Bool {
+  (if choice is some(chosen) {
+    errands.handlers[chosen.shelf] is none
+      and parking.homes[chosen.shelf] == chosen.spot
+      and orders_served(errands.stock, chosen.shelf, orders) > 0
+  })
+    and every shelf: ShelfId {
+      served = orders_served(errands.stock, shelf, orders)
+      if shelf < count and errands.handlers[shelf] is none and served > 0 {
+        choice is some(chosen)
+          and parking.homes[shelf] is some(spot)
+          and (districts.is_closed(spot), served)
+            <= (
+              districts.is_closed(chosen.spot),
+              orders_served(errands.stock, chosen.shelf, orders),
+            )
+      }
+    }
+}
 
 // Returns none if no parked shelf has anything for this desk. A shelf that's in the way of a desk
 // goes first, as soon as any order needs it. Among shelves that serve as many orders, it favors one
@@ -54,10 +109,20 @@ pub fn Dispatcher.choose(
   parking: Parking,
   districts: Districts,
 ) -> Choice? {
+  proved require @knows_labels(errands.stock)
+  claim is_best(result, desk.open_orders(), errands, parking, districts)
+
   orders = desk.open_orders()
   wishes = orders.map(order => wish_of(errands.stock, order)).filter(wish => wish != 0)
   var best: Choice? = none, best_merit = (false, 0, 0)
   for shelf, offer in @offers {
+    invariant is_best_of(shelf, best, orders, errands, parking, districts)
+    invariant match best {
+      none => best_merit == (false, 0, 0)
+      some(chosen) => best_merit.0 == districts.is_closed(chosen.spot)
+        and best_merit.1 == orders_served(errands.stock, chosen.shelf, orders)
+    }
+
     if errands.handlers[shelf] is not none { continue }
     spot = parking.homes[shelf] else panic("a shelf that has no robot is parked")
     is_in_the_way = districts.is_closed(spot)
@@ -65,6 +130,9 @@ pub fn Dispatcher.choose(
     // A shelf may run out before it has served every order that wants its products, so this quick
     // count is only an upper limit.
     at_most = wishes.count(wish => wish & offer != 0)
+    proof quick_count_is_a_limit(errands.stock, shelf, offer, orders)
+    prove at_most == orders.count(order => wish_of(errands.stock, order) & offer != 0)
+    prove orders_served(errands.stock, shelf, orders) <= at_most
     if at_most == 0 or (is_in_the_way, at_most) < (best_merit.0, best_merit.1) { continue }
     served = count_served(errands.stock, shelf, orders)
     if served == 0 { continue }
@@ -79,14 +147,40 @@ pub fn Dispatcher.choose(
 
 // How many of these orders would get something, if each in turn took all that it wants.
 fn count_served(stock: Stock, shelf: ShelfId, orders: [OrderId]) -> Int {
+  claim result == orders_served(stock, shelf, orders)
+
   var left = [0; product_count], served = 0
   for slot in first_slot(shelf)..first_slot(shelf) + slots_per_shelf {
+    invariant every product: Product {
+      left[Int(product)] == range_list(first_slot(shelf), slot)
+        .count(other => stock.slots[other] is :stocked(_) and stock.labels[other] == product)
+    }
+
     if stock.slots[slot] is :stocked(_) { left[Int(stock.labels[slot])] += 1 }
   }
 
-  for order in orders {
+  for at, order in orders {
+    invariant served == orders_served(stock, shelf, orders[..at])
+    invariant every product: Product {
+      left[Int(product)]
+        == max(count_free(stock, shelf, product) - count_wanted(stock, orders[..at], product), 0)
+    }
+
+    spec before = left
     var is_served = false
-    for line in stock.lines_of(order) {
+    for k, line in stock.lines_of(order) {
+      invariant every product: Product {
+        left[Int(product)] == max(
+          before[Int(product)]
+            - stock.lines_of(order)[..k].count(other => other == :wanted(product)),
+          0,
+        )
+      }
+
+      invariant is_served == any other in stock.lines_of(order)[..k] {
+        other is :wanted(product) and before[Int(product)] > 0
+      }
+
       if line is :wanted(product) and left[Int(product)] > 0 {
         left[Int(product)] -= 1
         is_served = true
@@ -104,7 +198,7 @@ fn count_served(stock: Stock, shelf: ShelfId, orders: [OrderId]) -> Int {
 pub fn send(edit errands: Errands, robot: RobotId, shelf: ShelfId, desk: Desk) -> Int {
   claim only_promised(errands, old errands, robot, desk)
 
-  var orders_served = 0
+  var served = 0
   for order in desk.open_orders() {
     invariant only_promised(errands, old errands, robot, desk)
 
@@ -115,10 +209,10 @@ pub fn send(edit errands: Errands, robot: RobotId, shelf: ShelfId, desk: Desk) -
       if promise_from(edit errands, robot, shelf, line) { is_served = true }
     }
 
-    if is_served { orders_served += 1 }
+    if is_served { served += 1 }
   }
 
-  orders_served
+  served
 }
 
 // All that has changed is that this robot is bringing items for lines that this desk's orders
@@ -148,4 +242,22 @@ fn promise_from(edit errands: Errands, robot: RobotId, shelf: ShelfId, line: Lin
   }
 
   false
+}
+
+proof fn quick_count_is_a_limit(
+  stock: Stock,
+  shelf: ShelfId,
+  offer: ProductSet,
+  orders: [OrderId],
+) {
+  require every slot in first_slot(shelf)..first_slot(shelf) + slots_per_shelf {
+    offer & only(stock.labels[slot]) != 0
+  }
+
+  claim orders_served(stock, shelf, orders)
+    <= orders.count(order => wish_of(stock, order) & offer != 0)
+
+  if orders.size > 0 {
+    quick_count_is_a_limit(stock, shelf, offer, orders[..orders.size - 1])
+  }
 }

@@ -84,6 +84,8 @@ pub type Warehouse {
   }
   claim every method { rules.honors_rentals(self, old self) }
   claim every method except [tick] { @now == old @now }
+  // The dispatcher's notes of the labels never go stale.
+  claim @dispatcher.knows_labels(@errands.stock)
 
 // The shelves begin scattered at random, and each robot begins at rest under one.
 pub fn Warehouse.new(seed: Int) -> Warehouse {
