@@ -8,7 +8,7 @@ import ./districts { Districts, steps_for_a_better_fit }
 import ./errands { Errands }
 import ./grid { Square }
 import ./parking { Parking }
-import ./serving { count_free, count_wanted, orders_served }
+import ./serving { could_fill, count_free, count_wanted, fits, has_all_it_can, orders_served }
 import ./stock { LineId, OrderId, Stock, first_line, lines_per_order, order_of }
 import ./traffic { RobotId }
 
@@ -196,15 +196,22 @@ fn count_served(stock: Stock, shelf: ShelfId, orders: [OrderId]) -> Int {
 // Sends a robot for a shelf, and promises the desk's orders all that they want from it. Returns how
 // many orders that serves.
 pub fn send(edit errands: Errands, robot: RobotId, shelf: ShelfId, desk: Desk) -> Int {
-  claim only_promised(errands, old errands, robot, desk)
+  proved require errands.of_robot[robot] is :rest and errands.handlers[shelf] is none
+  claim only_promised(errands, old errands, robot, desk) and may_fetch(errands, robot, shelf)
+  claim every order in desk.open_orders() { has_all_it_can(errands.stock, shelf, order) }
 
   var served = 0
-  for order in desk.open_orders() {
-    invariant only_promised(errands, old errands, robot, desk)
+  orders = desk.open_orders()
+  for at, order in orders {
+    invariant only_promised(errands, old errands, robot, desk) and may_fetch(errands, robot, shelf)
+    invariant every done in orders[..at] { has_all_it_can(errands.stock, shelf, done) }
 
     var is_served = false
     for line in first_line(order)..first_line(order) + lines_per_order {
       invariant only_promised(errands, old errands, robot, desk)
+        and may_fetch(errands, robot, shelf)
+      invariant every done in orders[..at] { has_all_it_can(errands.stock, shelf, done) }
+      invariant every done in first_line(order)..line { not could_fill(errands.stock, shelf, done) }
 
       if promise_from(edit errands, robot, shelf, line) { is_served = true }
     }
@@ -231,11 +238,25 @@ pub spec fn only_promised(errands: Errands, before: Errands, robot: RobotId, des
     }
 }
 
+spec fn may_fetch(errands: Errands, robot: RobotId, shelf: ShelfId) -> Bool {
+  errands.of_robot[robot] == :fetch(shelf)
+    or (errands.of_robot[robot] is :rest and errands.handlers[shelf] is none)
+}
+
 fn promise_from(edit errands: Errands, robot: RobotId, shelf: ShelfId, line: LineId) -> Bool {
+  proved require may_fetch(errands, robot, shelf)
+  claim not could_fill(errands.stock, shelf, line)
+
   if errands.stock.lines[line] is not :wanted(_) { return false }
 
   // Each line starts looking at a different slot, so the gaps are spread over the shelf.
   for k in 0..slots_per_shelf {
+    invariant identical(errands, old errands)
+    invariant every slot in first_slot(shelf)..first_slot(shelf) + slots_per_shelf {
+      // Since 37 × 73 ends in 01, this is the turn at which the slot is tried.
+      if ((slot - line) * 73).floor_mod(slots_per_shelf) < k { not fits(errands.stock, slot, line) }
+    }
+
     if errands.send_for(robot, first_slot(shelf) + (line + k * 37) % slots_per_shelf, line) {
       return true
     }

@@ -4,7 +4,7 @@ import ./aisles { Aisles, Lane }
 import ./catalog { Product, ShelfId, shelf_count, shelf_of }
 import ./demand { Demand }
 import ./desks { Cubby, CubbyId, Desk, DeskId, Side, cubbies_per_desk, desk_count }
-import ./dispatcher { Dispatcher }
+import ./dispatcher { Choice, Dispatcher }
 import ./districts { Districts }
 import ./errands { Errands }
 import ./events { Event, Happening, remembered_ticks }
@@ -219,6 +219,21 @@ fn Warehouse.wrap_or_ship(edit self, desk: DeskId, index: CubbyId) {
 }
 
 fn Warehouse.dispatch(edit self, desk: DeskId) {
+  claim every robot, errand in @errands.of_robot {
+    if errand != (old @errands.of_robot)[robot] {
+      errand is :fetch(shelf)
+        and @parking.homes[shelf] is some(spot)
+        and @trips[robot].desk == desk
+        and dispatcher.is_best(
+          Choice { shelf, spot },
+          @desks[desk].open_orders(),
+          old @errands,
+          @parking,
+          @districts,
+        )
+    }
+  }
+
   (north, south) = (@count_inbound(desk, :north), @count_inbound(desk, :south))
   if north + south >= most_inbound_per_desk or not @errands.of_robot.has(:rest) { return }
   if @is_held_back(desk) { return }
