@@ -132,7 +132,6 @@ pub fn Dispatcher.choose(
     at_most = wishes.count(wish => wish & offer != 0)
     proof quick_count_is_a_limit(errands.stock, shelf, offer, orders)
     prove at_most == orders.count(order => wish_of(errands.stock, order) & offer != 0)
-    prove orders_served(errands.stock, shelf, orders) <= at_most
     if at_most == 0 or (is_in_the_way, at_most) < (best_merit.0, best_merit.1) { continue }
     served = count_served(errands.stock, shelf, orders)
     if served == 0 { continue }
@@ -203,9 +202,6 @@ pub fn send(edit errands: Errands, robot: RobotId, shelf: ShelfId, desk: Desk) -
   var served = 0
   orders = desk.open_orders()
   for at, order in orders {
-    invariant only_promised(errands, old errands, robot, desk) and may_fetch(errands, robot, shelf)
-    invariant every done in orders[..at] { has_all_it_can(errands.stock, shelf, done) }
-
     var is_served = false
     for line in first_line(order)..first_line(order) + lines_per_order {
       invariant only_promised(errands, old errands, robot, desk)

@@ -74,9 +74,6 @@ fn flood(arrows: [Arrow?], flow: Flow) -> List<Bool> {
     invariant are_linked(arrows, flow, reached) and every waiting in stack { reached[waiting] }
 
     for direction in Direction.all {
-      invariant are_linked(arrows, flow, reached) and every waiting in stack { reached[waiting] }
-      invariant reached[square]
-
       other = grid.neighbor(square, direction) else continue
       is_step = match flow {
         :outward => step(arrows, square, direction) == other

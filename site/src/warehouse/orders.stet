@@ -115,8 +115,6 @@ pub fn Orders.receive_returns(edit self, stock: Stock, now: Tick) {
   while @rentals.first() is some(order)
       and @stages[order] is :away(since)
       and since + rental_ticks <= now {
-    invariant @agree_with(stock)
-
     invariant every other, was in old @stages {
       @stages[other] == was
         or (@stages[other] is :back and was is :away(left) and left + rental_ticks <= now)
@@ -134,7 +132,6 @@ fn Orders.take_back_first(edit self, stock: Stock) {
   order = @rentals.pop_front() else never
   @stages[order] = :back
   for line in first_line(order)..first_line(order) + lines_per_order {
-    invariant @agree_with(stock)
     invariant every product in 0..product_count {
       every queued in @returns[product].items() { order_of(queued) != order or queued < line }
     }

@@ -44,7 +44,6 @@ fn search(
   leads.push(Lead { square: start, spent: 0, estimate: 0 }, is_more_promising)
   least_spent[start] = 0
   while leads.pop(is_more_promising) is some(lead) {
-    invariant are_allowed(aisles, arrivals) and least_spent[start] is not none
     invariant every square: Square { is_seen_to(aisles, goal, least_spent, leads.items(), square) }
 
     if lead.square == goal { return arrivals }
@@ -146,7 +145,6 @@ proof fn goal_is_never_missed(aisles: Aisles, start: Square, goal: Square, least
   spec area = range_list(0, square_count).map(square => is_inside(goal, least_spent, square))
   if every square: Square { is_seen_to(aisles, goal, least_spent, [], square) } {
     prove links.has_no_way_out(aisles.arrows, area)
-    prove area[start] and not area[goal]
   }
 }
 

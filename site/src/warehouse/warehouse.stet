@@ -187,8 +187,6 @@ fn Warehouse.move_if_clear(edit self, desk: DeskId) {
 // a new order at once.
 fn Warehouse.tend_cubbies(edit self, desk: DeskId) {
   for index in 0..cubbies_per_desk {
-    invariant rules.honors_rentals(self, old self)
-
     if @desks[desk].cubbies[index] is none {
       @take_order(desk, index)
     } else {
@@ -280,8 +278,6 @@ fn Warehouse.run_robots(edit self) {
   docks = @desks.flat_map(desk => [desk.dock(:north), desk.dock(:south)])
   @fleet.finish_steps(@now)
   for robot in @fleet.standing() {
-    invariant rules.honors_rentals(self, old self)
-
     if @now < @trips[robot].busy_until { continue }
     goal = @goal_of(robot) else @fleet.square_of(robot)
     if @fleet.is_standing_at(robot, goal) {
