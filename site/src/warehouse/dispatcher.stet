@@ -8,8 +8,11 @@ import ./districts { Districts, steps_for_a_better_fit }
 import ./errands { Errands }
 import ./grid { Square }
 import ./parking { Parking }
-import ./serving { could_fill, count_free, count_wanted, fits, has_all_it_can, orders_served }
-import ./stock { LineId, OrderId, Stock, first_line, lines_per_order, order_of }
+import ./serving {
+  could_fill, count_free, count_wanted, fits, has_all_it_can, is_best, may_fetch, only_promised,
+  orders_served, rank,
+}
+import ./stock { LineId, OrderId, Stock, first_line, lines_per_order }
 import ./traffic { RobotId }
 
 // It has a bit for each product.
@@ -60,45 +63,6 @@ fn wish_of(stock: Stock, order: OrderId) -> ProductSet {
 
 pub data Choice { shelf: ShelfId, spot: Square }
 
-// Whether this choice is of a free shelf that some order needs, and no other free shelf outranks
-// it.
-pub spec fn is_best(
-  choice: Choice?,
-  orders: [OrderId],
-  errands: Errands,
-  parking: Parking,
-  districts: Districts,
-) -> Bool {
-  is_best_of(shelf_count, choice, orders, errands, parking, districts)
-}
-
-spec fn is_best_of(
-  count: Int,
-  choice: Choice?,
-  orders: [OrderId],
-  errands: Errands,
-  parking: Parking,
-  districts: Districts,
-) -> Bool {
-  (if choice is some(chosen) {
-    errands.handlers[chosen.shelf] is none
-      and parking.homes[chosen.shelf] == chosen.spot
-      and orders_served(errands.stock, chosen.shelf, orders) > 0
-  })
-    and every shelf: ShelfId {
-      served = orders_served(errands.stock, shelf, orders)
-      if shelf < count and errands.handlers[shelf] is none and served > 0 {
-        choice is some(chosen)
-          and parking.homes[shelf] is some(spot)
-          and (districts.is_closed(spot), served)
-            <= (
-              districts.is_closed(chosen.spot),
-              orders_served(errands.stock, chosen.shelf, orders),
-            )
-      }
-    }
-}
-
 // Returns none if no parked shelf has anything for this desk. A shelf that's in the way of a desk
 // goes first, as soon as any order needs it. Among shelves that serve as many orders, it favors one
 // that's nearby or badly parked, since the trip gives that one a better spot.
@@ -110,17 +74,17 @@ pub fn Dispatcher.choose(
   districts: Districts,
 ) -> Choice? {
   proved require @knows_labels(errands.stock)
-  claim is_best(result, desk.open_orders(), errands, parking, districts)
+  claim is_best(shelf_count, result?.shelf, desk.open_orders(), errands, parking, districts)
 
   orders = desk.open_orders()
   wishes = orders.map(order => wish_of(errands.stock, order)).filter(wish => wish != 0)
   var best: Choice? = none, best_merit = (false, 0, 0)
   for shelf, offer in @offers {
-    invariant is_best_of(shelf, best, orders, errands, parking, districts)
+    invariant is_best(shelf, best?.shelf, orders, errands, parking, districts)
     invariant match best {
       none => best_merit == (false, 0, 0)
-      some(chosen) => best_merit.0 == districts.is_closed(chosen.spot)
-        and best_merit.1 == orders_served(errands.stock, chosen.shelf, orders)
+      some(chosen) => (best_merit.0, best_merit.1)
+        == rank(chosen.shelf, orders, errands.stock, parking, districts)
     }
 
     if errands.handlers[shelf] is not none { continue }
@@ -216,27 +180,6 @@ pub fn send(edit errands: Errands, robot: RobotId, shelf: ShelfId, desk: Desk) -
   }
 
   served
-}
-
-// All that has changed is that this robot is bringing items for lines that this desk's orders
-// wanted.
-pub spec fn only_promised(errands: Errands, before: Errands, robot: RobotId, desk: Desk) -> Bool {
-  errands.stock.labels == before.stock.labels
-    and (every other: RobotId {
-      other == robot or errands.of_robot[other] == before.of_robot[other]
-    })
-    and every line: LineId {
-      errands.stock.lines[line] == before.stock.lines[line]
-        or (before.stock.lines[line] is :wanted(_)
-          and errands.stock.lines[line] is :promised(slot)
-          and errands.of_robot[robot] == :fetch(shelf_of(slot))
-          and any cubby in desk.cubbies { cubby?.order == order_of(line) })
-    }
-}
-
-spec fn may_fetch(errands: Errands, robot: RobotId, shelf: ShelfId) -> Bool {
-  errands.of_robot[robot] == :fetch(shelf)
-    or (errands.of_robot[robot] is :rest and errands.handlers[shelf] is none)
 }
 
 fn promise_from(edit errands: Errands, robot: RobotId, shelf: ShelfId, line: LineId) -> Bool {

@@ -4,7 +4,7 @@ import ./aisles { Aisles, Lane }
 import ./catalog { Product, ShelfId, shelf_count, shelf_of }
 import ./demand { Demand }
 import ./desks { Cubby, CubbyId, Desk, DeskId, Side, cubbies_per_desk, desk_count }
-import ./dispatcher { Choice, Dispatcher }
+import ./dispatcher { Dispatcher }
 import ./districts { Districts }
 import ./errands { Errands }
 import ./events { Event, Happening, remembered_ticks }
@@ -13,6 +13,7 @@ import ./grid { Block, Square }
 import ./orders { Orders }
 import ./parking { Parking }
 import ./rules
+import ./serving
 import ./stock { LineId, OrderId, order_of }
 import ./ticks { Tick, ticks_per_second }
 import ./traffic { RobotId, all_robots, robot_count }
@@ -217,13 +218,14 @@ fn Warehouse.wrap_or_ship(edit self, desk: DeskId, index: CubbyId) {
 }
 
 fn Warehouse.dispatch(edit self, desk: DeskId) {
+  // If it sends a robot, that's for this desk's best shelf.
   claim every robot, errand in @errands.of_robot {
     if errand != (old @errands.of_robot)[robot] {
       errand is :fetch(shelf)
-        and @parking.homes[shelf] is some(spot)
         and @trips[robot].desk == desk
-        and dispatcher.is_best(
-          Choice { shelf, spot },
+        and serving.is_best(
+          shelf_count,
+          shelf,
           @desks[desk].open_orders(),
           old @errands,
           @parking,
