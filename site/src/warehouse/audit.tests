@@ -118,6 +118,7 @@ fn check_robot(house: Warehouse, before: Before, robot: RobotId) {
   if was is :rest and errand.shelf() is some(shelf) {
     check_needed(house, shelf, house.desks[house.trips[robot].desk])
     check_choice(house, before, robot, shelf)
+    check_none_is_late(house, before, robot)
   }
 
   match (was, errand) {
@@ -187,6 +188,16 @@ fn check_needed(house: Warehouse, shelf: Int, desk: desks.Desk) {
   expect desk.open_orders().any(order => {
     house.errands.stock.lines_of(order).any(line => line is :promised(slot) and slot / 100 == shelf)
   })
+}
+
+// No robot is sent while a shelf for its desk is 15 seconds on the way, or any other is 30.
+fn check_none_is_late(house: Warehouse, before: Before, sent: RobotId) {
+  expect house.trips[sent].sent_at == house.now
+  for robot, trip in house.trips {
+    if before.errands[robot] is not :fetch(_) | :deliver(_) { continue }
+    seconds = if trip.desk == house.trips[sent].desk { 15 } else { 30 }
+    expect house.now - trip.sent_at <= seconds * ticks_per_second
+  }
 }
 
 // No shelf that was free would have served more of the desk's orders, and the chosen one serves as

@@ -75,6 +75,7 @@ test "no order waits three minutes, though the desks share a corner that has one
   shipped_before = house.orders.shipped_count
   expect longest_wait(edit house, 10 * 60) < 180
   expect house.orders.shipped_count - shipped_before > 10 * 250
+  run_audited(edit house, 120)
 }
 
 test "no order waits three minutes, wherever the desks are crowded and scribbled round" {
