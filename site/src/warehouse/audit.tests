@@ -124,7 +124,10 @@ fn check_robot(house: Warehouse, before: Before, robot: RobotId) {
   match (was, errand) {
     (:rest | :fetch(_), :deliver(shelf)) =>
       expect before.homes[shelf] == position.from == position.to
-    (:put_away(shelf), :rest) => expect house.parking.homes[shelf] == position.from == position.to
+    (:put_away(shelf), :rest) => {
+      expect house.parking.homes[shelf] == position.from == position.to
+      expect house.desks.all(desk => desk.next_block != grid.block_of(position.to))
+    }
     (:deliver(shelf), :put_away(_)) => _ = desk_beside(house, shelf)
     else => {}
   }
