@@ -36,7 +36,13 @@ pub fn Desk.dock(self, side: Side) -> Square {
     + (if side == :south { grid.pitch_down * grid.width } else { 0 })
 }
 
-pub fn Desk.open_orders(self) -> List<OrderId> { @cubbies.filter_map(cubby => cubby?.order) }
+pub fn Desk.open_orders(self) -> List<OrderId> {
+  claim every order: OrderId {
+    result.has(order) == any cubby in @cubbies { cubby?.order == order }
+  }
+
+  @cubbies.filter_map(cubby => cubby?.order)
+}
 
 pub fn Desk.cubby_of(self, order: OrderId) -> Int? {
   @cubbies.find_where(cubby => cubby?.order == order)
