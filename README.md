@@ -17,25 +17,37 @@ These are proved, for whatever the viewer and the rest of the code do.
 
 - **Every item is on a shelf or in exactly one order,** and never in two places. A slot only holds the product on its label. (warehouse/stock.stet)
 - **No item is promised twice.** A promise is made exactly when the item is free and is the product that the order wants. (stock.stet)
-- **A shelf is fetched only if an open order needs it.** From when a robot is sent until the last pick, the shelf holds an item that's promised to an order which is still waiting for it. Every promised item has a robot sent for its shelf, and no shelf has two robots. (errands.stet)
+- **A shelf is fetched only if an open order needs it.** From when a robot is sent until the last pick, the shelf holds an item that's promised to an order in a cubbyhole of the very desk that it's going to. Every promised item has a robot sent for its shelf, and no shelf has two robots. (errands.stet, rules.stet)
 - **Two robots never occupy the same square.** A moving robot holds both the square that it's leaving and the one that it's entering. A step goes to the next square, and is refused only if that's taken or off the floor. (traffic.stet)
 - No two shelves have the same parking spot. (parking.stet)
+- An order only ships once it's filled. It's then away for exactly 15 seconds, and nothing that was packed leaves it until it's back. That its items then find a shelf is only tested. (warehouse.stet, rules.stet)
+- Every step that a robot takes or plans is one that the aisles allow at the time, even just after they're painted or cleared. That the allowed steps are the ones that the arrows point to is only tested. (warehouse.stet, fleet.stet)
+
+These are proved of the functions that do the job today. Only tests would notice new code that went round them.
+
+- The dispatcher chooses a free shelf that serves as many of the desk's orders as any other would, unless one that's in a desk's way serves any. That shelf is the one that's sent for, and the orders are promised all that they want from it. Which shelves are in the way, how ties are broken and when a desk calls are only tested. (dispatcher.stet, serving.stet)
+- Goods are only picked from a shelf, or put back on it, while its robot stands at its desk's dock. (warehouse.stet)
+
+One rule is checked each time, by a check that's proved right.
+
+- No square is ever cut off. A stroke that would cut one off is refused, and the first aisles get the same check. From that it's proved that the search for a route never runs out of ways to try, and that its route ends at the goal. That a stroke is only refused when every loop through it has paint is only tested. (links.stet, aisles.stet, routes.stet)
+
+The proofs are about calls that return. None rules out a panic or an endless loop.
 
 These are only tested.
 
-- The dispatcher's choice serves as many orders as any other free shelf would. It's compared with a plain count, on generated orders.
-- A shelf is fetched for an order at the very desk that it goes to. Robots lift, deliver and set down shelves at the right squares, obey the arrows, and never drive into a desk. warehouse/audit.tests checks this at every tick, while desks are moved and aisles are painted at random.
-- No painting cuts any square off. Orders keep shipping, none is passed over for long, and returns keep up. Nothing proves that traffic can't jam.
+- Robots lift and set down shelves at the right squares, never drive into a desk, and park nothing on a block that's being cleared. An empty cubbyhole gets an order at the next tick, and a visiting shelf takes every return that fits it. warehouse/audit.tests checks all this at every tick, along with the arrows, the docks, the rentals and each of the dispatcher's choices, while desks are moved and aisles are painted and cleared at random.
+- Orders keep shipping, none is passed over for long, and returns keep up. With the first desks and no paint, the tested orders ship within 90 seconds. With the desks crowded together and the aisles round them scribbled on, none waits three minutes. Nothing proves that traffic can't jam, or that no layout is worse than those that were tried.
 - Popular shelves gather round the desks, and follow a craze or a desk that moves.
 - What's drawn matches the warehouse. site/src/app.tests runs a twin of it, and looks in the picture for the shelves, goods, robots, desks, drones, arrows and markers. The packers' arms and the twinkle of a craze aren't tested.
 
 ## Where the brief was silent
 
-- Everything is rented. A shipped order keeps its items, comes back after 15 seconds, and is put into the gaps of shelves that visit. That's how the same 100,000 goods last forever.
+- Everything is rented. A shipped order keeps its items, comes back after 15 seconds, and is put into the gaps of shelves that visit. If a desk moves off during a visit, the shelf follows it for any picks that are left, but not just for returns. That's how the same 100,000 goods last forever.
 - Customers are always waiting, so a desk's 50 cubbyholes are always full, and the rate of orders shows how well the warehouse is running.
-- A shelf *serves* an order if it has at least one item that the order still wants. Among shelves that serve as many, one that's nearby or badly parked wins.
+- A shelf *serves* an order if it has at least one item that the order still wants, once the orders in earlier cubbyholes have taken theirs. Among shelves that serve as many, one that's nearby or badly parked wins.
 - There's one exception to choosing the best shelf. One that's in the way of a moving desk goes first, though still only when an order needs it. For the same reason, a shelf that has cooled stays near a desk until somebody orders from it.
-- A desk calls no more shelves while one of its own is 15 seconds on the way, and no desk does while any is 30. That lets a jam drain, where more robots would only feed it.
+- A desk calls no more shelves while one of its own has been on the way for over 15 seconds, and no desk does while any has for over 30. That lets a jam drain, where more robots would only feed it.
 - Every aisle is one-way from the start. If a stroke would make a dead end, the unpainted lanes of one loop are turned round with it. If every such loop has paint on it, that part of the stroke is refused.
 - Each visit begins with the same warehouse, and nothing is saved.
 
@@ -43,7 +55,7 @@ These are only tested.
 
 It's all in site/src.
 
-- **warehouse/** is the simulation, and knows nothing of the screen. Start with warehouse.stet. The dispatcher, the routes and the districts only propose, and the four proved modules decide.
+- **warehouse/** is the simulation, and knows nothing of the screen. Start with warehouse.stet. The dispatcher, the routes and the districts only propose, and stock, errands, traffic and parking decide. rules.stet, serving.stet and proofs/ are only for the proofs.
 - **picture/** draws it, from scene.stet. There are no images: each shape is cut out of a quad by its shader.
 - **world.stet** joins those two to a clock, a camera and the viewer's hand, and **app.stet** is the page.
 
