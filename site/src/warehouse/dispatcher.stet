@@ -166,6 +166,11 @@ pub fn send(edit errands: Errands, robot: RobotId, shelf: ShelfId, desk: Desk) -
   var served = 0
   orders = desk.open_orders()
   for at, order in orders {
+    // The proof is much slower without these.
+    invariant only_promised(errands, old errands, robot, desk)
+      and may_fetch(errands, robot, shelf)
+      and every done in orders[..at] { has_all_it_can(errands.stock, shelf, done) }
+
     var is_served = false
     for line in first_line(order)..first_line(order) + lines_per_order {
       invariant only_promised(errands, old errands, robot, desk)
@@ -185,6 +190,9 @@ pub fn send(edit errands: Errands, robot: RobotId, shelf: ShelfId, desk: Desk) -
 fn promise_from(edit errands: Errands, robot: RobotId, shelf: ShelfId, line: LineId) -> Bool {
   proved require may_fetch(errands, robot, shelf)
   claim not could_fill(errands.stock, shelf, line)
+  claim every other: LineId {
+    if could_fill(errands.stock, shelf, other) { could_fill(old errands.stock, shelf, other) }
+  }
 
   if errands.stock.lines[line] is not :wanted(_) { return false }
 
