@@ -51,3 +51,9 @@ test "a stroke can turn a corner" {
   expect brush.drag_to(vec2(0.5, 3.5)) == [Lane { start: 0, direction: :south }]
   expect brush.drag_to(vec2(6, 3)) == [Lane { start: 3 * grid.width, direction: :east }]
 }
+
+test "a stroke down the middle of a block doesn't flit between the aisles on either side" {
+  var brush = Brush(vec2(12.5, 7.95))
+  lanes = [vec2(14, 8.05), vec2(15, 7.95), vec2(18.5, 8.05)].flat_map(point => brush.drag_to(point))
+  expect lanes == [Lane { start: 6 * grid.width + 12, direction: :east }]
+}
