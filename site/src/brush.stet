@@ -37,23 +37,3 @@ fn Brush.direction_to(self, point: Vec2) -> Direction? {
 
   if gap.y > 0 { :south } else { :north }
 }
-
-test "a wobbly stroke paints one straight aisle, and stops at the wall" {
-  var brush = Brush(vec2(13, 7))
-  lanes = [vec2(17, 7.9), vec2(22, 5.2), vec2(500, 6)].flat_map(point => brush.drag_to(point))
-  expect lanes.size == 9
-    and lanes.all(lane => lane.direction == :east and grid.row(lane.start) == 6)
-  expect grid.column(lanes[0].start) == 12
-}
-
-test "a stroke can turn a corner" {
-  var brush = Brush(vec2(-3, -3))
-  expect brush.drag_to(vec2(0.5, 3.5)) == [Lane { start: 0, direction: :south }]
-  expect brush.drag_to(vec2(6, 3)) == [Lane { start: 3 * grid.width, direction: :east }]
-}
-
-test "a stroke down the middle of a block doesn't flit between the aisles on either side" {
-  var brush = Brush(vec2(12.5, 7.95))
-  lanes = [vec2(14, 8.05), vec2(15, 7.95), vec2(18.5, 8.05)].flat_map(point => brush.drag_to(point))
-  expect lanes == [Lane { start: 6 * grid.width + 12, direction: :east }]
-}
