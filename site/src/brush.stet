@@ -13,8 +13,13 @@ const tipping_point: F32 = 0.65
 pub type Brush { crossing: Square }
 
 pub fn Brush.new(point: Vec2) -> Brush {
-  on_floor = center_of(square_nearest(point)) - 0.5
-  Brush { crossing: square_nearest((on_floor / pitch).map(shading.round) * pitch + 0.5) }
+  aisles_out = ((within_aisles(point) - 0.5) / pitch).map(shading.round)
+  Brush { crossing: square_nearest(aisles_out * pitch + 0.5) }
+}
+
+// The nearest point that isn't beyond the middle of an outermost aisle.
+fn within_aisles(point: Vec2) -> Vec2 {
+  point.max(center_of(0)).min(center_of(grid.square_count - 1))
 }
 
 pub fn Brush.drag_to(edit self, point: Vec2) -> List<Lane> {
@@ -29,7 +34,7 @@ pub fn Brush.drag_to(edit self, point: Vec2) -> List<Lane> {
 }
 
 fn Brush.direction_to(self, point: Vec2) -> Direction? {
-  gap = (center_of(square_nearest(point)) - center_of(@crossing)) / pitch
+  gap = (within_aisles(point) - center_of(@crossing)) / pitch
   if gap.max_abs_component() < tipping_point { return none }
   if gap.x.abs() >= gap.y.abs() {
     return if gap.x > 0 { :east } else { :west }
