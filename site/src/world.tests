@@ -1,4 +1,4 @@
-import ./input { Tool }
+import shading { mix, white }
 import ./picture/shapes { center_of }
 
 // The whole floor shows, at ten pixels to a square.
@@ -20,6 +20,10 @@ fn World.click(edit self, point: Vec2) {
 
 fn World.crazes(self) -> List<Product> { Product.all.filter(product => @house.is_craze(product)) }
 
+fn World.drawn_shelves(self) -> List<shelves.Shelf> {
+  shelves.all(@house, List.filled(Product.all.size, white), @time)
+}
+
 test "a click on a shelf that's being picked from starts a craze" {
   var world = open_world()
   dock = world.house.desks[2].dock(each(:north, :south))
@@ -32,5 +36,36 @@ test "a click on a shelf that's being picked from starts a craze" {
     expect world.take_notices() == []
     expect world.crazes() == [world.house.errands.stock.labels[shelf * 100 + 55]]
     return
+  }
+}
+
+test "a click on any good that's drawn starts a craze for that very product" {
+  var world = open_world()
+  world.advance(each(0.0, 0.51, 7.28, 40.05), 1.0)
+  for shelf in world.drawn_shelves() {
+    for slot in shelf.first_slot..shelf.first_slot + 100 {
+      on_tray = vec2(F32(slot % 10), F32(slot / 10 % 10)) - 4.5
+      world.click(shelf.center + on_tray * mix(0.081, 0.0882, shelf.lift))
+      product = copy world.house.errands.stock.labels[slot]
+      expect world.crazes() == [product]
+      world.handle(:toggle_craze(product))
+    }
+  }
+}
+
+test "a press takes a desk just where one is drawn, and a click on bare floor does nothing" {
+  var world = open_world()
+  drawn = world.drawn_shelves()
+  for square in 0..grid.square_count {
+    point = center_of(square)
+    desk = world.house.desks.find_where(
+      desk => shapes.box(point - shapes.center_of_block(desk.block), vec2(2.46, 0.96), 0) < 0
+    )
+    world.handle(:press(world.pixel_of(point), :move))
+    expect (if world.hand is :holding(grip) { some(Int(grip.desk)) } else { none }) == desk
+
+    if drawn.any(shelf => (shelf.center - point).max_abs_component() < 0.55) { continue }
+    world.click(point)
+    expect world.crazes() == []
   }
 }
