@@ -67,7 +67,9 @@ pub fn World.handle(edit self, input: Input) {
 }
 
 fn World.grasp(self, point: Vec2) -> Hand {
-  block = grid.block_of(shapes.square_under(point) else return :empty)
+  square = shapes.square_under(point) else return :empty
+  if not grid.is_spot(square) { return :empty }
+  block = grid.block_of(square)
   desk = @house.desks.find_where(desk => desk.block == block) else return :empty
   :holding(Grip { desk, block })
 }
@@ -117,12 +119,7 @@ fn World.tap(edit self, point: Vec2) {
 pub fn World.take_notices(edit self) -> List<Text> { @notices.take() }
 
 fn World.product_under(self, point: Vec2) -> Product? {
-  square = try shapes.square_under(point)
-  shelf = try @house.parking.tenants[square]
-
-  // A shelf that's on its way to a spot already counts as its tenant.
-  if @house.errands.of_robot.has(:put_away(shelf)) { return none }
-  @house.errands.stock.labels[shelves.slot_at(shelf, point - shapes.center_of(square))]
+  @house.errands.stock.labels[try shelves.slot_under(@house, point, @time)]
 }
 
 // `seconds` are the viewer's, and the warehouse runs `speed` times as fast.

@@ -2,7 +2,7 @@
 import gpu
 import graphics { Fragment, RenderPass }
 import shading { Quad, Rgb, Rgba, Vec2, fract, mix, smoothstep, vec2, white }
-import ../warehouse/catalog { ShelfId, first_slot, shelf_count, slots_per_shelf }
+import ../warehouse/catalog { ShelfId, SlotId, first_slot, shelf_count, slots_per_shelf }
 import ../warehouse/stock { Stock }
 import ../warehouse/warehouse { Warehouse }
 import ./goods
@@ -24,10 +24,21 @@ pub fn slot_offset(slot: Int) -> Vec2 {
   (on_tray / F32(goods_across) - 0.5) * (2 * lifted_size * tray_share)
 }
 
-// The slot that's nearest to a place on a parked shelf, which is measured from the shelf's middle.
-pub fn slot_at(shelf: ShelfId, offset: Vec2) -> Int {
-  on_tray = (offset / (parked_size * tray_share) + 1) * (F32(goods_across) / 2)
-  first_slot(shelf) + index_on_tray(on_tray)
+// The slot that's drawn nearest to a point on the floor, if there's a shelf there.
+pub fn slot_under(house: Warehouse, point: Vec2, time: F64) -> SlotId? {
+  for shelf in 0..shelf_count {
+    at = point - motion.shelf_center(house, shelf, time)
+    if at.max_abs_component() > 0.5 { continue }
+    size = mix(parked_size, lifted_size, motion.shelf_lift(house, shelf, time))
+    return first_slot(shelf) + index_on_tray(place_on_tray(at, size))
+  }
+
+  none
+}
+
+// How many slots a point is from the corner of the tray, given where it is from the shelf's middle.
+fn place_on_tray(at: Vec2, shelf_size: F32) -> Vec2 {
+  (at / (shelf_size * tray_share) + 1) * (F32(goods_across) / 2)
 }
 
 fn index_on_tray(at: Vec2) -> Int {
@@ -87,7 +98,7 @@ fn Shelf.color_at(
   frame = (@color * 0.07 + 0.02).mix(white * 0.8, @lift)
 
   tray_size = size * tray_share
-  on_tray = (at / tray_size + 1) * (F32(goods_across) / 2)
+  on_tray = place_on_tray(at, size)
   slot = Int(@first_slot) + index_on_tray(on_tray)
   slot_size = 2 * tray_size / F32(goods_across)
   good = goods.color_at(on_tray.map(fract) - 0.5, slot, codes, looks, pixel_size / slot_size)
