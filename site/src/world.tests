@@ -1,5 +1,7 @@
 import shading { mix, white }
 import ./picture/shapes { center_of }
+import ./warehouse/aisles { Lane }
+import ./warehouse/grid { Direction }
 
 // The whole floor shows, at ten pixels to a square.
 fn open_world() -> World {
@@ -67,5 +69,34 @@ test "a press takes a desk just where one is drawn, and a click on bare floor do
     if drawn.any(shelf => (shelf.center - point).max_abs_component() < 0.55) { continue }
     world.click(point)
     expect world.crazes() == []
+  }
+}
+
+// Every aisle is painted east or south where it can be, so shelves are often late and the desks
+// stop calling for more.
+fn snarled_world() -> World {
+  var world = open_world()
+  for direction in [Direction.east, Direction.south] {
+    for start in 0..grid.square_count {
+      if grid.is_crossing(start) { _ = world.house.paint(Lane { start, direction }) }
+    }
+  }
+
+  world
+}
+
+test "the viewer can ride along while no robot is on its way to a shelf" {
+  var world = snarled_world()
+  while world.house.errands.of_robot.any(errand => errand is :fetch(_)) { world.advance(0.1, 1.0) }
+  world.handle(:toggle_ride)
+  expect world.report().ride is some(caption) and caption.contains("is bringing")
+}
+
+test "a ride through a jam goes on, and always with a robot that's at work" {
+  var world = snarled_world()
+  world.handle(:toggle_ride)
+  for _ in 0..6000 {
+    world.advance(0.1, 1.0)
+    expect world.ridden is some(robot) and world.house.errands.of_robot[robot] is not :rest
   }
 }
