@@ -47,6 +47,8 @@ pub fn World.new(seed: Int) -> World {
 pub fn World.resize(edit self, window: Vec2) { @camera.resize(window) }
 
 pub fn World.handle(edit self, input: Input) {
+  claim if input is :toggle_ride { (@ridden is none) != (old @ridden is none) }
+
   match input {
     :press(pixel, :move) => @hand = @grasp(@camera.point_under(pixel))
     :press(pixel, :paint) => @hand = :painting(Brush(@camera.point_under(pixel)))
@@ -124,6 +126,9 @@ fn World.product_under(self, point: Vec2) -> Product? {
 
 // `seconds` are the viewer's, and the warehouse runs `speed` times as fast.
 pub fn World.advance(edit self, seconds: F64, speed: F64) {
+  // Only the viewer begins or ends a ride.
+  claim (@ridden is none) == (old @ridden is none)
+
   @ticks_passed = seconds * speed * F64(ticks_per_second)
   @time += @ticks_passed
   while F64(@house.now + 1) <= @time {
