@@ -368,7 +368,7 @@ test "two strokes into one corner are refused, with the reason" {
 test "a ride centers on a robot, rings it and says what it's doing, until the viewer leaves" {
   set_time_limit(5m)
   (tab, house) = (open_warehouse(), twin())
-  robot = ride.choose_robot(house, 17 * grid.width + 33) else panic("many are fetching")
+  robot = ride.choose_robot(house, 17 * grid.width + 33)
   tab.click("Pause")
   tab.click("Ride along")
   watch(tab, 4s)

@@ -1,14 +1,26 @@
 // Riding along with one robot, and being told what it's doing and why.
 import ./warehouse/catalog { ShelfId, first_slot, slots_per_shelf }
+import ./warehouse/errands { Errand }
 import ./warehouse/grid { Square }
 import ./warehouse/traffic { RobotId, all_robots }
 import ./warehouse/warehouse { Warehouse }
 
-// The nearest robot that's just setting out, so that the viewer sees a whole trip.
-pub fn choose_robot(house: Warehouse, near: Square) -> RobotId? {
-  all_robots
-    .filter(robot => house.errands.of_robot[robot] is :fetch(_))
-    .min_by(robot => grid.steps_between(house.fleet.square_of(robot), near))
+// The nearest of the robots that have most of their trip ahead, so that the viewer sees all they
+// can.
+pub fn choose_robot(house: Warehouse, near: Square) -> RobotId {
+  all_robots.min_by(robot => {
+    (
+      legs_done(house.errands.of_robot[robot]),
+      grid.steps_between(house.fleet.square_of(robot), near),
+    )
+  }) else panic("there are robots")
+}
+
+table legs_done(errand: Errand) -> Int {
+  :fetch(_)    => 0
+  :deliver(_)  => 1
+  :put_away(_) => 2
+  :rest        => 3
 }
 
 pub fn describe(house: Warehouse, robot: RobotId) -> Text {
@@ -44,7 +56,7 @@ fn destination(house: Warehouse, shelf: ShelfId) -> Text {
 test "a ride tells the story of a whole trip" {
   var house = Warehouse(1), story = List<Text>()
   house.tick()
-  robot = choose_robot(house, 0) else panic("one has been sent")
+  robot = choose_robot(house, 0)
   shelf = house.errands.of_robot[robot].shelf() else panic("it's fetching")
   while house.errands.of_robot[robot].shelf() == shelf {
     story.push_unique(describe(house, robot).split(' ').list()[3])
