@@ -100,3 +100,21 @@ test "a ride through a jam goes on, and always with a robot that's at work" {
     expect world.ridden is some(robot) and world.house.errands.of_robot[robot] is not :rest
   }
 }
+
+fn drag_by(dx: F64, to: Vec2) -> Input {
+  :gesture(Motion { x: F64(to.x), y: F64(to.y), dx, pointer_count: 1 })
+}
+
+test "a stroke that's begun during a ride runs the way that it's drawn" {
+  var world = open_world()
+  world.handle(:toggle_ride)
+  world.advance(2.0, 1.0)
+  world.handle(:press(vec2(200, 178), :paint))
+  for step in 1..=30 {
+    world.advance(0.1, 1.0)
+    world.handle(drag_by(10.0, vec2(200 + F32(step) * 10, 178)))
+  }
+
+  lanes = world.house.aisles.painted_lanes()
+  expect Set.of(lanes.map(lane => lane.direction)) == Set.of([Direction.east])
+}
