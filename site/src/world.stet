@@ -37,6 +37,8 @@ pub type World {
   hand: Hand = :empty,
   notices: List<Text> = [],
 }
+  // The floor never slides by itself under a brush, or under a desk that's held.
+  claim @ridden is none or @hand is :empty
 
 pub fn World.new(seed: Int) -> World {
   var world = World { house: Warehouse(seed) }
