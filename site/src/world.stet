@@ -4,7 +4,7 @@ import shading { Vec2, vec2 }
 import extra/gestures { Motion }
 import ./brush { Brush }
 import ./camera { Camera }
-import ./input { Input }
+import ./input { Input, Tool }
 import ./picture/motion { robot_center }
 import ./picture/scene
 import ./picture/shapes
@@ -52,8 +52,7 @@ pub fn World.handle(edit self, input: Input) {
   claim if input is :toggle_ride { (@ridden is none) != (old @ridden is none) }
 
   match input {
-    :press(pixel, :move) => @hand = @grasp(@camera.point_under(pixel))
-    :press(pixel, :paint) => @hand = :painting(Brush(@camera.point_under(pixel)))
+    :press(pixel, tool) => @take_hold(@camera.point_under(pixel), tool)
     :gesture(motion) => @follow(motion)
     :release => @let_go()
     :cancel => @hand = :empty
@@ -68,6 +67,15 @@ pub fn World.handle(edit self, input: Input) {
     }
     :highlight(product) => @highlight = product
   }
+}
+
+fn World.take_hold(edit self, point: Vec2, tool: Tool) {
+  @hand = match tool {
+    :move => @grasp(point)
+    :paint => :painting(Brush(point))
+  }
+
+  if @hand is not :empty { @ridden = none }
 }
 
 fn World.grasp(self, point: Vec2) -> Hand {
@@ -100,6 +108,7 @@ fn World.zoom_by(edit self, factor: F32) {
 
 fn World.catch_ride(edit self) {
   seen = @camera.view()
+  @hand = :empty
   @ridden = ride.choose_robot(@house, shapes.square_nearest(seen.top_left + seen.size / 2))
 }
 
