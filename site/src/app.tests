@@ -486,3 +486,19 @@ test "a drag on the floor pans, and the wheel zooms back out" {
   watch(tab, 1s)
   expect has_desk(tab, 60) and tab.is_disabled("Zoom out")
 }
+
+test "the keyboard alone can paint an aisle and move a desk" {
+  set_time_limit(5m)
+  tab = open_warehouse()
+
+  // The marker appears on the middle desk, and goes half a block at a time until it holds
+  // something.
+  for key in ["shift+up", "g", "shift+up", "shift+right", "g"] { tab.press(key) }
+  watch(tab, 200ms)
+  expect is_hazard_striped(tab, 50)
+
+  for key in ["p", "shift+up"] + List.filled(5, "shift+left") { tab.press(key) }
+  for key in ["g", "shift+left", "shift+left", "g"] { tab.press(key) }
+  watch(tab, 1s)
+  expect count_painted(tab, 12.0) >= 8 and count_painted(tab, 15.0) == 0
+}
