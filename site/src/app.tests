@@ -502,3 +502,32 @@ test "the keyboard alone can paint an aisle and move a desk" {
   watch(tab, 1s)
   expect count_painted(tab, 12.0) >= 8 and count_painted(tab, 15.0) == 0
 }
+
+test "Tab reaches everything that has a tip for the mouse, and shows the tip" {
+  set_time_limit(5m)
+  tab = open_warehouse()
+  tab.press("1")
+  var tips = Set<Text>()
+  for _ in 0..45 {
+    tab.press("tab")
+    wait(400ms)
+    for tip in tab.texts(test_tabs.role(:tooltip)) { tips.add(tip) }
+  }
+
+  expect tips.size == tab.count(css("[data-tip]:not(:disabled)"))
+}
+
+test "tabbing to a product dims the others, but a finger on it doesn't leave them dim" {
+  set_time_limit(5m)
+  (tab, house) = (open_warehouse(), twin())
+  (tents, coffee) =
+    (middle_of(spots_with(house, :tents)[0]), middle_of(spots_with(house, :coffee)[0]))
+  tab.press("1")
+  tab.press_in("Hammers", "tab")
+  watch(tab, 200ms)
+  expect is_cool(color_on(tab, tents)) and is_dark(color_on(tab, coffee))
+
+  tab.tap("Drums")
+  watch(tab, 200ms)
+  expect is_cool(color_on(tab, tents)) and is_warm(color_on(tab, coffee))
+}

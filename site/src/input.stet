@@ -2,10 +2,11 @@
 import shading { Vec2 }
 import extra/gestures { Motion }
 import ./warehouse/catalog { Product }
+import ./warehouse/grid { Direction }
 
 pub type Tool = move | paint
 
-// A Vec2 here is a place on the canvas, in CSS pixels.
+// A Vec2 here is a place on the canvas, in CSS pixels. The marker is the keyboard's pointer.
 pub type Input =
   | gesture(Motion)
   | zoom(F32)
@@ -13,6 +14,8 @@ pub type Input =
   | release
   | cancel
   | tap(Vec2)
+  | move_marker(Direction)
+  | use_marker(Tool)
   | clear_paint
   | toggle_ride
   | toggle_craze(Product)

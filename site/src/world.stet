@@ -59,6 +59,7 @@ pub fn World.handle(edit self, input: Input) {
     :zoom(factor) => @zoom_by(factor)
     :toggle_ride => if @ridden is none { @catch_ride() } else { @zoom_by(0) }
     :tap(pixel) => @tap(@camera.point_under(pixel))
+    :move_marker(_) | :use_marker(_) => {}
     :clear_paint => @house.clear_paint()
     :toggle_craze(product) => if @house.is_craze(product) {
       @house.end_craze(product)

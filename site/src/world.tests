@@ -1,6 +1,7 @@
 import shading { mix, white }
 import ./picture/shapes { center_of }
 import ./warehouse/aisles { Lane }
+import ./warehouse/desks { DeskId }
 import ./warehouse/grid { Direction }
 
 // The whole floor shows, at ten pixels to a square.
@@ -117,4 +118,56 @@ test "a stroke that's begun during a ride runs the way that it's drawn" {
 
   lanes = world.house.aisles.painted_lanes()
   expect Set.of(lanes.map(lane => lane.direction)) == Set.of([Direction.east])
+}
+
+// Drags through these points with the mouse.
+fn World.drag(edit self, tool: Tool, path: [Vec2]) {
+  @handle(:press(@pixel_of(path[0]), tool))
+  for point in path { @handle(drag_by(0.0, @pixel_of(point))) }
+  @handle(:release)
+}
+
+// The same by keys. The marker appears in the middle of the floor.
+fn World.drag_by_keys(edit self, tool: Tool, path: [Vec2]) {
+  @handle(:use_marker(tool))
+  @press_arrows((path[0] - vec2(33.5, 17)) / vec2(3, 1.5))
+  @handle(:use_marker(tool))
+  for leg in 1..path.size { @press_arrows((path[leg] - path[leg - 1]) / vec2(6, 3)) }
+  @handle(:use_marker(tool))
+}
+
+fn World.press_arrows(edit self, steps: Vec2) {
+  for direction in Direction.all {
+    for _ in 0..steps.dot(motion.toward(direction)).round().to_int_clamped(0, 99) {
+      @handle(:move_marker(direction))
+    }
+  }
+}
+
+test "the keys move any desk to any block, just as the mouse does" (
+  desk: DeskId,
+  block: grid.Block,
+) {
+  var by_mouse = open_world(), by_keys = copy by_mouse
+  path = [by_mouse.house.desks[desk].block, block].map(shapes.center_of_block)
+  by_mouse.drag(:move, path)
+  by_keys.drag_by_keys(:move, path)
+  expect by_keys.house.desks.map(each_desk => each_desk.next_block)
+    == by_mouse.house.desks.map(each_desk => each_desk.next_block)
+  expect by_keys.notices == by_mouse.notices
+  expect by_keys.house.desks[desk].claims(block) == by_keys.notices.is_empty()
+}
+
+type AisleNumber = Int where 0 <= it <= 11
+
+test "the keys paint any stroke, just as the mouse does" (
+  from: (AisleNumber, AisleNumber),
+  to: (AisleNumber, AisleNumber),
+) {
+  var by_mouse = open_world(), by_keys = copy by_mouse
+  path = [from, (to.0, from.1), to].map(((x, y)) => vec2(F32(x * 6), F32(y * 3)) + 0.5)
+  by_mouse.drag(:paint, path)
+  by_keys.drag_by_keys(:paint, path)
+  expect by_keys.house.aisles.painted_lanes() == by_mouse.house.aisles.painted_lanes()
+  expect by_keys.report().has_paint == (from != to)
 }
