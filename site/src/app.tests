@@ -501,6 +501,12 @@ test "the keyboard alone can paint an aisle and move a desk" {
   for key in ["g", "shift+left", "shift+left", "g"] { tab.press(key) }
   watch(tab, 1s)
   expect count_painted(tab, 12.0) >= 8 and count_painted(tab, 15.0) == 0
+
+  ring = [-0.636, 0.636].map(offset => Point { x: 12.5 + offset, y: 12.5 + offset })
+  expect ring.all(point => is_pale(color_on(tab, point)))
+  tab.press("escape")
+  watch(tab, 200ms)
+  expect not ring.any(point => is_pale(color_on(tab, point)))
 }
 
 test "Tab reaches everything that has a tip for the mouse, and shows the tip" {

@@ -10,7 +10,7 @@ const pitch = vec2(F32(grid.pitch_across), F32(grid.pitch_down))
 // half, so that a stroke down the middle of a block doesn't flit between the aisles on either side.
 const tipping_point: F32 = 0.65
 
-pub type Brush { crossing: Square }
+pub type Brush { pub readonly crossing: Square }
 
 pub fn Brush.new(point: Vec2) -> Brush {
   aisles_out = ((within_aisles(point) - 0.5) / pitch).map(shading.round)

@@ -13,7 +13,11 @@ const chase_rate: F32 = 3
 const chase_squares: F32 = 12
 
 // `window` is the canvas's size in CSS pixels. At a `zoom` of 1.0 the whole floor fits.
-pub type Camera { window: Vec2 = vec2(1, 1), center: Vec2 = floor.size / 2, zoom: F32 = 1 }
+pub type Camera {
+  window: Vec2 = vec2(1, 1),
+  pub readonly center: Vec2 = floor.size / 2,
+  zoom: F32 = 1,
+}
 
 pub fn Camera.new() -> Camera { Camera {} }
 
@@ -52,6 +56,13 @@ pub fn Camera.follow(edit self, motion: Motion) {
 
 pub fn Camera.zoom_by(edit self, factor: F32) {
   @zoom = max(@zoom * min(factor, most_pixels_per_square / @pixels_per_square()), 1)
+  @stay_over_floor()
+}
+
+// Pans just far enough that a point on the floor is well inside the view.
+pub fn Camera.keep_in_view(edit self, point: Vec2) {
+  reach = @view().size * 0.3
+  @center = @center.max(point - reach).min(point + reach)
   @stay_over_floor()
 }
 

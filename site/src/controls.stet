@@ -14,7 +14,7 @@ pub table Speed | label: Str | factor: F64 | icon: icons.Drawing {
 }
 
 pub var speed = Speed.normal
-var tool = Tool.move
+pub var tool = Tool.move
 
 var inputs: List<Input> = []
 var pointers = gestures.Pointers.new()

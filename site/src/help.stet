@@ -9,7 +9,7 @@ import ./input { Input, Tool }
 // An arrow key pans by this many pixels.
 const pan_pixels = 80.0
 
-type Action = use_tool(Tool) | set_speed(Speed) | send(Input) | show_help
+type Action = use_tool(Tool) | set_speed(Speed) | send(Input) | use_marker | show_help
 
 var listener = Listener()
 var shows_help = false
@@ -29,6 +29,12 @@ live commands: List<Command<Action>> = [
   Command { id: pan(-1.0, 0.0), label: "Look right", keys: "right" },
   Command { id: pan(0.0, 1.0), label: "Look up", keys: "up" },
   Command { id: pan(0.0, -1.0), label: "Look down", keys: "down" },
+  Command { id: :send(:move_marker(:west)), label: "Marker left", keys: "shift+left" },
+  Command { id: :send(:move_marker(:east)), label: "Marker right", keys: "shift+right" },
+  Command { id: :send(:move_marker(:north)), label: "Marker up", keys: "shift+up" },
+  Command { id: :send(:move_marker(:south)), label: "Marker down", keys: "shift+down" },
+  Command { id: :use_marker, label: "Grab or drop a desk or the brush", keys: "g" },
+  Command { id: :send(:cancel), label: "Put the marker away", keys: "escape" },
 ]
 
 fn pan(across: F64, down: F64) -> Action {
@@ -41,6 +47,7 @@ pub fn press(key: KeyEvent) {
     :use_tool(tool) => controls.use_tool(tool)
     :set_speed(speed) => controls.set_speed(speed)
     :send(input) => controls.send(input)
+    :use_marker => controls.send(:use_marker(controls.tool))
     :show_help => @shows_help = true
   }
 }

@@ -5,6 +5,7 @@ import extra/gestures { Motion }
 import ./brush { Brush }
 import ./camera { Camera }
 import ./input { Input, Tool }
+import ./marker
 import ./picture/motion { robot_center }
 import ./picture/scene
 import ./picture/shapes
@@ -13,7 +14,7 @@ import ./picture/sites { Grip }
 import ./report { Meter, Report }
 import ./ride
 import ./warehouse/catalog { Product }
-import ./warehouse/grid
+import ./warehouse/grid { Direction }
 import ./warehouse/ticks { ticks_per_second }
 import ./warehouse/traffic { RobotId }
 import ./warehouse/warehouse { Warehouse }
@@ -25,7 +26,8 @@ const head_start_seconds = 11.0
 type Hand = empty | holding(Grip) | painting(Brush)
 
 // `time` is in ticks, and runs up to one ahead of the warehouse's. `ticks_passed` is how far the
-// latest frame moved it.
+// latest frame moved it. While the keyboard's `marker` is out, the hand goes with that and not with
+// the pointer.
 pub type World {
   house: Warehouse,
   time: F64 = 0.0,
@@ -35,6 +37,7 @@ pub type World {
   highlight: Product? = none,
   ridden: RobotId? = none,
   hand: Hand = :empty,
+  marker: Vec2? = none,
   notices: List<Text> = [],
 }
   // The floor never slides by itself under a brush, or under a desk that's held.
@@ -52,14 +55,18 @@ pub fn World.handle(edit self, input: Input) {
   claim if input is :toggle_ride { (@ridden is none) != (old @ridden is none) }
 
   match input {
-    :press(pixel, tool) => @take_hold(@camera.point_under(pixel), tool)
+    :press(pixel, tool) => {
+      @marker = none
+      @take_hold(@camera.point_under(pixel), tool)
+    }
     :gesture(motion) => @follow(motion)
     :release => @let_go()
-    :cancel => @hand = :empty
+    :cancel => (@hand, @marker) = (:empty, none)
     :zoom(factor) => @zoom_by(factor)
     :toggle_ride => if @ridden is none { @catch_ride() } else { @zoom_by(0) }
     :tap(pixel) => @tap(@camera.point_under(pixel))
-    :move_marker(_) | :use_marker(_) => {}
+    :move_marker(direction) => @move_marker(direction)
+    :use_marker(tool) => @use_marker(tool)
     :clear_paint => @house.clear_paint()
     :toggle_craze(product) => if @house.is_craze(product) {
       @house.end_craze(product)
@@ -88,18 +95,48 @@ fn World.grasp(self, point: Vec2) -> Hand {
 }
 
 fn World.follow(edit self, motion: Motion) {
-  point = @camera.point_under(vec2(F32(motion.x), F32(motion.y)))
+  if motion.pointer_count == 1 and @hand is not :empty and @marker is none {
+    @move_hand(@camera.point_under(vec2(F32(motion.x), F32(motion.y))))
+  } else {
+    @ridden = none
+    @camera.follow(motion)
+  }
+}
+
+fn World.move_hand(edit self, point: Vec2) {
   match edit @hand {
-    :holding(grip) if motion.pointer_count == 1 =>
-      grip.block = grid.block_of(shapes.square_nearest(point))
-    :painting(brush) if motion.pointer_count == 1 => for lane in brush.drag_to(point) {
+    :empty => {}
+    :holding(grip) => grip.block = grid.block_of(shapes.square_nearest(point))
+    :painting(brush) => for lane in brush.drag_to(point) {
       if not @house.paint(lane) { @notices.push_unique("That would make a dead end.") }
     }
-    else => {
-      @ridden = none
-      @camera.follow(motion)
-    }
   }
+}
+
+// A desk goes from block to block, and a brush from crossing to crossing.
+fn World.move_marker(edit self, direction: Direction) {
+  from = @marker else return @show_marker()
+  to = marker.moved(from, direction, if @hand is :empty { 1 } else { 2 })
+  @place_marker(to)
+  @move_hand(to)
+}
+
+fn World.use_marker(edit self, tool: Tool) {
+  point = @marker else return @show_marker()
+  if @hand is not :empty { return @let_go() }
+  @take_hold(point, tool)
+  @place_marker(if @hand is :painting(brush) { shapes.center_of(brush.crossing) } else { point })
+  if @hand is :empty { @notices.push_unique("Put the marker on a desk to grab it.") }
+}
+
+fn World.show_marker(edit self) {
+  @hand = :empty
+  @place_marker(marker.stop_nearest(@camera.center))
+}
+
+fn World.place_marker(edit self, point: Vec2) {
+  (@marker, @ridden) = (point, none)
+  @camera.keep_in_view(point)
 }
 
 fn World.zoom_by(edit self, factor: F32) {
@@ -108,9 +145,8 @@ fn World.zoom_by(edit self, factor: F32) {
 }
 
 fn World.catch_ride(edit self) {
-  seen = @camera.view()
-  @hand = :empty
-  @ridden = ride.choose_robot(@house, shapes.square_nearest(seen.top_left + seen.size / 2))
+  (@hand, @marker) = (:empty, none)
+  @ridden = ride.choose_robot(@house, shapes.square_nearest(@camera.center))
 }
 
 fn World.let_go(edit self) {
@@ -171,6 +207,7 @@ pub fn World.draw(self, canvas: HTMLCanvasElement) {
     ticks_passed: F32(@ticks_passed),
     highlight: @highlight,
     ridden: @ridden,
+    marker: @marker,
     grip: if @hand is :holding(grip) { grip } else { none },
   })
 }

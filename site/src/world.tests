@@ -171,3 +171,28 @@ test "the keys paint any stroke, just as the mouse does" (
   expect by_keys.house.aisles.painted_lanes() == by_mouse.house.aisles.painted_lanes()
   expect by_keys.report().has_paint == (from != to)
 }
+
+test "the marker stays on the floor and in view, at any zoom" (
+  zoom: u8,
+  moves: List<(Direction, AisleNumber)>,
+) {
+  var world = open_world()
+  world.handle(:zoom(F32(zoom) / 10))
+  for (direction, presses) in moves {
+    for _ in 0..=presses { world.handle(:move_marker(direction)) }
+    point = world.marker else panic("an arrow brings it out")
+    expect shapes.square_under(point) is not none
+    expect 0 < world.pixel_of(point).x < 686 and 0 < world.pixel_of(point).y < 356
+  }
+}
+
+test "putting the marker away leaves a desk that it held where it was" {
+  var world = open_world()
+  for input in [
+    Input.use_marker(:move), :use_marker(:move), :move_marker(:east), :cancel, :release,
+  ] {
+    world.handle(input)
+  }
+
+  expect world.house.desks.all(desk => desk.next_block is none) and world.notices == []
+}

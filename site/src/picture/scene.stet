@@ -2,10 +2,11 @@
 import browser
 import gpu
 import graphics { Frame }
-import shading { Camera2d, black, transparent }
+import shading { Camera2d, Vec2, black, transparent }
 import ../warehouse/catalog { Product }
 import ../warehouse/traffic { RobotId }
 import ../warehouse/warehouse { Warehouse }
+import ./crosshair
 import ./desks
 import ./flights
 import ./floor { lit_area }
@@ -25,6 +26,7 @@ pub data Shot {
   highlight: Product?,
   grip: sites.Grip?,
   ridden: RobotId?,
+  marker: Vec2?,
 }
 
 pub fn draw(canvas: HTMLCanvasElement, house: Warehouse, shot: Shot) {
@@ -54,5 +56,6 @@ pub fn draw(canvas: HTMLCanvasElement, house: Warehouse, shot: Shot) {
     sites.draw(edit pass, house, shot.grip, time, pixel_size)
     if shot.ridden is some(robot) { route.draw(edit pass, house, robot, time, pixel_size) }
     flights.draw(edit pass, house, colors, time, pixel_size)
+    if shot.marker is some(marker) { crosshair.draw(edit pass, marker, pixel_size) }
   })
 }
