@@ -16,7 +16,7 @@ hgroup p { margin: 0; color: var(--muted-foreground); }
 .figures dd { margin: 0; font-size: 1.15rem; font-weight: 600; font-variant-numeric: tabular-nums; }
 
 .stage { position: relative; flex: 1; min-height: 0; }
-canvas { position: absolute; inset: 0; width: 100%; height: 100%; touch-action: none; outline: none; }
+canvas { position: absolute; inset: 0; width: 100%; height: 100%; touch-action: none; }
 canvas.move { cursor: grab; }
 canvas.move:active { cursor: grabbing; }
 canvas.paint { cursor: crosshair; }

@@ -50,7 +50,6 @@ pub view Canvas(on.ready: HTMLCanvasElement) {
   <canvas
     role="img"
     aria-label="A warehouse from above, where robots carry shelves of colored goods to five packing desks."
-    tabindex="0"
     class={@tool.name}
     on.mount={on.ready(element)}
     on.pointerdown={press(event)}

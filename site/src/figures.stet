@@ -3,19 +3,19 @@ import ./report { Report }
 
 pub view Figures(report: Report) {
   <dl class="figures">
-    <div data-tip="How close the shelves are to the spots that suit their popularity">
+    <div tabindex="0" data-tip="How close the shelves are to the spots that suit their popularity">
       <dt>"Sorted"</dt>
       <dd>"{report.percent_sorted}%"</dd>
     </div>
-    <div data-tip="Shipped in the last half minute of the warehouse's time">
+    <div tabindex="0" data-tip="Shipped in the last half minute of the warehouse's time">
       <dt>"Orders a minute"</dt>
       <dd>{report.orders_a_minute.with_commas()}</dd>
     </div>
-    <div data-tip="How many orders a shelf serves each time that it's fetched">
+    <div tabindex="0" data-tip="How many orders a shelf serves each time that it's fetched">
       <dt>"Orders a visit"</dt>
       <dd>{report.orders_a_visit.to_fixed(1)}</dd>
     </div>
-    <div class="wide-only" data-tip="These always add up to 100,000">
+    <div class="wide-only" tabindex="0" data-tip="These always add up to 100,000">
       <dt>"On shelves + in orders"</dt>
       <dd>"{report.on_shelves.with_commas()} + {report.in_orders.with_commas()}"</dd>
     </div>

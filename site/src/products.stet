@@ -1,4 +1,5 @@
 // The row of products, each a button that starts a craze. Their colors are the key to the floor's.
+import browser
 import icons { Icon }
 import ./controls
 import ./report { ProductReport }
@@ -35,6 +36,15 @@ pub view Products(reports: [ProductReport]) {
 }
 
 view ProductButton(report: ProductReport) {
+  var button: HTMLButtonElement? = none
+  var was_tabbed_to = false
+
+  // A tap also gives it the focus, and that shouldn't leave the floor dim.
+  fn focus() {
+    @was_tabbed_to = @button?.matches(":focus-visible") == true
+    if @was_tabbed_to { controls.send(:highlight(report.product)) }
+  }
+
   <button
     class="plain"
     aria-label={report.product.title}
@@ -44,6 +54,9 @@ view ProductButton(report: ProductReport) {
     on.click={controls.send(:toggle_craze(report.product))}
     on.pointerenter={if not event.touch { controls.send(:highlight(report.product)) }}
     on.pointerleave={controls.send(:highlight(none))}
+    on.mount={@button = element}
+    on.focus={focus()}
+    on.blur={if @was_tabbed_to { controls.send(:highlight(none)) }}
   >
     <Icon name={icon_of(report.product)}/>
     <span class="craze-left" style.width="{report.craze_left * 100.0}%"></span>
