@@ -34,6 +34,7 @@ canvas.paint { cursor: crosshair; }
 .craze-left { position: absolute; inset: auto auto 0 0; height: 3px; background: white; }
 
 dialog.help { width: min(38rem, 92vw); }
+dialog.help h2 { outline: none; }
 dialog.help p, dialog.help ul { margin: 0 0 12px; color: inherit; }
 dialog.help dl.shortcuts { display: block; columns: 2; column-gap: 32px; }
 

@@ -537,3 +537,13 @@ test "tabbing to a product dims the others, but a finger on it doesn't leave the
   watch(tab, 200ms)
   expect is_cool(color_on(tab, tents)) and is_warm(color_on(tab, coffee))
 }
+
+test "the help sheet opens at its top in a short window, and Escape closes it" {
+  tab = open_tab("/")
+  tab.resize(1100, 600)
+  tab.press("?")
+  wait(1s)
+  expect tab.bounding_box(css("dialog h2")).y > tab.bounding_box(css("dialog")).y
+  tab.press("escape")
+  expect not tab.is_visible("How it works")
+}

@@ -58,7 +58,7 @@ pub view Help() {
   </button>
   if @shows_help {
     <Dialog class="help" aria-label="How it works" on.close={@shows_help = false}>
-      <h2>"How it works"</h2>
+      <h2 tabindex="-1" autofocus>"How it works"</h2>
       <p>
         "The packers stand still. Each desk calls for the shelf that serves the most of its fifty open orders, and a robot brings it. "
         "Then the robot parks it: close by if its goods are warm, which means popular of late, and far out if they're cool."
