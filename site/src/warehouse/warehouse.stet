@@ -85,6 +85,19 @@ pub type Warehouse {
   }
   claim every method { rules.honors_rentals(self, old self) }
   claim every method except [tick] { @now == old @now }
+  // No shelf goes missing, along with its goods: each has a spot, or is on a robot's back.
+  claim every shelf: ShelfId {
+    @parking.homes[shelf] is not none
+      or (@errands.handlers[shelf] is some(robot) and @errands.of_robot[robot].load() == shelf)
+  }
+  // No two desks are on the same block, or on their way to it.
+  claim every desk: DeskId {
+    every other: DeskId {
+      every block: Block {
+        desk == other or not (@desks[desk].claims(block) and @desks[other].claims(block))
+      }
+    }
+  }
   // The dispatcher's notes of the labels never go stale.
   claim @dispatcher.knows_labels(@errands.stock)
 
@@ -96,7 +109,7 @@ pub fn Warehouse.new(seed: Int) -> Warehouse {
   shelf_popularity = districts.shelf_popularity(errands.stock.labels, demand.popularity)
   districts = Districts(desks, shelf_popularity)
   spots = rng.sample(districts.open_spots, shelf_count)
-  for shelf, spot in spots { parking.reserve(shelf, spot) }
+  for shelf in 0..shelf_count { parking.reserve(shelf, spots[shelf]) }
 
   (fleet, dispatcher) = (Fleet(spots[..robot_count]), Dispatcher(errands.stock))
   Warehouse { demand, desks, districts, errands, fleet, parking, shelf_popularity, dispatcher, rng }
