@@ -36,7 +36,8 @@ pub fn shelf_popularity(labels: [Product], popularity: [F64]) -> List<F64> {
 // A desk that's about to move is measured from where it's going.
 fn Districts.survey(edit self, desks: [Desk]) {
   @distances = List.filled_by(square_count, square => {
-    desks.map(desk => distance_to_block(square, desk.next_block else desk.block)).min() else 0.0
+    desks.map(desk => distance_to_block(square, desk.next_block else desk.block)).min()
+      else panic("there are desks")
   })
 
   @closed_blocks = desks.map(desk => desk.block) + desks.filter_map(desk => desk.next_block)

@@ -25,7 +25,7 @@ pub fn Parking.reserve(edit self, shelf: ShelfId, spot: Square) {
 }
 
 pub fn Parking.release(edit self, shelf: ShelfId) {
-  spot = @homes[shelf].take() else return
+  spot = @homes[shelf].take() else panic("only a shelf that has a spot gives one up")
   @tenants[spot] = none
 }
 

@@ -251,7 +251,7 @@ fn Warehouse.dispatch(edit self, desk: DeskId) {
   if north + south >= most_inbound_per_desk or not @errands.of_robot.has(:rest) { return }
   if @is_held_back(desk) { return }
   choice = @dispatcher.choose(@desks[desk], @errands, @parking, @districts) else return
-  robot = @nearest_resting(choice.spot) else return
+  robot = @nearest_resting(choice.spot) else panic("a robot is resting")
   orders_served = dispatcher.send(edit @errands, robot, choice.shelf, @desks[desk])
 
   // It goes to the nearer dock, unless that has much the longer queue.
