@@ -1,3 +1,4 @@
+import random { Rng }
 import shading { mix, white }
 import ./picture/shapes { center_of }
 import ./warehouse/aisles { Lane }
@@ -195,4 +196,47 @@ test "putting the marker away leaves a desk that it held where it was" {
   }
 
   expect world.house.desks.all(desk => desk.next_block is none) and world.notices == []
+}
+
+// Any input at all, even one that's out of turn or off the canvas.
+fn World.draw_input(self, edit rng: Rng) -> Input {
+  desk = @house.desks[rng.below(@house.desks.size)]
+  pixel = if rng.below(4) == 0 {
+    @pixel_of(shapes.center_of_block(desk.block))
+  } else {
+    vec2(F32(rng.between(-200, 900)), F32(rng.between(-200, 600)))
+  }
+
+  (tool, factor) = (Tool.all[rng.below(2)], [0.0, 0.5, 2.0, 1e6][rng.below(4)])
+  match rng.below(40) {
+    0..=5 => :press(pixel, tool)
+    6..=17 => drag_by(F64(rng.between(-900, 900)), pixel)
+    18..=21 => :release
+    22..=28 => :move_marker(Direction.all[rng.below(4)])
+    29..=32 => :use_marker(tool)
+    33 => :tap(pixel)
+    34 => :cancel
+    35 => :zoom(F32(factor))
+    36 => :gesture(Motion { x: F64(pixel.x), y: F64(pixel.y), scale: factor })
+    37 => :toggle_ride
+    38 => :toggle_craze(Product.all[rng.below(Product.all.size)])
+    else => :clear_paint
+  }
+}
+
+test "no jumble of inputs panics, loses the floor or stops the shipping" {
+  set_time_limit(5m)
+  var world = open_world(), rng = random.new(each(0..8))
+  for _ in 0..6 {
+    shipped_before = world.house.orders.shipped_count
+    for _ in 0..600 {
+      world.handle(world.draw_input(edit rng))
+      world.advance(rng.float() / 4.0, [0.0, 0.2, 1.0, 5.0][rng.below(4)])
+      expect shapes.square_under(world.camera.center) is not none
+    }
+
+    report = world.report()
+    expect report.on_shelves + report.in_orders == 100_000 and world.drawn_shelves().size == 1000
+    expect world.house.orders.shipped_count - shipped_before > 200
+  }
 }
