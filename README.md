@@ -8,8 +8,16 @@ A warehouse seen from above, drawn in the browser by WebGPU. The packers stand s
 
 - **Drag a desk** to another block. Robots clear that block, the desk moves in, and its warm district follows.
 - **Paint an aisle** to make it a faster lane that runs the way you drew it. You can speed up the shipping, or snarl it.
-- **Start a craze** by clicking a product, in the bar or on a shelf. Its goods turn yellow and stream in toward the desks. If you leave the warehouse alone, word of mouth starts one.
+- **Start a craze** by clicking a product, in the bar or on any shelf. Its goods turn yellow and stream in toward the desks. If you leave the warehouse alone, word of mouth starts one.
 - **Zoom in** to see single goods fly into their orders, or **ride along** with a robot, which says what it's doing and why. You can also pause, slow down or speed up. `?` lists the keys.
+- **Without a mouse,** Shift and an arrow brings out a marker and moves it. `G` grabs or drops the desk under it, or the brush if you're painting, and Escape puts it away.
+
+## Questions for the owner
+
+- Should paint and moved desks be kept? Today a reload loses both, and "Clear the paint" has no undo. They could be saved in the browser.
+- Should an order that has waited long go ahead of a fuller shelf? Today it doesn't, so nothing bounds a wait, and every proof would pass if no shelf were ever sent for. The worst floors that have been found keep an order just under three minutes.
+- Should a jam at one desk stop the others? Today no desk calls while any shelf is very late, which on a badly snarled floor leaves no robot setting out for about a third of the time.
+- May a shelf in a moving desk's way go ahead of one that fills more orders? Today it does, against the letter of the brief, so that a move takes seconds.
 
 ## Its rules
 
@@ -19,14 +27,16 @@ These are proved, for whatever the viewer and the rest of the code do.
 - **No item is promised twice.** A promise is made exactly when the item is free and is the product that the order wants. (stock.stet)
 - **A shelf is fetched only if an open order needs it.** From when a robot is sent until the last pick, the shelf holds an item that's promised to an order in a cubbyhole of the very desk that it's going to. Every promised item has a robot sent for its shelf, and no shelf has two robots. (errands.stet, rules.stet)
 - **Two robots never occupy the same square.** A moving robot holds both the square that it's leaving and the one that it's entering. A step goes to the next square, and is refused only if that's taken or off the floor. (traffic.stet)
-- No two shelves have the same parking spot. (parking.stet)
+- Every shelf has a parking spot or is on a robot's back, and no two have the same spot. No two desks have the same block. That shelves keep off the aisles and the desks is only tested. (parking.stet, warehouse.stet)
 - An order only ships once it's filled. It's then away for exactly 15 seconds, and nothing that was packed leaves it until it's back. That its items then find a shelf is only tested. (warehouse.stet, rules.stet)
 - Every step that a robot takes or plans is one that the aisles allow at the time, even just after they're painted or cleared. That the allowed steps are the ones that the arrows point to is only tested. (warehouse.stet, fleet.stet)
+- The viewer is never on a ride while they hold a desk or the brush. (world.stet)
 
 These are proved of the functions that do the job today. Only tests would notice new code that went round them.
 
 - The dispatcher chooses a free shelf that serves as many of the desk's orders as any other would, unless one that's in a desk's way serves any. That shelf is the one that's sent for, and the orders are promised all that they want from it. Which shelves are in the way, how ties are broken and when a desk calls are only tested. (dispatcher.stet, serving.stet)
 - Goods are only picked from a shelf, or put back on it, while its robot stands at its desk's dock. (warehouse.stet)
+- Asking for a ride always begins one, and time passing never ends it. That its robot is at work is only tested. (world.stet)
 
 One rule is checked each time, by a check that's proved right.
 
@@ -39,6 +49,7 @@ These are only tested.
 - Robots lift and set down shelves at the right squares, never drive into a desk, and park nothing on a block that's being cleared. An empty cubbyhole gets an order at the next tick, and a visiting shelf takes every return that fits it. warehouse/audit.tests checks all this at every tick, along with the arrows, the docks, the rentals and each of the dispatcher's choices, while desks are moved and aisles are painted and cleared at random.
 - Orders keep shipping, none is passed over for long, and returns keep up. With the first desks and no paint, the tested orders ship within 90 seconds. With the desks crowded together and the aisles round them scribbled on, none waits three minutes. Nothing proves that traffic can't jam, or that no layout is worse than those that were tried.
 - Popular shelves gather round the desks, and follow a craze or a desk that moves.
+- A click finds the good or the desk that's drawn under it, and a straight stroke paints just the nearest aisle. The keys move desks and paint as the mouse does, and Tab reaches every tip. Jumbles of inputs cause no panic.
 - What's drawn matches the warehouse. site/src/app.tests runs a twin of it, and looks in the picture for the shelves, goods, robots, desks, drones, arrows and markers. The packers' arms and the twinkle of a craze aren't tested.
 
 ## Where the brief was silent
@@ -49,6 +60,8 @@ These are only tested.
 - There's one exception to choosing the best shelf. One that's in the way of a moving desk goes first, though still only when an order needs it. For the same reason, a shelf that has cooled stays near a desk until somebody orders from it.
 - A desk calls no more shelves while one of its own has been on the way for over 15 seconds, and no desk does while any has for over 30. That lets a jam drain, where more robots would only feed it.
 - Every aisle is one-way from the start. If a stroke would make a dead end, the unpainted lanes of one loop are turned round with it. If every such loop has paint on it, that part of the stroke is refused.
+- A ride follows the nearest robot that's going for a shelf, or else one that's carrying a shelf. Panning, zooming, bringing out the marker, or taking a desk or the brush ends it.
+- "Orders a visit" is the average of each robot's latest trip, so it lags in a jam, when many robots rest.
 - Each visit begins with the same warehouse, and nothing is saved.
 
 ## The code
