@@ -12,12 +12,17 @@ A warehouse seen from above, drawn in the browser by WebGPU. The packers stand s
 - **Zoom in** to see single goods fly into their orders, or **ride along** with a robot, which says what it's doing and why. You can also pause, slow down or speed up. `?` lists the keys.
 - **Without a mouse,** Shift and an arrow brings out a marker and moves it. `G` grabs or drops the desk under it, or the brush if you're painting, and Escape puts it away.
 
-## Questions for the owner
+## Shifts
 
-- Should paint and moved desks be kept? Today a reload loses both, and "Clear the paint" has no undo. They could be saved in the browser.
-- Should an order that has waited long go ahead of a fuller shelf? Today it doesn't, so nothing bounds a wait, and every proof would pass if no shelf were ever sent for. The worst floors that have been found keep an order just under three minutes.
-- Should a jam at one desk stop the others? Today no desk calls while any shelf is very late, which on a badly snarled floor leaves no robot setting out for about a third of the time.
-- May a shelf in a moving desk's way go ahead of one that fills more orders? Today it does, against the letter of the brief, so that a move takes seconds.
+A **plan** is the five desks' blocks, and every lane's direction and paint. A moving desk counts where it's going, and which desk is on which block makes no difference. The *plain floor* has the first desks and no paint. After a reload, the page opens with the plan in place.
+
+- **"Run a shift"** (`S`) starts the warehouse afresh with the plan, the opening stock and nothing yet ordered, and runs it for three minutes of its own time. It unpauses, and drops anything in hand. The only craze is anchors, from one minute. The same button abandons it, unscored, and either way the warehouse runs on in free play.
+- **A shift allows 40 painted lanes.** With more it's refused, and nothing is disturbed. Free play has no limit.
+- **During a shift** you can pause, change speed, zoom and ride. Moving a desk, painting, clearing paint, starting or ending a craze and choosing another plan are refused with a notice.
+- **The result** has the score, which is the orders shipped, and a chart of each ten seconds, both against the plain floor's. For each desk it gives the orders shipped, the longest wait, counting orders still open, and the seconds for which a late shelf held back its calls. A map of where robots stood blocked stays over the floor until you hide it or start another shift.
+- **The best five plans** are kept in the browser, each once, highest first, and the earlier first on a tie. Choosing one, or the plain floor, starts the warehouse afresh with it, in free play. Anything saved that's damaged or breaks a rule is left out, with a notice. Where nothing can be saved, shifts still work.
+
+The same plan always gets the same score, and only a whole shift within the paint limit puts one on the list. But **some of a score is luck:** one far-off lane moves it by up to 80.
 
 ## Its rules
 
@@ -58,11 +63,12 @@ These are only tested.
 - Customers are always waiting, so a desk's 50 cubbyholes are always full, and the rate of orders shows how well the warehouse is running.
 - A shelf *serves* an order if it has at least one item that the order still wants, once the orders in earlier cubbyholes have taken theirs. Among shelves that serve as many, one that's nearby or badly parked wins.
 - There's one exception to choosing the best shelf. One that's in the way of a moving desk goes first, though still only when an order needs it. For the same reason, a shelf that has cooled stays near a desk until somebody orders from it.
-- A desk calls no more shelves while one of its own has been on the way for over 15 seconds, and no desk does while any has for over 30. That lets a jam drain, where more robots would only feed it.
+- A desk calls no more shelves while one of its own has been on the way for over 15 seconds, and no desk does while any has for over 30. That lets a jam drain, where more robots would only feed it, so a jam may stop every desk.
+- An order that has waited never goes ahead of a fuller shelf, so nothing bounds a wait. A long wait means three minutes.
 - Every aisle is one-way from the start. If a stroke would make a dead end, the unpainted lanes of one loop are turned round with it. If every such loop has paint on it, that part of the stroke is refused.
 - A ride follows the nearest robot that's going for a shelf, or else one that's carrying a shelf. Panning, zooming, bringing out the marker, or taking a desk or the brush ends it.
 - "Orders a visit" is the average of each robot's latest trip, so it lags in a jam, when many robots rest.
-- Each visit begins with the same warehouse, and nothing is saved.
+- Each visit begins with the same stock. Only the plan and the best five are saved.
 
 ## The code
 
