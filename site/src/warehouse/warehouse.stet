@@ -12,6 +12,7 @@ import ./fleet { Fleet }
 import ./grid { Block, Square }
 import ./orders { Orders }
 import ./parking { Parking }
+import ./plan { Plan }
 import ./rules
 import ./serving
 import ./stock { LineId, OrderId, order_of }
@@ -41,7 +42,7 @@ pub data Trip {
 
 pub type Warehouse {
   pub readonly now: Tick = 0,
-  pub readonly aisles: Aisles = Aisles(),
+  pub readonly aisles: Aisles,
   pub readonly demand: Demand,
   pub readonly desks: List<Desk>,
   pub readonly districts: Districts,
@@ -102,9 +103,9 @@ pub type Warehouse {
   claim @dispatcher.knows_labels(@errands.stock)
 
 // The shelves begin scattered at random, and each robot begins at rest under one.
-pub fn Warehouse.new(seed: Int) -> Warehouse {
+pub fn Warehouse.new(seed: Int, plan: Plan = Plan.plain()) -> Warehouse {
   var rng = random.new(seed), parking = Parking()
-  (demand, desks) = (Demand(), desks.first_desks())
+  (demand, desks) = (Demand(), plan.blocks.map(block => Desk { block }))
   errands = Errands(catalog.draw_labels(edit rng))
   shelf_popularity = districts.shelf_popularity(errands.stock.labels, demand.popularity)
   districts = Districts(desks, shelf_popularity)
@@ -112,7 +113,24 @@ pub fn Warehouse.new(seed: Int) -> Warehouse {
   for shelf in 0..shelf_count { parking.reserve(shelf, spots[shelf]) }
 
   (fleet, dispatcher) = (Fleet(spots[..robot_count]), Dispatcher(errands.stock))
-  Warehouse { demand, desks, districts, errands, fleet, parking, shelf_popularity, dispatcher, rng }
+  Warehouse {
+    aisles: plan.aisles,
+    demand,
+    desks,
+    districts,
+    errands,
+    fleet,
+    parking,
+    shelf_popularity,
+    dispatcher,
+    rng,
+  }
+}
+
+// A moving desk counts where it's going.
+pub fn Warehouse.plan(self) -> Plan {
+  Plan.of(@desks.map(desk => desk.next_block else desk.block), @aisles)
+    else panic("no two desks are going to the same block")
 }
 
 pub fn Warehouse.tick(edit self) {
