@@ -278,7 +278,8 @@ fn Warehouse.dispatch(edit self, desk: DeskId) {
   @trips[robot] = Trip { ..@trips[robot], desk, side, orders_served, sent_at: @now }
 }
 
-fn Warehouse.is_held_back(self, desk: DeskId) -> Bool {
+// Whether a late shelf stops this desk from calling any more.
+pub fn Warehouse.is_held_back(self, desk: DeskId) -> Bool {
   all_robots.any(robot => {
     trip = @trips[robot]
     allowed = if trip.desk == desk { late_ticks } else { very_late_ticks }
