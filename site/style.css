@@ -5,7 +5,12 @@
 html, body { height: 100%; margin: 0; overflow: hidden; }
 main { display: flex; flex-direction: column; height: 100dvh; background: var(--night); }
 main > header, main > footer { display: flex; align-items: center; justify-content: space-between; gap: 8px 20px; padding: 10px 20px; }
+main > footer { flex-wrap: wrap; }
 main > footer > .row { flex: none; flex-wrap: nowrap; }
+.top-row { display: flex; flex-basis: 100%; align-items: center; gap: 20px; min-width: 0; }
+
+/* The zoom buttons keep off the canvas, where they'd cover a corner of the floor. */
+.zoom > * { position: static; }
 
 h1 { font-size: 1.25rem; }
 hgroup p { margin: 0; color: var(--muted-foreground); }
@@ -40,18 +45,18 @@ dialog.help dl.shortcuts { display: block; columns: 2; column-gap: 32px; }
 
 @media (max-width: 1200px) {
   hgroup p { display: none; }
-  main > footer { flex-wrap: wrap; }
-  .products { order: -1; flex-basis: 100%; }
 }
 
 /* On a phone the buttons keep their icons, and their words are left for screen readers. */
 @media (max-width: 680px) {
-  main > header, main > footer { flex-wrap: wrap; gap: 6px 0; padding: 8px 10px; }
+  main > header, main > footer { flex-wrap: wrap; gap: 4px 0; padding: 4px 10px; }
   main > footer > .row { --gap: 2px; }
   main > footer > .row button { width: 36px; min-width: 0; padding-inline: 0; }
   main > footer > .row button > span { position: absolute; width: 1px; height: 1px; overflow: hidden; clip-path: inset(50%); }
   .products { display: grid; grid-template-columns: repeat(10, 1fr); }
   .products > span { display: none; }
+  h1 { font-size: 1.05rem; line-height: 32px; }
+  .zoom { position: absolute; inset: 4px 10px auto auto; }
   .figures { flex-basis: 100%; justify-content: space-between; }
   .figures div { text-align: start; }
 }

@@ -83,13 +83,18 @@ view Page() {
     </header>
     <div class="stage">
       <controls.Canvas on.ready={@screen = value}/>
-      <controls.ZoomButtons can_zoom_in={@report.can_zoom_in} can_zoom_out={@report.can_zoom_out}/>
       if @report.ride is some(caption) { <p class="caption" role="status">{caption}</p> }
       if @has_gpu == false { <p class="no-gpu">"This page needs WebGPU."</p> }
     </div>
     <footer>
+      <div class="top-row">
+        <Products reports={@report.products}/>
+        <controls.ZoomButtons
+          can_zoom_in={@report.can_zoom_in}
+          can_zoom_out={@report.can_zoom_out}
+        />
+      </div>
       <div class="row"><controls.ToolButtons has_paint={@report.has_paint}/></div>
-      <Products reports={@report.products}/>
       <div class="row">
         <controls.RideButton is_riding={@report.ride is not none}/>
         <controls.SpeedButtons/>

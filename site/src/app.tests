@@ -547,3 +547,17 @@ test "the help sheet opens at its top in a short window, and Escape closes it" {
   tab.press("escape")
   expect not tab.is_visible("How it works")
 }
+
+test "the zoom buttons cover neither the floor nor the heading, in a window of any shape" {
+  tab = open_tab("/")
+  for (width, height) in [
+    (1100, 700), (1920, 1080), (700, 500), (844, 390), (390, 800), (320, 568),
+  ] {
+    tab.resize(width, height)
+    others = tab.bounding_boxes(css("canvas, h1, .figures, .products, footer > .row"))
+    for button in ["Zoom in", "Zoom out", "Show all"] {
+      box = tab.bounding_box(button)
+      expect box.x + box.width <= F64(width) and not others.any(other => other.overlaps(box))
+    }
+  }
+}

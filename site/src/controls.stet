@@ -119,9 +119,11 @@ pub view RideButton(is_riding: Bool) {
 }
 
 pub view ZoomButtons(can_zoom_in: Bool, can_zoom_out: Bool) {
-  <buttons.Buttons
-    can_zoom_in={can_zoom_in}
-    can_zoom_out={can_zoom_out}
-    on.zoom={send(:zoom(F32(value)))}
-  />
+  <div class="zoom">
+    <buttons.Buttons
+      can_zoom_in={can_zoom_in}
+      can_zoom_out={can_zoom_out}
+      on.zoom={send(:zoom(F32(value)))}
+    />
+  </div>
 }
