@@ -1,7 +1,7 @@
 @import "stet/look";
 @palette { color: #ffb321; gray: cool }
 
-:root { color-scheme: dark; --font-size: 14px; --night: #0a0d15; }
+:root { color-scheme: dark; --font-size: 14px; --night: #0a0d15; --amber: #ffb321; }
 html, body { height: 100%; margin: 0; overflow: hidden; }
 main { display: flex; flex-direction: column; height: 100dvh; background: var(--night); }
 main > header, main > footer { display: flex; align-items: center; justify-content: space-between; gap: 8px 20px; padding: 10px 20px; }
@@ -19,6 +19,11 @@ hgroup p { margin: 0; color: var(--muted-foreground); }
 .figures div { text-align: end; }
 .figures dt { color: var(--muted-foreground); font-size: 0.75rem; }
 .figures dd { margin: 0; font-size: 1.15rem; font-weight: 600; font-variant-numeric: tabular-nums; }
+
+.countdown { margin: 0; color: var(--muted-foreground); line-height: 32px; white-space: nowrap; }
+.countdown b { color: var(--amber); font-size: 1.4rem; line-height: 1; font-variant-numeric: tabular-nums; }
+header:has(.countdown) hgroup p { display: none; }
+.lanes { font-variant-numeric: tabular-nums; white-space: nowrap; }
 
 .stage { position: relative; flex: 1; min-height: 0; }
 canvas { position: absolute; inset: 0; width: 100%; height: 100%; touch-action: none; }
@@ -47,12 +52,17 @@ dialog.help dl.shortcuts { display: block; columns: 2; column-gap: 32px; }
   hgroup p { display: none; }
 }
 
-/* On a phone the buttons keep their icons, and their words are left for screen readers. */
+/* In a narrow window the buttons keep their icons, and their words are left for screen readers. So is the title, while a countdown needs its place. */
+@media (max-width: 1050px) {
+  main > footer > .row button:has(svg) { width: 36px; min-width: 0; padding-inline: 0; }
+  main > footer > .row button > span, header:has(.countdown) hgroup { position: absolute; width: 1px; height: 1px; overflow: hidden; clip-path: inset(50%); }
+}
+
 @media (max-width: 680px) {
   main > header, main > footer { flex-wrap: wrap; gap: 4px 0; padding: 4px 10px; }
   main > footer > .row { --gap: 2px; }
-  main > footer > .row button { width: 36px; min-width: 0; padding-inline: 0; }
-  main > footer > .row button > span { position: absolute; width: 1px; height: 1px; overflow: hidden; clip-path: inset(50%); }
+  main > footer > .shift { order: 1; flex-basis: 100%; }
+  .lanes { margin-inline: 6px auto; }
   .products { display: grid; grid-template-columns: repeat(10, 1fr); }
   .products > span { display: none; }
   h1 { font-size: 1.05rem; line-height: 32px; }

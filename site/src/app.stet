@@ -6,10 +6,12 @@ import shading { vec2 }
 import widgets/toasts
 import widgets/tooltips { Tooltips }
 import ./controls
-import ./figures { Figures }
+import ./figures { Countdown, Figures }
 import ./help
+import ./input { Input }
 import ./products { Products }
 import ./report { Report }
+import ./warehouse/plan { Plan }
 import ./world { World }
 
 // A hidden tab gets no frames, so a longer gap than this is cut short.
@@ -39,7 +41,7 @@ task find_gpu {
 task play {
   run while @screen is some(canvas)
 
-  var world = World.new(1), last_frame = await Window.next_frame(), next_report = 0.0
+  var world = World.new(Plan.plain()), last_frame = await Window.next_frame(), next_report = 0.0
   loop {
     now = await Window.next_frame()
     seconds = min((now - last_frame) / 1000.0, longest_frame_seconds)
@@ -48,15 +50,21 @@ task play {
 
     graphics.resize_to_display(canvas)
     world.resize(vec2(F32(canvas.client_width), F32(canvas.client_height)))
-    for input in controls.take_inputs() { world.handle(input) }
+    for input in controls.take_inputs() { pass_on(edit world, input) }
     for notice in world.take_notices() { toasts.show(notice) }
     world.advance(seconds, controls.speed.factor)
     world.draw(canvas)
-    if now >= next_report {
+    if now >= next_report or world.is_in_shift() != (@report.shift is not none) {
       show(world.report())
       next_report = now + report_milliseconds
     }
   }
+}
+
+fn pass_on(edit world: World, input: Input) {
+  was_in_shift = world.is_in_shift()
+  world.handle(input)
+  if world.is_in_shift() and not was_in_shift { controls.unpause() }
 }
 
 // Announces each craze as it begins, whoever began it.
@@ -79,6 +87,7 @@ view Page() {
           "Popular goods are warm, and robots park them near the desks. Drag a desk, paint an aisle or start a craze."
         </p>
       </hgroup>
+      if @report.shift is some(shift) { <Countdown shift={shift}/> }
       <Figures report={@report}/>
     </header>
     <div class="stage">
@@ -94,7 +103,13 @@ view Page() {
           can_zoom_out={@report.can_zoom_out}
         />
       </div>
-      <div class="row"><controls.ToolButtons has_paint={@report.has_paint}/></div>
+      <div class="row"><controls.ToolButtons has_paint={@report.painted_count > 0}/></div>
+      <div class="row shift">
+        <controls.ShiftButton
+          is_in_shift={@report.shift is not none}
+          painted_count={@report.painted_count}
+        />
+      </div>
       <div class="row">
         <controls.RideButton is_riding={@report.ride is not none}/>
         <controls.SpeedButtons/>

@@ -561,3 +561,45 @@ test "the zoom buttons cover neither the floor nor the heading, in a window of a
     }
   }
 }
+
+test "S unpauses and starts a shift, which counts down until the same button abandons it" {
+  set_time_limit(5m)
+  tab = open_warehouse()
+  expect tab.is_visible("0 of 40 lanes") and tab.count(css(".countdown")) == 0
+  tab.click("Pause")
+  tab.key_down("s")
+  tab.key_repeat("s")
+  tab.key_up("s")
+  wait(100ms)
+  expect tab.texts(css(".countdown")) == ["3:00 left, 0 shipped"]
+  expect tab.attribute("Normal", "aria-pressed") == "true"
+
+  wait(20900ms)
+  tab.click("Pause")
+  tab.click("Coffee")
+  wait(1s)
+  var house = Warehouse(1)
+  audit.run_for(edit house, 21)
+  expect tab.texts(css(".countdown")) == ["2:39 left, {house.orders.shipped_count} shipped"]
+  expect tab.is_visible("The plan and the crazes can't be changed during a shift.")
+
+  tab.click("Abandon the shift")
+  wait(100ms)
+  expect tab.is_visible("Run a shift") and tab.count(css(".countdown")) == 0
+}
+
+test "the painted lanes are counted, and a shift with too many is refused" {
+  set_time_limit(5m)
+  tab = open_warehouse()
+  tab.click("Pause")
+  tab.click("Paint aisles")
+  for row in 0..4 {
+    walls = [0.5, 66.5].map(x => Point { x, y: F64(row * 3) + 0.5 }).list()
+    viewer.drag(tab, if row % 2 == 0 { walls } else { walls.reversed() })
+  }
+
+  tab.click("Run a shift")
+  wait(1s)
+  expect tab.is_visible("44 of 40 lanes") and tab.attribute("Pause", "aria-pressed") == "true"
+  expect tab.is_visible("A shift allows 40 painted lanes, and this plan has 4 too many.")
+}

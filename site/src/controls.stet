@@ -5,6 +5,7 @@ import shading { Vec2, vec2 }
 import extra/gestures
 import extra/zoomable/buttons
 import ./input { Input, Tool }
+import ./warehouse/shift { most_painted }
 
 pub table Speed | label: Str | factor: F64 | icon: icons.Drawing {
   paused        | "Pause"    | 0.0         | icons.pause
@@ -22,6 +23,10 @@ var pointers = gestures.Pointers.new()
 pub fn use_tool(choice: Tool) { @tool = choice }
 
 pub fn set_speed(choice: Speed) { @speed = choice }
+
+pub fn unpause() {
+  if @speed == :paused { @speed = :normal }
+}
 
 pub fn send(input: Input) { @inputs.push(input) }
 
@@ -89,6 +94,15 @@ pub view ToolButtons(has_paint: Bool) {
   >
     <Icon name={icons.eraser}/>
   </button>
+}
+
+pub view ShiftButton(is_in_shift: Bool, painted_count: Int) {
+  <button class="primary" on.click={send(:toggle_shift)}>
+    if is_in_shift { "Abandon the shift" } else { "Run a shift" }
+  </button>
+  <span class="lanes" class.danger={painted_count > most_painted}>
+    "{painted_count} of {most_painted} lanes"
+  </span>
 }
 
 pub view SpeedButtons() {

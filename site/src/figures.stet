@@ -1,5 +1,5 @@
 // How the warehouse is doing, for the top of the page.
-import ./report { Report }
+import ./report { Report, ShiftReport }
 
 pub view Figures(report: Report) {
   <dl class="figures">
@@ -20,4 +20,11 @@ pub view Figures(report: Report) {
       <dd>"{report.on_shelves.with_commas()} + {report.in_orders.with_commas()}"</dd>
     </div>
   </dl>
+}
+
+pub view Countdown(shift: ShiftReport) {
+  <p class="countdown" role="timer">
+    <b>"{shift.seconds_left / 60}:{(shift.seconds_left % 60).zero_pad(2)}"</b>" left, "
+    <b>{shift.shipped.with_commas()}</b>" shipped"
+  </p>
 }

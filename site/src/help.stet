@@ -18,6 +18,7 @@ live commands: List<Command<Action>> = [
   Command { id: :use_tool(:move), label: "Move desks", keys: "m" },
   Command { id: :use_tool(:paint), label: "Paint aisles", keys: "p" },
   Command { id: :send(:toggle_ride), label: "Ride along", keys: "r" },
+  Command { id: :send(:toggle_shift), label: "Run or abandon a shift", keys: "s" },
   Command { id: :show_help, label: "Help", keys: "?" },
   Command { id: :set_speed(:paused), label: "Pause", keys: "1" },
   Command { id: :set_speed(:slow), label: "Slow", keys: "2" },
@@ -46,6 +47,8 @@ pub fn press(key: KeyEvent) {
   match chosen {
     :use_tool(tool) => controls.use_tool(tool)
     :set_speed(speed) => controls.set_speed(speed)
+    // A key that's held down would abandon the shift that it had just begun.
+    :send(:toggle_shift) if key.repeat => {}
     :send(input) => controls.send(input)
     :use_marker => controls.send(:use_marker(controls.tool))
     :show_help => @shows_help = true

@@ -18,5 +18,6 @@ pub type Input =
   | use_marker(Tool)
   | clear_paint
   | toggle_ride
+  | toggle_shift
   | toggle_craze(Product)
   | highlight(Product?)

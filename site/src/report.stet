@@ -3,6 +3,7 @@ import shading { Rgb }
 import ./picture/palette
 import ./warehouse/catalog { Product }
 import ./warehouse/demand { craze_ticks }
+import ./warehouse/shift { shift_ticks }
 import ./warehouse/ticks { ticks_per_second }
 import ./warehouse/warehouse { Warehouse }
 
@@ -48,6 +49,15 @@ fn ProductReport.new(house: Warehouse, product: Product, color: Rgb) -> ProductR
   }
 }
 
+pub data ShiftReport { seconds_left: Int, shipped: Int }
+
+pub fn ShiftReport.new(house: Warehouse) -> ShiftReport {
+  ShiftReport {
+    seconds_left: (shift_ticks - house.now).ceil_div(ticks_per_second),
+    shipped: house.orders.shipped_count,
+  }
+}
+
 // The items on shelves and in orders are counted separately, so the viewer can see that they add
 // up.
 pub data Report {
@@ -56,7 +66,8 @@ pub data Report {
   percent_sorted: Int = 0,
   on_shelves: Int = 0,
   in_orders: Int = 0,
-  has_paint: Bool = false,
+  painted_count: Int = 0,
+  shift: ShiftReport? = none,
   products: List<ProductReport> = [],
   ride: Text? = none,
   can_zoom_in: Bool = true,
@@ -72,7 +83,7 @@ pub fn Report.new(house: Warehouse, meter: Meter) -> Report {
     percent_sorted: (house.districts.tidiness(house.parking) * 100.0).to_int_clamped(0, 100),
     on_shelves: house.errands.stock.slots.count(slot => slot is not :empty),
     in_orders: house.errands.stock.lines.count(line => line is :packed(_)),
-    has_paint: not house.aisles.painted_lanes().is_empty(),
+    painted_count: house.aisles.painted_lanes().size,
     products: Product.all.map(product => ProductReport(house, product, colors[Int(product)])),
   }
 }

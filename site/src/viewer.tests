@@ -25,7 +25,7 @@ pub fn watch(tab: BrowserTab, time: Duration) {
   tab.set_gpu_drawing(false)
 }
 
-// The page's warehouse as it is when `open_warehouse` returns, twelve seconds into its shift.
+// The page's warehouse as it is when `open_warehouse` returns, twelve seconds into its day.
 pub fn twin() -> Warehouse {
   var house = Warehouse(1)
   for _ in 0..360 { house.tick() }

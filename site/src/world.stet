@@ -11,15 +11,17 @@ import ./picture/scene
 import ./picture/shapes
 import ./picture/shelves
 import ./picture/sites { Grip }
-import ./report { Meter, Report }
+import ./report { Meter, Report, ShiftReport }
 import ./ride
 import ./warehouse/catalog { Product }
 import ./warehouse/grid { Direction }
+import ./warehouse/plan { Plan }
+import ./warehouse/shift { Outcome, Shift, most_painted, opening }
 import ./warehouse/ticks { ticks_per_second }
 import ./warehouse/traffic { RobotId }
 import ./warehouse/warehouse { Warehouse }
 
-// The viewer arrives this far into the shift, when the first parcels are already leaving.
+// The viewer arrives this far into the day, when the first parcels are already leaving.
 const head_start_seconds = 11.0
 
 // What a drag will do. With an empty hand, it pans.
@@ -27,9 +29,11 @@ type Hand = empty | holding(Grip) | painting(Brush)
 
 // `time` is in ticks, and runs up to one ahead of the warehouse's. `ticks_passed` is how far the
 // latest frame moved it. While the keyboard's `marker` is out, the hand goes with that and not with
-// the pointer.
+// the pointer. With no `shift`, it's free play.
 pub type World {
   house: Warehouse,
+  shift: Shift? = none,
+  outcome: Outcome? = none,
   time: F64 = 0.0,
   ticks_passed: F64 = 0.0,
   meter: Meter = Meter(),
@@ -42,9 +46,10 @@ pub type World {
 }
   // The floor never slides by itself under a brush, or under a desk that's held.
   claim @ridden is none or @hand is :empty
+  claim @shift is none or @hand is :empty
 
-pub fn World.new(seed: Int) -> World {
-  var world = World { house: Warehouse(seed) }
+pub fn World.new(plan: Plan) -> World {
+  var world = World { house: opening(plan) }
   world.advance(head_start_seconds, 1.0)
   world
 }
@@ -64,25 +69,50 @@ pub fn World.handle(edit self, input: Input) {
     :cancel => (@hand, @marker) = (:empty, none)
     :zoom(factor) => @zoom_by(factor)
     :toggle_ride => if @ridden is none { @catch_ride() } else { @zoom_by(0) }
+    :toggle_shift => if @shift is none { @begin_shift() } else { @shift = none }
     :tap(pixel) => @tap(@camera.point_under(pixel))
     :move_marker(direction) => @move_marker(direction)
     :use_marker(tool) => @use_marker(tool)
-    :clear_paint => @house.clear_paint()
-    :toggle_craze(product) => if @house.is_craze(product) {
-      @house.end_craze(product)
-    } else {
-      @house.start_craze(product)
-    }
+    :clear_paint => if @allows_change() { @house.clear_paint() }
+    :toggle_craze(product) => if @allows_change() { @toggle_craze(product) }
     :highlight(product) => @highlight = product
   }
 }
 
+fn World.begin_shift(edit self) {
+  shift = Shift(@house.plan()) catch paint {
+    @notices.push(
+      "A shift allows {most_painted} painted lanes, and this plan has {paint.lanes_over} too many."
+    )
+    return
+  }
+
+  @start_afresh(shift.plan)
+  @shift = shift
+}
+
+fn World.start_afresh(edit self, plan: Plan) {
+  (@house, @time, @meter, @hand) = (opening(plan), 0.0, Meter(), :empty)
+}
+
+// Whether the viewer may change the warehouse. If they may not, they're told why.
+fn World.allows_change(edit self) -> Bool {
+  if @shift is none { return true }
+  @notices.push_unique("The plan and the crazes can't be changed during a shift.")
+  false
+}
+
+fn World.toggle_craze(edit self, product: Product) {
+  if @house.is_craze(product) { @house.end_craze(product) } else { @house.start_craze(product) }
+}
+
 fn World.take_hold(edit self, point: Vec2, tool: Tool) {
-  @hand = match tool {
+  hand = match tool {
     :move => @grasp(point)
     :paint => :painting(Brush(point))
   }
 
+  @hand = if hand is not :empty and @allows_change() { hand } else { :empty }
   if @hand is not :empty { @ridden = none }
 }
 
@@ -124,6 +154,7 @@ fn World.move_marker(edit self, direction: Direction) {
 fn World.use_marker(edit self, tool: Tool) {
   point = @marker else return @show_marker()
   if @hand is not :empty { return @let_go() }
+  if not @allows_change() { return }
   @take_hold(point, tool)
   @place_marker(if @hand is :painting(brush) { shapes.center_of(brush.crossing) } else { point })
   if @hand is :empty { @notices.push_unique("Put the marker on a desk to grab it.") }
@@ -159,7 +190,9 @@ fn World.let_go(edit self) {
 
 fn World.tap(edit self, point: Vec2) {
   match replace(edit @hand, :empty) {
-    :empty => if @product_under(point) is some(product) { @house.start_craze(product) }
+    :empty => if @product_under(point) is some(product) and @allows_change() {
+      @house.start_craze(product)
+    }
     :holding(_) => @notices.push("Drag a desk to move it.")
     :painting(_) => @notices.push("Drag along an aisle, the way that robots should go.")
   }
@@ -167,6 +200,11 @@ fn World.tap(edit self, point: Vec2) {
 
 // What the viewer should be told, since this was last called.
 pub fn World.take_notices(edit self) -> List<Text> { @notices.take() }
+
+// How a shift went, if its time has run out since this was last called.
+pub fn World.take_outcome(edit self) -> Outcome? { @outcome.take() }
+
+pub fn World.is_in_shift(self) -> Bool { @shift is not none }
 
 fn World.product_under(self, point: Vec2) -> Product? {
   @house.errands.stock.labels[try shelves.slot_under(@house, point, @time)]
@@ -180,7 +218,7 @@ pub fn World.advance(edit self, seconds: F64, speed: F64) {
   @ticks_passed = seconds * speed * F64(ticks_per_second)
   @time += @ticks_passed
   while F64(@house.now + 1) <= @time {
-    @house.tick()
+    @tick()
     @meter.observe(@house)
   }
 
@@ -191,9 +229,15 @@ pub fn World.advance(edit self, seconds: F64, speed: F64) {
   if @house.errands.of_robot[robot] is :rest { @catch_ride() }
 }
 
+fn World.tick(edit self) {
+  edit shift = @shift else return @house.tick()
+  if shift.tick(edit @house) is some(outcome) { (@shift, @outcome) = (none, outcome) }
+}
+
 pub fn World.report(self) -> Report {
   Report {
     ..Report(@house, @meter),
+    shift: if @shift is none { none } else { ShiftReport(@house) },
     ride: @ridden.map(robot => ride.describe(@house, robot)),
     can_zoom_in: @camera.can_zoom_in(),
     can_zoom_out: @camera.can_zoom_out(),
