@@ -44,17 +44,42 @@ canvas.paint { cursor: crosshair; }
 .craze-left { position: absolute; inset: auto auto 0 0; height: 3px; background: white; }
 
 dialog.help { width: min(38rem, 92vw); }
-dialog.help h2 { outline: none; }
+dialog h2 { outline: none; }
 dialog.help p, dialog.help ul { margin: 0 0 12px; color: inherit; }
 dialog.help dl.shortcuts { display: block; columns: 2; column-gap: 32px; }
 
+dialog.result { width: min(46rem, 94vw); }
+dialog.result h2 { margin: 0; color: var(--amber); font-size: 1.6rem; }
+.desks { display: flex; flex-wrap: wrap; align-items: center; gap: 12px 20px; }
+.desks > * { flex: 1 1 19rem; min-width: 0; }
+.desks > .thumbnail { flex-basis: 14rem; }
+.desks :is(th, td) { padding-inline: 4px; }
+.desks th button { white-space: normal; }
+
+.chart { margin: 12px 0; }
+.chart figcaption { display: flex; flex-wrap: wrap; gap: 2px 16px; }
+.chart .key::before { content: ""; display: inline-block; width: 14px; margin-inline-end: 6px; vertical-align: middle; }
+.chart .ours::before { height: 10px; background: var(--amber); }
+.chart .plain-floor::before { height: 2px; background: white; }
+.chart svg { display: block; width: 100%; max-height: 190px; }
+.chart rect { fill: var(--amber); fill-opacity: 0.75; }
+.chart line { stroke: white; stroke-width: 1.5; }
+.chart .rule { stroke-opacity: 0.15; stroke-width: 1; }
+.chart text { fill: var(--muted-foreground); font-size: 11px; }
+
+.thumbnail { border-radius: 6px; background: var(--night); }
+.thumbnail rect { fill: #262c3f; }
+.thumbnail .desk { fill: #e4dac4; stroke: #e4dac4; stroke-width: 0.6; }
+.thumbnail path { fill: #6dff8a; }
+.thumbnail text { fill: var(--night); font-size: 3px; font-weight: 700; text-anchor: middle; dominant-baseline: central; }
+
 @media (max-width: 1200px) {
-  hgroup p { display: none; }
+  header hgroup p { display: none; }
 }
 
 /* In a narrow window the buttons keep their icons, and their words are left for screen readers. So is the title, while a countdown needs its place. */
 @media (max-width: 1050px) {
-  main > footer > .row button:has(svg) { width: 36px; min-width: 0; padding-inline: 0; }
+  main > footer > .row :is(button.ghost, .segmented button) { width: 36px; min-width: 0; padding-inline: 0; }
   main > footer > .row button > span, header:has(.countdown) hgroup { position: absolute; width: 1px; height: 1px; overflow: hidden; clip-path: inset(50%); }
 }
 
@@ -63,6 +88,7 @@ dialog.help dl.shortcuts { display: block; columns: 2; column-gap: 32px; }
   main > footer > .row { --gap: 2px; }
   main > footer > .shift { order: 1; flex-basis: 100%; }
   .lanes { margin-inline: 6px auto; }
+  dialog.result { padding-inline: 14px; }
   .products { display: grid; grid-template-columns: repeat(10, 1fr); }
   .products > span { display: none; }
   h1 { font-size: 1.05rem; line-height: 32px; }

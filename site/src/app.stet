@@ -11,6 +11,7 @@ import ./help
 import ./input { Input }
 import ./products { Products }
 import ./report { Report }
+import ./results
 import ./warehouse/plan { Plan }
 import ./world { World }
 
@@ -53,6 +54,7 @@ task play {
     for input in controls.take_inputs() { pass_on(edit world, input) }
     for notice in world.take_notices() { toasts.show(notice) }
     world.advance(seconds, controls.speed.factor)
+    if world.take_outcome() is some(outcome) { results.present(outcome) }
     world.draw(canvas)
     if now >= next_report or world.is_in_shift() != (@report.shift is not none) {
       show(world.report())
@@ -109,6 +111,7 @@ view Page() {
           is_in_shift={@report.shift is not none}
           painted_count={@report.painted_count}
         />
+        <results.ResultButton/>
       </div>
       <div class="row">
         <controls.RideButton is_riding={@report.ride is not none}/>
@@ -116,6 +119,7 @@ view Page() {
         <help.Help/>
       </div>
     </footer>
+    <results.ResultDialog/>
     <toasts.ToastList/>
     <Tooltips/>
   </main>

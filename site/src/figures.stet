@@ -22,9 +22,11 @@ pub view Figures(report: Report) {
   </dl>
 }
 
+pub fn clock_time(seconds: Int) -> Text { "{seconds / 60}:{(seconds % 60).zero_pad(2)}" }
+
 pub view Countdown(shift: ShiftReport) {
   <p class="countdown" role="timer">
-    <b>"{shift.seconds_left / 60}:{(shift.seconds_left % 60).zero_pad(2)}"</b>" left, "
+    <b>{clock_time(shift.seconds_left)}</b>" left, "
     <b>{shift.shipped.with_commas()}</b>" shipped"
   </p>
 }

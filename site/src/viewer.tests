@@ -25,6 +25,15 @@ pub fn watch(tab: BrowserTab, time: Duration) {
   tab.set_gpu_drawing(false)
 }
 
+// Runs a whole shift on Fast, which opens its result. It takes as few frames as it can.
+pub fn run_shift(tab: BrowserTab) {
+  tab.click("Fast")
+  tab.click("Run a shift")
+  tab.set_frame_rate(4)
+  wait(37s)
+  tab.set_frame_rate(10)
+}
+
 // The page's warehouse as it is when `open_warehouse` returns, twelve seconds into its day.
 pub fn twin() -> Warehouse {
   var house = Warehouse(1)

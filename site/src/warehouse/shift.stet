@@ -9,6 +9,12 @@ pub const most_painted = 40
 
 const craze_begins = 60 * ticks_per_second
 
+// What the plain floor ships in each ten seconds. It's too much work for a build, and would stall
+// the page, so it's written out here and a test keeps it true.
+pub const plain_parts: List<Int> = [
+  71, 212, 187, 162, 173, 198, 150, 193, 202, 181, 201, 186, 201, 181, 181, 176, 205, 193,
+]
+
 // The warehouse with a plan in place, the opening stock, and nothing yet ordered.
 pub fn opening(plan: Plan) -> Warehouse { Warehouse(1, plan) }
 

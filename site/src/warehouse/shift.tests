@@ -18,6 +18,7 @@ test "the plain floor scores 3,253, and its desks and its 18 parts each add up t
   outcome = outcome_of(Plan.plain())
   expect outcome.score == 3253 and outcome.tally.desks.sum(desk => desk.shipped) == 3253
   expect outcome.tally.parts.size == 18 and outcome.tally.parts.sum() == 3253
+  expect outcome.tally.parts == plain_parts
 }
 
 test "paint round the desks scores 3,458" {
