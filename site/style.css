@@ -50,10 +50,10 @@ dialog.help dl.shortcuts { display: block; columns: 2; column-gap: 32px; }
 
 dialog.result { width: min(46rem, 94vw); }
 dialog.result h2 { margin: 0; color: var(--amber); font-size: 1.6rem; }
-.desks { display: flex; flex-wrap: wrap; align-items: center; gap: 12px 20px; }
+.desks { display: flex; margin-block-end: 12px; flex-wrap: wrap; align-items: center; gap: 12px 20px; }
 .desks > * { flex: 1 1 19rem; min-width: 0; }
 .desks > .thumbnail { flex-basis: 14rem; }
-.desks :is(th, td) { padding-inline: 4px; }
+.desks :is(th, td) { height: auto; padding: 4px; }
 .desks th button { white-space: normal; }
 
 .chart { margin: 12px 0; }

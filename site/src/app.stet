@@ -55,7 +55,7 @@ task play {
     for notice in world.take_notices() { toasts.show(notice) }
     world.advance(seconds, controls.speed.factor)
     if world.take_outcome() is some(outcome) { results.present(outcome) }
-    world.draw(canvas)
+    world.draw(canvas, results.mapped)
     if now >= next_report or world.is_in_shift() != (@report.shift is not none) {
       show(world.report())
       next_report = now + report_milliseconds
@@ -66,7 +66,10 @@ task play {
 fn pass_on(edit world: World, input: Input) {
   was_in_shift = world.is_in_shift()
   world.handle(input)
-  if world.is_in_shift() and not was_in_shift { controls.unpause() }
+  if world.is_in_shift() and not was_in_shift {
+    controls.unpause()
+    results.hide_map()
+  }
 }
 
 // Announces each craze as it begins, whoever began it.
@@ -111,7 +114,7 @@ view Page() {
           is_in_shift={@report.shift is not none}
           painted_count={@report.painted_count}
         />
-        <results.ResultButton/>
+        <results.ResultButtons/>
       </div>
       <div class="row">
         <controls.RideButton is_riding={@report.ride is not none}/>

@@ -10,8 +10,14 @@ import ./warehouse/ticks { ticks_per_second }
 
 var latest: Outcome? = none
 var is_open = false
+var shows_map = false
 
-pub fn present(take outcome: Outcome) { (@latest, @is_open) = (outcome, true) }
+// The shift whose map is over the floor.
+pub live mapped: Outcome? = if @shows_map { @latest } else { none }
+
+pub fn present(take outcome: Outcome) { (@latest, @is_open, @shows_map) = (outcome, true, true) }
+
+pub fn hide_map() { @shows_map = false }
 
 fn against_plain(score: Int) -> Text {
   lead = score - plain_parts.sum()
@@ -24,7 +30,7 @@ expect against_plain(3253) == "Level with the plain floor"
 expect against_plain(3458) == "205 above the plain floor's 3,253"
 expect against_plain(1509) == "1,744 below the plain floor's 3,253"
 
-pub view ResultButton() {
+pub view ResultButtons() {
   <button
     class="ghost icon"
     aria-label="Result"
@@ -33,6 +39,16 @@ pub view ResultButton() {
     on.click={@is_open = true}
   >
     <Icon name={icons.chart_column}/>
+  </button>
+  <button
+    class="ghost icon"
+    aria-label="Map"
+    aria-pressed={@shows_map}
+    data-tip="Show or hide where robots stood blocked"
+    disabled={@latest is none}
+    on.click={@shows_map = not @shows_map}
+  >
+    <Icon name={icons.map}/>
   </button>
 }
 
@@ -52,7 +68,13 @@ pub view ResultDialog() {
         />
         <DeskTable outcome={outcome}/>
       </div>
+      <p>
+        "A desk is held back while a shelf is late. The map on the floor is red where robots stood blocked, and stronger for longer."
+      </p>
       <footer>
+        <button on.click={@shows_map = not @shows_map}>
+          if @shows_map { "Hide the map" } else { "Show the map" }
+        </button>
         <button class="primary" on.click={@is_open = false}>"Back to the floor"</button>
       </footer>
     </Dialog>

@@ -1,7 +1,10 @@
 import test_tabs { BrowserTab, css, wait }
-import ./viewer { middle_of_block, open_warehouse, run_shift }
+import ./viewer {
+  color_on, is_dark, is_pale, middle_of, middle_of_block, open_warehouse, run_shift, watch,
+}
 import ./warehouse/plan { Plan, corner_blocks, with_desks_on }
 import ./warehouse/shift { outcome_of }
+import ./warehouse/grid
 
 with test_tabs
 
@@ -63,4 +66,52 @@ test "a result charts the shift against the plain floor, and shows where each de
     expect (number_in(tab, number, "x"), number_in(tab, number, "y"))
       == (middle_of_block(block).x, middle_of_block(block).y)
   }
+}
+
+// Whether the desk on this block has a badge with a 2 on it, which is inked at the top right and
+// the bottom left, where a 5 isn't.
+fn has_number_two(tab: BrowserTab, block: grid.Block) -> Bool {
+  [upper_right, lower_left, upper_left, lower_right] = [
+    (0.27, -0.23), (-0.27, 0.23), (-0.27, -0.23), (0.27, 0.23),
+  ].map(((x, y)) => color_on(tab, middle_of_block(block).plus(x, y))) else panic("there are four")
+  is_pale(upper_right) and is_pale(lower_left) and is_dark(upper_left) and is_dark(lower_right)
+}
+
+test "the map is stronger for longer, and stays until it's hidden or another shift starts" {
+  set_time_limit(5m)
+  tab = open_warehouse()
+  expect tab.is_disabled("Map")
+  run_shift(tab)
+  tab.click("Back to the floor")
+  tab.click("Pause")
+  tab.click("Paint aisles")
+  viewer.drag(tab, [middle_of(0), middle_of(6)])
+  watch(tab, 500ms)
+  expect tab.is_visible("1 of 40 lanes") and has_number_two(tab, 31)
+
+  // A robot may be passing over any one square, so this takes the middling one of each kind.
+  blocked = outcome_of(Plan.plain()).tally.blocked_ticks
+  aisles = List<grid.Square>
+    .filled_by(grid.square_count, square => square)
+    .filter(square => not grid.is_spot(square))
+  [never_blocked, briefly, longer, longest] = [(0, 0), (30, 60), (150, 240), (900, 5400)].map(
+    ((least, most)) => {
+      squares = aisles.filter(square => least <= blocked[square] <= most)
+      squares[..5].map(square => color_on(tab, middle_of(square)).r).sorted()[2]
+    }
+  ) else panic("there are four")
+
+  expect never_blocked < 60 and never_blocked < briefly < longer < longest and longest > 220
+
+  tab.click("Map")
+  watch(tab, 200ms)
+  expect not has_number_two(tab, 31)
+  tab.click("Result")
+  tab.click("Show the map")
+  tab.click("Back to the floor")
+  watch(tab, 200ms)
+  expect has_number_two(tab, 31)
+  tab.click("Run a shift")
+  watch(tab, 200ms)
+  expect not has_number_two(tab, 31) and tab.attribute("Map", "aria-pressed") == "false"
 }

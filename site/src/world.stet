@@ -244,8 +244,8 @@ pub fn World.report(self) -> Report {
   }
 }
 
-pub fn World.draw(self, canvas: HTMLCanvasElement) {
-  scene.draw(canvas, @house, scene.Shot {
+pub fn World.draw(self, canvas: HTMLCanvasElement, mapped: Outcome?) {
+  scene.draw(canvas, @house, mapped, scene.Shot {
     camera: @camera.view(),
     time: @time,
     ticks_passed: F32(@ticks_passed),

@@ -4,12 +4,14 @@ import gpu
 import graphics { Frame }
 import shading { Camera2d, Vec2, black, transparent }
 import ../warehouse/catalog { Product }
+import ../warehouse/shift { Outcome }
 import ../warehouse/traffic { RobotId }
 import ../warehouse/warehouse { Warehouse }
 import ./crosshair
 import ./desks
 import ./flights
 import ./floor { lit_area }
+import ./jams
 import ./paint
 import ./palette
 import ./robots
@@ -29,10 +31,12 @@ pub data Shot {
   marker: Vec2?,
 }
 
-pub fn draw(canvas: HTMLCanvasElement, house: Warehouse, shot: Shot) {
+// `mapped` is the shift whose map lies over the floor.
+pub fn draw(canvas: HTMLCanvasElement, house: Warehouse, mapped: Outcome?, shot: Shot) {
   var frame = Frame.new(canvas)
   (time, pixel_size) = (shot.time, shot.camera.size.y / F32(frame.height))
   colors = palette.highlighted(palette.product_colors(house.demand.popularity), shot.highlight)
+    .map(color => if mapped is none { color } else { color * jams.goods_share })
   all_shelves = gpu.Buffer.of(shelves.all(house, colors, time))
   all_robots = gpu.Buffer.of(robots.all(house, time))
 
@@ -56,6 +60,7 @@ pub fn draw(canvas: HTMLCanvasElement, house: Warehouse, shot: Shot) {
     sites.draw(edit pass, house, shot.grip, time, pixel_size)
     if shot.ridden is some(robot) { route.draw(edit pass, house, robot, time, pixel_size) }
     flights.draw(edit pass, house, colors, time, pixel_size)
+    if mapped is some(outcome) { jams.draw(edit pass, outcome, pixel_size) }
     if shot.marker is some(marker) { crosshair.draw(edit pass, marker, pixel_size) }
   })
 }
