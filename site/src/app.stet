@@ -55,7 +55,7 @@ task play {
     for notice in world.take_notices() { toasts.show(notice) }
     world.advance(seconds, controls.speed.factor)
     if world.take_outcome() is some(outcome) { results.present(outcome) }
-    world.draw(canvas, results.mapped)
+    world.draw(canvas, controls.tool, results.mapped)
     if now >= next_report or world.is_in_shift() != (@report.shift is not none) {
       show(world.report())
       next_report = now + report_milliseconds

@@ -468,6 +468,21 @@ test "the arrows on the floor point the way that robots go, and painted ones the
   expect east.g > 200 and west.g < 150
 }
 
+test "while painting, the unpainted arrows can be read with the whole floor in view" {
+  set_time_limit(5m)
+  (tab, house) = (open_warehouse(), twin())
+  middle = middle_of(clear_squares(house)[0])
+  (wing, ahead) = (middle.plus(-0.06, 0.18), middle.plus(0.16, 0.24))
+  tab.click("Pause")
+  tab.click("Paint aisles")
+  watch(tab, 200ms)
+  expect brightness(color_on(tab, wing)) > brightness(color_on(tab, ahead)) + 250
+
+  tab.click("Move desks")
+  watch(tab, 200ms)
+  expect brightness(color_on(tab, wing)) < brightness(color_on(tab, ahead)) + 80
+}
+
 test "a drag on the floor pans, and the wheel zooms back out" {
   set_time_limit(5m)
   tab = open_warehouse()

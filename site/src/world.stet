@@ -244,7 +244,7 @@ pub fn World.report(self) -> Report {
   }
 }
 
-pub fn World.draw(self, canvas: HTMLCanvasElement, mapped: Outcome?) {
+pub fn World.draw(self, canvas: HTMLCanvasElement, tool: Tool, mapped: Outcome?) {
   scene.draw(canvas, @house, mapped, scene.Shot {
     camera: @camera.view(),
     time: @time,
@@ -252,6 +252,7 @@ pub fn World.draw(self, canvas: HTMLCanvasElement, mapped: Outcome?) {
     highlight: @highlight,
     ridden: @ridden,
     marker: @marker,
+    is_painting: tool == :paint,
     grip: if @hand is :holding(grip) { grip } else { none },
   })
 }
