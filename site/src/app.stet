@@ -12,7 +12,7 @@ import ./input { Input }
 import ./products { Products }
 import ./report { Report }
 import ./results
-import ./warehouse/plan { Plan }
+import ./saved
 import ./world { World }
 
 // A hidden tab gets no frames, so a longer gap than this is cut short.
@@ -42,7 +42,9 @@ task find_gpu {
 task play {
   run while @screen is some(canvas)
 
-  var world = World.new(Plan.plain()), last_frame = await Window.next_frame(), next_report = 0.0
+  var world = World.new(saved.open_plan())
+  var last_frame = await Window.next_frame()
+  var next_report = 0.0
   loop {
     now = await Window.next_frame()
     seconds = min((now - last_frame) / 1000.0, longest_frame_seconds)
@@ -51,7 +53,9 @@ task play {
 
     graphics.resize_to_display(canvas)
     world.resize(vec2(F32(canvas.client_width), F32(canvas.client_height)))
-    for input in controls.take_inputs() { pass_on(edit world, input) }
+    inputs = controls.take_inputs()
+    for input in inputs { pass_on(edit world, input) }
+    if not inputs.is_empty() { saved.keep_plan(world.plan()) }
     for notice in world.take_notices() { toasts.show(notice) }
     world.advance(seconds, controls.speed.factor)
     if world.take_outcome() is some(outcome) { results.present(outcome) }

@@ -2,8 +2,8 @@ import math { tau }
 import shading
 import test_tabs { BrowserTab, TestColor, css, open_tab, wait }
 import ./viewer {
-  Point, color_on, cubby_in, is_close, is_cool, is_dark, is_pale, is_warm, line_in, middle_of,
-  middle_of_block, open_warehouse, twin, watch, watch_until,
+  Point, color_on, cubby_in, has_desk, is_close, is_cool, is_dark, is_pale, is_warm, line_in,
+  middle_of, middle_of_block, open_warehouse, twin, watch, watch_until,
 }
 import ./warehouse/audit
 import ./warehouse/catalog { Product }
@@ -91,12 +91,6 @@ test "robots are drawn between the squares that they hold, with their trails and
     expect not is_dark(color_on(tab, center.plus(0.37, 0.37)))
       and not is_dark(color_on(tab, center.plus(-0.37, -0.37)))
   }
-}
-
-fn has_desk(tab: BrowserTab, block: grid.Block) -> Bool {
-  middle = middle_of_block(block)
-  vest = color_on(tab, middle.plus(0.22, 0.48))
-  is_pale(color_on(tab, middle.plus(0.4, 0.0))) and vest.g > 180 and vest.b < 120
 }
 
 test "each desk is drawn on its block, with a packer at it" {

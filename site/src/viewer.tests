@@ -104,6 +104,12 @@ pub fn is_close(seen: TestColor, expected: Rgb) -> Bool {
   (F32(seen.r) - bytes.r).abs() + (F32(seen.g) - bytes.g).abs() + (F32(seen.b) - bytes.b).abs() < 30
 }
 
+pub fn has_desk(tab: BrowserTab, block: grid.Block) -> Bool {
+  middle = middle_of_block(block)
+  vest = color_on(tab, middle.plus(0.22, 0.48))
+  is_pale(color_on(tab, middle.plus(0.4, 0.0))) and vest.g > 180 and vest.b < 120
+}
+
 // Presses at the first point, and lets go at the last.
 pub fn drag(tab: BrowserTab, path: [Point], zoom: F64 = 1.0) {
   hold(tab, path, zoom)

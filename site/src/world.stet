@@ -204,6 +204,8 @@ pub fn World.take_notices(edit self) -> List<Text> { @notices.take() }
 // How a shift went, if its time has run out since this was last called.
 pub fn World.take_outcome(edit self) -> Outcome? { @outcome.take() }
 
+pub fn World.plan(self) -> Plan { @house.plan() }
+
 pub fn World.is_in_shift(self) -> Bool { @shift is not none }
 
 fn World.product_under(self, point: Vec2) -> Product? {

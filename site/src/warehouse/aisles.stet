@@ -36,6 +36,40 @@ pub fn Aisles.new() -> Aisles {
   Aisles { arrows }
 }
 
+// Every lane once, as if it ran east or south, in the order of the crossings that they leave.
+fn all_lanes() -> List<Lane> {
+  List<Square>
+    .filled_by(square_count, square => square)
+    .filter(square => grid.is_crossing(square))
+    .flat_map(start => [Lane { start, direction: :east }, Lane { start, direction: :south }])
+    .filter(lane => lane.end() is not none)
+}
+
+// One arrow for each lane, which is all that there is to know of the aisles.
+pub fn Aisles.lane_arrows(self) -> List<Arrow> {
+  all_lanes().map(lane => lane.first_arrow_in(@arrows) else panic("every lane has an arrow"))
+}
+
+fn Lane.first_arrow_in(self, arrows: [Arrow?]) -> Arrow? { arrows[try @square(1)] }
+
+// The reverse of `lane_arrows`. Returns none unless each lane has an arrow that lies along it, and
+// no square is cut off.
+pub fn Aisles.of(lane_arrows: [Arrow]) -> Aisles? {
+  lanes = all_lanes()
+  if lane_arrows.size != lanes.size { return none }
+  var arrows = List<Arrow?>.filled(square_count, none)
+  for index, arrow in lane_arrows {
+    lane = lanes[index]
+    if arrow.direction != lane.direction and arrow.direction != grid.opposite(lane.direction) {
+      return none
+    }
+
+    mark(edit arrows, lane, arrow)
+  }
+
+  if links.is_linked(arrows) { Aisles { arrows } } else { none }
+}
+
 fn first_arrow(square: Square) -> Arrow? {
   (x, y) = (grid.column(square), grid.row(square))
   if grid.is_spot(square) or grid.is_crossing(square) { return none }

@@ -1,0 +1,58 @@
+import random
+import ./warehouse/aisles { Lane }
+import ./warehouse/plan { with_paint }
+
+// This is how plans are saved in people's browsers, so it has to go on being read.
+pub const plain_text = "23,31,60,90,96:"
+  + "enesenesenesenesenesenswnwswnwswnwswnwswnwswns".repeat(5)
+  + "enesenesenesenesenesenswwwwwwwwwww"
+
+// The top left crossing's two lanes both run into it.
+pub const dead_end_text = plain_text.replace(":en", ":wn")
+
+expect spell(Plan.plain()) == plain_text and read_plan(plain_text) == Plan.plain()
+expect seal("123456789") == "123456789#cbf43926"
+
+test "any plan reads back as it was" (seed: u8, strokes: u8) {
+  var rng = random.new(seed), aisles = Aisles()
+  for _ in 0..Int(strokes) {
+    start = rng.below(12) * 3 * grid.width + rng.below(12) * 6
+    _ = aisles.paint(Lane { start, direction: Direction.all[rng.below(4)] })
+  }
+
+  blocks = rng.sample(List<Block>.filled_by(grid.block_count, block => block), 5)
+  plan = Plan.of(blocks, aisles) else panic("the blocks differ")
+  expect unseal(seal(spell(plan))) is some(text) and read_plan(text) == plan
+}
+
+test "lanes that were turned round by paint read back turned, and unpainted" {
+  plan =
+    read_plan(spell(with_paint([Lane { start: 6, direction: :west }]))) else panic("it's sound")
+  round_the_block = [3, grid.width, 3 * grid.width + 3, grid.width + 6]
+  expect round_the_block.filter_map(square => plan.aisles.arrows[square]) == [
+    Arrow { direction: :west, is_painted: true },
+    Arrow { direction: :south },
+    Arrow { direction: :east },
+    Arrow { direction: :north },
+  ]
+  expect plan.painted_count() == 1
+}
+
+test "a plan that breaks a rule isn't read" {
+  expect read_plan(dead_end_text) is none
+  for (sound, broken) in [
+    ("23,31", "31,31"), ("23,", ""), ("23,", "1,23,"), ("96", "121"), ("23", "-1"), ("23", "x"),
+    (":en", ":es"), (":en", ":e"), (":en", ":een"), (":en", ":é"), (":enes", ":enss"), (":", ""),
+  ] {
+    expect read_plan(plain_text.replace(sound, broken)) is none
+  }
+}
+
+test "a saved plan that's cut short or has a character changed is noticed" {
+  sealed = seal(plain_text)
+  for at in 0..sealed.size {
+    expect unseal(sealed[..at]) is none
+      and read_plan(plain_text[..min(at, plain_text.size - 1)]) is none
+    expect unseal(sealed[..at] + "E" + sealed[at + 1..]) is none
+  }
+}
