@@ -67,7 +67,14 @@ dialog.result h2 { margin: 0; color: var(--amber); font-size: 1.6rem; }
 .chart .rule { stroke-opacity: 0.15; stroke-width: 1; }
 .chart text { fill: var(--muted-foreground); font-size: 11px; }
 
-.thumbnail { border-radius: 6px; background: var(--night); }
+dialog.choices { width: min(42rem, 94vw); }
+.choices ol { display: grid; grid-template-columns: repeat(auto-fill, minmax(min(11rem, 45%), 1fr)); gap: 8px; margin: 12px 0; padding: 0; list-style: none; }
+.choices li { margin: 0; }
+.choices li button { display: grid; gap: 4px; width: 100%; padding: 6px; border-radius: 8px; text-align: start; cursor: pointer; }
+.choices li button:hover { background: color-mix(in srgb, white 10%, transparent); }
+.choices b { color: var(--amber); }
+
+.thumbnail { width: 100%; height: auto; border-radius: 6px; background: var(--night); }
 .thumbnail rect { fill: #262c3f; }
 .thumbnail .desk { fill: #e4dac4; stroke: #e4dac4; stroke-width: 0.6; }
 .thumbnail path { fill: #6dff8a; }
@@ -88,7 +95,7 @@ dialog.result h2 { margin: 0; color: var(--amber); font-size: 1.6rem; }
   main > footer > .row { --gap: 2px; }
   main > footer > .shift { order: 1; flex-basis: 100%; }
   .lanes { margin-inline: 6px auto; }
-  dialog.result { padding-inline: 14px; }
+  dialog:is(.result, .choices) { padding-inline: 14px; }
   .products { display: grid; grid-template-columns: repeat(10, 1fr); }
   .products > span { display: none; }
   h1 { font-size: 1.05rem; line-height: 32px; }

@@ -5,6 +5,7 @@ import graphics
 import shading { vec2 }
 import widgets/toasts
 import widgets/tooltips { Tooltips }
+import ./choices
 import ./controls
 import ./figures { Countdown, Figures }
 import ./help
@@ -42,6 +43,7 @@ task find_gpu {
 task play {
   run while @screen is some(canvas)
 
+  saved.load_best()
   var world = World.new(saved.open_plan())
   var last_frame = await Window.next_frame()
   var next_report = 0.0
@@ -58,7 +60,11 @@ task play {
     if not inputs.is_empty() { saved.keep_plan(world.plan()) }
     for notice in world.take_notices() { toasts.show(notice) }
     world.advance(seconds, controls.speed.factor)
-    if world.take_outcome() is some(outcome) { results.present(outcome) }
+    if world.take_outcome() is some(outcome) {
+      saved.keep_score(outcome)
+      results.present(outcome)
+    }
+
     world.draw(canvas, controls.tool, results.mapped)
     if now >= next_report or world.is_in_shift() != (@report.shift is not none) {
       show(world.report())
@@ -119,6 +125,7 @@ view Page() {
           painted_count={@report.painted_count}
         />
         <results.ResultButtons/>
+        <choices.ChoicesButton/>
       </div>
       <div class="row">
         <controls.RideButton is_riding={@report.ride is not none}/>
@@ -126,6 +133,7 @@ view Page() {
         <help.Help/>
       </div>
     </footer>
+    <choices.ChoicesDialog/>
     <results.ResultDialog/>
     <toasts.ToastList/>
     <Tooltips/>

@@ -3,6 +3,7 @@ import shading { Vec2 }
 import extra/gestures { Motion }
 import ./warehouse/catalog { Product }
 import ./warehouse/grid { Direction }
+import ./warehouse/plan { Plan }
 
 pub type Tool = move | paint
 
@@ -19,5 +20,6 @@ pub type Input =
   | clear_paint
   | toggle_ride
   | toggle_shift
+  | choose_plan(Plan)
   | toggle_craze(Product)
   | highlight(Product?)

@@ -1,10 +1,17 @@
-import test_tabs { css, wait }
+import test_tabs { BrowserTab, css, open_tab, wait }
 import ./spelling { dead_end_text, plain_text }
-import ./viewer { middle_of, middle_of_block, open_warehouse }
+import ./viewer { middle_of, middle_of_block, open_warehouse, run_shift }
 import ./warehouse/aisles { Lane }
-import ./warehouse/plan { with_paint }
+import ./warehouse/plan { round_the_desks, with_paint }
 
 with test_tabs
+
+fn listed(tab: BrowserTab) -> List<Text> {
+  tab.click("Best plans")
+  titles = tab.texts(css(".choices li span"))
+  tab.press("escape")
+  titles
+}
 
 const damage_notice = "The saved plan was damaged, so this is the plain floor."
 
@@ -43,4 +50,87 @@ test "a saved plan that's no good gives the plain floor, and a notice just once"
   tab.reload()
   viewer.watch(tab, 500ms)
   expect tab.count(css(".toast")) == 0 and viewer.has_desk(tab, 23)
+}
+
+test "a plan that's listed outlasts a reload, and scores the same when it's chosen and run again" {
+  set_time_limit(5m)
+  tab = open_warehouse()
+  expect listed(tab) == ["Plain floor: 3,253"]
+  tab.store(:local, "best", seal("3253 {plain_text}") + "\nend")
+  tab.click("Paint aisles")
+  for lane in round_the_desks() {
+    viewer.drag(tab, [lane.start, lane.end() else never].map(middle_of))
+  }
+
+  run_shift(tab)
+  expect tab.is_visible("205 above the plain floor's 3,253")
+
+  tab.reload()
+  wait(500ms)
+  both: List<Text> = ["No. 1: 3,458", "No. 2: 3,253", "Plain floor: 3,253"]
+  expect tab.is_visible("20 of 40 lanes") and listed(tab) == both
+  tab.click("Best plans")
+  expect [1, 2].map(place => tab.count(css(".choices li:nth-child({place}) path"))) == [20, 0]
+  tab.click(css(".choices li:last-child button"))
+  wait(500ms)
+  expect tab.is_visible("0 of 40 lanes") and tab.stored(:local, "plan") == seal(plain_text)
+
+  tab.press_in("Best plans", "enter")
+  tab.press("tab")
+  tab.press("enter")
+  run_shift(tab)
+  expect tab.is_visible("3,458 orders shipped")
+  tab.press("escape")
+  expect listed(tab) == both
+}
+
+test "the sound plans on the list are still there when the plan and another entry are damaged" {
+  tab = open_tab("/")
+  tab.store(:local, "plan", seal(dead_end_text), is_heard: false)
+  tab.store(
+    :local,
+    "best",
+    "{seal("3300 {dead_end_text}")}\n{seal("3253 {plain_text}")}\nend",
+    is_heard: false,
+  )
+  tab.reload()
+  wait(100ms)
+  expect tab.is_visible(damage_notice)
+  expect tab.is_visible("Part of the saved list of best plans was damaged, and has been left out.")
+  expect listed(tab) == ["No. 1: 3,253", "Plain floor: 3,253"]
+
+  tab.reload()
+  wait(100ms)
+  expect tab.count(css(".toast")) == 0 and listed(tab).size == 2
+}
+
+test "a score from another tab is shown, and isn't lost even if this tab never heard of it" {
+  set_time_limit(5m)
+  tab = open_warehouse()
+  first = seal("3300 {plain_text.replace("23", "24")}")
+  second = seal("3253 {plain_text.replace("23", "25")}")
+  tab.store(:local, "best", "{first}\nend")
+  wait(100ms)
+  expect listed(tab) == ["No. 1: 3,300", "Plain floor: 3,253"]
+
+  tab.store(:local, "best", "{first}\n{second}\nend", is_heard: false)
+  run_shift(tab)
+  expect tab.stored(:local, "best") == "{first}\n{second}\n{seal("3253 {plain_text}")}\nend"
+}
+
+test "where nothing can be saved, a whole shift is still listed, and an abandoned one isn't" {
+  set_time_limit(5m)
+  tab = open_warehouse()
+  tab.set_storage_full(true)
+  tab.click("Run a shift")
+  wait(1s)
+  tab.click("Abandon the shift")
+  wait(100ms)
+  expect listed(tab) == ["Plain floor: 3,253"]
+
+  run_shift(tab)
+  expect tab.is_visible("3,253 orders shipped")
+  expect tab.is_visible("This browser can't save, so your changes will be lost when you leave.")
+  tab.press("escape")
+  expect listed(tab) == ["No. 1: 3,253", "Plain floor: 3,253"]
 }

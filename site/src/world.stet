@@ -70,6 +70,7 @@ pub fn World.handle(edit self, input: Input) {
     :zoom(factor) => @zoom_by(factor)
     :toggle_ride => if @ridden is none { @catch_ride() } else { @zoom_by(0) }
     :toggle_shift => if @shift is none { @begin_shift() } else { @shift = none }
+    :choose_plan(plan) => if @allows_change() { @start_afresh(plan) }
     :tap(pixel) => @tap(@camera.point_under(pixel))
     :move_marker(direction) => @move_marker(direction)
     :use_marker(tool) => @use_marker(tool)

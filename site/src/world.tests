@@ -271,8 +271,12 @@ test "a shift goes the same after a craze, with a pause, a ride and every change
 
   world.handle(:move_marker(:east))
   for input in [
-    Input.toggle_craze(:anchors), :toggle_craze(:tents), :clear_paint, :use_marker(:move),
+    Input.toggle_craze(:anchors),
+    :toggle_craze(:tents),
+    :clear_paint,
+    :use_marker(:move),
     :use_marker(:paint),
+    :choose_plan(with_desks_on(corner_blocks)),
   ] {
     world.handle(input)
     expect world.take_notices() == [refusal] and world.crazes() == [Product.anchors]
@@ -347,4 +351,14 @@ test "a shift drops a desk or the brush unused" {
   world.handle(drag_by(0.0, vec2(50, 50)))
   world.handle(:release)
   expect world.is_in_shift() and world.house.plan() == Plan.plain() and world.notices == []
+}
+
+test "choosing a plan starts the warehouse afresh with it, in free play and with an empty hand" {
+  var world = open_world()
+  world.handle(:toggle_craze(:coffee))
+  world.handle(:press(world.pixel_of(shapes.center_of_block(60)), :move))
+  world.handle(:choose_plan(with_desks_on(corner_blocks)))
+  world.handle(:release)
+  expect world.plan() == with_desks_on(corner_blocks) and not world.is_in_shift()
+  expect world.house.now == 0 and world.crazes() == [] and world.report().in_orders == 0
 }
