@@ -93,7 +93,8 @@ dialog.choices { width: min(42rem, 94vw); }
 @media (max-width: 680px) {
   main > header, main > footer { flex-wrap: wrap; gap: 4px 0; padding: 4px 10px; }
   main > footer > .row { --gap: 2px; }
-  main > footer > .shift { order: 1; flex-basis: 100%; }
+  main > footer > .shift { order: 1; flex-basis: 100%; flex-wrap: wrap; }
+  main > footer > .row :is(button.ghost, .segmented button) { width: 34px; }
   .lanes { margin-inline: 6px auto; }
   dialog:is(.result, .choices) { padding-inline: 14px; }
   .products { display: grid; grid-template-columns: repeat(10, 1fr); }

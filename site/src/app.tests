@@ -402,7 +402,8 @@ test "a ride centers on a robot, rings it and says what it's doing, until the vi
 test "the help sheet opens and closes, and the keys that it lists work" {
   tab = open_tab("/")
   tab.press("?")
-  expect tab.is_visible("How it works")
+  expect tab.is_visible("How it works") and tab.is_visible("Run or abandon a shift")
+  expect tab.texts(css("dialog p b")) == ["Run a shift", "The result", "Your best five plans"]
   tab.click("Back to the floor")
   expect not tab.is_visible("How it works")
 
@@ -611,4 +612,22 @@ test "the painted lanes are counted, and a shift with too many is refused" {
   wait(1s)
   expect tab.is_visible("44 of 40 lanes") and tab.attribute("Pause", "aria-pressed") == "true"
   expect tab.is_visible("A shift allows 40 painted lanes, and this plan has 4 too many.")
+}
+
+test "a shift's countdown and controls fit a window of any shape" {
+  set_time_limit(5m)
+  tab = open_warehouse()
+  tab.click("Fast")
+  tab.click("Run a shift")
+  wait(14s)
+  for (width, height) in [
+    (1250, 700), (1060, 700), (700, 500), (844, 390), (390, 800), (320, 568),
+  ] {
+    tab.resize(width, height)
+    boxes = tab.bounding_boxes(css(".countdown, .figures, canvas, .lanes, main > footer button"))
+    for index, box in boxes {
+      expect box.x >= 0.0 and box.x + box.width <= F64(width) and box.y + box.height <= F64(height)
+      expect not boxes[..index].any(other => other.overlaps(box))
+    }
+  }
 }

@@ -80,6 +80,23 @@ pub view Help() {
         </li>
         <li><b>"Start a craze"</b>" by clicking a product, below or on its shelf."</li>
       </ul>
+      <p>
+        <b>"Run a shift"</b>
+        " to score your plan, which is where the desks stand and how the lanes are painted. "
+        "The warehouse starts afresh and runs for three minutes of its own time, with a craze for anchors from one minute. "
+        "A shift allows 40 painted lanes. You can pause, speed up, zoom and ride, but change nothing, and the same button abandons it."
+      </p>
+      <p>
+        <b>"The result"</b>
+        " compares the orders shipped with the plain floor's, and the chart button reopens it. "
+        "Its map is red where robots stood blocked, and stays until you press the map button or start another shift. "
+        "The same plan always gets the same score, but a gap of 80 or so may be luck."
+      </p>
+      <p>
+        <b>"Your best five plans"</b>
+        " are behind the trophy, along with the plain floor. Choose one to start afresh with it. "
+        "This browser keeps them, and the plan that you're working on."
+      </p>
       <div class="wide-only"><shortcuts.Sheet commands={@commands}/></div>
       <footer>
         <button class="primary" on.click={@shows_help = false}>"Back to the floor"</button>

@@ -115,3 +115,26 @@ test "the map is stronger for longer, and stays until it's hidden or another shi
   watch(tab, 200ms)
   expect not has_number_two(tab, 31) and tab.attribute("Map", "aria-pressed") == "false"
 }
+
+test "a finger that's on the floor when the result opens doesn't spoil the next stroke" {
+  set_time_limit(5m)
+  tab = open_warehouse()
+  tab.click("Fast")
+  tab.click("Run a shift")
+  wait(200ms)
+  tab.finger_down(css("canvas"), 100.0, 100.0)
+  tab.finger_move(css("canvas"), 130.0, 100.0)
+  tab.set_frame_rate(4)
+  wait(37s)
+  tab.finger_up()
+  expect tab.is_visible("3,253 orders shipped")
+  tab.tap("Back to the floor")
+
+  tab.tap("Paint aisles")
+  (from, to) = (viewer.pixel_of(tab, middle_of(0)), viewer.pixel_of(tab, middle_of(12)))
+  tab.finger_down(css("canvas"), from.0, from.1, finger: 2)
+  tab.finger_move(css("canvas"), to.0, to.1, finger: 2)
+  tab.finger_up(finger: 2)
+  wait(1s)
+  expect tab.is_visible("2 of 40 lanes")
+}
