@@ -1,20 +1,43 @@
 // The list of the best five plans, and how it's written down to be saved.
 import ./spelling { read_plan, seal, spell, unseal }
 import ./warehouse/plan { Plan }
-import ./warehouse/shift { Outcome, most_painted }
+import ./warehouse/shift { Outcome, is_within_limit, most_painted }
 
 const list_size = 5
 
 // Only this file can make one, from a whole shift's outcome or from a line that it saved.
 pub type Entry { pub readonly plan: Plan, pub readonly score: Int }
+  claim is_within_limit(@plan)
 
 // The highest is first, and the earlier first on a tie.
 pub type Best { pub readonly entries: List<Entry> = [] }
+  claim @entries.size <= 5
+  claim every later in 0..@entries.size {
+    every earlier in 0..later {
+      @entries[earlier].score >= @entries[later].score
+        and @entries[earlier].plan != @entries[later].plan
+    }
+  }
 
 pub fn Best.new() -> Best { Best {} }
 
 pub fn Best.record(edit self, outcome: Outcome) {
+  // The score goes beside the plan that earned it, and nothing else is added.
+  claim every entry in @entries {
+    (old @entries).has(entry) or (entry.plan == outcome.plan and entry.score == outcome.score)
+  }
+
+  // A new score is only left off, and an old plan only pushed off, by five that are as good.
+  claim @entries.any(entry => entry.plan == outcome.plan) or @is_full_down_to(outcome.score)
+  claim every entry in old @entries {
+    @entries.has(entry) or entry.plan == outcome.plan or @is_full_down_to(entry.score)
+  }
+
   @add(Entry { plan: outcome.plan, score: outcome.score })
+}
+
+spec fn Best.is_full_down_to(self, score: Int) -> Bool {
+  @entries.size == 5 and @entries[4].score >= score
 }
 
 // The other's entries count as the later ones.

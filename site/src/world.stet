@@ -16,7 +16,7 @@ import ./ride
 import ./warehouse/catalog { Product }
 import ./warehouse/grid { Direction }
 import ./warehouse/plan { Plan }
-import ./warehouse/shift { Outcome, Shift, most_painted, opening }
+import ./warehouse/shift { Outcome, Shift, is_opening, most_painted, opening }
 import ./warehouse/ticks { ticks_per_second }
 import ./warehouse/traffic { RobotId }
 import ./warehouse/warehouse { Warehouse }
@@ -46,7 +46,8 @@ pub type World {
 }
   // The floor never slides by itself under a brush, or under a desk that's held.
   claim @ridden is none or @hand is :empty
-  claim @shift is none or @hand is :empty
+  // Nothing that the viewer does, or did before, reaches a shift's warehouse.
+  claim if @shift is some(shift) { shift.is_undisturbed(@house) and @hand is :empty }
 
 pub fn World.new(plan: Plan) -> World {
   var world = World { house: opening(plan) }
@@ -81,6 +82,8 @@ pub fn World.handle(edit self, input: Input) {
 }
 
 fn World.begin_shift(edit self) {
+  proved require @shift is none
+
   shift = Shift(@house.plan()) catch paint {
     @notices.push(
       "A shift allows {most_painted} painted lanes, and this plan has {paint.lanes_over} too many."
@@ -93,6 +96,9 @@ fn World.begin_shift(edit self) {
 }
 
 fn World.start_afresh(edit self, plan: Plan) {
+  proved require @shift is none
+  claim is_opening(@house, plan) and @hand is :empty and identical(@ridden, old @ridden)
+
   (@house, @time, @meter, @hand) = (opening(plan), 0.0, Meter(), :empty)
 }
 
@@ -104,6 +110,8 @@ fn World.allows_change(edit self) -> Bool {
 }
 
 fn World.toggle_craze(edit self, product: Product) {
+  proved require @shift is none
+
   if @house.is_craze(product) { @house.end_craze(product) } else { @house.start_craze(product) }
 }
 
