@@ -7,8 +7,9 @@ A warehouse seen from above, drawn in the browser by WebGPU. The packers stand s
     stet test    # runs the tests, some of which need Chromium
 
 - **Drag a desk** to another block. Robots clear that block, the desk moves in, and its warm district follows.
-- **Paint an aisle** to make it a faster lane that runs the way you drew it. You can speed up the shipping, or snarl it.
+- **Paint an aisle** to make it a faster lane that runs the way you drew it. You can speed up the shipping, or snarl it. The unpainted arrows are bold while you paint.
 - **Start a craze** by clicking a product, in the bar or on any shelf. Its goods turn yellow and stream in toward the desks. If you leave the warehouse alone, word of mouth starts one.
+- **Run a shift** to score your plan, and try to beat your best five.
 - **Zoom in** to see single goods fly into their orders, or **ride along** with a robot, which says what it's doing and why. You can also pause, slow down or speed up. `?` lists the keys.
 - **Without a mouse,** Shift and an arrow brings out a marker and moves it. `G` grabs or drops the desk under it, or the brush if you're painting, and Escape puts it away.
 
@@ -22,7 +23,7 @@ A **plan** is the five desks' blocks, and every lane's direction and paint. A mo
 - **The result** has the score, which is the orders shipped, and a chart of each ten seconds, both against the plain floor's. For each desk it gives the orders shipped, the longest wait, counting orders still open, and the seconds for which a late shelf held back its calls. A map of where robots stood blocked stays over the floor until you hide it or start another shift.
 - **The best five plans** are kept in the browser, each once, highest first, and the earlier first on a tie. Choosing one, or the plain floor, starts the warehouse afresh with it, in free play. Anything saved that's damaged or breaks a rule is left out, with a notice. Where nothing can be saved, shifts still work.
 
-The same plan always gets the same score, and only a whole shift within the paint limit puts one on the list. But **some of a score is luck:** one far-off lane moves it by up to 80.
+The same plan always gets the same score, and only a whole shift within the paint limit puts one on the list. But **some of a score is luck:** one far-off lane moves it by up to 80, and now and then a little more. The plain floor scores 3,253. Painting any one of its 264 lanes the way that it runs gives between 93 less and 52 more, and nine of them go past 80.
 
 ## Its rules
 
@@ -36,16 +37,21 @@ These are proved, for whatever the viewer and the rest of the code do.
 - An order only ships once it's filled. It's then away for exactly 15 seconds, and nothing that was packed leaves it until it's back. That its items then find a shelf is only tested. (warehouse.stet, rules.stet)
 - Every step that a robot takes or plans is one that the aisles allow at the time, even just after they're painted or cleared. That the allowed steps are the ones that the arrows point to is only tested. (warehouse.stet, fleet.stet)
 - The viewer is never on a ride while they hold a desk or the brush. (world.stet)
+- **A shift's score and figures depend on nothing but its plan.** They're those of a fresh warehouse with that plan, after exactly three minutes in which nothing touched it but the craze for anchors, whatever came before and however the frames fell. That the shift is given the plan that's on the floor, and that its figures count the right things, are only tested. (shift.stet, world.stet)
+- No shift, and no plan on the list, has more than 40 painted lanes. The list has at most five plans, each once, highest first. Counting the lanes, and the order on a tie, are only tested. (shift.stet, best.stet)
+
+All of them hold in a shift, and on a plan that's loaded or chosen.
 
 These are proved of the functions that do the job today. Only tests would notice new code that went round them.
 
 - The dispatcher chooses a free shelf that serves as many of the desk's orders as any other would, unless one that's in a desk's way serves any. That shelf is the one that's sent for, and the orders are promised all that they want from it. Which shelves are in the way, how ties are broken and when a desk calls are only tested. (dispatcher.stet, serving.stet)
 - Goods are only picked from a shelf, or put back on it, while its robot stands at its desk's dock. (warehouse.stet)
 - Asking for a ride always begins one, and time passing never ends it. That its robot is at work is only tested. (world.stet)
+- Recording a shift adds nothing to the list but its own plan with its own score. A plan is only left off, or pushed off, when five that are as good are listed. The only other way onto the list is from the browser's storage, where a score is believed if its checksum is right, and isn't run again. (best.stet)
 
 One rule is checked each time, by a check that's proved right.
 
-- No square is ever cut off. A stroke that would cut one off is refused, and the first aisles get the same check. From that it's proved that the search for a route never runs out of ways to try, and that its route ends at the goal. That a stroke is only refused when every loop through it has paint is only tested. (links.stet, aisles.stet, routes.stet)
+- No square is ever cut off. A stroke that would cut one off is refused, and the first aisles and any that are loaded get the same check. From that it's proved that the search for a route never runs out of ways to try, and that its route ends at the goal. That a stroke is only refused when every loop through it has paint is only tested. (links.stet, aisles.stet, routes.stet)
 
 The proofs are about calls that return. None rules out a panic or an endless loop.
 
@@ -55,7 +61,9 @@ These are only tested.
 - Orders keep shipping, none is passed over for long, and returns keep up. With the first desks and no paint, the tested orders ship within 90 seconds. With the desks crowded together and the aisles round them scribbled on, none waits three minutes. Nothing proves that traffic can't jam, or that no layout is worse than those that were tried.
 - Popular shelves gather round the desks, and follow a craze or a desk that moves.
 - A click finds the good or the desk that's drawn under it, and a straight stroke paints just the nearest aisle. The keys move desks and paint as the mouse does, and Tab reaches every tip. Jumbles of inputs cause no panic.
-- What's drawn matches the warehouse. site/src/app.tests runs a twin of it, and looks in the picture for the shelves, goods, robots, desks, drones, arrows and markers. The packers' arms and the twinkle of a craze aren't tested.
+- A shift's figures match an inspector's own count, and the page shows them. A shift that's abandoned isn't listed, and each refusal has its notice.
+- Plans and the list read back as they were saved. One that's cut short, altered or against a rule is left out, and another tab's scores are kept.
+- What's drawn matches the warehouse. site/src/app.tests runs a twin of it, and looks in the picture for the shelves, goods, robots, desks, drones, arrows and markers, and results.tests for the map. The packers' arms and the twinkle of a craze aren't tested.
 
 ## Where the brief was silent
 
@@ -68,14 +76,18 @@ These are only tested.
 - Every aisle is one-way from the start. If a stroke would make a dead end, the unpainted lanes of one loop are turned round with it. If every such loop has paint on it, that part of the stroke is refused.
 - A ride follows the nearest robot that's going for a shelf, or else one that's carrying a shelf. Panning, zooming, bringing out the marker, or taking a desk or the brush ends it.
 - "Orders a visit" is the average of each robot's latest trip, so it lags in a jam, when many robots rest.
-- Each visit begins with the same stock. Only the plan and the best five are saved.
+- Each visit begins with the same stock. Only the plan and the best five are saved, so a reload forgets the latest result and abandons a shift. Tabs share the list, and a reload gets the plan that any of them changed last.
+- A result numbers the desks in rows from the top left. The map shows those numbers where the desks stood, and dims the goods. Its scale is the same for every shift, and it stays when another plan is chosen.
+- A desk counts as held back for as long as a late shelf bars its calls, its own or another's, whether or not it had one to make.
+- A shift that begins while paused runs at Normal. Any other speed stays, as does a ride.
 
 ## The code
 
 It's all in site/src.
 
-- **warehouse/** is the simulation, and knows nothing of the screen. Start with warehouse.stet. The dispatcher, the routes and the districts only propose, and stock, errands, traffic and parking decide. rules.stet, serving.stet and proofs/ are only for the proofs.
+- **warehouse/** is the simulation, and knows nothing of the screen. Start with warehouse.stet. shift.stet tries a plan, and has the plain floor's figures written out, which a test keeps true. The dispatcher, the routes and the districts only propose, and stock, errands, traffic and parking decide. rules.stet, serving.stet and proofs/ are only for the proofs.
 - **picture/** draws it, from scene.stet. There are no images: each shape is cut out of a quad by its shader.
 - **world.stet** joins those two to a clock, a camera and the viewer's hand, and **app.stet** is the page.
+- **best.stet** is the list, **spelling.stet** writes plans down, and **saved.stet** keeps both in the browser.
 
-The page uses Stet's look, icons, dialog, toasts, tooltips and shortcuts, extra/gestures, and extra/zoomable's buttons. It leaves out extra/zoomable's frame, which enlarges markup, because the canvas has to be drawn afresh at each zoom and a drag may be moving a desk or painting.
+The page uses Stet's look, icons, dialog, toasts, tooltips and shortcuts, extra/data_table, extra/gestures, and extra/zoomable's buttons. The best plans are pictures to press, so they aren't a table, and the chart is drawn by hand, since there's no part for one. It leaves out extra/zoomable's frame, which enlarges markup, because the canvas has to be drawn afresh at each zoom and a drag may be moving a desk or painting.
