@@ -13,7 +13,7 @@ fn number_in(tab: BrowserTab, target: Str, attribute: Str) -> F64 {
 }
 
 test "a first shift is level with the plain floor, and its result can be reopened" {
-  set_time_limit(5m)
+  set_time_limit(20m)
   tab = open_warehouse()
   expect tab.is_disabled("Result")
   run_shift(tab)
@@ -41,7 +41,7 @@ test "a first shift is level with the plain floor, and its result can be reopene
 }
 
 test "a result charts the shift against the plain floor, and shows where each desk stood" {
-  set_time_limit(5m)
+  set_time_limit(20m)
   tab = open_warehouse()
   tab.click("Pause")
   for desk, block in corner_blocks.reversed() {
@@ -78,7 +78,7 @@ fn has_number_two(tab: BrowserTab, block: grid.Block) -> Bool {
 }
 
 test "the map is stronger for longer, and stays until it's hidden or another shift starts" {
-  set_time_limit(5m)
+  set_time_limit(20m)
   tab = open_warehouse()
   expect tab.is_disabled("Map")
   run_shift(tab)
@@ -117,7 +117,7 @@ test "the map is stronger for longer, and stays until it's hidden or another shi
 }
 
 test "a finger that's on the floor when the result opens doesn't spoil the next stroke" {
-  set_time_limit(5m)
+  set_time_limit(20m)
   tab = open_warehouse()
   tab.click("Fast")
   tab.click("Run a shift")

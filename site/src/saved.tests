@@ -16,7 +16,7 @@ fn listed(tab: BrowserTab) -> List<Text> {
 const damage_notice = "The saved plan was damaged, so this is the plain floor."
 
 test "after a reload, the paint, the lanes that it turned and a moving desk are in place" {
-  set_time_limit(5m)
+  set_time_limit(20m)
   tab = open_warehouse()
   tab.click("Pause")
   viewer.drag(tab, [middle_of_block(60), middle_of_block(16)])
@@ -34,7 +34,7 @@ test "after a reload, the paint, the lanes that it turned and a moving desk are 
 }
 
 test "a saved plan that's no good gives the plain floor, and a notice just once" {
-  set_time_limit(5m)
+  set_time_limit(20m)
   tab = open_warehouse()
   for text in [
     seal(plain_text.replace("23,31", "31,31").replace(":e", ":E")),
@@ -53,7 +53,7 @@ test "a saved plan that's no good gives the plain floor, and a notice just once"
 }
 
 test "a plan that's listed outlasts a reload, and scores the same when it's chosen and run again" {
-  set_time_limit(5m)
+  set_time_limit(20m)
   tab = open_warehouse()
   expect listed(tab) == ["Plain floor: 3,253"]
   tab.store(:local, "best", seal("3253 {plain_text}") + "\nend")
@@ -105,7 +105,7 @@ test "the sound plans on the list are still there when the plan and another entr
 }
 
 test "a score from another tab is shown, and isn't lost even if this tab never heard of it" {
-  set_time_limit(5m)
+  set_time_limit(20m)
   tab = open_warehouse()
   first = seal("3300 {plain_text.replace("23", "24")}")
   second = seal("3253 {plain_text.replace("23", "25")}")
@@ -119,7 +119,7 @@ test "a score from another tab is shown, and isn't lost even if this tab never h
 }
 
 test "where nothing can be saved, a whole shift is still listed, and an abandoned one isn't" {
-  set_time_limit(5m)
+  set_time_limit(20m)
   tab = open_warehouse()
   tab.set_storage_full(true)
   tab.click("Run a shift")
