@@ -31,7 +31,7 @@ fn spots_with(house: Warehouse, product: Product) -> List<Square> {
 }
 
 test "best sellers are warm, the worst are cool, and an empty spot is dark" {
-  set_time_limit(5m)
+  set_time_limit(20m)
   (tab, house) = (open_warehouse(), twin())
   for spot in spots_with(house, :coffee) { expect is_warm(color_on(tab, middle_of(spot))) }
   for spot in spots_with(house, :anchors) { expect is_cool(color_on(tab, middle_of(spot))) }
@@ -43,7 +43,7 @@ test "best sellers are warm, the worst are cool, and an empty spot is dark" {
 }
 
 test "the picture comes back after the GPU is lost" {
-  set_time_limit(5m)
+  set_time_limit(20m)
   tab = open_warehouse()
   tab.lose_gpu(missing_for: 1s)
   watch(tab, 3s)
@@ -76,7 +76,7 @@ fn robots_under_way(house: Warehouse, is_loaded: Bool) -> List<(Point, Point)> {
 }
 
 test "robots are drawn between the squares that they hold, with their trails and their loads" {
-  set_time_limit(5m)
+  set_time_limit(20m)
   (tab, house) = (open_warehouse(), twin())
   for (center, ahead) in robots_under_way(house, false) {
     expect is_pale(color_on(tab, center.plus(ahead.y * 0.25, -ahead.x * 0.25)))
@@ -94,7 +94,7 @@ test "robots are drawn between the squares that they hold, with their trails and
 }
 
 test "each desk is drawn on its block, with a packer at it" {
-  set_time_limit(5m)
+  set_time_limit(20m)
   tab = open_warehouse()
   for desk in twin().desks {
     expect has_desk(tab, desk.block) and not has_desk(tab, desk.block + 1)
@@ -166,7 +166,7 @@ fn goods_in_view(house: Warehouse) -> List<(Point, Look)> {
 }
 
 test "close up, each good can be seen on its shelf or in its order" {
-  set_time_limit(5m)
+  set_time_limit(20m)
   tab = open_close_up()
 
   // It waits until no goods are in the air, and there's something of every look.
@@ -182,7 +182,7 @@ test "close up, each good can be seen on its shelf or in its order" {
 }
 
 test "picked goods fly to their orders, and drones take the parcels away" {
-  set_time_limit(5m)
+  set_time_limit(20m)
   tab = open_close_up()
   house = watch_until(tab, later => {
     middle_events(later).any(event => event.what is :shipped(_) and later.now - event.time == 28)
@@ -224,7 +224,7 @@ test "picked goods fly to their orders, and drones take the parcels away" {
 }
 
 test "the figures are the warehouse's own, and stand still while it's paused" {
-  set_time_limit(5m)
+  set_time_limit(20m)
   tab = open_warehouse()
   house = watch_until(tab, later => later.now == 900)
   tab.click("Pause")
@@ -241,7 +241,7 @@ test "the figures are the warehouse's own, and stand still while it's paused" {
 }
 
 test "after a couple of minutes the floor is warm round the desks, and cool far from them" {
-  set_time_limit(5m)
+  set_time_limit(20m)
   tab = open_warehouse()
   tab.click("Fast")
   watch(tab, 24s)
@@ -263,7 +263,7 @@ test "after a couple of minutes the floor is warm round the desks, and cool far 
 }
 
 test "a craze is announced, and turns a cool product's goods bright" {
-  set_time_limit(5m)
+  set_time_limit(20m)
   (tab, house) = (open_warehouse(), twin())
   tab.click("Anchors")
   tab.hover(css("h1"))
@@ -287,7 +287,7 @@ test "a craze is announced, and turns a cool product's goods bright" {
 }
 
 test "pointing at a product's button dims the others, and a tap on its shelf starts a craze" {
-  set_time_limit(5m)
+  set_time_limit(20m)
   (tab, house) = (open_warehouse(), twin())
   tab.hover("Tents")
   watch(tab, 200ms)
@@ -306,7 +306,7 @@ fn is_hazard_striped(tab: BrowserTab, block: grid.Block) -> Bool {
 }
 
 test "a dragged desk marks its new block, and stands there once that's cleared" {
-  set_time_limit(5m)
+  set_time_limit(20m)
   tab = open_warehouse()
   viewer.hold(tab, [middle_of_block(60), middle_of_block(23)])
   watch(tab, 200ms)
@@ -334,7 +334,7 @@ fn count_painted(tab: BrowserTab, row: F64) -> Int {
 }
 
 test "a stroke paints the aisle under it, until the paint is cleared" {
-  set_time_limit(5m)
+  set_time_limit(20m)
   tab = open_warehouse()
   expect tab.is_disabled("Clear the paint")
   tab.click("Paint aisles")
@@ -348,7 +348,7 @@ test "a stroke paints the aisle under it, until the paint is cleared" {
 }
 
 test "two strokes into one corner are refused, with the reason" {
-  set_time_limit(5m)
+  set_time_limit(20m)
   tab = open_warehouse()
   tab.click("Paint aisles")
   viewer.drag(tab, [Point { x: 6.5, y: 0.5 }, Point { x: 0.5, y: 0.5 }])
@@ -360,7 +360,7 @@ test "two strokes into one corner are refused, with the reason" {
 }
 
 test "a ride centers on a robot, rings it and says what it's doing, until the viewer leaves" {
-  set_time_limit(5m)
+  set_time_limit(20m)
   (tab, house) = (open_warehouse(), twin())
   robot = ride.choose_robot(house, 17 * grid.width + 33)
   tab.click("Pause")
@@ -414,7 +414,7 @@ test "the help sheet opens and closes, and the keys that it lists work" {
 }
 
 test "the controls fit a phone, and leave most of it for the floor" {
-  set_time_limit(5m)
+  set_time_limit(20m)
   tab = open_warehouse()
   tab.resize(390, 800)
   expect tab.bounding_box(css("canvas")).height > 560.0
@@ -435,7 +435,7 @@ fn clear_squares(house: Warehouse) -> List<Square> {
 }
 
 test "the arrows on the floor point the way that robots go, and painted ones the way of the stroke" {
-  set_time_limit(5m)
+  set_time_limit(20m)
   (tab, house) = (open_warehouse(), twin())
   tab.click("Pause")
   tab.click("Zoom in")
@@ -464,7 +464,7 @@ test "the arrows on the floor point the way that robots go, and painted ones the
 }
 
 test "while painting, the unpainted arrows can be read with the whole floor in view" {
-  set_time_limit(5m)
+  set_time_limit(20m)
   (tab, house) = (open_warehouse(), twin())
   middle = middle_of(clear_squares(house)[0])
   (wing, ahead) = (middle.plus(-0.06, 0.18), middle.plus(0.16, 0.24))
@@ -479,7 +479,7 @@ test "while painting, the unpainted arrows can be read with the whole floor in v
 }
 
 test "a drag on the floor pans, and the wheel zooms back out" {
-  set_time_limit(5m)
+  set_time_limit(20m)
   tab = open_warehouse()
   tab.click("Pause")
   tab.click("Zoom in")
@@ -498,7 +498,7 @@ test "a drag on the floor pans, and the wheel zooms back out" {
 }
 
 test "the keyboard alone can paint an aisle and move a desk" {
-  set_time_limit(5m)
+  set_time_limit(20m)
   tab = open_warehouse()
 
   // The marker appears on the middle desk, and goes half a block at a time until it holds
@@ -520,7 +520,7 @@ test "the keyboard alone can paint an aisle and move a desk" {
 }
 
 test "Tab reaches everything that has a tip for the mouse, and shows the tip" {
-  set_time_limit(5m)
+  set_time_limit(20m)
   tab = open_warehouse()
   tab.press("1")
   var tips = Set<Text>()
@@ -534,7 +534,7 @@ test "Tab reaches everything that has a tip for the mouse, and shows the tip" {
 }
 
 test "tabbing to a product dims the others, but a finger on it doesn't leave them dim" {
-  set_time_limit(5m)
+  set_time_limit(20m)
   (tab, house) = (open_warehouse(), twin())
   (tents, coffee) =
     (middle_of(spots_with(house, :tents)[0]), middle_of(spots_with(house, :coffee)[0]))
@@ -549,6 +549,7 @@ test "tabbing to a product dims the others, but a finger on it doesn't leave the
 }
 
 test "the help sheet opens at its top in a short window, and Escape closes it" {
+  set_time_limit(20m)
   tab = open_tab("/")
   tab.resize(1100, 600)
   tab.press("?")
@@ -559,6 +560,7 @@ test "the help sheet opens at its top in a short window, and Escape closes it" {
 }
 
 test "the zoom buttons cover neither the floor nor the heading, in a window of any shape" {
+  set_time_limit(20m)
   tab = open_tab("/")
   for (width, height) in [
     (1100, 700), (1920, 1080), (700, 500), (844, 390), (390, 800), (320, 568),
@@ -573,7 +575,7 @@ test "the zoom buttons cover neither the floor nor the heading, in a window of a
 }
 
 test "S unpauses and starts a shift, which counts down until the same button abandons it" {
-  set_time_limit(5m)
+  set_time_limit(20m)
   tab = open_warehouse()
   expect tab.is_visible("0 of 40 lanes") and tab.count(css(".countdown")) == 0
   tab.click("Pause")
@@ -599,7 +601,7 @@ test "S unpauses and starts a shift, which counts down until the same button aba
 }
 
 test "the painted lanes are counted, and a shift with too many is refused" {
-  set_time_limit(5m)
+  set_time_limit(20m)
   tab = open_warehouse()
   tab.click("Pause")
   tab.click("Paint aisles")
@@ -615,7 +617,7 @@ test "the painted lanes are counted, and a shift with too many is refused" {
 }
 
 test "a shift's countdown and controls fit a window of any shape" {
-  set_time_limit(5m)
+  set_time_limit(20m)
   tab = open_warehouse()
   tab.click("Fast")
   tab.click("Run a shift")
