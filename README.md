@@ -7,11 +7,12 @@ A warehouse seen from above, drawn in the browser by WebGPU. The packers stand s
     stet test    # runs the tests, some of which need Chromium
 
 - **Drag a desk** to another block. Robots clear that block, the desk moves in, and its warm district follows.
-- **Paint an aisle** to make it a faster lane that runs the way you drew it. You can speed up the shipping, or snarl it. The unpainted arrows are bold while you paint.
+- **Paint an aisle** to make it a faster lane that runs the way you drew it. You can speed up the shipping, or snarl it. The unpainted arrows are bold while you paint or rub out.
+- **Rub out** (`E`) a painted lane by clicking it, or several by dragging along them either way. Each runs as it does on the plain floor again, at once. One that you only cross is left alone, and a click on anything else does nothing.
 - **Start a craze** by clicking a product, in the bar or on any shelf. Its goods turn yellow and stream in toward the desks. If you leave the warehouse alone, word of mouth starts one.
 - **Run a shift** to score your plan, and try to beat your best five.
 - **Zoom in** to see single goods fly into their orders, or **ride along** with a robot, which says what it's doing and why. You can also pause, slow down or speed up. `?` lists the keys.
-- **Without a mouse,** Shift and an arrow brings out a marker and moves it. `G` grabs or drops the desk under it, or the brush if you're painting, and Escape puts it away.
+- **Without a mouse,** Shift and an arrow brings out a marker and moves it. `G` grabs or drops the desk under it, or the brush or the eraser if that's your tool, and Escape puts it away.
 
 ## Shifts
 
@@ -19,11 +20,11 @@ A **plan** is the five desks' blocks, and every lane's direction and paint. A mo
 
 - **"Run a shift"** (`S`) starts the warehouse afresh with the plan, the opening stock and nothing yet ordered, and runs it for three minutes of its own time. It unpauses, and drops anything in hand. The only craze is anchors, from one minute. The same button abandons it, unscored, and either way the warehouse runs on in free play.
 - **A shift allows 40 painted lanes.** With more it's refused, and nothing is disturbed. Free play has no limit.
-- **During a shift** you can pause, change speed, zoom and ride. Moving a desk, painting, clearing paint, starting or ending a craze and choosing another plan are refused with a notice.
-- **The result** has the score, which is the orders shipped, and a chart of each ten seconds, both against the plain floor's. For each desk it gives the orders shipped, the longest wait, counting orders still open, and the seconds for which a late shelf held back its calls. A map of where robots stood blocked stays over the floor until you hide it or start another shift.
+- **During a shift** you can pause, change speed, zoom and ride. Moving a desk, painting, rubbing out, clearing paint, starting or ending a craze and choosing another plan are refused with a notice.
+- **The result** has the score, which is the orders shipped, and a chart of each ten seconds, both against the plain floor's. For each desk it gives the orders shipped, the longest wait, counting orders still open, and the seconds for which a late shelf held back its calls. A map of where robots stood blocked stays over the floor until you hide it or start another shift, and paint shows on top of it.
 - **The best five plans** are kept in the browser, each once, highest first, and the earlier first on a tie. Choosing one, or the plain floor, starts the warehouse afresh with it, in free play. Anything saved that's damaged or breaks a rule is left out, with a notice. Where nothing can be saved, shifts still work.
 
-The same plan always gets the same score, and only a whole shift within the paint limit puts one on the list. But **some of a score is luck:** one far-off lane moves it by up to 80, and now and then a little more. The plain floor scores 3,253. Painting any one of its 264 lanes the way that it runs gives between 93 less and 52 more, and nine of them go past 80.
+The same plan always gets the same score, and only a whole shift within the paint limit puts one on the list. But **some of a score is luck.** The plain floor scores 3,253, and painting any one of its 264 lanes the way that it runs gives between 93 less and 52 more.
 
 ## Its rules
 
@@ -74,6 +75,9 @@ These are only tested.
 - A desk calls no more shelves while one of its own has been on the way for over 15 seconds, and no desk does while any has for over 30. That lets a jam drain, where more robots would only feed it, so a jam may stop every desk.
 - An order that has waited never goes ahead of a fuller shelf, so nothing bounds a wait. A long wait means three minutes.
 - Every aisle is one-way from the start. If a stroke would make a dead end, the unpainted lanes of one loop are turned round with it. If every such loop has paint on it, that part of the stroke is refused.
+- Rubbing out never adds paint, and every other painted lane keeps its paint and its direction. Unpainted lanes that were turned round with a lane turn back with it, unless other paint needs them, so rubbing out the last lane leaves the plain floor's arrows. Others turn only to avoid a dead end.
+- **A rubbed lane can't always turn back,** since no square may be cut off. If the other paint leaves no way to avoid a dead end, the lane loses its paint but keeps its direction, with a notice. Two lanes painted against the arrows at a corner of the floor are like that, until both are rubbed out.
+- A stroke runs along a lane if it keeps roughly in line with it for a square and a half, on it or over the shelves beside it, or if it never leaves that lane. A crossing belongs to no lane. Changing to or from "Rub out" drops whatever is in hand, unused.
 - A ride follows the nearest robot that's going for a shelf, or else one that's carrying a shelf. Panning, zooming, bringing out the marker, or taking a desk or the brush ends it.
 - "Orders a visit" is the average of each robot's latest trip, so it lags in a jam, when many robots rest.
 - Each visit begins with the same stock. Only the plan and the best five are saved, so a reload forgets the latest result and abandons a shift. Tabs share the list, and a reload gets the plan that any of them changed last.
