@@ -2,6 +2,7 @@
 // paints them, a robot can always get from any square to any other.
 import ./grid { Direction, Square, square_count }
 import ./links { Arrow }
+import ./turning
 
 // How many ticks it takes to step onto a square.
 pub const plain_step_ticks = 5
@@ -22,6 +23,25 @@ fn Lane.square(self, steps: Int) -> Square? {
     grid.column(@start) + @direction.dx * steps,
     grid.row(@start) + @direction.dy * steps,
   )
+}
+
+// The same stretch of aisle, the other way.
+pub fn Lane.reversed(self) -> Lane {
+  Lane {
+    start: @end() else panic("only a lane that's on the floor is reversed"),
+    direction: grid.opposite(@direction),
+  }
+}
+
+// Whether a square is between the lane's two crossings.
+pub fn Lane.has(self, square: Square) -> Bool {
+  (across, down) = (grid.column(square) - grid.column(@start), grid.row(square) - grid.row(@start))
+  match @direction {
+    :east => down == 0 and 0 < across < grid.pitch_across
+    :south => across == 0 and 0 < down < grid.pitch_down
+    :west => down == 0 and 0 < -across < grid.pitch_across
+    :north => across == 0 and 0 < -down < grid.pitch_down
+  }
 }
 
 // Crossings and spots have no arrow.
@@ -104,10 +124,10 @@ pub fn Aisles.paint(edit self, lane: Lane) -> Bool {
 fn Aisles.propose(self, lane: Lane) -> List<Arrow?>? {
   end = try lane.end()
   var arrows = @arrows
-  was_against = @arrow_along(lane) is none
-  reverse = Lane { start: end, direction: grid.opposite(lane.direction) }
-  if was_against and @find_way(end, lane.start, (other, _) => other != reverse) is none {
-    rest_of_loop = try @find_way(lane.start, end, (_, arrow) => not arrow.is_painted)
+  was_against = not @runs(lane)
+  reverse = lane.reversed()
+  if was_against and find_way(end, lane.start, other => other != reverse and @runs(other)) is none {
+    rest_of_loop = try find_way(lane.start, end, other => @arrow_along(other)?.is_painted == false)
     for other in rest_of_loop {
       mark(edit arrows, other, Arrow { direction: grid.opposite(other.direction) })
     }
@@ -116,6 +136,47 @@ fn Aisles.propose(self, lane: Lane) -> List<Arrow?>? {
   mark(edit arrows, lane, Arrow { direction: lane.direction, is_painted: true })
   arrows
 }
+
+// Takes the paint off a lane, which may be given either way round, and turns it the way that it
+// runs on the plain floor. Returns false if other paint keeps it from turning.
+pub fn Aisles.rub_out(edit self, lane: Lane) -> Bool {
+  if not @has_paint(lane) { return true }
+  var proposal = copy @arrows
+  for other in turning.unpainted_after_rubbing(self, lane) {
+    mark(edit proposal, other, Arrow { direction: other.direction })
+  }
+
+  // The proposal has no say over the paint.
+  arrows = List.filled_by(square_count, square => {
+    if @paint_on(square) is not none and not lane.has(square) { return @arrows[square] }
+    proposal[square].map(arrow => Arrow { direction: arrow.direction })
+  })
+
+  if not links.is_linked(arrows) { panic("a lane is only turned while there's a way round it") }
+  @arrows = arrows
+  @runs(lane) == Aisles().runs(lane)
+}
+
+// The way that the paint on a square points, if it has any.
+pub fn Aisles.paint_on(self, square: Square) -> Direction? {
+  if @arrows[square] is some(arrow) and arrow.is_painted { arrow.direction } else { none }
+}
+
+// Whether a lane is painted, either way round.
+pub fn Aisles.has_paint(self, lane: Lane) -> Bool {
+  for square in 0..square_count {
+    if lane.has(square) and @paint_on(square) is not none { return true }
+  }
+
+  false
+}
+
+// Every lane once, the way that it runs.
+pub fn Aisles.lanes(self) -> List<Lane> {
+  all_lanes().map(lane => if @runs(lane) { lane } else { lane.reversed() })
+}
+
+pub fn Aisles.runs(self, lane: Lane) -> Bool { @arrow_along(lane) is not none }
 
 pub fn Aisles.painted_lanes(self) -> List<Lane> {
   var lanes = List<Lane>()
@@ -141,19 +202,14 @@ fn mark(edit arrows: [Arrow?], lane: Lane, arrow: Arrow) {
 fn Aisles.arrow_along(self, lane: Lane) -> Arrow? { @arrows[try @step(lane.start, lane.direction)] }
 
 // The fewest lanes that lead from one crossing to another, from the last to the first.
-fn Aisles.find_way(
-  self,
-  from: Square,
-  to: Square,
-  may_use: fn(Lane, Arrow) -> Bool,
-) -> List<Lane>? {
+pub fn find_way(from: Square, to: Square, may_use: fn(Lane) -> Bool) -> List<Lane>? {
   var arrivals = Map<Square, Lane>(), queue = Deque<Square>.of([from])
   while not arrivals.has(to) {
     start = try queue.pop_front()
     for direction in Direction.all {
       lane = Lane { start, direction }
-      (some(arrow), some(end)) = (@arrow_along(lane), lane.end()) else continue
-      if end == from or arrivals.has(end) or not may_use(lane, arrow) { continue }
+      end = lane.end() else continue
+      if end == from or arrivals.has(end) or not may_use(lane) { continue }
       arrivals[end] = lane
       queue.push_back(end)
     }

@@ -126,3 +126,117 @@ test "a square that can't be left, or can't be reached, is noticed" {
     expect not links.is_linked(arrows)
   }
 }
+
+// ## Rubbing out
+
+test "rubbing out the only painted lane gives the plain floor, whatever was turned round with it" {
+  for lane in all_lanes().flat_map(lane => [lane, lane.reversed()]) {
+    var aisles = Aisles()
+    expect aisles.paint(lane)
+    var from_other_end = copy aisles
+    expect aisles.rub_out(lane) and aisles == Aisles()
+    expect from_other_end.rub_out(lane.reversed()) and from_other_end == Aisles()
+  }
+}
+
+test "of two lanes painted backward round a corner, the first to be rubbed waits for the other" {
+  (top, side) = (lane_from(1, 0, :west), lane_from(0, 0, :south))
+  (first, second) = each((top, side), (side, top))
+  var aisles = Aisles()
+  expect aisles.paint(top) and aisles.paint(side)
+  expect not aisles.rub_out(first)
+  expect aisles.painted_lanes() == [second] and aisles.runs(first) and is_all_linked(aisles)
+  expect aisles.rub_out(second) and aisles == Aisles()
+}
+
+test "a lane in a row that was painted backward turns back, even if unpainted ones must make way" {
+  row = List.filled_by(11, k => lane_from(11 - k, 0, :west))
+  var aisles = Aisles()
+  for lane in row { expect aisles.paint(lane) }
+  lane = row[each(0..11)]
+  expect aisles.rub_out(lane) and aisles.runs(lane.reversed()) and is_all_linked(aisles)
+  expect Set.of(aisles.painted_lanes()) == Set.of(row.filter(other => other != lane))
+}
+
+// Whether these lanes lead from the corner to every crossing, and back.
+fn link_all(lanes: [Lane]) -> Bool {
+  [lanes.list(), lanes.map(lane => lane.reversed())].all(ways => {
+    var seen = Set<Square>.of([0]), size = 0
+    while size < seen.size {
+      size = seen.size
+      for lane in ways {
+        if seen.has(lane.start) { seen.add(lane.end() else never) }
+      }
+    }
+
+    seen.size == 144
+  })
+}
+
+// Rubs out a lane, and checks the result against the ticket's words.
+fn rub_and_check(edit aisles: Aisles, lane: Lane) {
+  (before, plain) = (aisles, Aisles())
+  has_turned_back = aisles.rub_out(lane)
+  kept = before.painted_lanes().filter(other => other != lane and other != lane.reversed())
+  expect aisles.painted_lanes() == kept and is_all_linked(aisles)
+  expect Aisles.of(aisles.lane_arrows()) == aisles
+  if kept == before.painted_lanes() {
+    expect has_turned_back and aisles == before
+    return
+  }
+
+  home = if plain.runs(lane) { lane } else { lane.reversed() }
+  expect has_turned_back == aisles.runs(home)
+  expect aisles.step_ticks(lane.square(1) else never) == 5
+  if kept.is_empty() { expect aisles == plain }
+
+  // It only stays turned if there'd be a dead end even with every other unpainted lane two-way.
+  both_ways = all_lanes().flat_map(other => [other, other.reversed()])
+  open = both_ways.filter(other => other != home.reversed() and not kept.has(other.reversed()))
+  expect has_turned_back == link_all(open)
+
+  // If it can turn alone, no other lane is turned against the plain floor.
+  if link_all(before.lanes().map(other => if other == home.reversed() { home } else { other })) {
+    expect aisles.lanes().all(other => before.runs(other) or plain.runs(other))
+  }
+}
+
+test "rubbing out takes just that lane's paint, and turns it back unless that can't be done" (
+  steps: List<(Bool, NearCorner, NearCorner, Direction)>,
+) {
+  var aisles = Aisles()
+  for (is_rub, x, y, direction) in steps {
+    lane = lane_from(x, y, direction)
+    if lane.end() is none { continue }
+    if is_rub { rub_and_check(edit aisles, lane) } else { _ = aisles.paint(lane) }
+  }
+}
+
+// Paints at random, from the crossings that are up to `reach` aisles from the top left corner.
+fn scribbled(edit rng: random.Rng, reach: Int, strokes: Int) -> Aisles {
+  var aisles = Aisles()
+  for _ in 0..strokes {
+    _ = aisles.paint(lane_from(rng.below(reach), rng.below(reach), Direction.all[rng.below(4)]))
+  }
+
+  aisles
+}
+
+test "a scribbled floor can be rubbed back to the plain one, a lane at a time and in any order" {
+  set_time_limit(5m)
+  var rng = random.new(each(0..4))
+  (reach, strokes) = each((3, 30), (12, 60), (12, 800))
+  var aisles = scribbled(edit rng, reach, strokes)
+  var lanes = aisles.painted_lanes()
+  rng.shuffle(edit lanes)
+  for lane in lanes { rub_and_check(edit aisles, lane) }
+  expect aisles == Aisles()
+}
+
+test "trying a lane and rubbing it out leaves far-off lanes as they were, even turned ones" {
+  var rng = random.new(each(0..20))
+  before = scribbled(edit rng, 3, 30)
+  lane = each(lane_from(8, 8, :east), lane_from(8, 8, :west), lane_from(10, 11, :east))
+  var aisles = copy before
+  expect aisles.paint(lane) and aisles.rub_out(lane) and aisles == before
+}

@@ -175,6 +175,13 @@ pub fn Warehouse.paint(edit self, lane: Lane) -> Bool {
   @aisles.paint(lane)
 }
 
+// Returns false if other paint keeps the lane from running as it does on the plain floor.
+pub fn Warehouse.rub_out(edit self, lane: Lane) -> Bool {
+  if not @aisles.has_paint(lane) { return true }
+  @fleet.forget_routes()
+  @aisles.rub_out(lane)
+}
+
 pub fn Warehouse.clear_paint(edit self) {
   @fleet.forget_routes()
   @aisles = Aisles()

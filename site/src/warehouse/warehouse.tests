@@ -189,6 +189,20 @@ test "robots obey the first arrows again as soon as the paint is cleared" {
   }
 }
 
+test "robots obey the arrows while the paint is rubbed out from under them, lane by lane" {
+  set_time_limit(5m)
+  var house = Warehouse(1), rng = random.new(1), audit = Audit()
+  scribble(edit house, edit rng, 300)
+  var lanes = house.aisles.painted_lanes()
+  rng.shuffle(edit lanes)
+  for lane in lanes {
+    for _ in 0..5 { audit.tick(edit house) }
+    _ = house.rub_out(lane)
+  }
+
+  expect house.aisles == Aisles() and house.orders.shipped_count > 100
+}
+
 test "whatever the viewer does, the audit passes and every desk goes on shipping" {
   set_time_limit(5m)
   seed = each(0..16)
