@@ -77,7 +77,7 @@ These are only tested.
 - Every aisle is one-way from the start. If a stroke would make a dead end, the unpainted lanes of one loop are turned round with it. If every such loop has paint on it, that part of the stroke is refused.
 - Rubbing out never adds paint, and every other painted lane keeps its paint and its direction. Unpainted lanes that were turned round with a lane turn back with it, unless other paint needs them, so rubbing out the last lane leaves the plain floor's arrows. Others turn only to avoid a dead end.
 - **A rubbed lane can't always turn back,** since no square may be cut off. If the other paint leaves no way to avoid a dead end, the lane loses its paint but keeps its direction, with a notice. Two lanes painted against the arrows at a corner of the floor are like that, until both are rubbed out.
-- A stroke runs along a lane if it keeps roughly in line with it for a square and a half, on it or over the shelves beside it, or if it never leaves that lane. A crossing belongs to no lane. Changing to or from "Rub out" drops whatever is in hand, unused.
+- A stroke runs along a lane if it keeps roughly in line with it for a little over a square, on it or over the shelves beside it, or if it never leaves that lane. A crossing belongs to no lane. Changing to or from "Rub out" drops whatever is in hand, unused.
 - A ride follows the nearest robot that's going for a shelf, or else one that's carrying a shelf. Panning, zooming, bringing out the marker, or taking a desk or the brush ends it.
 - "Orders a visit" is the average of each robot's latest trip, so it lags in a jam, when many robots rest.
 - Each visit begins with the same stock. Only the plan and the best five are saved, so a reload forgets the latest result and abandons a shift. Tabs share the list, and a reload gets the plan that any of them changed last.
