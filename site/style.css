@@ -5,7 +5,7 @@
 html, body { height: 100%; margin: 0; overflow: hidden; }
 main { display: flex; flex-direction: column; height: 100dvh; background: var(--night); }
 main > header, main > footer { display: flex; align-items: center; justify-content: space-between; gap: 8px 20px; padding: 10px 20px; }
-main > footer { flex-wrap: wrap; }
+main > footer { flex-wrap: wrap; column-gap: 12px; }
 main > footer > .row { flex: none; flex-wrap: nowrap; }
 .top-row { display: flex; flex-basis: 100%; align-items: center; gap: 20px; min-width: 0; }
 
@@ -29,7 +29,7 @@ header:has(.countdown) hgroup p { display: none; }
 canvas { position: absolute; inset: 0; width: 100%; height: 100%; touch-action: none; }
 canvas.move { cursor: grab; }
 canvas.move:active { cursor: grabbing; }
-canvas.paint { cursor: crosshair; }
+canvas.paint, canvas.rub { cursor: crosshair; }
 .no-gpu { position: absolute; inset: 40% 0 auto; text-align: center; }
 .caption { position: absolute; inset: 14px 14px auto; width: fit-content; margin: 0 auto; padding: 8px 16px; border-radius: 18px; background: var(--night); font-size: 1.05rem; text-align: center; pointer-events: none; }
 .toasts { --toasts-inset: 72px 16px auto auto; }
@@ -85,7 +85,7 @@ dialog.choices { width: min(42rem, 94vw); }
 }
 
 /* In a narrow window the buttons keep their icons, and their words are left for screen readers. So is the title, while a countdown needs its place. */
-@media (max-width: 1050px) {
+@media (max-width: 1090px) {
   main > footer > .row :is(button.ghost, .segmented button) { width: 36px; min-width: 0; padding-inline: 0; }
   main > footer > .row button > span, header:has(.countdown) hgroup { position: absolute; width: 1px; height: 1px; overflow: hidden; clip-path: inset(50%); }
 }
@@ -94,7 +94,7 @@ dialog.choices { width: min(42rem, 94vw); }
   main > header, main > footer { flex-wrap: wrap; gap: 4px 0; padding: 4px 10px; }
   main > footer > .row { --gap: 2px; }
   main > footer > .shift { order: 1; flex-basis: 100%; flex-wrap: wrap; }
-  main > footer > .row :is(button.ghost, .segmented button) { width: 34px; }
+  main > footer > .row :is(button.ghost, .segmented button) { width: 31px; }
   .lanes { margin-inline: 6px auto; }
   dialog:is(.result, .choices) { padding-inline: 14px; }
   .products { display: grid; grid-template-columns: repeat(10, 1fr); }

@@ -404,6 +404,7 @@ test "the help sheet opens and closes, and the keys that it lists work" {
   tab.press("?")
   expect tab.is_visible("How it works") and tab.is_visible("Run or abandon a shift")
   expect tab.texts(css("dialog p b")) == ["Run a shift", "The result", "Your best five plans"]
+  expect tab.texts(css("dialog li b")).has("Rub out")
   tab.click("Back to the floor")
   expect not tab.is_visible("How it works")
 
@@ -463,19 +464,21 @@ test "the arrows on the floor point the way that robots go, and painted ones the
   expect east.g > 200 and west.g < 150
 }
 
-test "while painting, the unpainted arrows can be read with the whole floor in view" {
+test "while painting or rubbing out, the unpainted arrows can be read with the whole floor in view" {
   set_time_limit(20m)
   (tab, house) = (open_warehouse(), twin())
   middle = middle_of(clear_squares(house)[0])
   (wing, ahead) = (middle.plus(-0.06, 0.18), middle.plus(0.16, 0.24))
   tab.click("Pause")
-  tab.click("Paint aisles")
-  watch(tab, 200ms)
-  expect brightness(color_on(tab, wing)) > brightness(color_on(tab, ahead)) + 250
+  for tool in ["Paint aisles", "Rub out"] {
+    tab.click(tool)
+    watch(tab, 200ms)
+    expect brightness(color_on(tab, wing)) > brightness(color_on(tab, ahead)) + 250
 
-  tab.click("Move desks")
-  watch(tab, 200ms)
-  expect brightness(color_on(tab, wing)) < brightness(color_on(tab, ahead)) + 80
+    tab.click("Move desks")
+    watch(tab, 200ms)
+    expect brightness(color_on(tab, wing)) < brightness(color_on(tab, ahead)) + 80
+  }
 }
 
 test "a drag on the floor pans, and the wheel zooms back out" {
@@ -631,5 +634,16 @@ test "a shift's countdown and controls fit a window of any shape" {
       expect box.x >= 0.0 and box.x + box.width <= F64(width) and box.y + box.height <= F64(height)
       expect not boxes[..index].any(other => other.overlaps(box))
     }
+  }
+}
+
+test "the three tools share a line with the speeds, on a phone and when they have their words" {
+  set_time_limit(20m)
+  tab = open_warehouse()
+  tab.click("Run a shift")
+  wait(500ms)
+  for width in [360, 390, 844, 1090, 1091] {
+    tab.resize(width, 700)
+    expect tab.bounding_box("Rub out").y == tab.bounding_box("Fast").y
   }
 }

@@ -20,7 +20,11 @@ pub var tool = Tool.move
 var inputs: List<Input> = []
 var pointers = gestures.Pointers.new()
 
-pub fn use_tool(choice: Tool) { @tool = choice }
+// A brush that was still in hand would go on painting under "Rub out", and an eraser the reverse.
+pub fn use_tool(choice: Tool) {
+  if (choice == :rub) != (@tool == :rub) { send(:empty_hand) }
+  @tool = choice
+}
 
 pub fn set_speed(choice: Speed) { @speed = choice }
 
@@ -48,7 +52,7 @@ fn press(event: PointerEvent) {
 
 fn lift(event: PointerEvent) {
   is_tap = @pointers.lift(event) and event.button == 0
-  send(if is_tap { :tap(pixel_of(event)) } else { :release })
+  send(if is_tap { :tap(pixel_of(event), @tool) } else { :release })
 }
 
 pub view Canvas(on.ready: HTMLCanvasElement) {
@@ -73,16 +77,23 @@ pub view ToolButtons(has_paint: Bool) {
     <button
       aria-pressed={@tool == :move}
       data-tip="Drag a desk to move it, or the floor to look around"
-      on.click={@tool = :move}
+      on.click={use_tool(:move)}
     >
       <Icon name={icons.hand}/><span>"Move desks"</span>
     </button>
     <button
       aria-pressed={@tool == :paint}
       data-tip="Draw a one-way express lane"
-      on.click={@tool = :paint}
+      on.click={use_tool(:paint)}
     >
       <Icon name={icons.paint_roller}/><span>"Paint aisles"</span>
+    </button>
+    <button
+      aria-pressed={@tool == :rub}
+      data-tip="Click a painted lane, or drag along it, to rub it out"
+      on.click={use_tool(:rub)}
+    >
+      <Icon name={icons.pencil_off}/><span>"Rub out"</span>
     </button>
   </div>
   <button

@@ -17,6 +17,7 @@ var shows_help = false
 live commands: List<Command<Action>> = [
   Command { id: :use_tool(:move), label: "Move desks", keys: "m" },
   Command { id: :use_tool(:paint), label: "Paint aisles", keys: "p" },
+  Command { id: :use_tool(:rub), label: "Rub out", keys: "e" },
   Command { id: :send(:toggle_ride), label: "Ride along", keys: "r" },
   Command { id: :send(:toggle_shift), label: "Run or abandon a shift", keys: "s" },
   Command { id: :show_help, label: "Help", keys: "?" },
@@ -34,7 +35,7 @@ live commands: List<Command<Action>> = [
   Command { id: :send(:move_marker(:east)), label: "Marker right", keys: "shift+right" },
   Command { id: :send(:move_marker(:north)), label: "Marker up", keys: "shift+up" },
   Command { id: :send(:move_marker(:south)), label: "Marker down", keys: "shift+down" },
-  Command { id: :use_marker, label: "Grab or drop a desk or the brush", keys: "g" },
+  Command { id: :use_marker, label: "Grab or drop a desk, brush or eraser", keys: "g" },
   Command { id: :send(:cancel), label: "Put the marker away", keys: "escape" },
 ]
 
@@ -77,6 +78,11 @@ pub view Help() {
         </li>
         <li>
           <b>"Paint an aisle"</b>" to make it an express lane, which runs the way that you draw it."
+        </li>
+        <li>
+          <b>"Rub out"</b>
+          " a painted lane with the crossed-out pencil: click it, or drag along several either way. "
+          "Each runs as it does on the plain floor again, unless that would make a dead end."
         </li>
         <li><b>"Start a craze"</b>" by clicking a product, below or on its shelf."</li>
       </ul>

@@ -5,7 +5,7 @@ import ./warehouse/catalog { Product }
 import ./warehouse/grid { Direction }
 import ./warehouse/plan { Plan }
 
-pub type Tool = move | paint
+pub type Tool = move | paint | rub
 
 // A Vec2 here is a place on the canvas, in CSS pixels. The marker is the keyboard's pointer.
 pub type Input =
@@ -14,7 +14,8 @@ pub type Input =
   | press(Vec2, Tool)
   | release
   | cancel
-  | tap(Vec2)
+  | empty_hand
+  | tap(Vec2, Tool)
   | move_marker(Direction)
   | use_marker(Tool)
   | clear_paint

@@ -4,6 +4,7 @@ import shading { Vec2, vec2 }
 import extra/gestures { Motion }
 import ./brush { Brush }
 import ./camera { Camera }
+import ./eraser { Eraser }
 import ./input { Input, Tool }
 import ./marker
 import ./picture/motion { robot_center }
@@ -13,6 +14,7 @@ import ./picture/shelves
 import ./picture/sites { Grip }
 import ./report { Meter, Report, ShiftReport }
 import ./ride
+import ./warehouse/aisles { Lane }
 import ./warehouse/catalog { Product }
 import ./warehouse/grid { Direction }
 import ./warehouse/plan { Plan }
@@ -25,7 +27,7 @@ import ./warehouse/warehouse { Warehouse }
 const head_start_seconds = 11.0
 
 // What a drag will do. With an empty hand, it pans.
-type Hand = empty | holding(Grip) | painting(Brush)
+type Hand = empty | holding(Grip) | painting(Brush) | rubbing(Eraser)
 
 // `time` is in ticks, and runs up to one ahead of the warehouse's. `ticks_passed` is how far the
 // latest frame moved it. While the keyboard's `marker` is out, the hand goes with that and not with
@@ -44,7 +46,7 @@ pub type World {
   marker: Vec2? = none,
   notices: List<Text> = [],
 }
-  // The floor never slides by itself under a brush, or under a desk that's held.
+  // The floor never slides by itself under a brush or an eraser, or under a desk that's held.
   claim @ridden is none or @hand is :empty
   // Nothing that the viewer does, or did before, reaches a shift's warehouse.
   claim if @shift is some(shift) { shift.is_undisturbed(@house) and @hand is :empty }
@@ -68,11 +70,12 @@ pub fn World.handle(edit self, input: Input) {
     :gesture(motion) => @follow(motion)
     :release => @let_go()
     :cancel => (@hand, @marker) = (:empty, none)
+    :empty_hand => @hand = :empty
     :zoom(factor) => @zoom_by(factor)
     :toggle_ride => if @ridden is none { @catch_ride() } else { @zoom_by(0) }
     :toggle_shift => if @shift is none { @begin_shift() } else { @shift = none }
     :choose_plan(plan) => if @allows_change() { @start_afresh(plan) }
-    :tap(pixel) => @tap(@camera.point_under(pixel))
+    :tap(pixel, tool) => @tap(@camera.point_under(pixel), tool)
     :move_marker(direction) => @move_marker(direction)
     :use_marker(tool) => @use_marker(tool)
     :clear_paint => if @allows_change() { @house.clear_paint() }
@@ -119,6 +122,7 @@ fn World.take_hold(edit self, point: Vec2, tool: Tool) {
   hand = match tool {
     :move => @grasp(point)
     :paint => :painting(Brush(point))
+    :rub => :rubbing(Eraser(point))
   }
 
   @hand = if hand is not :empty and @allows_change() { hand } else { :empty }
@@ -149,10 +153,18 @@ fn World.move_hand(edit self, point: Vec2) {
     :painting(brush) => for lane in brush.drag_to(point) {
       if not @house.paint(lane) { @notices.push_unique("That would make a dead end.") }
     }
+    :rubbing(eraser) => for lane in eraser.drag_to(point) { @rub_out(lane) }
   }
 }
 
-// A desk goes from block to block, and a brush from crossing to crossing.
+fn World.rub_out(edit self, lane: Lane) {
+  proved require @shift is none
+
+  if @house.rub_out(lane) { return }
+  @notices.push_unique("The paint is off, but turning that lane back now would make a dead end.")
+}
+
+// A desk goes from block to block, and a brush or an eraser from crossing to crossing.
 fn World.move_marker(edit self, direction: Direction) {
   from = @marker else return @show_marker()
   to = marker.moved(from, direction, if @hand is :empty { 1 } else { 2 })
@@ -164,8 +176,9 @@ fn World.use_marker(edit self, tool: Tool) {
   point = @marker else return @show_marker()
   if @hand is not :empty { return @let_go() }
   if not @allows_change() { return }
-  @take_hold(point, tool)
-  @place_marker(if @hand is :painting(brush) { shapes.center_of(brush.crossing) } else { point })
+  start = if tool == :move { point } else { shapes.center_of(Brush(point).crossing) }
+  @take_hold(start, tool)
+  @place_marker(start)
   if @hand is :empty { @notices.push_unique("Put the marker on a desk to grab it.") }
 }
 
@@ -194,16 +207,19 @@ fn World.let_go(edit self) {
     @notices.push("Another desk has that block.")
   }
 
+  if @hand is :rubbing(eraser) and eraser.only_lane is some(lane) { @rub_out(lane) }
   @hand = :empty
 }
 
-fn World.tap(edit self, point: Vec2) {
+fn World.tap(edit self, point: Vec2, tool: Tool) {
   match replace(edit @hand, :empty) {
+    :empty if tool == :rub => {}
     :empty => if @product_under(point) is some(product) and @allows_change() {
       @house.start_craze(product)
     }
     :holding(_) => @notices.push("Drag a desk to move it.")
     :painting(_) => @notices.push("Drag along an aisle, the way that robots should go.")
+    :rubbing(eraser) => if eraser.only_lane is some(lane) { @rub_out(lane) }
   }
 }
 
@@ -263,7 +279,7 @@ pub fn World.draw(self, canvas: HTMLCanvasElement, tool: Tool, mapped: Outcome?)
     highlight: @highlight,
     ridden: @ridden,
     marker: @marker,
-    is_painting: tool == :paint,
+    has_bold_arrows: tool is :paint | :rub,
     grip: if @hand is :holding(grip) { grip } else { none },
   })
 }

@@ -1,10 +1,11 @@
 import random { Rng }
 import shading { mix, white }
 import ./picture/shapes { center_of }
-import ./warehouse/aisles { Lane }
+import ./warehouse/aisles { Aisles, Lane }
 import ./warehouse/desks { DeskId }
 import ./warehouse/grid { Direction }
-import ./warehouse/plan { corner_blocks, top_rows, with_desks_on, with_paint }
+import ./warehouse/links { Arrow }
+import ./warehouse/plan { corner_blocks, round_the_desks, top_rows, with_desks_on, with_paint }
 import ./warehouse/shift { outcome_of }
 
 // The whole floor shows, at ten pixels to a square.
@@ -19,9 +20,9 @@ fn World.pixel_of(self, point: Vec2) -> Vec2 {
   (point - seen.top_left) / seen.size * vec2(686, 356)
 }
 
-fn World.click(edit self, point: Vec2) {
-  @handle(:press(@pixel_of(point), :move))
-  @handle(:tap(@pixel_of(point)))
+fn World.click(edit self, point: Vec2, tool: Tool = :move) {
+  @handle(:press(@pixel_of(point), tool))
+  @handle(:tap(@pixel_of(point), tool))
 }
 
 fn World.crazes(self) -> List<Product> { Product.all.filter(product => @house.is_craze(product)) }
@@ -209,19 +210,20 @@ fn World.draw_input(self, edit rng: Rng) -> Input {
     vec2(F32(rng.between(-200, 900)), F32(rng.between(-200, 600)))
   }
 
-  (tool, factor) = (Tool.all[rng.below(2)], [0.0, 0.5, 2.0, 1e6][rng.below(4)])
-  match rng.below(40) {
+  (tool, factor) = (Tool.all[rng.below(3)], [0.0, 0.5, 2.0, 1e6][rng.below(4)])
+  match rng.below(41) {
     0..=5 => :press(pixel, tool)
     6..=17 => drag_by(F64(rng.between(-900, 900)), pixel)
     18..=21 => :release
     22..=28 => :move_marker(Direction.all[rng.below(4)])
     29..=32 => :use_marker(tool)
-    33 => :tap(pixel)
+    33 => :tap(pixel, tool)
     34 => :cancel
     35 => :zoom(F32(factor))
     36 => :gesture(Motion { x: F64(pixel.x), y: F64(pixel.y), scale: factor })
     37 => :toggle_ride
     38 => :toggle_craze(Product.all[rng.below(Product.all.size)])
+    39 => :empty_hand
     else => :clear_paint
   }
 }
@@ -343,9 +345,9 @@ test "desks that were sent to a corner are there from a shift's first moment, in
   expect world.finish_shift() == outcome_of(with_desks_on(corner_blocks))
 }
 
-test "a shift drops a desk or the brush unused" {
+test "a shift drops a desk, the brush or the eraser unused" {
   var world = open_world()
-  world.handle(:press(world.pixel_of(shapes.center_of_block(60)), each(:move, :paint)))
+  world.handle(:press(world.pixel_of(shapes.center_of_block(60)), each(:move, :paint, :rub)))
   if world.hand is :holding(_) { world.handle(drag_by(0.0, vec2(100, 100))) }
   world.handle(:toggle_shift)
   world.handle(drag_by(0.0, vec2(50, 50)))
@@ -361,4 +363,117 @@ test "choosing a plan starts the warehouse afresh with it, in free play and with
   world.handle(:release)
   expect world.plan() == with_desks_on(corner_blocks) and not world.is_in_shift()
   expect world.house.now == 0 and world.crazes() == [] and world.report().in_orders == 0
+}
+
+// ## Rubbing out
+
+fn open_with(lanes: [Lane]) -> World {
+  var world = World(with_paint(lanes))
+  world.resize(vec2(686, 356))
+  world
+}
+
+fn crossing(x: Int, y: Int) -> Vec2 { vec2(F32(x * 6), F32(y * 3)) + 0.5 }
+
+test "a click rubs out just the lane under it, at once, and the warehouse carries on" {
+  var world = open_with(top_rows()[..11])
+  world.click(vec2(15.5, 0.5), :rub)
+  expect world.plan() == with_paint(top_rows()[..2] + top_rows()[3..11])
+  expect world.report().painted_count == 10 and world.notices == [] and world.house.now == 330
+}
+
+test "four lanes rubbed out either way bring 44 down to the 40 that score 3,371" {
+  var world = open_with(top_rows())
+  path = [crossing(0, 3), crossing(4, 3)].list()
+  world.drag(:rub, each(path, path.reversed()))
+  expect world.plan() == with_paint(top_rows()[..33] + top_rows()[37..])
+  expect world.report().painted_count == 40
+  world.handle(:toggle_shift)
+  expect world.finish_shift().score == 3371
+}
+
+test "a lane that was painted backward runs the plain way again, and scores as the plain floor" {
+  var world = open_world()
+  world.drag(:paint, [crossing(5, 5), crossing(6, 5)])
+  expect world.house.aisles.lanes().count(lane => not Plan.plain().aisles.runs(lane)) == 1
+  world.handle(:toggle_shift)
+  expect world.finish_shift().score == 3293
+
+  world.click(vec2(33.5, 15.5), :rub)
+  expect world.plan() == Plan.plain() and world.report().painted_count == 0
+  world.handle(:toggle_shift)
+  expect world.finish_shift().score == 3253
+}
+
+test "the eraser does nothing to a row that it crosses, or on a click on anything but paint" {
+  var world = open_with(top_rows()[11..22])
+  (plan, drivers) = (world.plan(), copy world.house.fleet.drivers)
+  world.drag(:rub, [crossing(2, 0), crossing(2, 11)])
+  world.drag(:rub, [vec2(3.4, 1.5), vec2(4.6, 5.5)])
+  for square in 0..grid.square_count {
+    if grid.row(square) != 3 or grid.is_crossing(square) { world.click(center_of(square), :rub) }
+  }
+
+  // Nor does a click whose press was called off.
+  world.handle(:tap(world.pixel_of(world.drawn_shelves()[0].center), :rub))
+  expect world.plan() == plan and world.house.fleet.drivers == drivers
+  expect world.report().painted_count == 11 and world.crazes() == [] and world.notices == []
+}
+
+test "a drag that stays on one lane rubs it out, unless a second finger calls it off" {
+  var world = open_with(top_rows()[..1])
+  world.handle(:press(world.pixel_of(vec2(3, 0.5)), :rub))
+  world.handle(:cancel)
+  world.handle(:release)
+  expect world.report().painted_count == 1
+  world.drag(:rub, [vec2(3, 0.5), vec2(3.8, 0.5)])
+  expect world.plan() == Plan.plain()
+}
+
+test "a lane that can't turn back loses its paint, and the viewer is told why" {
+  var world = open_world()
+  world.drag(:paint, [crossing(1, 0), crossing(0, 0), crossing(0, 1)])
+  world.click(vec2(3.5, 0.5), :rub)
+  expect world.house.aisles.painted_lanes() == [Lane { start: 0, direction: :south }]
+  expect world.take_notices()
+    == ["The paint is off, but turning that lane back now would make a dead end."]
+  world.click(vec2(0.5, 2), :rub)
+  expect world.plan() == Plan.plain() and world.notices == []
+}
+
+// The first desks, with every lane painted the way that it already runs.
+fn all_painted() -> Plan {
+  arrows = Plan.plain().aisles.lane_arrows().map(arrow => Arrow { ..arrow, is_painted: true })
+  Plan.of(Plan.plain().blocks, Aisles.of(arrows) else never) else never
+}
+
+test "the keys and the mouse rub out just the lanes that the same stroke paints" (
+  from: (AisleNumber, AisleNumber),
+  to: (AisleNumber, AisleNumber),
+) {
+  set_time_limit(10m)
+  path = [from, (to.0, from.1), to].map(((x, y)) => crossing(x, y))
+  var brush = Brush(path[0])
+  along = path.flat_map(point => brush.drag_to(point))
+  plan = all_painted()
+  left = plan.aisles.painted_lanes()
+    .filter(lane => not along.has(lane) and not along.has(lane.reversed()))
+  var by_mouse = World { house: opening(plan) }
+  by_mouse.resize(vec2(686, 356))
+  var by_keys = copy by_mouse
+  by_mouse.drag(:rub, path)
+  by_keys.drag_by_keys(:rub, path)
+  expect by_mouse.house.aisles.painted_lanes() == left and by_keys.plan() == by_mouse.plan()
+}
+
+test "rubbing out is refused during a shift, by a click, a stroke or the keys" {
+  var world = open_with(round_the_desks())
+  world.handle(:toggle_shift)
+  world.click(vec2(33.5, 15.5), :rub)
+  expect world.take_notices() == [refusal]
+  world.drag(:rub, [crossing(5, 5), crossing(6, 5)])
+  expect world.take_notices() == [refusal]
+  world.drag_by_keys(:rub, [crossing(5, 5), crossing(6, 5)])
+  expect world.take_notices() == [refusal]
+  expect world.plan() == with_paint(round_the_desks()) and world.finish_shift().score == 3458
 }

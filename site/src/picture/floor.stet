@@ -17,13 +17,13 @@ const concrete_color = rgb(0.004, 0.005, 0.011)
 const bold_arrow_color = rgb(0.5, 0.56, 0.66)
 const trail_color = rgb(0.06, 0.07, 0.09)
 
-// `arrow` is zero where there's none. Unpainted ones are bold while the viewer is painting.
+// `arrow` is zero where there's none. Unpainted ones are bold while the viewer paints or rubs out.
 data Tile { arrow: Vec2, is_bold: Bool, is_spot: Bool }
 
-fn tiles_of(aisles: Aisles, is_painting: Bool) -> List<Tile> {
+fn tiles_of(aisles: Aisles, has_bold_arrows: Bool) -> List<Tile> {
   List.filled_by(grid.square_count, square => Tile {
     arrow: aisles.arrows[square].map(arrow => toward(arrow.direction)) else Vec2.zero(),
-    is_bold: is_painting and aisles.arrows[square]?.is_painted == false,
+    is_bold: has_bold_arrows and aisles.arrows[square]?.is_painted == false,
     is_spot: grid.is_spot(square),
   })
 }
@@ -31,12 +31,12 @@ fn tiles_of(aisles: Aisles, is_painting: Bool) -> List<Tile> {
 pub fn draw(
   edit pass: RenderPass,
   aisles: Aisles,
-  is_painting: Bool,
+  has_bold_arrows: Bool,
   glow: Texture,
   trails: Texture,
   pixel_size: F32,
 ) {
-  tiles = gpu.Buffer.of(tiles_of(aisles, is_painting))
+  tiles = gpu.Buffer.of(tiles_of(aisles, has_bold_arrows))
   pass.fill(pixel => {
     at = pixel.position_2d()
     uv = (at - lit_area.top_left) / lit_area.size

@@ -29,7 +29,7 @@ pub data Shot {
   grip: sites.Grip?,
   ridden: RobotId?,
   marker: Vec2?,
-  is_painting: Bool,
+  has_bold_arrows: Bool,
 }
 
 // `mapped` is the shift whose map lies over the floor.
@@ -53,7 +53,7 @@ pub fn draw(canvas: HTMLCanvasElement, house: Warehouse, mapped: Outcome?, shot:
 
   frame.render_to_screen(black, (edit pass) => {
     pass.camera = shot.camera
-    floor.draw(edit pass, house.aisles, shot.is_painting, glow, trails, pixel_size)
+    floor.draw(edit pass, house.aisles, shot.has_bold_arrows, glow, trails, pixel_size)
     paint.draw(edit pass, house.aisles, time, pixel_size)
     desks.draw(edit pass, house, colors, time, pixel_size)
     robots.draw(edit pass, all_robots, pixel_size)

@@ -1,0 +1,102 @@
+// The "Rub out" tool, on the page.
+import test_tabs { BrowserTab, css, wait }
+import ./spelling { seal, spell }
+import ./viewer { Point, color_on, middle_of, middle_of_block, open_warehouse, watch }
+import ./warehouse/aisles { Lane }
+import ./warehouse/grid
+import ./warehouse/plan { top_rows, with_paint }
+
+with test_tabs
+
+// Paints a row of aisle from wall to wall, the way that it already runs.
+fn paint_row(tab: BrowserTab, row: Int) {
+  walls = [0.5, 66.5].map(x => Point { x, y: F64(row * 3) + 0.5 }).list()
+  tab.click("Paint aisles")
+  viewer.drag(tab, if row % 2 == 0 { walls } else { walls.reversed() })
+  wait(500ms)
+}
+
+fn has_saved(tab: BrowserTab, lanes: [Lane]) -> Bool {
+  tab.stored(:local, "plan") == seal(spell(with_paint(lanes)))
+}
+
+// The lanes of the top row that show no green, counted from 1. A robot may hide part of a lane.
+fn bare_lanes(tab: BrowserTab) -> List<Int> {
+  List.filled_by(11, lane => lane + 1).filter(lane => {
+    not [1, 3, 5].any(step => {
+      color = color_on(tab, middle_of((lane - 1) * 6 + step).plus(0.0, 0.25))
+      Int(color.g) > Int(max(color.r, color.b)) + 30 and color.g > 85
+    })
+  })
+}
+
+test "a click rubs out one lane while paused, and it's the same after a reload" {
+  set_time_limit(20m)
+  tab = open_warehouse()
+  paint_row(tab, 0)
+  expect tab.is_visible("11 of 40 lanes")
+  tab.click("Pause")
+  tab.click("Rub out")
+  viewer.drag(tab, [middle_of(15)])
+  for _ in 0..2 {
+    watch(tab, 500ms)
+    expect tab.is_visible("10 of 40 lanes") and bare_lanes(tab) == [3]
+    expect has_saved(tab, top_rows()[..2] + top_rows()[3..11])
+    tab.reload()
+  }
+}
+
+test "crossing a painted row, or clicking a shelf, a desk or a bare lane, does nothing" {
+  set_time_limit(20m)
+  tab = open_warehouse()
+  tab.click("Pause")
+  paint_row(tab, 1)
+  tab.click("Rub out")
+  viewer.drag(tab, [middle_of(12), middle_of(33 * grid.width + 12)])
+  shelf = middle_of(viewer.twin().parking.homes[500] else panic("it's parked"))
+  for point in [shelf, middle_of_block(60), middle_of(15)] { viewer.drag(tab, [point]) }
+  wait(500ms)
+  expect tab.is_visible("11 of 40 lanes") and has_saved(tab, top_rows()[11..22])
+  expect tab.count(css(".toast, .products [aria-pressed=true]")) == 0
+
+  tab.click("Move desks")
+  viewer.drag(tab, [shelf])
+  wait(500ms)
+  expect tab.count(css(".products [aria-pressed=true]")) == 1
+}
+
+test "the keyboard alone can rub out, and changing to or from that tool empties the hand" {
+  set_time_limit(20m)
+  tab = open_warehouse()
+  paint_row(tab, 0)
+  for key in ["e"] + List.filled(12, "shift+up") + List.filled(11, "shift+left") { tab.press(key) }
+  for key in ["g", "shift+right", "shift+right", "g"] { tab.press(key) }
+  wait(500ms)
+  expect tab.is_visible("9 of 40 lanes") and has_saved(tab, top_rows()[2..11])
+
+  for key in ["p", "g", "e", "shift+left", "shift+left"] { tab.press(key) }
+  for key in ["g", "p"] + List.filled(4, "shift+right") { tab.press(key) }
+  wait(500ms)
+  expect has_saved(tab, top_rows()[2..11])
+}
+
+test "on a phone, a finger rubs out by a stroke or a tap" {
+  set_time_limit(20m)
+  tab = open_warehouse()
+  paint_row(tab, 0)
+  tab.resize(390, 800)
+  wait(200ms)
+  tab.tap("Rub out")
+  (from, to) = (viewer.pixel_of(tab, middle_of(0)), viewer.pixel_of(tab, middle_of(12)))
+  tab.finger_down(css("canvas"), from.0, from.1)
+  tab.finger_move(css("canvas"), to.0, to.1)
+  tab.finger_up()
+  wait(500ms)
+  expect tab.is_visible("9 of 40 lanes") and has_saved(tab, top_rows()[2..11])
+
+  (x, y) = viewer.pixel_of(tab, middle_of(63))
+  tab.finger_down(css("canvas"), x, y)
+  tab.finger_up()
+  wait(500ms)
+  expect tab.is_visible("8 of 40 lanes") and has_saved(tab, top_rows()[2..10])
+}
