@@ -1,10 +1,10 @@
 // The "Rub out" tool, on the page.
 import test_tabs { BrowserTab, css, wait }
 import ./spelling { seal, spell }
-import ./viewer { Point, color_on, middle_of, middle_of_block, open_warehouse, watch }
+import ./viewer { Point, color_on, middle_of, middle_of_block, open_warehouse, run_shift, watch }
 import ./warehouse/aisles { Lane }
 import ./warehouse/grid
-import ./warehouse/plan { top_rows, with_paint }
+import ./warehouse/plan { round_the_desks, top_rows, with_paint }
 
 with test_tabs
 
@@ -99,4 +99,61 @@ test "on a phone, a finger rubs out by a stroke or a tap" {
   tab.finger_up()
   wait(500ms)
   expect tab.is_visible("8 of 40 lanes") and has_saved(tab, top_rows()[2..10])
+}
+
+// Whether a lane is green on each of its squares, and has an arrowhead that points its way.
+fn shows_paint(tab: BrowserTab, lane: Lane) -> Bool {
+  (dx, dy) = (F64(lane.direction.dx), F64(lane.direction.dy))
+  start = middle_of(lane.start)
+  is_green = List.filled_by(lane.length() - 1, k => F64(k + 1)).all(along => {
+    color = color_on(tab, start.plus(dx * along, dy * along))
+    Int(color.g) > Int(max(color.r, color.b)) + 30
+  })
+
+  // An arrowhead's wings trail behind its tip.
+  tip = List
+      .filled_by(12, k => 1.0 + F64(k) / 12.0)
+      .max_by(along => color_on(tab, start.plus(dx * along, dy * along)).g)
+    else never
+  [behind, ahead] = [tip - 0.17, tip + 0.17].map(along => {
+    color_on(tab, start.plus(dx * along + dy * 0.17, dy * along + dx * 0.17)).g
+  }) else never
+
+  is_green and Int(behind) > Int(ahead) + 30
+}
+
+test "paint round the desks shows through the map, and the list keeps it after it's rubbed out" {
+  set_time_limit(20m)
+  tab = open_warehouse()
+  tab.click("Paint aisles")
+  for lane in round_the_desks() {
+    viewer.drag(tab, [lane.start, lane.reversed().start].map(middle_of))
+  }
+
+  run_shift(tab)
+  expect tab.is_visible("3,458 orders shipped")
+  tab.click("Back to the floor")
+  tab.click("Pause")
+  tab.click("Rub out")
+  watch(tab, 500ms)
+  expect tab.attribute("Map", "aria-pressed") == "true"
+  expect round_the_desks().filter(lane => not shows_paint(tab, lane)) == []
+
+  listed = tab.stored(:local, "best")
+  corners = [(0, 0), (6, 0), (6, 3), (0, 3), (0, 0)]
+  viewer.drag(tab, corners.map(((x, y)) => middle_of(grid.corner_of(60) + y * grid.width + x)))
+  watch(tab, 500ms)
+  expect tab.is_visible("16 of 40 lanes") and tab.stored(:local, "best") == listed
+  expect round_the_desks()[8..12].all(lane => not shows_paint(tab, lane))
+  run_shift(tab)
+  expect tab.is_visible("3,434 orders shipped")
+
+  tab.click("Back to the floor")
+  tab.click("Best plans")
+  expect tab.texts(css(".choices li span"))
+    == ["No. 1: 3,458", "No. 2: 3,434", "Plain floor: 3,253"]
+  expect [1, 2].map(place => tab.count(css(".choices li:nth-child({place}) path"))) == [20, 16]
+  tab.click(css(".choices li:first-child button"))
+  wait(500ms)
+  expect tab.is_visible("20 of 40 lanes") and has_saved(tab, round_the_desks())
 }

@@ -1,7 +1,7 @@
 // The lanes that the viewer has painted, with arrows that stream along them.
 import gpu
 import graphics { RenderPass }
-import shading { Quad, Rgba, Vec2, fract, rgb, smoothstep, vec2 }
+import shading { Quad, Rgba, Vec2, fract, rgb, smoothstep, vec2, white }
 import ../warehouse/aisles { Aisles }
 import ./motion { toward }
 import ./shapes { center_of, chevron, cover, facing, stroke }
@@ -9,22 +9,41 @@ import ./shapes { center_of, chevron, cover, facing, stroke }
 const paint_color = rgb(0.22, 1, 0.3)
 const half_width: F32 = 0.36
 
+// The undercoat is like green glass, so robots show through it and the map's red shows beside it.
+const undercoat_half_width: F32 = 0.28
+const undercoat_color = rgb(0.04, 0.5, 0.08)
+
 // The arrows move one square in this many ticks.
 const stream_ticks = 15.0
 
 data Stripe { from: Vec2, to: Vec2, heading: Vec2 }
 
-pub fn draw(edit pass: RenderPass, aisles: Aisles, time: F64, pixel_size: F32) {
-  stripes = aisles.painted_lanes().filter_map(lane => Stripe {
+fn stripes_of(aisles: Aisles) -> List<Stripe> {
+  aisles.painted_lanes().filter_map(lane => Stripe {
     from: center_of(lane.start),
     to: center_of(try lane.end()),
     heading: toward(lane.direction),
   })
+}
 
+// Tints what's been drawn over the painted lanes, so that paint which is drawn next will show.
+pub fn draw_undercoat(edit pass: RenderPass, aisles: Aisles, pixel_size: F32) {
+  pass.draw_quads(
+    gpu.Buffer.of(stripes_of(aisles)),
+    :multiply,
+    stripe => Quad.stroke(stripe.from, stripe.to, 0.7),
+    (pixel, stripe) => {
+      edge = stroke(pixel.position_2d(), stripe.from, stripe.to, undercoat_half_width)
+      white.mix(undercoat_color, cover(edge, pixel_size)).opaque()
+    },
+  )
+}
+
+pub fn draw(edit pass: RenderPass, aisles: Aisles, time: F64, pixel_size: F32) {
   // Keeping the brighter color lets stripes meet without a seam, and trails shine through them.
   phase = F32(time % stream_ticks / stream_ticks)
   pass.draw_quads(
-    gpu.Buffer.of(stripes),
+    gpu.Buffer.of(stripes_of(aisles)),
     :max,
     stripe => Quad.stroke(stripe.from, stripe.to, 0.7),
     (pixel, stripe) => stripe.color_at(pixel.position_2d(), phase, pixel_size),

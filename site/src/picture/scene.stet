@@ -61,7 +61,14 @@ pub fn draw(canvas: HTMLCanvasElement, house: Warehouse, mapped: Outcome?, shot:
     sites.draw(edit pass, house, shot.grip, time, pixel_size)
     if shot.ridden is some(robot) { route.draw(edit pass, house, robot, time, pixel_size) }
     flights.draw(edit pass, house, colors, time, pixel_size)
-    if mapped is some(outcome) { jams.draw(edit pass, outcome, pixel_size) }
+    if mapped is some(outcome) {
+      jams.draw(edit pass, outcome, pixel_size)
+
+      // The glow and the queues are thickest beside the desks, where the paint matters most.
+      paint.draw_undercoat(edit pass, house.aisles, pixel_size)
+      paint.draw(edit pass, house.aisles, time, pixel_size)
+    }
+
     if shot.marker is some(marker) { crosshair.draw(edit pass, marker, pixel_size) }
   })
 }

@@ -7,7 +7,8 @@ import ./grid { Square }
 // other way is sure to do (Boesch and Tindell, 1980), so a wish only yields to the paint and to the
 // wishes before it.
 pub fn unpainted_after_rubbing(aisles: Aisles, rubbed: Lane) -> List<Lane> {
-  paint = Set.of(aisles.painted_lanes().filter(lane => lane != rubbed and lane != rubbed.reversed()))
+  paint =
+    Set.of(aisles.painted_lanes().filter(lane => lane != rubbed and lane != rubbed.reversed()))
   wishes = wishes_of(aisles, rubbed, paint)
   var open = paint, lanes = List<Lane>()
   for wish in wishes {
