@@ -134,3 +134,26 @@ test "where nothing can be saved, a whole shift is still listed, and an abandone
   tab.press("escape")
   expect listed(tab) == ["No. 1: 3,253", "Plain floor: 3,253"]
 }
+
+test "in a plan's picture, each painted lane fills its aisle and both crossings, and no more" {
+  set_time_limit(20m)
+  tab = open_tab("/")
+  plan = with_paint(round_the_desks())
+  tab.store(:local, "best", seal("3458 {spell(plan)}") + "\nend")
+  tab.click("Best plans")
+  wait(1s)
+  picture = tab.bounding_box(css(".choices li:first-child svg"))
+  bands = tab.bounding_boxes(css(".choices li:first-child path"))
+  scale = picture.width / 69.0
+  for index, lane in plan.aisles.painted_lanes() {
+    (band, from, to) = (bands[index], middle_of(lane.start), middle_of(lane.reversed().start))
+    seen = [band.x - picture.x, band.y - picture.y, band.width, band.height]
+    aisle = [
+      min(from.x, to.x) + 0.5,
+      min(from.y, to.y) + 0.5,
+      (to.x - from.x).abs() + 1.0,
+      (to.y - from.y).abs() + 1.0,
+    ]
+    for k, squares in aisle { expect (seen[k] / scale - squares).abs() < 0.1 }
+  }
+}

@@ -33,12 +33,14 @@ pub view Thumbnail(plan: Plan, label: Str, numbers_desks: Bool = false) {
   </svg>
 }
 
-// It's a wedge that narrows the way that the lane runs.
+// It's a straight band, since one that tapered would make a desk look tilted. A notch halfway along
+// points the way that the lane runs.
 view PaintedLane(lane: Lane) {
   start = center_of(lane.start)
+  (middle, end) = (F64(lane.length()) / 2.0, F64(lane.length()) + 0.5)
 
   <path
-    d="M 0 -0.7 L {lane.length()} 0 L 0 0.7 Z"
+    d="M -0.5 -0.5 H {middle - 0.5} l 0.6 0.5 l -0.6 0.5 H -0.5 Z M {end} -0.5 H {middle} l 0.6 0.5 l -0.6 0.5 H {end} Z"
     transform="translate({start.x} {start.y}) rotate({Int(lane.direction) * 90})"
   />
 }
