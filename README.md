@@ -36,8 +36,8 @@ These are proved, for whatever the viewer and the rest of the code do.
 - **Two robots never occupy the same square.** A moving robot holds both the square that it's leaving and the one that it's entering. A step goes to the next square, and is refused only if that's taken or off the floor. (traffic.stet)
 - Every shelf has a parking spot or is on a robot's back, and no two have the same spot. No two desks have the same block. That shelves keep off the aisles and the desks is only tested. (parking.stet, warehouse.stet)
 - An order only ships once it's filled. It's then away for exactly 15 seconds, and nothing that was packed leaves it until it's back. That its items then find a shelf is only tested. (warehouse.stet, rules.stet)
-- Every step that a robot takes or plans is one that the aisles allow at the time, even just after they're painted or cleared. That the allowed steps are the ones that the arrows point to is only tested. (warehouse.stet, fleet.stet)
-- The viewer is never on a ride while they hold a desk or the brush. (world.stet)
+- Every step that a robot takes or plans is one that the aisles allow at the time, even just after they're painted, rubbed out or cleared. That the allowed steps are the ones that the arrows point to is only tested. (warehouse.stet, fleet.stet)
+- The viewer is never on a ride while they hold a desk, the brush or the eraser. (world.stet)
 - **A shift's score and figures depend on nothing but its plan.** They're those of a fresh warehouse with that plan, after exactly three minutes in which nothing touched it but the craze for anchors, whatever came before and however the frames fell. That the shift is given the plan that's on the floor, and that its figures count the right things, are only tested. (shift.stet, world.stet)
 - No shift, and no plan on the list, has more than 40 painted lanes. The list has at most five plans, each once, highest first. Counting the lanes, and the order on a tie, are only tested. (shift.stet, best.stet)
 
@@ -47,24 +47,26 @@ These are proved of the functions that do the job today. Only tests would notice
 
 - The dispatcher chooses a free shelf that serves as many of the desk's orders as any other would, unless one that's in a desk's way serves any. That shelf is the one that's sent for, and the orders are promised all that they want from it. Which shelves are in the way, how ties are broken and when a desk calls are only tested. (dispatcher.stet, serving.stet)
 - Goods are only picked from a shelf, or put back on it, while its robot stands at its desk's dock. (warehouse.stet)
+- **Rubbing out a lane takes off all of its paint and no other,** and all other paint keeps its direction. Rubbing an unpainted lane changes nothing in the warehouse. Taking up the eraser, moving it and letting it go add no paint and start no craze. Which lanes a click or a stroke picks, and which way the unpainted lanes then run, are only tested. (aisles.stet, warehouse.stet, world.stet)
 - Asking for a ride always begins one, and time passing never ends it. That its robot is at work is only tested. (world.stet)
 - Recording a shift adds nothing to the list but its own plan with its own score. A plan is only left off, or pushed off, when five that are as good are listed. The only other way onto the list is from the browser's storage, where a score is believed if its checksum is right, and isn't run again. (best.stet)
 
 One rule is checked each time, by a check that's proved right.
 
-- No square is ever cut off. A stroke that would cut one off is refused, and the first aisles and any that are loaded get the same check. From that it's proved that the search for a route never runs out of ways to try, and that its route ends at the goal. That a stroke is only refused when every loop through it has paint is only tested. (links.stet, aisles.stet, routes.stet)
+- No square is ever cut off. A stroke that would cut one off is refused, and the first aisles, any that are loaded and any that are left by rubbing out get the same check. From that it's proved that the search for a route never runs out of ways to try, and that its route ends at the goal. That a stroke is only refused when every loop through it has paint, and that rubbing out always passes the check, are only tested. (links.stet, aisles.stet, routes.stet)
 
 The proofs are about calls that return. None rules out a panic or an endless loop.
 
 These are only tested.
 
-- Robots lift and set down shelves at the right squares, never drive into a desk, and park nothing on a block that's being cleared. An empty cubbyhole gets an order at the next tick, and a visiting shelf takes every return that fits it. warehouse/audit.tests checks all this at every tick, along with the arrows, the docks, the rentals and each of the dispatcher's choices, while desks are moved and aisles are painted and cleared at random.
+- Robots lift and set down shelves at the right squares, never drive into a desk, and park nothing on a block that's being cleared. An empty cubbyhole gets an order at the next tick, and a visiting shelf takes every return that fits it. warehouse/audit.tests checks all this at every tick, along with the arrows, the docks, the rentals and each of the dispatcher's choices, while desks are moved and aisles are painted, rubbed out and cleared at random.
 - Orders keep shipping, none is passed over for long, and returns keep up. With the first desks and no paint, the tested orders ship within 90 seconds. With the desks crowded together and the aisles round them scribbled on, none waits three minutes. Nothing proves that traffic can't jam, or that no layout is worse than those that were tried.
 - Popular shelves gather round the desks, and follow a craze or a desk that moves.
-- A click finds the good or the desk that's drawn under it, and a straight stroke paints just the nearest aisle. The keys move desks and paint as the mouse does, and Tab reaches every tip. Jumbles of inputs cause no panic.
+- A click finds the good or the desk that's drawn under it, and a straight stroke paints just the nearest aisle. The eraser takes the lanes that it runs along, and none that it crosses. The keys move desks, paint and rub out as the mouse does, and Tab reaches every tip. Jumbles of inputs cause no panic.
+- A rubbed lane turns back whenever the other paint allows it, and rubbing out every lane, in any order, gives the plain floor's arrows.
 - A shift's figures match an inspector's own count, and the page shows them. A shift that's abandoned isn't listed, and each refusal has its notice.
 - Plans and the list read back as they were saved. One that's cut short, altered or against a rule is left out, and another tab's scores are kept.
-- What's drawn matches the warehouse. site/src/app.tests runs a twin of it, and looks in the picture for the shelves, goods, robots, desks, drones, arrows and markers, and results.tests for the map. The packers' arms and the twinkle of a craze aren't tested.
+- What's drawn matches the warehouse. site/src/app.tests runs a twin of it, and looks in the picture for the shelves, goods, robots, desks, drones, arrows and markers, results.tests for the map, and rubbing.tests for the paint on top of it. The packers' arms and the twinkle of a craze aren't tested.
 
 ## Where the brief was silent
 
@@ -75,8 +77,8 @@ These are only tested.
 - A desk calls no more shelves while one of its own has been on the way for over 15 seconds, and no desk does while any has for over 30. That lets a jam drain, where more robots would only feed it, so a jam may stop every desk.
 - An order that has waited never goes ahead of a fuller shelf, so nothing bounds a wait. A long wait means three minutes.
 - Every aisle is one-way from the start. If a stroke would make a dead end, the unpainted lanes of one loop are turned round with it. If every such loop has paint on it, that part of the stroke is refused.
-- Rubbing out never adds paint, and every other painted lane keeps its paint and its direction. Unpainted lanes that were turned round with a lane turn back with it, unless other paint needs them, so rubbing out the last lane leaves the plain floor's arrows. Others turn only to avoid a dead end.
-- **A rubbed lane can't always turn back,** since no square may be cut off. If the other paint leaves no way to avoid a dead end, the lane loses its paint but keeps its direction, with a notice. Two lanes painted against the arrows at a corner of the floor are like that, until both are rubbed out.
+- Rubbing out never adds paint, and every other painted lane keeps its paint and its direction. Unpainted lanes that had been turned round turn back too where they can, unless they adjoin other paint and not the rubbed lane. So rubbing out the last lane leaves the plain floor's arrows. Any other lane turns only to avoid a dead end.
+- **A rubbed lane can't always turn back,** since no square may be cut off. If the other paint leaves no way to avoid a dead end, the lane loses its paint but keeps its direction, with a notice, and is then like any other turned lane. Two lanes painted against the arrows at a corner of the floor are like that, until both are rubbed out.
 - A stroke runs along a lane if it keeps roughly in line with it for a little over a square, on it or over the shelves beside it, or if it never leaves that lane. A crossing belongs to no lane. Changing to or from "Rub out" drops whatever is in hand, unused.
 - A ride follows the nearest robot that's going for a shelf, or else one that's carrying a shelf. Panning, zooming, bringing out the marker, or taking a desk or the brush ends it.
 - "Orders a visit" is the average of each robot's latest trip, so it lags in a jam, when many robots rest.
@@ -89,7 +91,7 @@ These are only tested.
 
 It's all in site/src.
 
-- **warehouse/** is the simulation, and knows nothing of the screen. Start with warehouse.stet. shift.stet tries a plan, and has the plain floor's figures written out, which a test keeps true. The dispatcher, the routes and the districts only propose, and stock, errands, traffic and parking decide. rules.stet, serving.stet and proofs/ are only for the proofs.
+- **warehouse/** is the simulation, and knows nothing of the screen. Start with warehouse.stet. shift.stet tries a plan, and has the plain floor's figures written out, which a test keeps true. The dispatcher, the routes, the districts and turning only propose, and stock, errands, traffic, parking and aisles decide. rules.stet, serving.stet and proofs/ are only for the proofs.
 - **picture/** draws it, from scene.stet. There are no images: each shape is cut out of a quad by its shader.
 - **world.stet** joins those two to a clock, a camera and the viewer's hand, and **app.stet** is the page.
 - **best.stet** is the list, **spelling.stet** writes plans down, and **saved.stet** keeps both in the browser.

@@ -62,6 +62,9 @@ pub fn World.resize(edit self, window: Vec2) { @camera.resize(window) }
 pub fn World.handle(edit self, input: Input) {
   claim if input is :toggle_ride { (@ridden is none) != (old @ridden is none) }
 
+  // An eraser adds no paint and starts no craze.
+  claim if (old self).is_rubbing(input) { has_only_rubbed(@house, old @house) }
+
   match input {
     :press(pixel, tool) => {
       @marker = none
@@ -82,6 +85,19 @@ pub fn World.handle(edit self, input: Input) {
     :toggle_craze(product) => if @allows_change() { @toggle_craze(product) }
     :highlight(product) => @highlight = product
   }
+}
+
+// Whether an input takes up an eraser, moves it or lets it go.
+spec fn World.is_rubbing(self, input: Input) -> Bool {
+  match input {
+    :press(_, tool) | :tap(_, tool) | :use_marker(tool) => tool == :rub
+    :gesture(_) | :release | :move_marker(_) => @hand is :rubbing(_)
+    else => false
+  }
+}
+
+spec fn has_only_rubbed(house: Warehouse, before: Warehouse) -> Bool {
+  house.aisles.has_no_new_paint(before.aisles) and identical(house.demand, before.demand)
 }
 
 fn World.begin_shift(edit self) {
@@ -147,13 +163,19 @@ fn World.follow(edit self, motion: Motion) {
 }
 
 fn World.move_hand(edit self, point: Vec2) {
+  claim if old @hand is :rubbing(_) { has_only_rubbed(@house, old @house) }
+
   match edit @hand {
     :empty => {}
     :holding(grip) => grip.block = grid.block_of(shapes.square_nearest(point))
     :painting(brush) => for lane in brush.drag_to(point) {
       if not @house.paint(lane) { @notices.push_unique("That would make a dead end.") }
     }
-    :rubbing(eraser) => for lane in eraser.drag_to(point) { @rub_out(lane) }
+    :rubbing(eraser) => for lane in eraser.drag_to(point) {
+      invariant has_only_rubbed(@house, old @house)
+
+      @rub_out(lane)
+    }
   }
 }
 

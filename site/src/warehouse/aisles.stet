@@ -140,6 +140,9 @@ fn Aisles.propose(self, lane: Lane) -> List<Arrow?>? {
 // Takes the paint off a lane, which may be given either way round, and turns it the way that it
 // runs on the plain floor. Returns false if other paint keeps it from turning.
 pub fn Aisles.rub_out(edit self, lane: Lane) -> Bool {
+  claim @has_lost_just(lane, old self)
+  claim if not (old self).has_paint(lane) { identical(self, old self) }
+
   if not @has_paint(lane) { return true }
   var proposal = copy @arrows
   for other in turning.unpainted_after_rubbing(self, lane) {
@@ -157,6 +160,20 @@ pub fn Aisles.rub_out(edit self, lane: Lane) -> Bool {
   @runs(lane) == Aisles().runs(lane)
 }
 
+// The lane has no paint, and every other square has the paint that it had, pointing the same way.
+pub spec fn Aisles.has_lost_just(self, lane: Lane, before: Aisles) -> Bool {
+  every square: Square {
+    @paint_on(square) == if lane.has(square) { none } else { before.paint_on(square) }
+  }
+}
+
+// All the paint that there is was there before, pointing the same way.
+pub spec fn Aisles.has_no_new_paint(self, before: Aisles) -> Bool {
+  every square: Square {
+    @paint_on(square) is none or @paint_on(square) == before.paint_on(square)
+  }
+}
+
 // The way that the paint on a square points, if it has any.
 pub fn Aisles.paint_on(self, square: Square) -> Direction? {
   if @arrows[square] is some(arrow) and arrow.is_painted { arrow.direction } else { none }
@@ -164,6 +181,8 @@ pub fn Aisles.paint_on(self, square: Square) -> Direction? {
 
 // Whether a lane is painted, either way round.
 pub fn Aisles.has_paint(self, lane: Lane) -> Bool {
+  claim result == any square: Square { lane.has(square) and @paint_on(square) is not none }
+
   for square in 0..square_count {
     if lane.has(square) and @paint_on(square) is not none { return true }
   }
