@@ -31,36 +31,36 @@ The same plan always gets the same score, and only a whole shift within the pain
 These are proved, for whatever the viewer and the rest of the code do.
 
 - **Every item is on a shelf or in exactly one order,** and never in two places. A slot only holds the product on its label. (warehouse/stock.stet)
-- **No item is promised twice.** A promise is made exactly when the item is free and is the product that the order wants. (stock.stet)
-- **A shelf is fetched only if an open order needs it.** From when a robot is sent until the last pick, the shelf holds an item that's promised to an order in a cubbyhole of the very desk that it's going to. Every promised item has a robot sent for its shelf, and no shelf has two robots. (errands.stet, rules.stet)
+- **No item is promised twice.** An order that asks for an item is promised it if it's free and is the right product, and never otherwise. (stock.stet)
+- **A shelf is fetched only if an open order needs it.** From when a robot is sent for it until the last item is picked, the shelf holds something that's promised to an open order at the desk that it's going to. Every promised item has a robot sent for its shelf, and no shelf has two robots. (errands.stet, rules.stet)
 - **Two robots never occupy the same square.** A moving robot holds both the square that it's leaving and the one that it's entering. A step goes to the next square, and is refused only if that's taken or off the floor. (traffic.stet)
 - Every shelf has a parking spot or is on a robot's back, and no two have the same spot. No two desks have the same block. That shelves keep off the aisles and the desks is only tested. (parking.stet, warehouse.stet)
 - An order only ships once it's filled. It's then away for exactly 15 seconds, and nothing that was packed leaves it until it's back. That its items then find a shelf is only tested. (warehouse.stet, rules.stet)
-- Every step that a robot takes or plans is one that the aisles allow at the time, even just after they're painted, rubbed out or cleared. That the allowed steps are the ones that the arrows point to is only tested. (warehouse.stet, fleet.stet)
+- A robot only takes or plans steps that the aisles allow, even just after paint is added, rubbed out or cleared. That the aisles allow just what their arrows show is only tested. (warehouse.stet, fleet.stet)
 - The viewer is never on a ride while they hold a desk, the brush or the eraser. (world.stet)
-- **A shift's score and figures depend on nothing but its plan.** They're those of a fresh warehouse with that plan, after exactly three minutes in which nothing touched it but the craze for anchors, whatever came before and however the frames fell. That the shift is given the plan that's on the floor, and that its figures count the right things, are only tested. (shift.stet, world.stet)
-- No shift, and no plan on the list, has more than 40 painted lanes. The list has at most five plans, each once, highest first. Counting the lanes, and the order on a tie, are only tested. (shift.stet, best.stet)
+- **A shift's score and figures depend on nothing but its plan.** They come from a fresh warehouse that has run for exactly three minutes, touched by nothing but the craze for anchors. What came before, the speed and the frame rate make no difference. That this warehouse has the desks and lanes that the viewer laid out, and that the figures count the right things, are only tested. (shift.stet, world.stet)
+- The list of best plans has at most five, each once, highest first. Neither a listed plan nor a shift has more than 40 painted lanes. Counting the lanes, and the order on a tie, are only tested. (shift.stet, best.stet)
 
 All of them hold in a shift, and on a plan that's loaded or chosen.
 
-These are proved of the functions that do the job today. Only tests would notice new code that went round them.
+These are proved of the code that does each job today. If new code did the job another way, only tests would check it.
 
-- The dispatcher chooses a free shelf that serves as many of the desk's orders as any other would, unless one that's in a desk's way serves any. That shelf is the one that's sent for, and the orders are promised all that they want from it. Which shelves are in the way, how ties are broken and when a desk calls are only tested. (dispatcher.stet, serving.stet)
-- Goods are only picked from a shelf, or put back on it, while its robot stands at its desk's dock. (warehouse.stet)
-- **Rubbing out a lane takes off all of its paint and no other,** and all other paint keeps its direction. Rubbing an unpainted lane changes nothing in the warehouse. Taking up the eraser, moving it and letting it go add no paint and start no craze. Which lanes a click or a stroke picks, and which way the unpainted lanes then run, are only tested. (aisles.stet, warehouse.stet, world.stet)
+- When a desk calls for a shelf, a robot is sent for the free one that serves the most of its orders, and they're promised all that they want from it. The exception is a shelf in the way of a moving desk, which goes first if it serves any. Which shelves are in the way, how ties are broken and when a desk calls are only tested. (dispatcher.stet, serving.stet)
+- Goods are only picked from a shelf, or put back on it, while its robot stands at the desk that called for it. (warehouse.stet)
+- **Rubbing out a lane takes off all of its paint and no other,** and all other paint keeps its direction. Rubbing an unpainted lane changes nothing in the warehouse. Using the eraser adds no paint and starts no craze. Where each lane begins and ends, which lanes a click or a stroke picks, and which way the rubbed and other unpainted lanes then run, are only tested. (aisles.stet, warehouse.stet, world.stet)
 - Asking for a ride always begins one, and time passing never ends it. That its robot is at work is only tested. (world.stet)
-- Recording a shift adds nothing to the list but its own plan with its own score. A plan is only left off, or pushed off, when five that are as good are listed. The only other way onto the list is from the browser's storage, where a score is believed if its checksum is right, and isn't run again. (best.stet)
+- A finished shift adds nothing to the list but its own plan with its own score. It only leaves a plan off, or pushes one off, if five that are as good are listed. That the list keeps its plans and scores when it's saved, loaded or shared between tabs is only tested. A saved score is believed if its checksum is right, and isn't run again. (best.stet)
 
-One rule is checked each time, by a check that's proved right.
+One rule is checked whenever the aisles change, by a check that's proved never to miss a breach.
 
-- No square is ever cut off. A stroke that would cut one off is refused, and the first aisles, any that are loaded and any that are left by rubbing out get the same check. From that it's proved that the search for a route never runs out of ways to try, and that its route ends at the goal. That a stroke is only refused when every loop through it has paint, and that rubbing out always passes the check, are only tested. (links.stet, aisles.stet, routes.stet)
+- No square is ever cut off. Paint or a saved plan that would cut one off is refused. From that it's proved that a robot's search for a route never comes up empty, and that the route ends at its goal. That paint is only refused when other paint is in the way, and that rubbing out never fails the check, which would be a panic, are only tested. (links.stet, aisles.stet, routes.stet)
 
 The proofs are about calls that return. None rules out a panic or an endless loop.
 
 These are only tested.
 
 - Robots lift and set down shelves at the right squares, never drive into a desk, and park nothing on a block that's being cleared. An empty cubbyhole gets an order at the next tick, and a visiting shelf takes every return that fits it. warehouse/audit.tests checks all this at every tick, along with the arrows, the docks, the rentals and each of the dispatcher's choices, while desks are moved and aisles are painted, rubbed out and cleared at random.
-- Orders keep shipping, none is passed over for long, and returns keep up. With the first desks and no paint, the tested orders ship within 90 seconds. With the desks crowded together and the aisles round them scribbled on, none waits three minutes. Nothing proves that traffic can't jam, or that no layout is worse than those that were tried.
+- Orders keep shipping, none is passed over for long, and returns keep up. With the first desks and no paint, the tested orders ship within 90 seconds. In the tested layouts with the desks crowded together and the aisles round them scribbled on, none waits three minutes. Other layouts can be worse: REVIEWS.md has one where an order waits nearly four. Nothing proves that traffic can't jam.
 - Popular shelves gather round the desks, and follow a craze or a desk that moves.
 - A click finds the good or the desk that's drawn under it, and a straight stroke paints just the nearest aisle. The eraser takes the lanes that it runs along, and none that it crosses. The keys move desks, paint and rub out as the mouse does, and Tab reaches every tip. Jumbles of inputs cause no panic.
 - A rubbed lane turns back whenever the other paint allows it, and rubbing out every lane, in any order, gives the plain floor's arrows.
