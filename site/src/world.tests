@@ -367,6 +367,8 @@ test "choosing a plan starts the warehouse afresh with it, in free play and with
 
 // ## Rubbing out
 
+const still_turned = "The paint is off, but turning that lane back now would make a dead end."
+
 fn open_with(lanes: [Lane]) -> World {
   var world = World(with_paint(lanes))
   world.resize(vec2(686, 356))
@@ -435,8 +437,7 @@ test "a lane that can't turn back loses its paint, and the viewer is told why" {
   world.drag(:paint, [crossing(1, 0), crossing(0, 0), crossing(0, 1)])
   world.click(vec2(3.5, 0.5), :rub)
   expect world.house.aisles.painted_lanes() == [Lane { start: 0, direction: :south }]
-  expect world.take_notices()
-    == ["The paint is off, but turning that lane back now would make a dead end."]
+  expect world.take_notices() == [still_turned]
   world.click(vec2(0.5, 2), :rub)
   expect world.plan() == Plan.plain() and world.notices == []
 }
@@ -476,4 +477,62 @@ test "rubbing out is refused during a shift, by a click, a stroke or the keys" {
   world.drag_by_keys(:rub, [crossing(5, 5), crossing(6, 5)])
   expect world.take_notices() == [refusal]
   expect world.plan() == with_paint(round_the_desks()) and world.finish_shift().score == 3458
+}
+
+// ## The same paint
+
+// The plain floor, after a stroke of the brush along each path of crossings.
+fn painted(paths: [List<(Int, Int)>]) -> World {
+  var world = open_world()
+  for path in paths { world.stroke(:paint, path) }
+  world
+}
+
+fn World.stroke(edit self, tool: Tool, path: [(Int, Int)]) {
+  @drag(tool, path.map(((x, y)) => crossing(x, y)))
+}
+
+test "trying a lane and rubbing it out gives the plan back, and its score" {
+  var world = painted([[(0, 4), (0, 5)]])
+  world.handle(:toggle_shift)
+  first = world.finish_shift()
+  world.stroke(:paint, [(2, 5), (1, 5)])
+  world.stroke(:rub, [(2, 5), (1, 5)])
+  expect world.report().painted_count == 1 and world.plan() == first.plan
+  world.handle(:toggle_shift)
+  expect world.finish_shift() == first
+}
+
+test "rubbing up a wall, rubbing down it and painting just what's left all give the same arrows" {
+  var world = painted([[(0, 1), (0, 5)], [(1, 3), (0, 3)]])
+  world.stroke(:rub, each([(0, 4), (0, 2)], [(0, 2), (0, 4)]))
+  expect world.report().painted_count == 3
+
+  left: List<List<(Int, Int)>> = [[(0, 1), (0, 2)], [(0, 4), (0, 5)], [(1, 3), (0, 3)]]
+  for order in [[0, 1, 2], [0, 2, 1], [1, 0, 2], [1, 2, 0], [2, 0, 1], [2, 1, 0]] {
+    expect painted(order.map(index => left[index])).plan() == world.plan()
+  }
+}
+
+test "paint is taken in either order if unpainted lanes can make way, and refused if they can't" {
+  var world = painted([[(0, 4), (1, 4)], [(0, 3), (0, 5)]])
+  expect world.report().painted_count == 3 and world.notices == []
+  expect world.plan() == painted([[(0, 3), (0, 5)], [(0, 4), (1, 4)]]).plan()
+
+  world.handle(:clear_paint)
+  world.stroke(:paint, [(1, 0), (0, 0)])
+  world.stroke(:paint, [(0, 1), (0, 0)])
+  expect world.report().painted_count == 1 and world.notices == ["That would make a dead end."]
+}
+
+test "a stroke that rubs out both lanes of a corner leaves the plain floor, with no notice" {
+  corner: List<(Int, Int)> = [(1, 0), (0, 0), (0, 1)]
+  var world = painted([corner])
+  world.stroke(:rub, corner)
+  expect world.plan() == Plan.plain() and world.notices == []
+
+  world.stroke(:paint, corner)
+  world.stroke(:rub, corner[..2])
+  expect world.house.aisles.runs(Lane { start: 6, direction: :west })
+  expect world.report().painted_count == 1 and world.notices == [still_turned]
 }
