@@ -536,3 +536,34 @@ test "a stroke that rubs out both lanes of a corner leaves the plain floor, with
   expect world.house.aisles.runs(Lane { start: 6, direction: :west })
   expect world.report().painted_count == 1 and world.notices == [still_turned]
 }
+
+test "the notice comes as a stroke ends, however it ends, if a lane that it rubbed is still turned" {
+  set_time_limit(5m)
+  var rng = random.new(each(0..4)), told = 0
+  ending = each(
+    Input.release,
+    :cancel,
+    :empty_hand,
+    :toggle_ride,
+    :move_marker(:east),
+    :press(vec2(0, 0), :move),
+  )
+  for _ in 0..30 {
+    paths = List.filled_by(5, _ => List.filled_by(4, _ => (rng.below(3), rng.below(3))))
+    var world = painted(paths[1..])
+    _ = world.take_notices()
+    before = world.house.aisles
+    world.handle(:press(world.pixel_of(crossing(paths[0][0].0, paths[0][0].1)), :rub))
+    for (x, y) in paths[0] { world.handle(drag_by(0.0, world.pixel_of(crossing(x, y)))) }
+    expect world.notices == []
+
+    world.handle(ending)
+    (after, plain) = (world.house.aisles, Aisles())
+    is_any_turned = before.painted_lanes()
+      .any(lane => not after.has_paint(lane) and after.runs(lane) != plain.runs(lane))
+    expect world.notices == if is_any_turned { [still_turned] } else { [] }
+    if is_any_turned { told += 1 }
+  }
+
+  expect 0 < told < 30
+}

@@ -240,3 +240,97 @@ test "trying a lane and rubbing it out leaves far-off lanes as they were, even t
   var aisles = copy before
   expect aisles.paint(lane) and aisles.rub_out(lane) and aisles == before
 }
+
+// ## The arrows depend on the paint alone
+
+// Whether some turning of the unpainted lanes avoids a dead end. One does just if there's none
+// with all of them two-way, since no lane of a grid is the only link between its ends.
+fn can_be_linked(paint: [Lane]) -> Bool {
+  both_ways = all_lanes().flat_map(lane => [lane, lane.reversed()])
+  link_all(both_ways.filter(lane => not paint.has(lane.reversed())))
+}
+
+// How many lanes it is from one lane to the nearer end of another.
+fn lanes_between(a: Lane, b: Lane) -> Int {
+  [a, a.reversed()]
+      .flat_map(from => {
+        [b, b.reversed()].map(to => {
+          (grid.column(from.start) - grid.column(to.start)).abs() / 6
+            + (grid.row(from.start) - grid.row(to.start)).abs() / 3
+        })
+      })
+      .min()
+    else never
+}
+
+// Checks the unpainted lanes against the ticket's words.
+fn check_turned_lanes(aisles: Aisles) {
+  (paint, lanes, plain) = (aisles.painted_lanes(), aisles.lanes(), Aisles())
+  turned = lanes.filter(lane => not paint.has(lane) and not plain.runs(lane))
+  turning_back = lanes.map(lane => if turned.has(lane) { lane.reversed() } else { lane })
+  expect turned.is_empty() == link_all(turning_back)
+  for lane in turned {
+    expect paint.any(other => lanes_between(lane, other) <= 1)
+    expect not link_all(lanes.map(other => if other == lane { lane.reversed() } else { other }))
+  }
+}
+
+// Paints or rubs out a lane, and checks all that should hold of one step.
+fn change_and_check(edit aisles: Aisles, is_rub: Bool, lane: Lane) {
+  before = aisles
+  var paint = before.painted_lanes().filter(other => other != lane and other != lane.reversed())
+  if is_rub {
+    _ = aisles.rub_out(lane)
+  } else {
+    paint.push(lane)
+    is_possible = can_be_linked(paint)
+    expect aisles.paint(lane) == is_possible
+    if not is_possible { paint = before.painted_lanes() }
+  }
+
+  expect Set.of(aisles.painted_lanes()) == Set.of(paint) and is_all_linked(aisles)
+  expect Aisles.of(aisles.lane_arrows()) == aisles
+  if aisles.painted_lanes() == before.painted_lanes() {
+    expect aisles == before
+  } else {
+    check_turned_lanes(aisles)
+  }
+}
+
+// The plain floor with just the same paint, put on in a random order.
+fn painted_afresh(aisles: Aisles, edit rng: random.Rng) -> Aisles {
+  var afresh = Aisles(), paint = aisles.painted_lanes()
+  rng.shuffle(edit paint)
+  for lane in paint { expect afresh.paint(lane) }
+  afresh
+}
+
+test "however paint got there, it has the same arrows, and only turns lanes that it has to" (
+  steps: List<(Bool, NearCorner, NearCorner, Direction)>,
+  seed: u8,
+) {
+  set_time_limit(5m)
+  var aisles = Aisles(), rng = random.new(seed)
+  for (is_rub, x, y, direction) in steps {
+    lane = lane_from(x, y, direction)
+    if lane.end() is not none { change_and_check(edit aisles, is_rub, lane) }
+  }
+
+  expect painted_afresh(aisles, edit rng) == aisles
+}
+
+test "so does paint in straight lines, anywhere on the floor" {
+  set_time_limit(5m)
+  var aisles = Aisles(), rng = random.new(each(0..6))
+  for _ in 0..25 {
+    is_rub = rng.below(4) == 0
+    var lane = lane_from(rng.below(12), rng.below(12), Direction.all[rng.below(4)])
+    for _ in 0..rng.between(1, 11) {
+      end = lane.end() else break
+      change_and_check(edit aisles, is_rub, lane)
+      lane = Lane { ..lane, start: end }
+    }
+  }
+
+  expect painted_afresh(aisles, edit rng) == aisles
+}
