@@ -1,5 +1,5 @@
 import test_tabs { BrowserTab, css, open_tab, wait }
-import ./spelling { dead_end_text, plain_text }
+import ./spelling { dead_end_text, older_plans, plain_text }
 import ./viewer { middle_of, middle_of_block, open_warehouse, run_shift }
 import ./warehouse/aisles { Lane }
 import ./warehouse/plan { round_the_desks, with_paint }
@@ -82,6 +82,28 @@ test "a plan that's listed outlasts a reload, and scores the same when it's chos
   expect tab.is_visible("3,458 orders shipped")
   tab.press("escape")
   expect listed(tab) == both
+}
+
+test "two older plans with the same paint both stay listed, and each has its own arrows" {
+  set_time_limit(20m)
+  tab = open_warehouse()
+  [(higher, _), (lower, _)] = older_plans else never
+  list = "{seal("3278 {higher}")}\n{seal("3162 {lower}")}\nend"
+  tab.store(:local, "best", list)
+  tab.store(:local, "plan", seal(lower))
+  tab.reload()
+  wait(500ms)
+
+  // Any input saves the plan that's on the floor, if it isn't the saved one.
+  tab.click("Zoom in")
+  wait(500ms)
+  expect tab.is_visible("1 of 40 lanes") and tab.stored(:local, "plan") == seal(lower)
+  expect listed(tab) == ["No. 1: 3,278", "No. 2: 3,162", "Plain floor: 3,253"]
+
+  tab.click("Best plans")
+  tab.click(css(".choices li:first-child button"))
+  wait(500ms)
+  expect tab.stored(:local, "plan") == seal(higher) and tab.stored(:local, "best") == list
 }
 
 test "the sound plans on the list are still there when the plan and another entry are damaged" {

@@ -56,3 +56,32 @@ test "a saved plan that's cut short or has a character changed is noticed" {
     expect unseal(sealed[..at] + "E" + sealed[at + 1..]) is none
   }
 }
+
+// Two plans from before the arrows depended on the paint alone, each with its score. Both have just
+// the lane south from (0, 4) painted, and the first has one more lane turned.
+pub const older_plans: List<(Text, Int)> = [(older_text("n"), 3278), (older_text("s"), 3162)]
+
+fn older_text(lane_below_1_4: Str) -> Text {
+  "23,31,60,90,96:"
+    + "enesenesenesenesenesenswnwswnwswnwswnwswnwswns".repeat(2)
+    + "wSe{lane_below_1_4}enesenesenesenesensenwswnwswnwswnwswnwswns"
+    + "enesenesenesenesenesenswnwswnwswnwswnwswnwswns".repeat(2)
+    + "enesenesenesenesenesenswwwwwwwwwww"
+}
+
+// These are the checksums that they were saved with.
+expect older_plans.map(((text, _)) => seal(text).replace(text, "")) == ["#6c1f4b80", "#40ae40a2"]
+
+test "a saved plan keeps its arrows, whichever of its lanes are turned or painted" {
+  var rng = random.new(each(0..4)), text = plain_text
+  for _ in 0..300 {
+    at = rng.between(15, text.size - 1)
+    letters = if text[at] is 'e' | 'w' | 'E' | 'W' { "ewewEW" } else { "nsnsNS" }
+    changed = "{text[..at]}{Char(letters[rng.below(6)])}{text[at + 1..]}"
+    plan = read_plan(changed) else continue
+    expect spell(plan) == changed
+    text = changed
+  }
+
+  expect List.filled_by(text.size, at => at).count(at => text[at] != plain_text[at]) > 50
+}

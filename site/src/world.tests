@@ -1,6 +1,7 @@
 import random { Rng }
 import shading { mix, white }
 import ./picture/shapes { center_of }
+import ./spelling { older_plans, read_plan }
 import ./warehouse/aisles { Aisles, Lane }
 import ./warehouse/desks { DeskId }
 import ./warehouse/grid { Direction }
@@ -566,4 +567,18 @@ test "the notice comes as a stroke ends, however it ends, if a lane that it rubb
   }
 
   expect 0 < told < 30
+}
+
+test "an older plan keeps its arrows and its score, until its paint is changed" {
+  (text, score) = older_plans[each(0, 1)]
+  plan = read_plan(text) else panic("it's sound")
+  var world = World(plan)
+  world.resize(vec2(686, 356))
+  world.stroke(:paint, [(0, 4), (0, 5)])
+  world.stroke(:rub, [(0, 4), (3, 4)])
+  world.handle(:toggle_shift)
+  expect world.finish_shift().score == score and world.plan() == plan
+
+  world.drag(:move, [60, 16].map(shapes.center_of_block))
+  expect world.plan().aisles == plan.aisles and world.notices == []
 }
