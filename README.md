@@ -8,7 +8,7 @@ A warehouse seen from above, drawn in the browser by WebGPU. The packers stand s
 
 - **Drag a desk** to another block. Robots clear that block, the desk moves in, and its warm district follows.
 - **Paint an aisle** to make it a faster lane that runs the way you drew it. You can speed up the shipping, or snarl it. The unpainted arrows are bold while you paint or rub out.
-- **Rub out** (`E`) a painted lane by clicking it, or several by dragging along them either way. Each runs as it does on the plain floor again, at once. One that you only cross is left alone, and a click on anything else does nothing.
+- **Rub out** (`E`) a painted lane by clicking it, or several by dragging along them either way. Each is like any other unpainted lane again, at once. One that you only cross is left alone, and a click on anything else does nothing.
 - **Start a craze** by clicking a product, in the bar or on any shelf. Its goods turn yellow and stream in toward the desks. If you leave the warehouse alone, word of mouth starts one.
 - **Run a shift** to score your plan, and try to beat your best five.
 - **Zoom in** to see single goods fly into their orders, or **ride along** with a robot, which says what it's doing and why. You can also pause, slow down or speed up. `?` lists the keys.
@@ -53,7 +53,7 @@ These are proved of the code that does each job today. If new code did the job a
 
 One rule is checked whenever the aisles change, by a check that's proved never to miss a breach.
 
-- No square is ever cut off. Paint or a saved plan that would cut one off is refused. From that it's proved that a robot's search for a route never comes up empty, and that the route ends at its goal. That paint is only refused when other paint is in the way, and that rubbing out never fails the check, which would be a panic, are only tested. (links.stet, aisles.stet, routes.stet)
+- No square is ever cut off. Paint or a saved plan that would cut one off is refused. From that it's proved that a robot's search for a route never comes up empty, and that the route ends at its goal. That paint is only refused when no turning would do, and that rubbing out never fails the check, which would be a panic, are only tested. (links.stet, aisles.stet, routes.stet)
 
 The proofs are about calls that return. None rules out a panic or an endless loop.
 
@@ -63,9 +63,9 @@ These are only tested.
 - Orders keep shipping, none is passed over for long, and returns keep up. With the first desks and no paint, the tested orders ship within 90 seconds. In the tested layouts with the desks crowded together and the aisles round them scribbled on, none waits three minutes. Other layouts can be worse: REVIEWS.md has one where an order waits nearly four. Nothing proves that traffic can't jam.
 - Popular shelves gather round the desks, and follow a craze or a desk that moves.
 - A click finds the good or the desk that's drawn under it, and a straight stroke paints just the nearest aisle. The eraser takes the lanes that it runs along, and none that it crosses. The keys move desks, paint and rub out as the mouse does, and Tab reaches every tip. Jumbles of inputs cause no panic.
-- A rubbed lane turns back whenever the other paint allows it, and rubbing out every lane, in any order, gives the plain floor's arrows.
+- The same paint gets the same arrows in any order. No lane is turned unless the paint makes a dead end, none that's turned could turn back by itself, and each is within a lane of the paint. A rubbed lane's notice comes just when it should.
 - A shift's figures match an inspector's own count, and the page shows them. A shift that's abandoned isn't listed, and each refusal has its notice.
-- Plans and the list read back as they were saved. One that's cut short, altered or against a rule is left out, and another tab's scores are kept.
+- Plans and the list read back as they were saved, older ones too. One that's cut short, altered or against a rule is left out, and another tab's scores are kept.
 - What's drawn matches the warehouse. site/src/app.tests runs a twin of it, and looks in the picture for the shelves, goods, robots, desks, drones, arrows and markers, results.tests for the map, and rubbing.tests for the paint on top of it. The packers' arms and the twinkle of a craze aren't tested.
 
 ## Where the brief was silent
@@ -76,9 +76,10 @@ These are only tested.
 - There's one exception to choosing the best shelf. One that's in the way of a moving desk goes first, though still only when an order needs it. For the same reason, a shelf that has cooled stays near a desk until somebody orders from it.
 - A desk calls no more shelves while one of its own has been on the way for over 15 seconds, and no desk does while any has for over 30. That lets a jam drain, where more robots would only feed it, so a jam may stop every desk.
 - An order that has waited never goes ahead of a fuller shelf, so nothing bounds a wait. A long wait means three minutes.
-- Every aisle is one-way from the start. If a stroke would make a dead end, the unpainted lanes of one loop are turned round with it. If every such loop has paint on it, that part of the stroke is refused.
-- Rubbing out never adds paint, and every other painted lane keeps its paint and its direction. Unpainted lanes that had been turned round turn back too where they can, unless they adjoin other paint and not the rubbed lane. So rubbing out the last lane leaves the plain floor's arrows. Any other lane turns only to avoid a dead end.
-- **A rubbed lane can't always turn back,** since no square may be cut off. If the other paint leaves no way to avoid a dead end, the lane loses its paint but keeps its direction, with a notice, and is then like any other turned lane. Two lanes painted against the arrows at a corner of the floor are like that, until both are rubbed out.
+- Every aisle is one-way from the start, and **the arrows depend on the paint alone,** however it got there. If the paint makes no dead end, every unpainted lane runs as on the plain floor. Otherwise some turn, as near the paint as they can be, and none of those could turn back by itself without making a dead end.
+- Painting or rubbing out a lane changes no other lane's paint, or the way that it points. A stroke paints one lane at a time, and a lane is refused only if no turning of unpainted lanes would avoid a dead end.
+- **A rubbed lane may be one of those that are turned,** as the first of two lanes painted backward round a corner of the floor is. A notice says so if it's still turned when the stroke ends, however that ends.
+- A plan that was saved or listed with other arrows keeps them, and its score, until its paint is changed. Moving a desk, painting a lane as it's already painted and rubbing a bare lane don't change it. So the list may have two plans with the same desks and paint.
 - A stroke runs along a lane if it keeps roughly in line with it for a little over a square, on it or over the shelves beside it, or if it never leaves that lane. A crossing belongs to no lane. Changing to or from "Rub out" drops whatever is in hand, unused.
 - A ride follows the nearest robot that's going for a shelf, or else one that's carrying a shelf. Panning, zooming, bringing out the marker, or taking a desk or the brush ends it.
 - "Orders a visit" is the average of each robot's latest trip, so it lags in a jam, when many robots rest.

@@ -31,7 +31,8 @@ type Hand = empty | holding(Grip) | painting(Brush) | rubbing(Eraser)
 
 // `time` is in ticks, and runs up to one ahead of the warehouse's. `ticks_passed` is how far the
 // latest frame moved it. While the keyboard's `marker` is out, the hand goes with that and not with
-// the pointer. With no `shift`, it's free play.
+// the pointer. `rubbed` has the lanes that the eraser's stroke has taken paint off. With no
+// `shift`, it's free play.
 pub type World {
   house: Warehouse,
   shift: Shift? = none,
@@ -44,6 +45,7 @@ pub type World {
   ridden: RobotId? = none,
   hand: Hand = :empty,
   marker: Vec2? = none,
+  rubbed: List<Lane> = [],
   notices: List<Text> = [],
 }
   // The floor never slides by itself under a brush or an eraser, or under a desk that's held.
@@ -77,7 +79,10 @@ pub fn World.handle(edit self, input: Input) {
     :zoom(factor) => @zoom_by(factor)
     :toggle_ride => if @ridden is none { @catch_ride() } else { @zoom_by(0) }
     :toggle_shift => if @shift is none { @begin_shift() } else { @shift = none }
-    :choose_plan(plan) => if @allows_change() { @start_afresh(plan) }
+    :choose_plan(plan) => if @allows_change() {
+      @rubbed = []
+      @start_afresh(plan)
+    }
     :tap(pixel, tool) => @tap(@camera.point_under(pixel), tool)
     :move_marker(direction) => @move_marker(direction)
     :use_marker(tool) => @use_marker(tool)
@@ -85,6 +90,8 @@ pub fn World.handle(edit self, input: Input) {
     :toggle_craze(product) => if @allows_change() { @toggle_craze(product) }
     :highlight(product) => @highlight = product
   }
+
+  if @hand is not :rubbing(_) or input is :press(_, _) { @end_rubbing() }
 }
 
 // Whether an input takes up an eraser, moves it or lets it go.
@@ -182,7 +189,14 @@ fn World.move_hand(edit self, point: Vec2) {
 fn World.rub_out(edit self, lane: Lane) {
   proved require @shift is none
 
-  if @house.rub_out(lane) { return }
+  if @house.aisles.has_paint(lane) { @rubbed.push(lane) }
+  @house.rub_out(lane)
+}
+
+// The notice waits for the end of a stroke, since the rest of it may let a lane turn back.
+fn World.end_rubbing(edit self) {
+  rubbed = @rubbed.take()
+  if not rubbed.any(lane => @house.aisles.is_turned(lane)) { return }
   @notices.push_unique("The paint is off, but turning that lane back now would make a dead end.")
 }
 

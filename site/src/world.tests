@@ -1,5 +1,6 @@
 import random { Rng }
 import shading { mix, white }
+import ./best { Best }
 import ./picture/shapes { center_of }
 import ./spelling { older_plans, read_plan }
 import ./warehouse/aisles { Aisles, Lane }
@@ -501,7 +502,12 @@ test "trying a lane and rubbing it out gives the plan back, and its score" {
   world.stroke(:rub, [(2, 5), (1, 5)])
   expect world.report().painted_count == 1 and world.plan() == first.plan
   world.handle(:toggle_shift)
-  expect world.finish_shift() == first
+  second = world.finish_shift()
+  expect second == first
+
+  var best = Best()
+  for outcome in [first, second] { best.record(outcome) }
+  expect best.entries.size == 1
 }
 
 test "rubbing up a wall, rubbing down it and painting just what's left all give the same arrows" {
@@ -540,7 +546,7 @@ test "a stroke that rubs out both lanes of a corner leaves the plain floor, with
 
 test "the notice comes as a stroke ends, however it ends, if a lane that it rubbed is still turned" {
   set_time_limit(5m)
-  var rng = random.new(each(0..4)), told = 0
+  var world = open_world(), rng = random.new(each(0..4)), told = 0
   ending = each(
     Input.release,
     :cancel,
@@ -551,7 +557,8 @@ test "the notice comes as a stroke ends, however it ends, if a lane that it rubb
   )
   for _ in 0..30 {
     paths = List.filled_by(5, _ => List.filled_by(4, _ => (rng.below(3), rng.below(3))))
-    var world = painted(paths[1..])
+    world.handle(:clear_paint)
+    for path in paths[1..] { world.stroke(:paint, path) }
     _ = world.take_notices()
     before = world.house.aisles
     world.handle(:press(world.pixel_of(crossing(paths[0][0].0, paths[0][0].1)), :rub))
@@ -569,6 +576,17 @@ test "the notice comes as a stroke ends, however it ends, if a lane that it rubb
   expect 0 < told < 30
 }
 
+test "choosing a plan in the middle of a stroke says nothing of the lanes that it rubbed" {
+  var world = painted([[(1, 0), (0, 0), (0, 1)]])
+  plan = world.plan()
+  world.handle(:press(world.pixel_of(crossing(1, 0)), :rub))
+  world.handle(drag_by(0.0, world.pixel_of(crossing(0, 0))))
+  expect world.report().painted_count == 1
+  world.handle(:choose_plan(plan))
+  world.handle(:release)
+  expect world.plan() == plan and world.notices == []
+}
+
 test "an older plan keeps its arrows and its score, until its paint is changed" {
   (text, score) = older_plans[each(0, 1)]
   plan = read_plan(text) else panic("it's sound")
@@ -581,4 +599,7 @@ test "an older plan keeps its arrows and its score, until its paint is changed" 
 
   world.drag(:move, [60, 16].map(shapes.center_of_block))
   expect world.plan().aisles == plan.aisles and world.notices == []
+
+  world.stroke(:paint, [(8, 8), (9, 8)])
+  expect world.plan().aisles == painted([[(0, 4), (0, 5)], [(8, 8), (9, 8)]]).plan().aisles
 }

@@ -33,6 +33,11 @@ pub fn Lane.reversed(self) -> Lane {
   }
 }
 
+// The same stretch of aisle, in one of the two directions that it lies along.
+fn Lane.toward(self, direction: Direction) -> Lane {
+  if direction == @direction { self } else { @reversed() }
+}
+
 // Whether a square is between the lane's two crossings.
 pub fn Lane.has(self, square: Square) -> Bool {
   (across, down) = (grid.column(square) - grid.column(@start), grid.row(square) - grid.row(@start))
@@ -63,6 +68,11 @@ fn all_lanes() -> List<Lane> {
     .filter(square => grid.is_crossing(square))
     .flat_map(start => [Lane { start, direction: :east }, Lane { start, direction: :south }])
     .filter(lane => lane.end() is not none)
+}
+
+// Every lane once, the way that it runs on the plain floor.
+pub fn plain_lanes() -> List<Lane> {
+  all_lanes().filter_map(lane => lane.toward((try first_arrow(try lane.square(1))).direction))
 }
 
 // One arrow for each lane, which is all that there is to know of the aisles.
@@ -108,56 +118,62 @@ pub fn Aisles.step_ticks(self, onto: Square) -> Int {
   if @arrows[onto]?.is_painted == true { painted_step_ticks } else { plain_step_ticks }
 }
 
-// Paints a lane in its direction. Returns false if that can't be done without undoing other paint.
+// Paints a lane in its direction. Returns false if no turning of unpainted lanes would avoid a dead
+// end.
 pub fn Aisles.paint(edit self, lane: Lane) -> Bool {
   claim if not result { identical(self, old self) }
 
-  arrows = @propose(lane) else return false
-  if not links.is_linked(arrows) { return false }
-  @arrows = arrows
-  true
+  lane.end() is not none and @repaint(@paint_with(lane, lane.direction))
 }
 
-// The arrows with a lane painted. If that would leave no way round, the lanes of one loop are
-// turned along with it, since reversing a whole loop can't cut anything off. It's none if every
-// such loop has paint on it.
-fn Aisles.propose(self, lane: Lane) -> List<Arrow?>? {
-  end = try lane.end()
-  var arrows = @arrows
-  was_against = not @runs(lane)
-  reverse = lane.reversed()
-  if was_against and find_way(end, lane.start, other => other != reverse and @runs(other)) is none {
-    rest_of_loop = try find_way(lane.start, end, other => @arrow_along(other)?.is_painted == false)
-    for other in rest_of_loop {
-      mark(edit arrows, other, Arrow { direction: grid.opposite(other.direction) })
-    }
-  }
-
-  mark(edit arrows, lane, Arrow { direction: lane.direction, is_painted: true })
-  arrows
-}
-
-// Takes the paint off a lane, which may be given either way round, and turns it the way that it
-// runs on the plain floor. Returns false if other paint keeps it from turning.
-pub fn Aisles.rub_out(edit self, lane: Lane) -> Bool {
+// Takes the paint off a lane, which may be given either way round.
+pub fn Aisles.rub_out(edit self, lane: Lane) {
   claim @has_lost_just(lane, old self)
   claim if not (old self).has_paint(lane) { identical(self, old self) }
 
-  if not @has_paint(lane) { return true }
-  var proposal = copy @arrows
-  for other in turning.unpainted_after_rubbing(self, lane) {
-    mark(edit proposal, other, Arrow { direction: other.direction })
-  }
+  if not @repaint(@paint_with(lane, none)) { panic("the lanes could still run as they do") }
+}
+
+// The way that each square's paint points, if it has any.
+type Paint = List<Direction?> where it.size == square_count
+
+fn Aisles.all_paint(self) -> Paint { List.filled_by(square_count, square => @paint_on(square)) }
+
+// The paint as it would be, with one lane's changed.
+fn Aisles.paint_with(self, lane: Lane, direction: Direction?) -> Paint {
+  List.filled_by(square_count, square => if lane.has(square) {
+    direction
+  } else {
+    @paint_on(square)
+  })
+}
+
+// A saved plan may have other arrows than its paint calls for, and keeps them until that changes.
+fn Aisles.repaint(edit self, paint: Paint) -> Bool {
+  if paint == @all_paint() { return true }
+  self = Aisles.for_paint(paint) else return false
+  true
+}
+
+// The aisles that some paint calls for. It's none if no turning of other lanes avoids a dead end.
+fn Aisles.for_paint(paint: Paint) -> Aisles? {
+  if Aisles.painted_over(plain_lanes(), paint) is some(unturned) { return unturned }
+  painted = all_lanes().filter_map(lane => lane.toward(try paint[try lane.square(1)]))
+  Aisles.painted_over(turning.unpainted_lanes(painted), paint)
+}
+
+// These lanes with the paint on top, unless that would cut a square off.
+fn Aisles.painted_over(lanes: [Lane], paint: Paint) -> Aisles? {
+  var proposal = List<Arrow?>.filled(square_count, none)
+  for lane in lanes { mark(edit proposal, lane, Arrow { direction: lane.direction }) }
 
   // The proposal has no say over the paint.
   arrows = List.filled_by(square_count, square => {
-    if @paint_on(square) is not none and not lane.has(square) { return @arrows[square] }
+    if paint[square] is some(direction) { return some(Arrow { direction, is_painted: true }) }
     proposal[square].map(arrow => Arrow { direction: arrow.direction })
   })
 
-  if not links.is_linked(arrows) { panic("a lane is only turned while there's a way round it") }
-  @arrows = arrows
-  @runs(lane) == Aisles().runs(lane)
+  if links.is_linked(arrows) { Aisles { arrows } } else { none }
 }
 
 // The lane has no paint, and every other square has the paint that it had, pointing the same way.
@@ -197,6 +213,9 @@ pub fn Aisles.lanes(self) -> List<Lane> {
 
 pub fn Aisles.runs(self, lane: Lane) -> Bool { @arrow_along(lane) is not none }
 
+// Whether a lane, which may be given either way round, runs against its way on the plain floor.
+pub fn Aisles.is_turned(self, lane: Lane) -> Bool { @runs(lane) != plain_lanes().has(lane) }
+
 pub fn Aisles.painted_lanes(self) -> List<Lane> {
   var lanes = List<Lane>()
   for start in 0..square_count {
@@ -219,26 +238,3 @@ fn mark(edit arrows: [Arrow?], lane: Lane, arrow: Arrow) {
 
 // The lane's arrow, if traffic runs in the lane's direction.
 fn Aisles.arrow_along(self, lane: Lane) -> Arrow? { @arrows[try @step(lane.start, lane.direction)] }
-
-// The fewest lanes that lead from one crossing to another, from the last to the first.
-pub fn find_way(from: Square, to: Square, may_use: fn(Lane) -> Bool) -> List<Lane>? {
-  var arrivals = Map<Square, Lane>(), queue = Deque<Square>.of([from])
-  while not arrivals.has(to) {
-    start = try queue.pop_front()
-    for direction in Direction.all {
-      lane = Lane { start, direction }
-      end = lane.end() else continue
-      if end == from or arrivals.has(end) or not may_use(lane) { continue }
-      arrivals[end] = lane
-      queue.push_back(end)
-    }
-  }
-
-  var way = List<Lane>(), at = to
-  while arrivals.get(at) is some(lane) {
-    way.push(lane)
-    at = lane.start
-  }
-
-  way
-}

@@ -59,14 +59,14 @@ test "a second stroke into that corner is refused, since it would be a dead end"
   expect aisles == before
 }
 
-// Paints each lane in turn. `paint` refuses a proposal that would cut a square off, so this also
-// expects that it never has to.
+// Paints each lane in turn.
 fn paint_all(lanes: [Lane]) {
   var aisles = Aisles()
   for lane in lanes {
     before = aisles
-    expect aisles.paint(lane) == (before.propose(lane) is not none)
-    if aisles.arrow_along(lane) != some(Arrow { direction: lane.direction, is_painted: true }) {
+    if aisles.paint(lane) {
+      expect aisles.arrow_along(lane) == some(Arrow { direction: lane.direction, is_painted: true })
+    } else {
       expect aisles == before and (lane.end() is none or is_hemmed_in(aisles, lane))
     }
 
@@ -80,22 +80,9 @@ fn paint_all(lanes: [Lane]) {
   expect is_all_linked(aisles)
 }
 
-// Whether turning just this lane would cut a square off, and every loop through it has other paint.
+// Whether painting this lane would cut a square off, however the unpainted lanes were turned.
 fn is_hemmed_in(aisles: Aisles, lane: Lane) -> Bool {
-  var turned = aisles.arrows
-  var seen = Set<Square>.of([lane.start])
-  var stack: List<Square> = [lane.start]
-  mark(edit turned, lane, Arrow { direction: lane.direction })
-  while stack.pop() is some(square) {
-    for direction in Direction.all {
-      next = aisles.step(square, direction) else continue
-      if seen.has(next) or aisles.arrows[next]?.is_painted == true { continue }
-      seen.add(next)
-      stack.push(next)
-    }
-  }
-
-  not links.is_linked(turned) and lane.end() is some(end) and not seen.has(end)
+  not can_be_linked(aisles.painted_lanes().filter(other => other != lane.reversed()) + [lane])
 }
 
 fn lane_from(x: Int, y: Int, direction: Direction) -> Lane {
@@ -134,8 +121,10 @@ test "rubbing out the only painted lane gives the plain floor, whatever was turn
     var aisles = Aisles()
     expect aisles.paint(lane)
     var from_other_end = copy aisles
-    expect aisles.rub_out(lane) and aisles == Aisles()
-    expect from_other_end.rub_out(lane.reversed()) and from_other_end == Aisles()
+    check_turned_lanes(aisles)
+    aisles.rub_out(lane)
+    from_other_end.rub_out(lane.reversed())
+    expect aisles == Aisles() and from_other_end == Aisles()
   }
 }
 
@@ -144,18 +133,24 @@ test "of two lanes painted backward round a corner, the first to be rubbed waits
   (first, second) = each((top, side), (side, top))
   var aisles = Aisles()
   expect aisles.paint(top) and aisles.paint(side)
-  expect not aisles.rub_out(first)
+  aisles.rub_out(first)
+  expect aisles.is_turned(first) and aisles.is_turned(first.reversed())
   expect aisles.painted_lanes() == [second] and aisles.runs(first) and is_all_linked(aisles)
-  expect aisles.rub_out(second) and aisles == Aisles()
+  aisles.rub_out(second)
+  expect aisles == Aisles()
+    and not aisles.is_turned(first)
+    and not aisles.is_turned(first.reversed())
 }
 
-test "a lane in a row that was painted backward turns back, even if unpainted ones must make way" {
+test "a lane in a row that was painted backward is like any other once it's rubbed out" {
   row = List.filled_by(11, k => lane_from(11 - k, 0, :west))
   var aisles = Aisles()
   for lane in row { expect aisles.paint(lane) }
   lane = row[each(0..11)]
-  expect aisles.rub_out(lane) and aisles.runs(lane.reversed()) and is_all_linked(aisles)
-  expect Set.of(aisles.painted_lanes()) == Set.of(row.filter(other => other != lane))
+  change_and_check(edit aisles, true, lane)
+  var never_painted = Aisles()
+  for other in row.filter(other => other != lane) { expect never_painted.paint(other) }
+  expect aisles == never_painted
 }
 
 // Whether these lanes lead from the corner to every crossing, and back.
@@ -171,45 +166,6 @@ fn link_all(lanes: [Lane]) -> Bool {
 
     seen.size == 144
   })
-}
-
-// Rubs out a lane, and checks the result against the ticket's words.
-fn rub_and_check(edit aisles: Aisles, lane: Lane) {
-  (before, plain) = (aisles, Aisles())
-  has_turned_back = aisles.rub_out(lane)
-  kept = before.painted_lanes().filter(other => other != lane and other != lane.reversed())
-  expect aisles.painted_lanes() == kept and is_all_linked(aisles)
-  expect Aisles.of(aisles.lane_arrows()) == aisles
-  if kept == before.painted_lanes() {
-    expect has_turned_back and aisles == before
-    return
-  }
-
-  home = if plain.runs(lane) { lane } else { lane.reversed() }
-  expect has_turned_back == aisles.runs(home)
-  expect aisles.step_ticks(lane.square(1) else never) == 5
-  if kept.is_empty() { expect aisles == plain }
-
-  // It only stays turned if there'd be a dead end even with every other unpainted lane two-way.
-  both_ways = all_lanes().flat_map(other => [other, other.reversed()])
-  open = both_ways.filter(other => other != home.reversed() and not kept.has(other.reversed()))
-  expect has_turned_back == link_all(open)
-
-  // If it can turn alone, no other lane is turned against the plain floor.
-  if link_all(before.lanes().map(other => if other == home.reversed() { home } else { other })) {
-    expect aisles.lanes().all(other => before.runs(other) or plain.runs(other))
-  }
-}
-
-test "rubbing out takes just that lane's paint, and turns it back unless that can't be done" (
-  steps: List<(Bool, NearCorner, NearCorner, Direction)>,
-) {
-  var aisles = Aisles()
-  for (is_rub, x, y, direction) in steps {
-    lane = lane_from(x, y, direction)
-    if lane.end() is none { continue }
-    if is_rub { rub_and_check(edit aisles, lane) } else { _ = aisles.paint(lane) }
-  }
 }
 
 // Paints at random, from the crossings that are up to `reach` aisles from the top left corner.
@@ -229,7 +185,7 @@ test "a scribbled floor can be rubbed back to the plain one, a lane at a time an
   var aisles = scribbled(edit rng, reach, strokes)
   var lanes = aisles.painted_lanes()
   rng.shuffle(edit lanes)
-  for lane in lanes { rub_and_check(edit aisles, lane) }
+  for lane in lanes { change_and_check(edit aisles, true, lane) }
   expect aisles == Aisles()
 }
 
@@ -238,7 +194,10 @@ test "trying a lane and rubbing it out leaves far-off lanes as they were, even t
   before = scribbled(edit rng, 3, 30)
   lane = each(lane_from(8, 8, :east), lane_from(8, 8, :west), lane_from(10, 11, :east))
   var aisles = copy before
-  expect aisles.paint(lane) and aisles.rub_out(lane) and aisles == before
+  expect aisles.paint(lane)
+  expect before.lanes().all(other => grid.column(other.start) > 36 or aisles.runs(other))
+  aisles.rub_out(lane)
+  expect aisles == before
 }
 
 // ## The arrows depend on the paint alone
@@ -280,7 +239,8 @@ fn change_and_check(edit aisles: Aisles, is_rub: Bool, lane: Lane) {
   before = aisles
   var paint = before.painted_lanes().filter(other => other != lane and other != lane.reversed())
   if is_rub {
-    _ = aisles.rub_out(lane)
+    aisles.rub_out(lane)
+    expect aisles.step_ticks(lane.square(1) else never) == 5
   } else {
     paint.push(lane)
     is_possible = can_be_linked(paint)

@@ -175,12 +175,11 @@ pub fn Warehouse.paint(edit self, lane: Lane) -> Bool {
   @aisles.paint(lane)
 }
 
-// Returns false if other paint keeps the lane from running as it does on the plain floor.
-pub fn Warehouse.rub_out(edit self, lane: Lane) -> Bool {
+pub fn Warehouse.rub_out(edit self, lane: Lane) {
   claim @aisles.has_lost_just(lane, old @aisles)
   claim if not (old @aisles).has_paint(lane) { identical(self, old self) }
 
-  if not @aisles.has_paint(lane) { return true }
+  if not @aisles.has_paint(lane) { return }
   @fleet.forget_routes()
   @aisles.rub_out(lane)
 }

@@ -197,7 +197,7 @@ test "robots obey the arrows while the paint is rubbed out from under them, lane
   rng.shuffle(edit lanes)
   for lane in lanes {
     for _ in 0..5 { audit.tick(edit house) }
-    _ = house.rub_out(lane)
+    house.rub_out(lane)
   }
 
   expect house.aisles == Aisles() and house.orders.shipped_count > 100
