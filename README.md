@@ -37,6 +37,7 @@ These are proved, for whatever the viewer and the rest of the code do.
 - Every shelf has a parking spot or is on a robot's back, and no two have the same spot. No two desks have the same block. That shelves keep off the aisles and the desks is only tested. (parking.stet, warehouse.stet)
 - An order only ships once it's filled. It's then away for exactly 15 seconds, and nothing that was packed leaves it until it's back. That its items then find a shelf is only tested. (warehouse.stet, rules.stet)
 - A robot only takes or plans steps that the aisles allow, even just after paint is added, rubbed out or cleared. That the aisles allow just what their arrows show is only tested. (warehouse.stet, fleet.stet)
+- **After any change of paint, the same paint has the same arrows,** and a warehouse's arrows never change unless its paint does. Which lanes are turned is only tested. (aisles.stet, warehouse.stet)
 - The viewer is never on a ride while they hold a desk, the brush or the eraser. (world.stet)
 - **A shift's score and figures depend on nothing but its plan.** They come from a fresh warehouse that has run for exactly three minutes, touched by nothing but the craze for anchors. What came before, the speed and the frame rate make no difference. That this warehouse has the desks and lanes that the viewer laid out, and that the figures count the right things, are only tested. (shift.stet, world.stet)
 - The list of best plans has at most five, each once, highest first. Neither a listed plan nor a shift has more than 40 painted lanes. Counting the lanes, and the order on a tie, are only tested. (shift.stet, best.stet)
@@ -47,13 +48,13 @@ These are proved of the code that does each job today. If new code did the job a
 
 - When a desk calls for a shelf, a robot is sent for the free one that serves the most of its orders, and they're promised all that they want from it. The exception is a shelf in the way of a moving desk, which goes first if it serves any. Which shelves are in the way, how ties are broken and when a desk calls are only tested. (dispatcher.stet, serving.stet)
 - Goods are only picked from a shelf, or put back on it, while its robot stands at the desk that called for it. (warehouse.stet)
-- **Rubbing out a lane takes off all of its paint and no other,** and all other paint keeps its direction. Rubbing an unpainted lane changes nothing in the warehouse. Using the eraser adds no paint and starts no craze. Where each lane begins and ends, which lanes a click or a stroke picks, and which way the rubbed and other unpainted lanes then run, are only tested. (aisles.stet, warehouse.stet, world.stet)
+- **Painting a lane paints all of it, and rubbing it out takes off all of its paint.** All other paint stays, and keeps its direction. Paint that's refused leaves the aisles as they were, and rubbing an unpainted lane changes nothing in the warehouse. Using the eraser adds no paint and starts no craze. Where each lane begins and ends, and which lanes a click or a stroke picks, are only tested. (aisles.stet, warehouse.stet, world.stet)
 - Asking for a ride always begins one, and time passing never ends it. That its robot is at work is only tested. (world.stet)
 - A finished shift adds nothing to the list but its own plan with its own score. It only leaves a plan off, or pushes one off, if five that are as good are listed. That the list keeps its plans and scores when it's saved, loaded or shared between tabs is only tested. A saved score is believed if its checksum is right, and isn't run again. (best.stet)
 
 One rule is checked whenever the aisles change, by a check that's proved never to miss a breach.
 
-- No square is ever cut off. Paint or a saved plan that would cut one off is refused. From that it's proved that a robot's search for a route never comes up empty, and that the route ends at its goal. That paint is only refused when no turning would do, and that rubbing out never fails the check, which would be a panic, are only tested. (links.stet, aisles.stet, routes.stet)
+- No square is ever cut off. Paint or a saved plan that would cut one off is refused. From that it's proved that a robot's search for a route never comes up empty, and that the route ends at its goal. That paint is only refused when no turning would do, and that rubbing out or clearing never fails the check, which would be a panic, are only tested. (links.stet, aisles.stet, routes.stet)
 
 The proofs are about calls that return. None rules out a panic or an endless loop.
 
@@ -63,7 +64,7 @@ These are only tested.
 - Orders keep shipping, none is passed over for long, and returns keep up. With the first desks and no paint, the tested orders ship within 90 seconds. In the tested layouts with the desks crowded together and the aisles round them scribbled on, none waits three minutes. Other layouts can be worse: REVIEWS.md has one where an order waits nearly four. Nothing proves that traffic can't jam.
 - Popular shelves gather round the desks, and follow a craze or a desk that moves.
 - A click finds the good or the desk that's drawn under it, and a straight stroke paints just the nearest aisle. The eraser takes the lanes that it runs along, and none that it crosses. The keys move desks, paint and rub out as the mouse does, and Tab reaches every tip. Jumbles of inputs cause no panic.
-- The same paint gets the same arrows in any order. No lane is turned unless the paint makes a dead end, none that's turned could turn back by itself, and each is within a lane of the paint. A rubbed lane's notice comes just when it should.
+- No lane is turned unless the paint makes a dead end, none that's turned could turn back by itself, and each is within a lane of the paint. A rubbed lane's notice comes just when it should.
 - A shift's figures match an inspector's own count, and the page shows them. A shift that's abandoned isn't listed, and each refusal has its notice.
 - Plans and the list read back as they were saved, older ones too. One that's cut short, altered or against a rule is left out, and another tab's scores are kept.
 - What's drawn matches the warehouse. site/src/app.tests runs a twin of it, and looks in the picture for the shelves, goods, robots, desks, drones, arrows and markers, results.tests for the map, and rubbing.tests for the paint on top of it. The packers' arms and the twinkle of a craze aren't tested.

@@ -53,6 +53,7 @@ pub fn Lane.has(self, square: Square) -> Bool {
 pub type Aisles { pub readonly arrows: List<Arrow?> } where arrows.size == square_count
   // No square is ever cut off.
   claim links.has_no_trap(@arrows)
+  claim every method { @follows_its_paint(old self) }
 
 // The aisles alternate, like the streets of Manhattan, and the outermost ones run clockwise.
 pub fn Aisles.new() -> Aisles {
@@ -121,7 +122,7 @@ pub fn Aisles.step_ticks(self, onto: Square) -> Int {
 // Paints a lane in its direction. Returns false if no turning of unpainted lanes would avoid a dead
 // end.
 pub fn Aisles.paint(edit self, lane: Lane) -> Bool {
-  claim if not result { identical(self, old self) }
+  claim if result { @has_gained_just(lane, old self) } else { identical(self, old self) }
 
   lane.end() is not none and @repaint(@paint_with(lane, lane.direction))
 }
@@ -132,6 +133,10 @@ pub fn Aisles.rub_out(edit self, lane: Lane) {
   claim if not (old self).has_paint(lane) { identical(self, old self) }
 
   if not @repaint(@paint_with(lane, none)) { panic("the lanes could still run as they do") }
+}
+
+pub fn Aisles.clear_paint(edit self) {
+  if not @repaint(List.filled(square_count, none)) { panic("the plain floor has no dead end") }
 }
 
 // The way that each square's paint points, if it has any.
@@ -165,7 +170,9 @@ fn Aisles.for_paint(paint: Paint) -> Aisles? {
 // These lanes with the paint on top, unless that would cut a square off.
 fn Aisles.painted_over(lanes: [Lane], paint: Paint) -> Aisles? {
   var proposal = List<Arrow?>.filled(square_count, none)
-  for lane in lanes { mark(edit proposal, lane, Arrow { direction: lane.direction }) }
+  for lane in lanes {
+    mark(edit proposal, lane, Arrow { direction: lane.direction })
+  }
 
   // The proposal has no say over the paint.
   arrows = List.filled_by(square_count, square => {
@@ -174,6 +181,35 @@ fn Aisles.painted_over(lanes: [Lane], paint: Paint) -> Aisles? {
   })
 
   if links.is_linked(arrows) { Aisles { arrows } } else { none }
+}
+
+// If the paint is as it was, so are the arrows. Otherwise they're the ones that it calls for.
+pub spec fn Aisles.follows_its_paint(self, before: Aisles) -> Bool {
+  if @has_same_paint(before) { identical(self, before) } else { @is_called_for() }
+}
+
+spec fn Aisles.has_same_paint(self, other: Aisles) -> Bool {
+  every square: Square { @paint_on(square) == other.paint_on(square) }
+}
+
+spec fn Aisles.is_called_for(self) -> Bool {
+  Aisles.for_paint(@all_paint()) is some(aisles) and identical(self, aisles)
+}
+
+// Two changes that end with the same paint end with the same arrows, wherever they began.
+pub proof fn same_paint_has_same_arrows(a: Aisles, before_a: Aisles, b: Aisles, before_b: Aisles) {
+  require a.follows_its_paint(before_a) and not a.has_same_paint(before_a)
+  require b.follows_its_paint(before_b) and not b.has_same_paint(before_b)
+  claim if a.has_same_paint(b) { a.arrows == b.arrows }
+}
+
+// The lane is painted its way, and every other square has the paint that it had, pointing the same
+// way.
+pub spec fn Aisles.has_gained_just(self, lane: Lane, before: Aisles) -> Bool {
+  every square: Square {
+    @paint_on(square)
+      == if lane.has(square) { some(lane.direction) } else { before.paint_on(square) }
+  }
 }
 
 // The lane has no paint, and every other square has the paint that it had, pointing the same way.

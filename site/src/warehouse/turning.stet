@@ -4,9 +4,9 @@ import ./grid { Direction, Square }
 
 // Every lane that has no paint, the way that it should run. They all begin as two-way, and each in
 // turn gets its way on the plain floor, unless that would cut a crossing off. Then the other way is
-// sure to do (Boesch and Tindell, 1980). So this finds a floor with no dead end if there is one, and
-// no lane that it turns could turn back by itself. The farthest from the paint choose first, which
-// leaves the turning to those that are nearby.
+// sure to do (Boesch and Tindell, 1980). So this finds a floor with no dead end if there is one,
+// and no lane that it turns could turn back by itself. The farthest from the paint choose first,
+// which leaves the turning to those that are nearby.
 pub fn unpainted_lanes(paint: [Lane]) -> List<Lane> {
   var open = Set.of(paint), lanes = List<Lane>()
   unpainted = plain_lanes().filter(lane => not open.has(lane) and not open.has(lane.reversed()))
@@ -35,7 +35,8 @@ fn farthest_first(lanes: [Lane], paint: [Lane]) -> List<Lane> {
 fn ends_of(lane: Lane) -> [Square; 2] { [lane.start, lane.reversed().start] }
 
 fn steps_to_nearest(from: Square, squares: [Square]) -> Int {
-  squares.map(square => grid.steps_between(from, square)).min() else panic("only paint turns a lane")
+  squares.map(square => grid.steps_between(from, square)).min()
+    else panic("only paint turns a lane")
 }
 
 // Whether the other open lanes lead from this one's start to its end.

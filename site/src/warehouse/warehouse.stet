@@ -59,6 +59,8 @@ pub type Warehouse {
   // Robots obey the arrows, however they're painted or cleared.
   claim @fleet.has_routes_along(@aisles)
   claim every pub method { @fleet.has_obeyed(@aisles, old @fleet) }
+  // The arrows only change with the paint, and then depend on nothing else.
+  claim every method { @aisles.follows_its_paint(old @aisles) }
   // An order ships only when it's filled.
   claim @orders.agree_with(@errands.stock)
   // The open orders are exactly those in the cubbyholes.
@@ -171,6 +173,12 @@ pub fn Warehouse.is_craze(self, product: Product) -> Bool { @demand.craze_left(p
 
 // Returns false if the lane can't run that way without undoing other paint.
 pub fn Warehouse.paint(edit self, lane: Lane) -> Bool {
+  claim if result {
+    @aisles.has_gained_just(lane, old @aisles)
+  } else {
+    identical(@aisles, old @aisles)
+  }
+
   @fleet.forget_routes()
   @aisles.paint(lane)
 }
@@ -186,7 +194,7 @@ pub fn Warehouse.rub_out(edit self, lane: Lane) {
 
 pub fn Warehouse.clear_paint(edit self) {
   @fleet.forget_routes()
-  @aisles = Aisles()
+  @aisles.clear_paint()
 }
 
 pub fn Warehouse.can_move_desk(self, desk: DeskId, block: Block) -> Bool {
