@@ -1,7 +1,8 @@
 // The keyboard, on the page.
 import test_tabs { BrowserTab, css, wait }
+import ./input { Tool }
 import ./spelling { plain_text, seal, spell }
-import ./viewer { open_warehouse }
+import ./viewer { middle_of, middle_of_block, open_warehouse }
 import ./warehouse/aisles { Lane }
 import ./warehouse/grid
 import ./warehouse/plan { with_paint }
@@ -38,4 +39,54 @@ test "a desk that was grabbed stays where it is once \"Paint aisles\" is chosen"
   tab = open_warehouse()
   press_all(tab, ["m", "shift+up", "g", "p", "shift+right", "shift+right", "g"])
   expect tab.is_visible("0 of 40 lanes") and saved_plan(tab) == seal(plain_text)
+}
+
+table names_of(tool: Tool) -> (Str, Str) {
+  :move  => ("m", "Move desks")
+  :paint => ("p", "Paint aisles")
+  :rub   => ("e", "Rub out")
+}
+
+// Going two blocks east from the middle would change this plan, with any tool.
+fn start_over(tab: BrowserTab, tool: Tool) {
+  tab.store(:local, "plan", painted_east_from([6]))
+  tab.reload()
+  press_all(tab, ["1", names_of(tool).0])
+}
+
+test "any other tool empties the marker's hand and leaves it in place, and the same tool doesn't" {
+  set_time_limit(20m)
+  (tab, by_button) = (open_warehouse(), each(false, true))
+  for held in Tool.all {
+    for chosen in Tool.all {
+      start_over(tab, held)
+      press_all(tab, ["shift+up", "g"])
+      if by_button { tab.click(names_of(chosen).1) } else { tab.press(names_of(chosen).0) }
+      press_all(tab, ["shift+right", "shift+right", "g"])
+      expect (saved_plan(tab) == painted_east_from([6])) == (chosen != held)
+      if chosen == held { continue }
+
+      // With an empty hand, those two moves went one block.
+      press_all(tab, ["g", "p", "g", "shift+right"])
+      expect saved_plan(tab) == painted_east_from([6, 7])
+    }
+  }
+}
+
+test "any other tool empties the pointer's hand, and the same tool doesn't" {
+  set_time_limit(20m)
+  tab = open_warehouse()
+  for held in Tool.all {
+    for chosen in Tool.all {
+      start_over(tab, held)
+      from = if held == :move { middle_of_block(60) } else { middle_of(18 * grid.width + 36) }
+      viewer.hold(tab, [from])
+      tab.press(names_of(chosen).0)
+      (x, y) = viewer.pixel_of(tab, from.plus(12.0, 0.0))
+      tab.point_at(css("canvas"), x, y)
+      tab.pointer_up()
+      wait(500ms)
+      expect (saved_plan(tab) == painted_east_from([6])) == (chosen != held)
+    }
+  }
 }
