@@ -63,7 +63,7 @@ These are only tested.
 - Robots lift and set down shelves at the right squares, never drive into a desk, and park nothing on a block that's being cleared. An empty cubbyhole gets an order at the next tick, and a visiting shelf takes every return that fits it. warehouse/audit.tests checks all this at every tick, along with the arrows, the docks, the rentals and each of the dispatcher's choices, while desks are moved and aisles are painted, rubbed out and cleared at random.
 - Orders keep shipping, none is passed over for long, and returns keep up. With the first desks and no paint, the tested orders ship within 90 seconds. In the tested layouts with the desks crowded together and the aisles round them scribbled on, none waits three minutes. Other layouts can be worse: REVIEWS.md has one where an order waits nearly four. Nothing proves that traffic can't jam.
 - Popular shelves gather round the desks, and follow a craze or a desk that moves.
-- A click finds the good or the desk that's drawn under it, and a straight stroke paints just the nearest aisle. The eraser takes the lanes that it runs along, and none that it crosses. The keys move desks, paint and rub out as the mouse does, and Tab reaches every tip. Jumbles of inputs cause no panic.
+- A click finds the good or the desk that's drawn under it, and a straight stroke paints just the nearest aisle. The eraser takes the lanes that it runs along, and none that it crosses. The keys move desks, paint and rub out as the mouse does, a change of tool empties the hand, and Tab reaches every tip. Jumbles of inputs cause no panic.
 - No lane is turned unless the paint makes a dead end, none that's turned could turn back by itself, and each is within a lane of the paint. A rubbed lane's notice comes just when it should.
 - A shift's figures match an inspector's own count, and the page shows them. A shift that's abandoned isn't listed, and each refusal has its notice.
 - Plans and the list read back as they were saved, older ones too. One that's cut short, altered or against a rule is left out, and another tab's scores are kept.
@@ -81,7 +81,8 @@ These are only tested.
 - Painting or rubbing out a lane changes no other lane's paint, or the way that it points. A stroke paints one lane at a time, and a lane is refused only if no turning of unpainted lanes would avoid a dead end.
 - **A rubbed lane may be one of those that are turned,** as the first of two lanes painted backward round a corner of the floor is. A notice says so if it's still turned when the stroke ends, however that ends.
 - A plan that was saved or listed with other arrows keeps them, and its score, until its paint is changed. Moving a desk, painting a lane as it's already painted and rubbing a bare lane don't change it. So the list may have two plans with the same desks and paint.
-- A stroke runs along a lane if it keeps roughly in line with it for a little over a square, on it or over the shelves beside it, or if it never leaves that lane. A crossing belongs to no lane. Changing to or from "Rub out" drops whatever is in hand, unused.
+- A stroke runs along a lane if it keeps roughly in line with it for a little over a square, on it or over the shelves beside it, or if it never leaves that lane. A crossing belongs to no lane.
+- Choosing a different tool drops whatever is in hand, unused, and leaves the marker where it is.
 - A ride follows the nearest robot that's going for a shelf, or else one that's carrying a shelf. Panning, zooming, bringing out the marker, or taking a desk or the brush ends it.
 - "Orders a visit" is the average of each robot's latest trip, so it lags in a jam, when many robots rest.
 - Each visit begins with the same stock. Only the plan and the best five are saved, so a reload forgets the latest result and abandons a shift. Tabs share the list, and a reload gets the plan that any of them changed last.

@@ -20,9 +20,9 @@ pub var tool = Tool.move
 var inputs: List<Input> = []
 var pointers = gestures.Pointers.new()
 
-// A brush that was still in hand would go on painting under "Rub out", and an eraser the reverse.
+// Whatever was still in hand would go on doing the last tool's work.
 pub fn use_tool(choice: Tool) {
-  if (choice == :rub) != (@tool == :rub) { send(:empty_hand) }
+  if choice != @tool { send(:empty_hand) }
   @tool = choice
 }
 
