@@ -90,3 +90,23 @@ test "any other tool empties the pointer's hand, and the same tool doesn't" {
     }
   }
 }
+
+// The test's keyboard is a US one, where Shift and = types +.
+test "+ and = each zoom in by the button's step, and - zooms out again" {
+  set_time_limit(20m)
+  tab = open_warehouse()
+  for key in ["shift+=", "="] {
+    press_all(tab, [key])
+    expect tab.is_enabled("Zoom out")
+    press_all(tab, ["-"])
+    expect tab.is_disabled("Zoom out")
+
+    // It takes the button four steps to reach the limit.
+    for step in 1..=4 {
+      press_all(tab, [key])
+      expect tab.is_disabled("Zoom in") == (step == 4)
+    }
+
+    tab.click("Show all")
+  }
+}
