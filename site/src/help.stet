@@ -14,7 +14,7 @@ type Action = use_tool(Tool) | set_speed(Speed) | send(Input) | use_marker | sho
 var listener = Listener()
 var shows_help = false
 
-live commands: List<Command<Action>> = [
+const commands: List<Command<Action>> = [
   Command { id: :use_tool(:move), label: "Move desks", keys: "m" },
   Command { id: :use_tool(:paint), label: "Paint aisles", keys: "p" },
   Command { id: :use_tool(:rub), label: "Rub out", keys: "e" },
@@ -43,8 +43,10 @@ fn pan(across: F64, down: F64) -> Action {
   :send(:gesture(Motion { x: 0.0, y: 0.0, dx: across * pan_pixels, dy: down * pan_pixels }))
 }
 
+fn action_for(edit keys: Listener, key: KeyEvent) -> Action? { keys.press(key, commands) }
+
 pub fn press(key: KeyEvent) {
-  chosen = @listener.press(key, @commands) else return
+  chosen = action_for(edit @listener, key) else return
   match chosen {
     :use_tool(tool) => controls.use_tool(tool)
     :set_speed(speed) => controls.set_speed(speed)
@@ -103,7 +105,7 @@ pub view Help() {
         " are behind the trophy, along with the plain floor. Choose one to start afresh with it. "
         "This browser keeps them, and the plan that you're working on."
       </p>
-      <div class="wide-only"><shortcuts.Sheet commands={@commands}/></div>
+      <div class="wide-only"><shortcuts.Sheet commands={commands}/></div>
       <footer>
         <button class="primary" on.click={@shows_help = false}>"Back to the floor"</button>
       </footer>
