@@ -11,7 +11,7 @@ A warehouse seen from above, drawn in the browser by WebGPU. The packers stand s
 - **Rub out** (`E`) a painted lane by clicking it, or several by dragging along them either way. Each is like any other unpainted lane again, at once. One that you only cross is left alone, and a click on anything else does nothing.
 - **Start a craze** by clicking a product, in the bar or on any shelf. Its goods turn yellow and stream in toward the desks. If you leave the warehouse alone, word of mouth starts one.
 - **Run a shift** to score your plan, and try to beat your best five.
-- **Zoom in** to see single goods fly into their orders, or **ride along** with a robot, which says what it's doing and why. You can also pause, slow down or speed up. `?` lists the keys.
+- **Zoom in** (`+` or `=`, with or without Shift) to see single goods fly into their orders, or **ride along** with a robot, which says what it's doing and why. You can also pause, slow down or speed up. `?` lists the keys.
 - **Without a mouse,** Shift and an arrow brings out a marker and moves it. `G` grabs or drops the desk under it, or the brush or the eraser if that's your tool, and Escape puts it away.
 
 ## Shifts

@@ -39,11 +39,19 @@ const commands: List<Command<Action>> = [
   Command { id: :send(:cancel), label: "Put the marker away", keys: "escape" },
 ]
 
+// These aren't listed. The listener ignores Shift for every sign but +.
+const other_zoom_keys: List<Command<Action>> = [
+  Command { id: :send(:zoom(2)), label: "Zoom in", keys: "shift+plus" },
+  Command { id: :send(:zoom(2)), label: "Zoom in", keys: "=" },
+]
+
 fn pan(across: F64, down: F64) -> Action {
   :send(:gesture(Motion { x: 0.0, y: 0.0, dx: across * pan_pixels, dy: down * pan_pixels }))
 }
 
-fn action_for(edit keys: Listener, key: KeyEvent) -> Action? { keys.press(key, commands) }
+fn action_for(edit keys: Listener, key: KeyEvent) -> Action? {
+  keys.press(key, commands + other_zoom_keys)
+}
 
 pub fn press(key: KeyEvent) {
   chosen = action_for(edit @listener, key) else return
