@@ -65,6 +65,7 @@ These are only tested.
 - Popular shelves gather round the desks, and follow a craze or a desk that moves.
 - A click finds the good or the desk that's drawn under it, and a straight stroke paints just the nearest aisle. The eraser takes the lanes that it runs along, and none that it crosses. The keys move desks, paint and rub out as the mouse does, a change of tool empties the hand, and Tab reaches every tip. Jumbles of inputs cause no panic.
 - No lane is turned unless the paint makes a dead end, none that's turned could turn back by itself, and each is within a lane of the paint. A rubbed lane's notice comes just when it should.
+- A product's tip gives its share of the recently ordered items.
 - A shift's figures match an inspector's own count, and the page shows them. A shift that's abandoned isn't listed, and each refusal has its notice.
 - Plans and the list read back as they were saved, older ones too. One that's cut short, altered or against a rule is left out, and another tab's scores are kept.
 - What's drawn matches the warehouse. site/src/app.tests runs a twin of it, and looks in the picture for the shelves, goods, robots, desks, drones, arrows and markers, results.tests for the map, and rubbing.tests for the paint on top of it. The packers' arms and the twinkle of a craze aren't tested.

@@ -49,7 +49,7 @@ view ProductButton(report: ProductReport) {
     class="plain"
     aria-label={report.product.title}
     aria-pressed={report.craze_left > 0.0}
-    data-tip="{report.product.title}: {report.percent.to_fixed(0)}% of recent orders"
+    data-tip="{report.product.title}: {report.percent.to_fixed(0)}% of recently ordered items"
     style.color="rgb({report.red} {report.green} {report.blue})"
     on.click={controls.send(:toggle_craze(report.product))}
     on.pointerenter={if not event.touch { controls.send(:highlight(report.product)) }}

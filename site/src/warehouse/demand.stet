@@ -18,7 +18,7 @@ const craze_boost = 0.4
 const memory = 1400.0
 
 // The warehouse isn't told of a craze. It only sees `popularity`, which is each product's share of
-// the recent orders.
+// the recently ordered items.
 pub type Demand { pub readonly popularity: List<F64>, usual: List<F64>, craze_ends: List<Tick> }
 
 pub fn Demand.new() -> Demand {
