@@ -405,6 +405,8 @@ test "the help sheet opens and closes, and the keys that it lists work" {
   expect tab.is_visible("How it works") and tab.is_visible("Run or abandon a shift")
   expect tab.texts(css("dialog p b")) == ["Run a shift", "The result", "Your best five plans"]
   expect tab.texts(css("dialog li b")).has("Rub out")
+  expect tab.has_text(css("dialog"), "a painted lane with the eraser")
+  expect tab.has_text(css("dialog"), "the way that it runs gives between 93 less and 52 more.")
   tab.click("Back to the floor")
   expect not tab.is_visible("How it works")
 

@@ -93,7 +93,7 @@ pub view ToolButtons(has_paint: Bool) {
       data-tip="Click a painted lane, or drag along it, to rub it out"
       on.click={use_tool(:rub)}
     >
-      <Icon name={icons.pencil_off}/><span>"Rub out"</span>
+      <Icon name={icons.eraser}/><span>"Rub out"</span>
     </button>
   </div>
   <button
@@ -103,7 +103,7 @@ pub view ToolButtons(has_paint: Bool) {
     disabled={not has_paint}
     on.click={send(:clear_paint)}
   >
-    <Icon name={icons.eraser}/>
+    <Icon name={icons.trash_2}/>
   </button>
 }
 

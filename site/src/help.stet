@@ -91,7 +91,7 @@ pub view Help() {
         </li>
         <li>
           <b>"Rub out"</b>
-          " a painted lane with the crossed-out pencil: click it, or drag along several either way. "
+          " a painted lane with the eraser: click it, or drag along several either way. "
           "Each runs as it does on the plain floor again, unless that would make a dead end."
         </li>
         <li><b>"Start a craze"</b>" by clicking a product, below or on its shelf."</li>
@@ -106,7 +106,8 @@ pub view Help() {
         <b>"The result"</b>
         " compares the orders shipped with the plain floor's, and the chart button reopens it. "
         "Its map is red where robots stood blocked, and stays until you press the map button or start another shift. "
-        "The same plan always gets the same score, but a gap of 80 or so may be luck."
+        "The same plan always gets the same score, but some of a score is luck: "
+        "painting any one lane of the plain floor the way that it runs gives between 93 less and 52 more."
       </p>
       <p>
         <b>"Your best five plans"</b>
