@@ -6,10 +6,11 @@ import ./warehouse/grid { Square }
 import ./warehouse/warehouse { Warehouse }
 
 // Ten frames a second is three ticks to a frame.
-pub fn open_warehouse() -> BrowserTab {
+pub fn open_warehouse(size: (Int, Int) = (1100, 700), is_phone: Bool = false) -> BrowserTab {
   tab = open_blank_tab()
   tab.add_gpu()
-  tab.resize(1100, 700)
+  if is_phone { tab.add_touch_screen() }
+  tab.resize(size.0, size.1)
   tab.set_frame_rate(10)
   tab.set_gpu_drawing(false)
   tab.visit("/")
