@@ -65,6 +65,7 @@ These are only tested.
 - Popular shelves gather round the desks, and follow a craze or a desk that moves.
 - A click finds the good or the desk that's drawn under it, and a straight stroke paints just the nearest aisle. The eraser takes the lanes that it runs along, and none that it crosses. The keys move desks, paint and rub out as the mouse does, a change of tool empties the hand, and Tab reaches every tip. Jumbles of inputs cause no panic.
 - No lane is turned unless the paint makes a dead end, none that's turned could turn back by itself, and each is within a lane of the paint. A rubbed lane's notice comes just when it should.
+- On a sideways phone the floor gets its half, the controls keep their sizes, and a finger reaches them.
 - A product's tip gives its share of the recently ordered items.
 - A shift's figures match an inspector's own count, and the page shows them. A shift that's abandoned isn't listed, and each refusal has its notice.
 - Plans and the list read back as they were saved, older ones too. One that's cut short, altered or against a rule is left out, and another tab's scores are kept.
@@ -85,6 +86,7 @@ These are only tested.
 - A stroke runs along a lane if it keeps roughly in line with it for a little over a square, on it or over the shelves beside it, or if it never leaves that lane. A crossing belongs to no lane.
 - Choosing a different tool drops whatever is in hand, unused, and leaves the marker where it is.
 - A ride follows the nearest robot that's going for a shelf, or else one that's carrying a shelf. Panning, zooming, bringing out the marker, or taking a desk or the brush ends it.
+- **On a phone that's held sideways,** from 568 by 260 to 932 by 430, the whole floor is at least half as high as the window. The zoom and the products go beside it, where the products scroll if they have to, and no control is smaller than in a taller window. A phone that's upright opens closer in, and shows the whole floor when it's turned, unless the viewer has zoomed.
 - "Orders a visit" is the average of each robot's latest trip, so it lags in a jam, when many robots rest.
 - Each visit begins with the same stock. Only the plan and the best five are saved, so a reload forgets the latest result and abandons a shift. Tabs share the list, and a reload gets the plan that any of them changed last.
 - A result numbers the desks in rows from the top left. The map shows those numbers where the desks stood, and dims the goods. Its scale is the same for every shift, and it stays when another plan is chosen.

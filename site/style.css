@@ -29,7 +29,10 @@ header:has(.countdown) hgroup p { display: none; }
 canvas { position: absolute; inset: 0; width: 100%; height: 100%; touch-action: none; }
 canvas.move { cursor: grab; }
 canvas.move:active { cursor: grabbing; }
-canvas.paint, canvas.rub { cursor: crosshair; }
+
+/* Without an :active rule, Chromium gives a finger at the floor's edge to the nearest control. */
+canvas:is(.paint, .rub), canvas:is(.paint, .rub):active { cursor: crosshair; }
+
 .no-gpu { position: absolute; inset: 40% 0 auto; text-align: center; }
 .caption { position: absolute; inset: 14px 14px auto; width: fit-content; margin: 0 auto; padding: 8px 16px; border-radius: 18px; background: var(--night); font-size: 1.05rem; text-align: center; pointer-events: none; }
 .toasts { --toasts-inset: 72px 16px auto auto; }
@@ -103,4 +106,46 @@ dialog.choices { width: min(42rem, 94vw); }
   .zoom { position: absolute; inset: 4px 10px auto auto; }
   .figures { flex-basis: 100%; justify-content: space-between; }
   .figures div { text-align: start; }
+}
+
+/* A phone that's held sideways has height for just one row above the floor and one below, so the zoom and the products go beside it. Each button keeps the size that it has in a taller window. */
+@media (min-width: 568px) and (max-width: 932px) and (max-height: 430px) {
+  main {
+    --columns: 4;
+    --product-width: 32px;
+    --side-width: calc(var(--columns) * (var(--product-width) + 2px));
+    display: grid;
+    grid-template: "figures figures speeds" auto "floor floor floor" minmax(0, 1fr) "tools shift shift" auto / auto minmax(0, 1fr) auto;
+    gap: 2px 8px;
+    padding: 2px 10px;
+  }
+
+  main > header { grid-area: figures; flex-wrap: nowrap; gap: 12px; padding: 0; }
+  main > footer { display: contents; }
+  main > footer > .row { grid-area: tools; --gap: 2px; }
+  main > footer > .shift { grid-area: shift; flex-wrap: nowrap; }
+  main > footer > .row:last-child { grid-area: speeds; }
+  .stage { grid-area: floor; margin-inline: -10px calc(var(--side-width) + 4px); }
+  .top-row { grid-area: floor; justify-self: end; flex-direction: column-reverse; align-items: end; gap: 4px; }
+  .zoom { position: static; }
+  .products { display: grid; grid-template-columns: repeat(var(--columns), var(--product-width)); align-content: start; min-height: 0; overflow-y: auto; scrollbar-width: none; }
+  .products > span { display: none; }
+  h1 { font-size: 1.05rem; white-space: nowrap; }
+  .figures { flex-basis: auto; gap: 12px; }
+  .countdown { line-height: 20px; }
+  .countdown b { font-size: 1.15rem; }
+  .countdown b + b::before { content: "\A"; white-space: pre; }
+  .lanes { margin-inline: 6px auto; }
+  .caption { inset: 4px 4px auto; padding: 2px 10px; font-size: 0.85rem; }
+  .toasts { --toasts-inset: -6px auto auto 10px; }
+  .toast { padding-block: 2px; font-size: 0.85rem; }
+  .toast button { min-height: 28px; }
+
+  @media (max-width: 843px) {
+    header hgroup { position: absolute; width: 1px; height: 1px; overflow: hidden; clip-path: inset(50%); }
+  }
+
+  @media (max-width: 680px) {
+    main { --columns: 2; --product-width: calc((100vw - 38px) / 10); }
+  }
 }

@@ -12,11 +12,16 @@ const most_pixels_per_square: F32 = 220
 const chase_rate: F32 = 3
 const chase_squares: F32 = 12
 
+// A canvas is this much wider than it's high on any phone that's held sideways.
+const sideways_ratio: F32 = 1.25
+
 // `window` is the canvas's size in CSS pixels. At a `zoom` of 1.0 the whole floor fits.
+// `upright_zoom` is the closer one that it opened with, until the viewer chooses their own.
 pub type Camera {
   window: Vec2 = vec2(1, 1),
   pub readonly center: Vec2 = floor.size / 2,
   zoom: F32 = 1,
+  upright_zoom: F32? = none,
 }
 
 pub fn Camera.new() -> Camera { Camera {} }
@@ -26,7 +31,15 @@ pub fn Camera.resize(edit self, window: Vec2) {
   @window = window.max(vec2(1, 1))
 
   // On a phone that's held upright, the whole floor would be a thin strip, so it opens closer in.
-  if is_first and @window.y > @window.x { @zoom_by(@view().size.y / (floor.size.y + 2 * margin)) }
+  if is_first and @window.y > @window.x {
+    @zoom_by(@view().size.y / (floor.size.y + 2 * margin))
+    @upright_zoom = @zoom
+  }
+
+  if @upright_zoom is some(zoom) {
+    @zoom = if @window.x > @window.y * sideways_ratio { 1 } else { zoom }
+  }
+
   @stay_over_floor()
 }
 
@@ -55,6 +68,7 @@ pub fn Camera.follow(edit self, motion: Motion) {
 }
 
 pub fn Camera.zoom_by(edit self, factor: F32) {
+  if factor != 1 { @upright_zoom = none }
   @zoom = max(@zoom * min(factor, most_pixels_per_square / @pixels_per_square()), 1)
   @stay_over_floor()
 }
@@ -95,4 +109,18 @@ test "zooming keeps the point under the pointer, and no drag loses the floor" {
 
   camera.zoom_by(0)
   expect (camera.point_under(vec2(108, 108)) - vec2(10, 10)).length() < 0.01
+}
+
+test "a phone's opening zoom is only for when it's upright, and the viewer's own is for both" {
+  var camera = Camera()
+  camera.resize(vec2(390, 540))
+  upright = camera.view()
+  camera.resize(vec2(430, 334))
+  expect not camera.can_zoom_out()
+  camera.resize(vec2(390, 540))
+  expect camera.can_zoom_out() and camera.view().size == upright.size
+
+  camera.zoom_by(2)
+  camera.resize(vec2(430, 334))
+  expect camera.can_zoom_out()
 }

@@ -94,7 +94,7 @@ pub view Help() {
           " a painted lane with the eraser: click it, or drag along several either way. "
           "Each runs as it does on the plain floor again, unless that would make a dead end."
         </li>
-        <li><b>"Start a craze"</b>" by clicking a product, below or on its shelf."</li>
+        <li><b>"Start a craze"</b>" by clicking a product, in the bar or on its shelf."</li>
       </ul>
       <p>
         <b>"Run a shift"</b>

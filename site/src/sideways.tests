@@ -1,6 +1,7 @@
 // The page on a phone that's held sideways.
 import test_tabs { BrowserTab, css, wait }
-import ./viewer { Point, open_warehouse }
+import ./viewer { Point, middle_of, open_warehouse, run_shift }
+import ./warehouse/catalog { Product }
 
 with test_tabs
 
@@ -72,8 +73,85 @@ test "in any sideways window the floor gets half, and no control is smaller, cov
     // By now the figures have their most digits.
     if is_in_shift { tab.click("Run a shift") }
     wait(if is_in_shift { 14s } else { 4s })
-    for width in [568, 600, 640, 680, 681, 720, 740, 768, 769, 800, 801, 844, 896, 932] {
+    for width in [568, 600, 640, 680, 681, 720, 740, 768, 769, 800, 843, 844, 932] {
       for height in [260, 300, 360, 430] { check_layout(tab, width, height) }
     }
+  }
+}
+
+// Drags a finger along a lane of the top wall and one of the bottom, which are close to controls.
+fn stroke_two_lanes(tab: BrowserTab) {
+  for row in [0, 33] {
+    [from, to] = [30, 36].map(x => viewer.pixel_of(tab, middle_of(row * 67 + x))) else never
+    tab.finger_down(css("canvas"), from.0, from.1)
+    tab.finger_move(css("canvas"), to.0, to.1)
+    tab.finger_up()
+  }
+
+  wait(500ms)
+}
+
+// Slides a finger up a box that scrolls, until the middle of a target is in it.
+fn scroll_to(tab: BrowserTab, box: Str, target: Str) {
+  frame = tab.bounding_box(box)
+  for _ in 0..40 {
+    seen = tab.bounding_box(target)
+    if frame.y < seen.y + seen.height / 2.0 < frame.y + frame.height { return }
+    tab.finger_down(box, 8.0, 110.0)
+    tab.finger_move(box, 8.0, 30.0)
+    tab.finger_up()
+    wait(100ms)
+  }
+
+  panic("a finger can't reach it")
+}
+
+fn scroll_and_tap(tab: BrowserTab, box: Str, target: Str) {
+  scroll_to(tab, box, target)
+  tab.tap(target)
+  wait(300ms)
+}
+
+test "on each phone a finger can paint, rub out, start any craze, and use shifts and Help" {
+  set_time_limit(20m)
+  tab = open_warehouse(size: phones[0], is_phone: true)
+  run_shift(tab)
+  scroll_and_tap(tab, css("dialog"), "Back to the floor")
+  tab.tap("Normal")
+  for (width, height) in phones {
+    tab.resize(width, height)
+    tab.scroll_by(css(".products"), 0.0, -999.0)
+    tab.tap("Paint aisles")
+    stroke_two_lanes(tab)
+    expect tab.is_visible("2 of 40 lanes")
+    tab.tap("Rub out")
+    stroke_two_lanes(tab)
+    expect tab.is_visible("0 of 40 lanes")
+
+    for product in Product.all {
+      scroll_and_tap(tab, css(".products"), product.title)
+      expect tab.attribute(product.title, "aria-pressed") == "true"
+    }
+
+    tab.tap("Run a shift")
+    wait(500ms)
+    tab.tap("Abandon the shift")
+    wait(15s)
+    tab.tap("Result")
+    expect tab.is_visible("3,253 orders shipped")
+    scroll_to(tab, css("dialog"), css("tbody tr:last-child"))
+    scroll_and_tap(tab, css("dialog"), "Back to the floor")
+
+    tab.tap("Paint aisles")
+    stroke_two_lanes(tab)
+    expect tab.is_visible("2 of 40 lanes")
+    tab.tap("Best plans")
+    scroll_and_tap(tab, css("dialog"), css(".choices li:first-child button"))
+    expect tab.is_visible("0 of 40 lanes")
+
+    tab.tap("Help")
+    expect tab.is_visible("How it works")
+    scroll_and_tap(tab, css("dialog"), "Back to the floor")
+    expect tab.count(css("dialog")) == 0
   }
 }
