@@ -61,7 +61,7 @@ The proofs are about calls that return. None rules out a panic or an endless loo
 These are only tested.
 
 - Robots lift and set down shelves at the right squares, never drive into a desk, and park nothing on a block that's being cleared. An empty cubbyhole gets an order at the next tick, and a visiting shelf takes every return that fits it. warehouse/audit.tests checks all this at every tick, along with the arrows, the docks, the rentals and each of the dispatcher's choices, while desks are moved and aisles are painted, rubbed out and cleared at random.
-- Orders keep shipping, none is passed over for long, and returns keep up. With the first desks and no paint, the tested orders ship within 90 seconds. In the tested layouts with the desks crowded together and the aisles round them scribbled on, none waits three minutes. Other layouts can be worse: REVIEWS.md has one where an order waits nearly four. Nothing proves that traffic can't jam.
+- Orders keep shipping, none is passed over for long, and returns keep up. With the first desks and no paint, the tested orders ship within 90 seconds. In the tested layouts with the desks crowded together and the aisles round them scribbled on, none waits three minutes. Other layouts can be worse: REVIEWS.md has one where an order waits nearly four, with the arrows that its paint got then. Nothing proves that traffic can't jam.
 - Popular shelves gather round the desks, and follow a craze or a desk that moves.
 - A click finds the good or the desk that's drawn under it, and a straight stroke paints just the nearest aisle. The eraser takes the lanes that it runs along, and none that it crosses. The keys move desks, paint and rub out as the mouse does, a change of tool empties the hand, and Tab reaches every tip. Jumbles of inputs cause no panic.
 - No lane is turned unless the paint makes a dead end, none that's turned could turn back by itself, and each is within a lane of the paint. A rubbed lane's notice comes just when it should.
