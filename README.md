@@ -79,7 +79,7 @@ These are only tested.
 - There's one exception to choosing the best shelf. One that's in the way of a moving desk goes first, though still only when an order needs it. For the same reason, a shelf that has cooled stays near a desk until somebody orders from it.
 - A desk calls no more shelves while one of its own has been on the way for over 15 seconds, and no desk does while any has for over 30. That lets a jam drain, where more robots would only feed it, so a jam may stop every desk.
 - An order that has waited never goes ahead of a fuller shelf, so nothing bounds a wait. A long wait means three minutes.
-- Every aisle is one-way from the start, and **the arrows depend on the paint alone,** however it got there. If the paint makes no dead end, every unpainted lane runs as on the plain floor. Otherwise some turn, as near the paint as they can be, and none of those could turn back by itself without making a dead end.
+- Every aisle is one-way from the start, and **the arrows depend on the paint alone,** however it got there. If the paint makes no dead end, every unpainted lane runs as on the plain floor. Otherwise some turn, near the paint, and none of those could turn back by itself without making a dead end.
 - Painting or rubbing out a lane changes no other lane's paint, or the way that it points. A stroke paints one lane at a time, and a lane is refused only if no turning of unpainted lanes would avoid a dead end.
 - **A rubbed lane may be one of those that are turned,** as the first of two lanes painted backward round a corner of the floor is. A notice says so if it's still turned when the stroke ends, however that ends.
 - A plan that was saved or listed with other arrows keeps them, and its score, until its paint is changed. Moving a desk, painting a lane as it's already painted and rubbing a bare lane don't change it. So the list may have two plans with the same desks and paint.
