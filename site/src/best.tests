@@ -1,6 +1,5 @@
-import ./spelling { dead_end_text, plain_text }
 import ./warehouse/grid { Block }
-import ./warehouse/plan { top_rows, with_desks_on, with_paint }
+import ./warehouse/sample_plans { dead_end_text, plain_text, top_rows, with_desks_on, with_paint }
 
 // Plans that differ in where their first desk is.
 fn numbered(number: Block) -> Plan { with_desks_on([number, 31, 60, 90, 96]) }

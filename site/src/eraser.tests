@@ -1,8 +1,5 @@
 import ./picture/shapes { center_of }
-
-fn lane_from(x: Int, y: Int, direction: Direction) -> Lane {
-  Lane { start: y * 3 * grid.width + x * 6, direction }
-}
+import ./warehouse/places { AisleNumber, lane_from }
 
 fn rubbed_by(path: [Vec2]) -> List<Lane> {
   var eraser = Eraser(path[0]), lanes = List<Lane>()
@@ -31,7 +28,6 @@ test "a lane is under every part of its own squares, and none is under a crossin
 }
 
 type Hundredths = Int where -100 <= it <= 100
-type AisleNumber = Int where 0 <= it <= 11
 
 test "a stroke along an aisle takes the lanes between its ends, even if it's a square out" (
   direction: Direction,

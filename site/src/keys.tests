@@ -1,11 +1,11 @@
 // The keyboard, on the page.
 import test_tabs { BrowserTab, css, wait }
 import ./input { Tool }
-import ./spelling { plain_text, seal, spell }
+import ./spelling { seal, spell }
 import ./viewer { middle_of, middle_of_block, open_warehouse }
-import ./warehouse/aisles { Lane }
 import ./warehouse/grid
-import ./warehouse/plan { with_paint }
+import ./warehouse/places { lane_from }
+import ./warehouse/sample_plans { plain_text, with_paint }
 
 with test_tabs
 
@@ -18,8 +18,7 @@ fn saved_plan(tab: BrowserTab) -> Text { tab.stored(:local, "plan") else seal(pl
 
 // The plain floor, with a lane painted east from each of these crossings of row 6.
 fn painted_east_from(columns: [Int]) -> Text {
-  lanes = columns.map(column => Lane { start: 18 * grid.width + column * 6, direction: :east })
-  seal(spell(with_paint(lanes)))
+  seal(spell(with_paint(columns.map(column => lane_from(column, 6, :east)))))
 }
 
 test "the marker moves without painting once \"Move desks\" is chosen" {

@@ -2,7 +2,8 @@ import test_tabs { BrowserTab, css, wait }
 import ./viewer {
   color_on, is_dark, is_pale, middle_of, middle_of_block, open_warehouse, run_shift, watch,
 }
-import ./warehouse/plan { Plan, corner_blocks, with_desks_on }
+import ./warehouse/plan { Plan }
+import ./warehouse/sample_plans { corner_blocks, with_desks_on }
 import ./warehouse/shift { outcome_of }
 import ./warehouse/grid
 

@@ -4,7 +4,7 @@ import ./spelling { seal, spell }
 import ./viewer { Point, color_on, middle_of, middle_of_block, open_warehouse, run_shift, watch }
 import ./warehouse/aisles { Lane }
 import ./warehouse/grid
-import ./warehouse/plan { round_the_desks, top_rows, with_paint }
+import ./warehouse/sample_plans { round_the_desks, top_rows, with_paint }
 
 with test_tabs
 

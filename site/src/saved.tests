@@ -1,8 +1,9 @@
 import test_tabs { BrowserTab, css, open_tab, wait }
-import ./spelling { dead_end_text, older_plans, plain_text }
 import ./viewer { middle_of, middle_of_block, open_warehouse, run_shift }
 import ./warehouse/aisles { Lane }
-import ./warehouse/plan { round_the_desks, with_paint }
+import ./warehouse/sample_plans {
+  dead_end_text, older_plans, plain_text, round_the_desks, with_paint,
+}
 
 with test_tabs
 

@@ -1,14 +1,6 @@
 import random
-import ./warehouse/aisles { Lane }
-import ./warehouse/plan { with_paint }
-
-// This is how plans are saved in people's browsers, so it has to go on being read.
-pub const plain_text = "23,31,60,90,96:"
-  + "enesenesenesenesenesenswnwswnwswnwswnwswnwswns".repeat(5)
-  + "enesenesenesenesenesenswwwwwwwwwww"
-
-// The top left crossing's two lanes both run into it.
-pub const dead_end_text = plain_text.replace(":en", ":wn")
+import ./warehouse/places { lane_from }
+import ./warehouse/sample_plans { dead_end_text, older_plans, plain_text, with_paint }
 
 expect spell(Plan.plain()) == plain_text and read_plan(plain_text) == Plan.plain()
 expect seal("123456789") == "123456789#cbf43926"
@@ -16,8 +8,7 @@ expect seal("123456789") == "123456789#cbf43926"
 test "any plan reads back as it was" (seed: u8, strokes: u8) {
   var rng = random.new(seed), aisles = Aisles()
   for _ in 0..Int(strokes) {
-    start = rng.below(12) * 3 * grid.width + rng.below(12) * 6
-    _ = aisles.paint(Lane { start, direction: Direction.all[rng.below(4)] })
+    _ = aisles.paint(lane_from(rng.below(12), rng.below(12), Direction.all[rng.below(4)]))
   }
 
   blocks = rng.sample(List<Block>.filled_by(grid.block_count, block => block), 5)
@@ -26,8 +17,7 @@ test "any plan reads back as it was" (seed: u8, strokes: u8) {
 }
 
 test "lanes that were turned round by paint read back turned, and unpainted" {
-  plan =
-    read_plan(spell(with_paint([Lane { start: 6, direction: :west }]))) else panic("it's sound")
+  plan = read_plan(spell(with_paint([lane_from(1, 0, :west)]))) else panic("it's sound")
   round_the_block = [3, grid.width, 3 * grid.width + 3, grid.width + 6]
   expect round_the_block.filter_map(square => plan.aisles.arrows[square]) == [
     Arrow { direction: :west, is_painted: true },
@@ -57,19 +47,7 @@ test "a saved plan that's cut short or has a character changed is noticed" {
   }
 }
 
-// Two plans from before the arrows depended on the paint alone, each with its score. Both have just
-// the lane south from (0, 4) painted, and the first has one more lane turned.
-pub const older_plans: List<(Text, Int)> = [(older_text("n"), 3278), (older_text("s"), 3162)]
-
-fn older_text(lane_below_1_4: Str) -> Text {
-  "23,31,60,90,96:"
-    + "enesenesenesenesenesenswnwswnwswnwswnwswnwswns".repeat(2)
-    + "wSe{lane_below_1_4}enesenesenesenesensenwswnwswnwswnwswnwswns"
-    + "enesenesenesenesenesenswnwswnwswnwswnwswnwswns".repeat(2)
-    + "enesenesenesenesenesenswwwwwwwwwww"
-}
-
-// These are the checksums that they were saved with.
+// These are the checksums that the older plans were saved with.
 expect older_plans.map(((text, _)) => seal(text).replace(text, "")) == ["#6c1f4b80", "#40ae40a2"]
 
 test "a saved plan keeps its arrows, whichever of its lanes are turned or painted" {

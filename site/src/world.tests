@@ -2,12 +2,15 @@ import random { Rng }
 import shading { mix, white }
 import ./best { Best }
 import ./picture/shapes { center_of }
-import ./spelling { older_plans, read_plan }
+import ./spelling { read_plan }
 import ./warehouse/aisles { Aisles, Lane }
 import ./warehouse/desks { DeskId }
 import ./warehouse/grid { Direction }
 import ./warehouse/links { Arrow }
-import ./warehouse/plan { corner_blocks, round_the_desks, top_rows, with_desks_on, with_paint }
+import ./warehouse/places { AisleNumber }
+import ./warehouse/sample_plans {
+  corner_blocks, older_plans, round_the_desks, top_rows, with_desks_on, with_paint,
+}
 import ./warehouse/shift { outcome_of }
 
 // The whole floor shows, at ten pixels to a square.
@@ -163,8 +166,6 @@ test "the keys move any desk to any block, just as the mouse does" (
   expect by_keys.notices == by_mouse.notices
   expect by_keys.house.desks[desk].claims(block) == by_keys.notices.is_empty()
 }
-
-type AisleNumber = Int where 0 <= it <= 11
 
 test "the keys paint any stroke, just as the mouse does" (
   from: (AisleNumber, AisleNumber),

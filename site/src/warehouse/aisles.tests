@@ -1,6 +1,5 @@
 import random
-
-fn at(x: Int, y: Int) -> Square { grid.square_at(x, y) else panic("off the floor") }
+import ./places { at, lane_from }
 
 // How many squares can be reached from the corner, or can reach it.
 fn count_linked(aisles: Aisles, is_inward: Bool) -> Int {
@@ -83,10 +82,6 @@ fn paint_all(lanes: [Lane]) {
 // Whether painting this lane would cut a square off, however the unpainted lanes were turned.
 fn is_hemmed_in(aisles: Aisles, lane: Lane) -> Bool {
   not can_be_linked(aisles.painted_lanes().filter(other => other != lane.reversed()) + [lane])
-}
-
-fn lane_from(x: Int, y: Int, direction: Direction) -> Lane {
-  Lane { start: at(x * grid.pitch_across, y * grid.pitch_down), direction }
 }
 
 // The strokes are kept to one corner, so that they run into each other and into the walls.

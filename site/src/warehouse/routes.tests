@@ -1,6 +1,5 @@
 import ./aisles { Lane }
-
-fn at(x: Int, y: Int) -> Square { grid.square_at(x, y) else panic("off the floor") }
+import ./places { at }
 
 // The squares that a route enters. It panics at a step that isn't allowed.
 fn drive(aisles: Aisles, start: Square, route: [Direction]) -> List<Square> {

@@ -1,6 +1,6 @@
 import ./audit { Audit }
 import ./catalog { Product }
-import ./plan { corner_blocks, round_the_desks, top_rows, with_desks_on, with_paint }
+import ./sample_plans { corner_blocks, round_the_desks, top_rows, with_desks_on, with_paint }
 import ./stock { OrderId }
 import ./tally { DeskTally }
 import ./grid

@@ -1,5 +1,6 @@
 import ./audit { Audit, run_audited, run_for }
 import ./catalog { Product }
+import ./places { lane_from }
 
 // How many steps from the nearest dock the parked shelves that are mostly this product are, on
 // average.
@@ -54,7 +55,7 @@ fn longest_wait(edit house: Warehouse, seconds: Int) -> Int {
 }
 
 // The page's warehouse, half a minute after its desks were sent to these blocks.
-fn with_desks_on(blocks: [Block]) -> Warehouse {
+fn after_moving_desks(blocks: [Block]) -> Warehouse {
   var house = Warehouse(1)
   run_for(edit house, 11)
   for desk, block in blocks { _ = house.move_desk(desk, block) }
@@ -62,14 +63,9 @@ fn with_desks_on(blocks: [Block]) -> Warehouse {
   house
 }
 
-// `x` and `y` count aisles, and not squares.
-fn lane_from(x: Int, y: Int, direction: grid.Direction) -> Lane {
-  Lane { start: y * grid.pitch_down * grid.width + x * grid.pitch_across, direction }
-}
-
 test "no order waits three minutes, though the desks share a corner that has one way out" {
   set_time_limit(5m)
-  var house = with_desks_on([108, 109, 119, 120, 98])
+  var house = after_moving_desks([108, 109, 119, 120, 98])
   expect house.paint(lane_from(9, 11, :east)) and house.paint(lane_from(9, 10, :north))
   expect house.paint(lane_from(9, 9, :east)) and house.paint(lane_from(9, 11, :north))
   shipped_before = house.orders.shipped_count
@@ -83,7 +79,7 @@ test "no order waits three minutes, wherever the desks are crowded and scribbled
   (left, top) = (each(0, 4, 9), each(0, 4, 8))
   var rng = random.new(left * 11 + top)
   huddle = List<Block>.filled_by(6, k => (top + k / 2) * grid.blocks_across + left + k % 2)
-  var house = with_desks_on(rng.sample(huddle, desk_count))
+  var house = after_moving_desks(rng.sample(huddle, desk_count))
   for _ in 0..30 {
     direction = grid.Direction.all[rng.below(4)]
     _ = house.paint(lane_from(left + rng.below(3), top + rng.below(4), direction))
