@@ -7,27 +7,58 @@ import ./warehouse/aisles { Aisles, Lane }
 import ./warehouse/desks { DeskId }
 import ./warehouse/grid { Direction }
 import ./warehouse/links { Arrow }
-import ./warehouse/places { AisleNumber }
+import ./warehouse/places { AisleNumber, crossing_at, lane_from }
 import ./warehouse/sample_plans {
   corner_blocks, older_plans, round_the_desks, top_rows, with_desks_on, with_paint,
 }
 import ./warehouse/shift { outcome_of }
 
 // The whole floor shows, at ten pixels to a square.
-fn open_world() -> World {
-  var world = World(Plan.plain())
-  world.resize(vec2(686, 356))
+const window = vec2(686, 356)
+
+fn open_world(plan: Plan = Plan.plain()) -> World {
+  var world = World(plan)
+  world.resize(window)
   world
 }
 
 fn World.pixel_of(self, point: Vec2) -> Vec2 {
   seen = @camera.view()
-  (point - seen.top_left) / seen.size * vec2(686, 356)
+  (point - seen.top_left) / seen.size * window
+}
+
+// The middle of a crossing, which is given by its column and row.
+fn point_of(crossing: (Int, Int)) -> Vec2 { center_of(crossing_at(crossing.0, crossing.1)) }
+
+fn drag_by(dx: F64, to: Vec2) -> Input {
+  :gesture(Motion { x: F64(to.x), y: F64(to.y), dx, pointer_count: 1 })
 }
 
 fn World.click(edit self, point: Vec2, tool: Tool = :move) {
   @handle(:press(@pixel_of(point), tool))
   @handle(:tap(@pixel_of(point), tool))
+}
+
+// Presses the mouse at the first point, and moves it through the rest without letting go.
+fn World.hold(edit self, tool: Tool, path: [Vec2]) {
+  @handle(:press(@pixel_of(path[0]), tool))
+  for point in path { @handle(drag_by(0.0, @pixel_of(point))) }
+}
+
+fn World.drag(edit self, tool: Tool, path: [Vec2]) {
+  @hold(tool, path)
+  @handle(:release)
+}
+
+fn World.stroke(edit self, tool: Tool, crossings: [(Int, Int)]) {
+  @drag(tool, crossings.map(point_of))
+}
+
+// The plain floor, after a stroke of the brush along each path of crossings.
+fn painted(paths: [List<(Int, Int)>]) -> World {
+  var world = open_world()
+  for path in paths { world.stroke(:paint, path) }
+  world
 }
 
 fn World.crazes(self) -> List<Product> { Product.all.filter(product => @house.is_craze(product)) }
@@ -111,10 +142,6 @@ test "a ride through a jam goes on, and always with a robot that's at work" {
   }
 }
 
-fn drag_by(dx: F64, to: Vec2) -> Input {
-  :gesture(Motion { x: F64(to.x), y: F64(to.y), dx, pointer_count: 1 })
-}
-
 test "a stroke that's begun during a ride runs the way that it's drawn" {
   var world = open_world()
   world.handle(:toggle_ride)
@@ -129,14 +156,7 @@ test "a stroke that's begun during a ride runs the way that it's drawn" {
   expect Set.of(lanes.map(lane => lane.direction)) == Set.of([Direction.east])
 }
 
-// Drags through these points with the mouse.
-fn World.drag(edit self, tool: Tool, path: [Vec2]) {
-  @handle(:press(@pixel_of(path[0]), tool))
-  for point in path { @handle(drag_by(0.0, @pixel_of(point))) }
-  @handle(:release)
-}
-
-// The same by keys. The marker appears in the middle of the floor.
+// Drags through these points by keys. The marker appears in the middle of the floor.
 fn World.drag_by_keys(edit self, tool: Tool, path: [Vec2]) {
   @handle(:use_marker(tool))
   @press_arrows((path[0] - vec2(33.5, 17)) / vec2(3, 1.5))
@@ -172,7 +192,7 @@ test "the keys paint any stroke, just as the mouse does" (
   to: (AisleNumber, AisleNumber),
 ) {
   var by_mouse = open_world(), by_keys = copy by_mouse
-  path = [from, (to.0, from.1), to].map(((x, y)) => vec2(F32(x * 6), F32(y * 3)) + 0.5)
+  path = [from, (to.0, from.1), to].map(point_of)
   by_mouse.drag(:paint, path)
   by_keys.drag_by_keys(:paint, path)
   expect by_keys.house.aisles.painted_lanes() == by_mouse.house.aisles.painted_lanes()
@@ -189,7 +209,7 @@ test "the marker stays on the floor and in view, at any zoom" (
     for _ in 0..=presses { world.handle(:move_marker(direction)) }
     point = world.marker else panic("an arrow brings it out")
     expect shapes.square_under(point) is not none
-    expect 0 < world.pixel_of(point).x < 686 and 0 < world.pixel_of(point).y < 356
+    expect 0 < world.pixel_of(point).x < window.x and 0 < world.pixel_of(point).y < window.y
   }
 }
 
@@ -317,7 +337,7 @@ test "no jumble of inputs, speeds and frame rates changes how a shift goes" {
 }
 
 test "a shift with too much paint is refused, and disturbs nothing" {
-  var world = World(with_paint(top_rows()))
+  var world = open_world(with_paint(top_rows()))
   world.handle(:press(vec2(0, 0), :paint))
   before = world.report()
   world.handle(:toggle_shift)
@@ -326,7 +346,7 @@ test "a shift with too much paint is refused, and disturbs nothing" {
 }
 
 test "a shift that's abandoned with a second left has no outcome, and the warehouse runs on" {
-  var world = World(with_paint(top_rows()[..40]))
+  var world = open_world(with_paint(top_rows()[..40]))
   world.handle(:toggle_shift)
   world.advance(179.0, 1.0)
   expect world.report().shift?.seconds_left == 1
@@ -372,25 +392,16 @@ test "choosing a plan starts the warehouse afresh with it, in free play and with
 
 const still_turned = "The paint is off, but turning that lane back now would make a dead end."
 
-fn open_with(lanes: [Lane]) -> World {
-  var world = World(with_paint(lanes))
-  world.resize(vec2(686, 356))
-  world
-}
-
-fn crossing(x: Int, y: Int) -> Vec2 { vec2(F32(x * 6), F32(y * 3)) + 0.5 }
-
 test "a click rubs out just the lane under it, at once, and the warehouse carries on" {
-  var world = open_with(top_rows()[..11])
+  var world = open_world(with_paint(top_rows()[..11]))
   world.click(vec2(15.5, 0.5), :rub)
   expect world.plan() == with_paint(top_rows()[..2] + top_rows()[3..11])
   expect world.report().painted_count == 10 and world.notices == [] and world.house.now == 330
 }
 
 test "four lanes rubbed out either way bring 44 down to the 40 that score 3,371" {
-  var world = open_with(top_rows())
-  path = [crossing(0, 3), crossing(4, 3)].list()
-  world.drag(:rub, each(path, path.reversed()))
+  var world = open_world(with_paint(top_rows()))
+  world.stroke(:rub, each([(0, 3), (4, 3)], [(4, 3), (0, 3)]))
   expect world.plan() == with_paint(top_rows()[..33] + top_rows()[37..])
   expect world.report().painted_count == 40
   world.handle(:toggle_shift)
@@ -399,7 +410,7 @@ test "four lanes rubbed out either way bring 44 down to the 40 that score 3,371"
 
 test "a lane that was painted backward runs the plain way again, and scores as the plain floor" {
   var world = open_world()
-  world.drag(:paint, [crossing(5, 5), crossing(6, 5)])
+  world.stroke(:paint, [(5, 5), (6, 5)])
   expect world.house.aisles.lanes().count(lane => not Plan.plain().aisles.runs(lane)) == 1
   world.handle(:toggle_shift)
   expect world.finish_shift().score == 3293
@@ -411,9 +422,9 @@ test "a lane that was painted backward runs the plain way again, and scores as t
 }
 
 test "the eraser does nothing to a row that it crosses, or on a click on anything but paint" {
-  var world = open_with(top_rows()[11..22])
+  var world = open_world(with_paint(top_rows()[11..22]))
   (plan, drivers) = (world.plan(), copy world.house.fleet.drivers)
-  world.drag(:rub, [crossing(2, 0), crossing(2, 11)])
+  world.stroke(:rub, [(2, 0), (2, 11)])
   world.drag(:rub, [vec2(3.4, 1.5), vec2(4.6, 5.5)])
   for square in 0..grid.square_count {
     if grid.row(square) != 3 or grid.is_crossing(square) { world.click(center_of(square), :rub) }
@@ -426,7 +437,7 @@ test "the eraser does nothing to a row that it crosses, or on a click on anythin
 }
 
 test "a drag that stays on one lane rubs it out, unless a second finger calls it off" {
-  var world = open_with(top_rows()[..1])
+  var world = open_world(with_paint(top_rows()[..1]))
   world.handle(:press(world.pixel_of(vec2(3, 0.5)), :rub))
   world.handle(:cancel)
   world.handle(:release)
@@ -437,9 +448,9 @@ test "a drag that stays on one lane rubs it out, unless a second finger calls it
 
 test "a lane that can't turn back loses its paint, and the viewer is told why" {
   var world = open_world()
-  world.drag(:paint, [crossing(1, 0), crossing(0, 0), crossing(0, 1)])
+  world.stroke(:paint, [(1, 0), (0, 0), (0, 1)])
   world.click(vec2(3.5, 0.5), :rub)
-  expect world.house.aisles.painted_lanes() == [Lane { start: 0, direction: :south }]
+  expect world.house.aisles.painted_lanes() == [lane_from(0, 0, :south)]
   expect world.take_notices() == [still_turned]
   world.click(vec2(0.5, 2), :rub)
   expect world.plan() == Plan.plain() and world.notices == []
@@ -456,44 +467,31 @@ test "the keys and the mouse rub out just the lanes that the same stroke paints"
   to: (AisleNumber, AisleNumber),
 ) {
   set_time_limit(10m)
-  path = [from, (to.0, from.1), to].map(((x, y)) => crossing(x, y))
+  path = [from, (to.0, from.1), to].map(point_of)
   var brush = Brush(path[0])
   along = path.flat_map(point => brush.drag_to(point))
   plan = all_painted()
   left = plan.aisles.painted_lanes()
     .filter(lane => not along.has(lane) and not along.has(lane.reversed()))
-  var by_mouse = World { house: opening(plan) }
-  by_mouse.resize(vec2(686, 356))
-  var by_keys = copy by_mouse
+  var by_mouse = open_world(plan), by_keys = copy by_mouse
   by_mouse.drag(:rub, path)
   by_keys.drag_by_keys(:rub, path)
   expect by_mouse.house.aisles.painted_lanes() == left and by_keys.plan() == by_mouse.plan()
 }
 
 test "rubbing out is refused during a shift, by a click, a stroke or the keys" {
-  var world = open_with(round_the_desks())
+  var world = open_world(with_paint(round_the_desks()))
   world.handle(:toggle_shift)
   world.click(vec2(33.5, 15.5), :rub)
   expect world.take_notices() == [refusal]
-  world.drag(:rub, [crossing(5, 5), crossing(6, 5)])
+  world.stroke(:rub, [(5, 5), (6, 5)])
   expect world.take_notices() == [refusal]
-  world.drag_by_keys(:rub, [crossing(5, 5), crossing(6, 5)])
+  world.drag_by_keys(:rub, [(5, 5), (6, 5)].map(point_of))
   expect world.take_notices() == [refusal]
   expect world.plan() == with_paint(round_the_desks()) and world.finish_shift().score == 3458
 }
 
 // ## The same paint
-
-// The plain floor, after a stroke of the brush along each path of crossings.
-fn painted(paths: [List<(Int, Int)>]) -> World {
-  var world = open_world()
-  for path in paths { world.stroke(:paint, path) }
-  world
-}
-
-fn World.stroke(edit self, tool: Tool, path: [(Int, Int)]) {
-  @drag(tool, path.map(((x, y)) => crossing(x, y)))
-}
 
 test "trying a lane and rubbing it out gives the plan back, and its score" {
   var world = painted([[(0, 4), (0, 5)]])
@@ -541,7 +539,7 @@ test "a stroke that rubs out both lanes of a corner leaves the plain floor, with
 
   world.stroke(:paint, corner)
   world.stroke(:rub, corner[..2])
-  expect world.house.aisles.runs(Lane { start: 6, direction: :west })
+  expect world.house.aisles.runs(lane_from(1, 0, :west))
   expect world.report().painted_count == 1 and world.notices == [still_turned]
 }
 
@@ -562,8 +560,7 @@ test "the notice comes as a stroke ends, however it ends, if a lane that it rubb
     for path in paths[1..] { world.stroke(:paint, path) }
     _ = world.take_notices()
     before = world.house.aisles
-    world.handle(:press(world.pixel_of(crossing(paths[0][0].0, paths[0][0].1)), :rub))
-    for (x, y) in paths[0] { world.handle(drag_by(0.0, world.pixel_of(crossing(x, y)))) }
+    world.hold(:rub, paths[0].map(point_of))
     expect world.notices == []
 
     world.handle(ending)
@@ -580,8 +577,7 @@ test "the notice comes as a stroke ends, however it ends, if a lane that it rubb
 test "choosing a plan in the middle of a stroke says nothing of the lanes that it rubbed" {
   var world = painted([[(1, 0), (0, 0), (0, 1)]])
   plan = world.plan()
-  world.handle(:press(world.pixel_of(crossing(1, 0)), :rub))
-  world.handle(drag_by(0.0, world.pixel_of(crossing(0, 0))))
+  world.hold(:rub, [(1, 0), (0, 0)].map(point_of))
   expect world.report().painted_count == 1
   world.handle(:choose_plan(plan))
   world.handle(:release)
@@ -591,8 +587,7 @@ test "choosing a plan in the middle of a stroke says nothing of the lanes that i
 test "an older plan keeps its arrows and its score, until its paint is changed" {
   (text, score) = older_plans[each(0, 1)]
   plan = read_plan(text) else panic("it's sound")
-  var world = World(plan)
-  world.resize(vec2(686, 356))
+  var world = open_world(plan)
   world.stroke(:paint, [(0, 4), (0, 5)])
   world.stroke(:rub, [(0, 4), (3, 4)])
   world.handle(:toggle_shift)
