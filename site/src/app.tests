@@ -2,8 +2,9 @@ import math { tau }
 import shading
 import test_tabs { BrowserTab, TestColor, css, open_tab, wait }
 import ./viewer {
-  Point, color_on, cubby_in, has_desk, is_close, is_cool, is_dark, is_pale, is_warm, line_in,
-  middle_of, middle_of_block, open_warehouse, twin, watch, watch_until,
+  Point, check_apart, color_on, colors_along_row, cubby_in, has_desk, has_no_green, is_close,
+  is_cool, is_dark, is_green, is_pale, is_warm, line_in, middle_of, middle_of_block, open_warehouse,
+  paint_row, twin, watch, watch_until,
 }
 import ./warehouse/audit
 import ./warehouse/catalog { Product }
@@ -326,13 +327,6 @@ test "a dragged desk marks its new block, and stands there once that's cleared" 
   expect has_desk(tab, 16) and not has_desk(tab, 60) and not is_hazard_striped(tab, 16)
 }
 
-// How many of a dozen points along the side of this row's aisle are green, from x = 13 to 24.
-fn count_painted(tab: BrowserTab, row: F64) -> Int {
-  List
-    .filled_by(12, k => color_on(tab, Point { x: F64(13 + k), y: row + 0.75 }))
-    .count(color => Int(color.g) > Int(max(color.r, color.b)) + 20 and color.g > 85)
-}
-
 test "a stroke paints the aisle under it, until the paint is cleared" {
   set_time_limit(20m)
   tab = open_warehouse()
@@ -340,11 +334,12 @@ test "a stroke paints the aisle under it, until the paint is cleared" {
   tab.click("Paint aisles")
   viewer.drag(tab, [Point { x: 24.0, y: 12.5 }, Point { x: 12.0, y: 12.5 }])
   watch(tab, 1s)
-  expect count_painted(tab, 12.0) >= 8 and count_painted(tab, 15.0) == 0
+  expect colors_along_row(tab, 4).count(is_green) >= 8
+    and colors_along_row(tab, 5).all(has_no_green)
 
   tab.click("Clear the paint")
   watch(tab, 200ms)
-  expect count_painted(tab, 12.0) == 0
+  expect colors_along_row(tab, 4).all(has_no_green)
 }
 
 test "two strokes into one corner are refused, with the reason" {
@@ -421,9 +416,7 @@ test "the controls fit a phone, and leave most of it for the floor" {
   tab = open_warehouse()
   tab.resize(390, 800)
   expect tab.bounding_box(css("canvas")).height > 560.0
-  for box in tab.bounding_boxes(css("footer > .row, .products, .figures")) {
-    expect box.x >= 0.0 and box.x + box.width <= 390.0
-  }
+  check_apart(tab, "footer > .row, .products, .figures", 390, 800)
 }
 
 fn brightness(color: TestColor) -> Int { Int(color.r) + Int(color.g) + Int(color.b) }
@@ -515,7 +508,8 @@ test "the keyboard alone can paint an aisle and move a desk" {
   for key in ["p", "shift+up"] + List.filled(5, "shift+left") { tab.press(key) }
   for key in ["g", "shift+left", "shift+left", "g"] { tab.press(key) }
   watch(tab, 1s)
-  expect count_painted(tab, 12.0) >= 8 and count_painted(tab, 15.0) == 0
+  expect colors_along_row(tab, 4).count(is_green) >= 8
+    and colors_along_row(tab, 5).all(has_no_green)
 
   ring = [-0.636, 0.636].map(offset => Point { x: 12.5 + offset, y: 12.5 + offset })
   expect ring.all(point => is_pale(color_on(tab, point)))
@@ -571,11 +565,9 @@ test "the zoom buttons cover neither the floor nor the heading, in a window of a
     (1100, 700), (1920, 1080), (700, 500), (844, 390), (390, 800), (320, 568),
   ] {
     tab.resize(width, height)
-    others = tab.bounding_boxes(css("canvas, h1, .figures, .products, footer > .row"))
-    for button in ["Zoom in", "Zoom out", "Show all"] {
-      box = tab.bounding_box(button)
-      expect box.x + box.width <= F64(width) and not others.any(other => other.overlaps(box))
-    }
+    expect ["Zoom in", "Zoom out", "Show all"].map(button => tab.bounding_box(button)).list()
+      == tab.bounding_boxes(css(".zoom button"))
+    check_apart(tab, ".zoom button, canvas, h1, .figures, .products, footer > .row", width, height)
   }
 }
 
@@ -609,12 +601,7 @@ test "the painted lanes are counted, and a shift with too many is refused" {
   set_time_limit(20m)
   tab = open_warehouse()
   tab.click("Pause")
-  tab.click("Paint aisles")
-  for row in 0..4 {
-    walls = [0.5, 66.5].map(x => Point { x, y: F64(row * 3) + 0.5 }).list()
-    viewer.drag(tab, if row % 2 == 0 { walls } else { walls.reversed() })
-  }
-
+  for row in 0..4 { paint_row(tab, row) }
   tab.click("Run a shift")
   wait(1s)
   expect tab.is_visible("44 of 40 lanes") and tab.attribute("Pause", "aria-pressed") == "true"
@@ -631,11 +618,7 @@ test "a shift's countdown and controls fit a window of any shape" {
     (1250, 700), (1060, 700), (700, 500), (844, 390), (390, 800), (320, 568),
   ] {
     tab.resize(width, height)
-    boxes = tab.bounding_boxes(css(".countdown, .figures, canvas, .lanes, main > footer button"))
-    for index, box in boxes {
-      expect box.x >= 0.0 and box.x + box.width <= F64(width) and box.y + box.height <= F64(height)
-      expect not boxes[..index].any(other => other.overlaps(box))
-    }
+    check_apart(tab, ".countdown, .figures, canvas, .lanes, main > footer button", width, height)
   }
 }
 

@@ -132,10 +132,7 @@ test "a finger that's on the floor when the result opens doesn't spoil the next 
   tab.tap("Back to the floor")
 
   tab.tap("Paint aisles")
-  (from, to) = (viewer.pixel_of(tab, middle_of(0)), viewer.pixel_of(tab, middle_of(12)))
-  tab.finger_down(css("canvas"), from.0, from.1, finger: 2)
-  tab.finger_move(css("canvas"), to.0, to.1, finger: 2)
-  tab.finger_up(finger: 2)
+  viewer.drag_finger(tab, [middle_of(0), middle_of(12)], finger: 2)
   wait(1s)
   expect tab.is_visible("2 of 40 lanes")
 }

@@ -1,20 +1,15 @@
 // The "Rub out" tool, on the page.
-import test_tabs { BrowserTab, css, wait }
+import test_tabs { BrowserTab, TestColor, css, wait }
 import ./spelling { seal, spell }
-import ./viewer { Point, color_on, middle_of, middle_of_block, open_warehouse, run_shift, watch }
+import ./viewer {
+  color_on, drag_finger, has_no_green, is_green, middle_of, middle_of_block, open_warehouse,
+  paint_lanes, paint_row, run_shift, watch,
+}
 import ./warehouse/aisles { Lane }
 import ./warehouse/grid
 import ./warehouse/sample_plans { round_the_desks, top_rows, with_paint }
 
 with test_tabs
-
-// Paints a row of aisle from wall to wall, the way that it already runs.
-fn paint_row(tab: BrowserTab, row: Int) {
-  walls = [0.5, 66.5].map(x => Point { x, y: F64(row * 3) + 0.5 }).list()
-  tab.click("Paint aisles")
-  viewer.drag(tab, if row % 2 == 0 { walls } else { walls.reversed() })
-  wait(500ms)
-}
 
 fn has_saved(tab: BrowserTab, lanes: [Lane]) -> Bool {
   tab.stored(:local, "plan") == seal(spell(with_paint(lanes)))
@@ -23,10 +18,8 @@ fn has_saved(tab: BrowserTab, lanes: [Lane]) -> Bool {
 // The lanes of the top row that show no green, counted from 1. A robot may hide part of a lane.
 fn bare_lanes(tab: BrowserTab) -> List<Int> {
   List.filled_by(11, lane => lane + 1).filter(lane => {
-    not [1, 3, 5].any(step => {
-      color = color_on(tab, middle_of((lane - 1) * 6 + step).plus(0.0, 0.25))
-      Int(color.g) > Int(max(color.r, color.b)) + 30 and color.g > 85
-    })
+    squares = [1, 3, 5].map(step => (lane - 1) * 6 + step)
+    not squares.any(square => is_green(color_on(tab, middle_of(square).plus(0.0, 0.25))))
   })
 }
 
@@ -87,28 +80,26 @@ test "on a phone, a finger rubs out by a stroke or a tap" {
   tab.resize(390, 800)
   wait(200ms)
   tab.tap("Rub out")
-  (from, to) = (viewer.pixel_of(tab, middle_of(0)), viewer.pixel_of(tab, middle_of(12)))
-  tab.finger_down(css("canvas"), from.0, from.1)
-  tab.finger_move(css("canvas"), to.0, to.1)
-  tab.finger_up()
+  drag_finger(tab, [middle_of(0), middle_of(12)])
   wait(500ms)
   expect tab.is_visible("9 of 40 lanes") and has_saved(tab, top_rows()[2..11])
 
-  (x, y) = viewer.pixel_of(tab, middle_of(63))
-  tab.finger_down(css("canvas"), x, y)
-  tab.finger_up()
+  drag_finger(tab, [middle_of(63)])
   wait(500ms)
   expect tab.is_visible("8 of 40 lanes") and has_saved(tab, top_rows()[2..10])
+}
+
+fn colors_on_lane(tab: BrowserTab, lane: Lane) -> List<TestColor> {
+  (dx, dy) = (lane.direction.dx, lane.direction.dy)
+  List.filled_by(lane.length() - 1, k => {
+    color_on(tab, middle_of(lane.start).plus(F64(dx * (k + 1)), F64(dy * (k + 1))))
+  })
 }
 
 // Whether a lane is green on each of its squares, and has an arrowhead that points its way.
 fn shows_paint(tab: BrowserTab, lane: Lane) -> Bool {
   (dx, dy) = (F64(lane.direction.dx), F64(lane.direction.dy))
   start = middle_of(lane.start)
-  is_green = List.filled_by(lane.length() - 1, k => F64(k + 1)).all(along => {
-    color = color_on(tab, start.plus(dx * along, dy * along))
-    Int(color.g) > Int(max(color.r, color.b)) + 30
-  })
 
   // An arrowhead's wings trail behind its tip.
   tip = List
@@ -119,17 +110,13 @@ fn shows_paint(tab: BrowserTab, lane: Lane) -> Bool {
     color_on(tab, start.plus(dx * along + dy * 0.17, dy * along + dx * 0.17)).g
   }) else never
 
-  is_green and Int(behind) > Int(ahead) + 30
+  colors_on_lane(tab, lane).all(is_green) and Int(behind) > Int(ahead) + 30
 }
 
 test "paint round the desks shows through the map, and the list keeps it after it's rubbed out" {
   set_time_limit(20m)
   tab = open_warehouse()
-  tab.click("Paint aisles")
-  for lane in round_the_desks() {
-    viewer.drag(tab, [lane.start, lane.reversed().start].map(middle_of))
-  }
-
+  paint_lanes(tab, round_the_desks())
   run_shift(tab)
   expect tab.is_visible("3,458 orders shipped")
   tab.click("Back to the floor")
@@ -144,7 +131,7 @@ test "paint round the desks shows through the map, and the list keeps it after i
   viewer.drag(tab, corners.map(((x, y)) => middle_of(grid.corner_of(60) + y * grid.width + x)))
   watch(tab, 500ms)
   expect tab.is_visible("16 of 40 lanes") and tab.stored(:local, "best") == listed
-  expect round_the_desks()[8..12].all(lane => not shows_paint(tab, lane))
+  expect round_the_desks()[8..12].all(lane => colors_on_lane(tab, lane).any(has_no_green))
   run_shift(tab)
   expect tab.is_visible("3,434 orders shipped")
 

@@ -1,5 +1,5 @@
 import test_tabs { BrowserTab, css, open_tab, wait }
-import ./viewer { middle_of, middle_of_block, open_warehouse, run_shift }
+import ./viewer { middle_of, middle_of_block, open_warehouse, paint_lanes, run_shift }
 import ./warehouse/aisles { Lane }
 import ./warehouse/sample_plans {
   dead_end_text, older_plans, plain_text, round_the_desks, with_paint,
@@ -58,11 +58,7 @@ test "a plan that's listed outlasts a reload, and scores the same when it's chos
   tab = open_warehouse()
   expect listed(tab) == ["Plain floor: 3,253"]
   tab.store(:local, "best", seal("3253 {plain_text}") + "\nend")
-  tab.click("Paint aisles")
-  for lane in round_the_desks() {
-    viewer.drag(tab, [lane.start, lane.end() else never].map(middle_of))
-  }
-
+  paint_lanes(tab, round_the_desks())
   run_shift(tab)
   expect tab.is_visible("205 above the plain floor's 3,253")
 

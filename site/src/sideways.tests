@@ -1,7 +1,8 @@
 // The page on a phone that's held sideways.
 import test_tabs { BrowserTab, css, wait }
-import ./viewer { Point, middle_of, open_warehouse, run_shift }
+import ./viewer { Point, check_apart, drag_finger, middle_of, open_warehouse, run_shift }
 import ./warehouse/catalog { Product }
+import ./warehouse/places { crossing_at }
 
 with test_tabs
 
@@ -55,14 +56,8 @@ fn check_layout(tab: BrowserTab, width: Int, height: Int) {
     expect products.x <= box.x and box.x + box.width <= products.x + products.width + 0.1
   }
 
-  boxes = tab.bounding_boxes(
-    css(".countdown, .figures div, canvas, .lanes, .products, .zoom button, footer > .row button")
-  )
-  for index, box in boxes {
-    expect box.x >= 0.0 and box.x + box.width <= F64(width)
-    expect box.y >= 0.0 and box.y + box.height <= F64(height)
-    expect not boxes[..index].any(other => other.overlaps(box))
-  }
+  parts = ".countdown, .figures div, canvas, .lanes, .products, .zoom button, footer > .row button"
+  check_apart(tab, parts, width, height)
 }
 
 test "in any sideways window the floor gets half, and no control is smaller, covered or cut off" {
@@ -81,11 +76,8 @@ test "in any sideways window the floor gets half, and no control is smaller, cov
 
 // Drags a finger along a lane of the top wall and one of the bottom, which are close to controls.
 fn stroke_two_lanes(tab: BrowserTab) {
-  for row in [0, 33] {
-    [from, to] = [30, 36].map(x => viewer.pixel_of(tab, middle_of(row * 67 + x))) else never
-    tab.finger_down(css("canvas"), from.0, from.1)
-    tab.finger_move(css("canvas"), to.0, to.1)
-    tab.finger_up()
+  for row in [0, 11] {
+    drag_finger(tab, [5, 6].map(column => middle_of(crossing_at(column, row))))
   }
 
   wait(500ms)

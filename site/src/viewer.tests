@@ -2,8 +2,11 @@
 // themselves, from a twin of the page's warehouse.
 import shading { Rgb }
 import test_tabs { BrowserTab, TestColor, css, open_blank_tab, wait }
+import ./warehouse/aisles { Lane }
 import ./warehouse/grid { Square }
 import ./warehouse/warehouse { Warehouse }
+
+// ## Running the page
 
 // Ten frames a second is three ticks to a frame.
 pub fn open_warehouse(size: (Int, Int) = (1100, 700), is_phone: Bool = false) -> BrowserTab {
@@ -55,6 +58,8 @@ pub fn watch_until(tab: BrowserTab, is_ready: fn(Warehouse) -> Bool) -> Warehous
   house
 }
 
+// ## Places
+
 // A place on the floor, in squares.
 pub data Point { x: F64, y: F64 }
 
@@ -87,6 +92,8 @@ pub fn pixel_of(tab: BrowserTab, point: Point, zoom: F64 = 1.0) -> (F64, F64) {
   (box.width / 2.0 + (point.x - 33.5) * scale, box.height / 2.0 + (point.y - 17.0) * scale)
 }
 
+// ## Looking
+
 pub fn color_on(tab: BrowserTab, point: Point, zoom: F64 = 1.0) -> TestColor {
   (x, y) = pixel_of(tab, point, zoom)
   tab.color_at(css("canvas"), x, y)
@@ -100,6 +107,18 @@ pub fn is_dark(color: TestColor) -> Bool { max(color.r, max(color.g, color.b)) <
 
 pub fn is_pale(color: TestColor) -> Bool { min(color.r, min(color.g, color.b)) > 170 }
 
+// Paint is green. Bare floor has to be well short of that.
+pub fn is_green(color: TestColor) -> Bool { green_lead(color) > 30 and color.g > 85 }
+
+pub fn has_no_green(color: TestColor) -> Bool { green_lead(color) <= 20 }
+
+fn green_lead(color: TestColor) -> Int { color.g - max(color.r, color.b) }
+
+// A dozen colors from along the side of this row's aisle, between columns 2 and 4.
+pub fn colors_along_row(tab: BrowserTab, row: Int) -> List<TestColor> {
+  List.filled_by(12, k => color_on(tab, Point { x: F64(13 + k), y: F64(row * 3) + 0.75 }))
+}
+
 pub fn is_close(seen: TestColor, expected: Rgb) -> Bool {
   bytes = expected.to_srgb() * 255
   (F32(seen.r) - bytes.r).abs() + (F32(seen.g) - bytes.g).abs() + (F32(seen.b) - bytes.b).abs() < 30
@@ -110,6 +129,18 @@ pub fn has_desk(tab: BrowserTab, block: grid.Block) -> Bool {
   vest = color_on(tab, middle.plus(0.22, 0.48))
   is_pale(color_on(tab, middle.plus(0.4, 0.0))) and vest.g > 180 and vest.b < 120
 }
+
+// Checks that these elements are all inside a window of this size, and that none covers another.
+pub fn check_apart(tab: BrowserTab, selector: Str, width: Int, height: Int) {
+  boxes = tab.bounding_boxes(css(selector))
+  for index, box in boxes {
+    expect box.x >= 0.0 and box.x + box.width <= F64(width)
+    expect box.y >= 0.0 and box.y + box.height <= F64(height)
+    expect not boxes[..index].any(other => other.overlaps(box))
+  }
+}
+
+// ## The mouse and the finger
 
 // Presses at the first point, and lets go at the last.
 pub fn drag(tab: BrowserTab, path: [Point], zoom: F64 = 1.0) {
@@ -123,5 +154,35 @@ pub fn hold(tab: BrowserTab, path: [Point], zoom: F64 = 1.0) {
     (x, y) = pixel_of(tab, point, zoom)
     tab.point_at(css("canvas"), x, y)
     if index == 0 { tab.pointer_down() }
+  }
+}
+
+// With just one point, it's a tap.
+pub fn drag_finger(tab: BrowserTab, path: [Point], finger: Int = 1) {
+  for index, point in path {
+    (x, y) = pixel_of(tab, point)
+    if index == 0 {
+      tab.finger_down(css("canvas"), x, y, finger: finger)
+    } else {
+      tab.finger_move(css("canvas"), x, y, finger: finger)
+    }
+  }
+
+  tab.finger_up(finger: finger)
+}
+
+// Paints a row of aisle from wall to wall, the way that it already runs.
+pub fn paint_row(tab: BrowserTab, row: Int) {
+  walls = [0.5, 66.5].map(x => Point { x, y: F64(row * 3) + 0.5 }).list()
+  tab.click("Paint aisles")
+  drag(tab, if row % 2 == 0 { walls } else { walls.reversed() })
+  wait(500ms)
+}
+
+// Paints each lane by a stroke of its own.
+pub fn paint_lanes(tab: BrowserTab, lanes: [Lane]) {
+  tab.click("Paint aisles")
+  for lane in lanes {
+    drag(tab, [lane.start, lane.reversed().start].map(middle_of))
   }
 }
