@@ -1,8 +1,9 @@
 import random
 import ./warehouse/places { lane_from }
-import ./warehouse/sample_plans { dead_end_text, older_plans, plain_text, with_paint }
+import ./warehouse/sample_plans { dead_end_text, jammed_text, older_plans, plain_text, with_paint }
 
 expect spell(Plan.plain()) == plain_text and read_plan(plain_text) == Plan.plain()
+expect read_plan(jammed_text) is some(plan) and spell(plan) == jammed_text
 expect seal("123456789") == "123456789#cbf43926"
 
 test "any plan reads back as it was" (seed: u8, strokes: u8) {

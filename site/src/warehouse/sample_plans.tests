@@ -62,3 +62,10 @@ fn older_text(lane_below_1_4: Str) -> Text {
     + "enesenesenesenesenesenswnwswnwswnwswnwswnwswns".repeat(2)
     + "enesenesenesenesenesenswwwwwwwwwww"
 }
+
+// An older plan that has the longest known wait. Its desks are in the bottom right corner, with six
+// lanes painted and ten turned.
+pub const jammed_text = "98,108,109,119,120:"
+  + "enesenesenesenesenesenswnwswnwswnwswnwswnwswns".repeat(4)
+  + "eneseneseneseneseneswsnwnwswnwswnwswnwswnENwSn"
+  + "eneseneseneseneswseNWsnwwwwwwwweEe"

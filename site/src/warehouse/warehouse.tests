@@ -1,6 +1,9 @@
+import ../spelling { read_plan }
 import ./audit { Audit, run_audited, run_for }
 import ./catalog { Product }
 import ./places { lane_from }
+import ./sample_plans { jammed_text }
+import ./shift
 
 // How many steps from the nearest dock the parked shelves that are mostly this product are, on
 // average.
@@ -89,6 +92,13 @@ test "no order waits three minutes, wherever the desks are crowded and scribbled
   expect longest_wait(edit house, 6 * 60) < 180
 }
 
+// README.md gives this figure.
+test "the longest known wait is 232 seconds, with an older plan's arrows" {
+  set_time_limit(5m)
+  var house = shift.opening(read_plan(jammed_text) else panic("it's sound"))
+  expect longest_wait(edit house, 10 * 60) == 232
+}
+
 test "a craze brings the worst seller in from the edges, and it moves out again afterward" {
   var house = Warehouse(1)
   run_for(edit house, 120)
@@ -98,6 +108,15 @@ test "a craze brings the worst seller in from the edges, and it moves out again 
   expect steps_out(house, :anchors) <= 6
   run_for(edit house, 210)
   expect steps_out(house, :anchors) >= 10
+}
+
+test "left alone, the warehouse has its first craze from 210 seconds to 285, for anchors" {
+  var house = Warehouse(1)
+  for now in 1..=290 * 30 {
+    house.tick()
+    expect Product.all.filter(product => house.is_craze(product))
+      == if 210 * 30 <= now < 285 * 30 { [Product.anchors].list() } else { [] }
+  }
 }
 
 test "a desk moves once robots have cleared its new block, and the warm district follows it" {
