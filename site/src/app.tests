@@ -1,19 +1,22 @@
 import math { tau }
 import shading
 import test_tabs { BrowserTab, TestColor, css, open_tab, wait }
+import ./picture/palette
+import ./ride
 import ./viewer {
   Point, check_apart, color_on, colors_along_row, cubby_in, has_desk, has_no_green, is_close,
-  is_cool, is_dark, is_green, is_pale, is_warm, line_in, middle_of, middle_of_block, open_warehouse,
-  paint_row, twin, watch, watch_until,
+  is_cool, is_dark, is_green, is_pale, is_warm, line_in, listed, middle_of, middle_of_block,
+  middle_of_crossing, open_warehouse, paint_row, press_all, saved_plan, twin, watch, watch_until,
 }
 import ./warehouse/audit
 import ./warehouse/catalog { Product }
 import ./warehouse/desks { Cubby }
 import ./warehouse/events { Event }
 import ./warehouse/grid { Square }
+import ./spelling { seal, spell }
+import ./warehouse/places { lane_from }
+import ./warehouse/sample_plans { plain_text, with_paint }
 import ./warehouse/warehouse { Warehouse }
-import ./picture/palette
-import ./ride
 
 with test_tabs
 
@@ -287,6 +290,24 @@ test "a craze is announced, and turns a cool product's goods bright" {
   expect tab.attribute("Anchors", "aria-pressed") == "false"
 }
 
+test "left alone, the page announces a craze for anchors at 210 seconds, which lasts for 75" {
+  set_time_limit(20m)
+  tab = open_warehouse()
+  tab.click("Fast")
+  tab.set_frame_rate(4)
+
+  // The warehouse has run for 12 seconds, and each of the viewer's is now five more.
+  wait(39s)
+  expect tab.count(css(".toast, .products [aria-pressed=true]")) == 0
+  wait(1s)
+  expect tab.is_visible("Suddenly everyone wants anchors.")
+  expect tab.attribute("Anchors", "aria-pressed") == "true"
+  wait(14s)
+  expect tab.attribute("Anchors", "aria-pressed") == "true"
+  wait(1s)
+  expect tab.attribute("Anchors", "aria-pressed") == "false"
+}
+
 test "pointing at a product's button dims the others, and a tap on its shelf starts a craze" {
   set_time_limit(20m)
   (tab, house) = (open_warehouse(), twin())
@@ -352,6 +373,45 @@ test "two strokes into one corner are refused, with the reason" {
   viewer.drag(tab, [Point { x: 0.5, y: 3.5 }, Point { x: 0.5, y: 0.5 }])
   wait(200ms)
   expect tab.is_visible("That would make a dead end.")
+}
+
+test "a stroke is judged a lane at a time, so a painted corner only reverses once a lane is rubbed" {
+  set_time_limit(20m)
+  tab = open_warehouse()
+  corner = [(1, 0), (0, 0), (0, 1)].map(middle_of_crossing).list()
+  press_all(tab, ["1", "p"])
+  viewer.drag(tab, corner)
+  viewer.drag(tab, corner.reversed())
+  wait(500ms)
+  expect tab.is_visible("That would make a dead end.")
+  expect saved_plan(tab)
+    == seal(spell(with_paint([lane_from(1, 0, :west), lane_from(0, 0, :south)])))
+
+  tab.click("Rub out")
+  viewer.drag(tab, [middle_of(3)])
+  tab.click("Paint aisles")
+  viewer.drag(tab, corner.reversed())
+  wait(500ms)
+  expect tab.is_visible("2 of 40 lanes")
+    and saved_plan(tab) == seal(plain_text.replace(":en", ":EN"))
+}
+
+test "a click that should be a drag, or a grab at no desk, only gets a hint" {
+  set_time_limit(20m)
+  tab = open_warehouse()
+  viewer.drag(tab, [middle_of_block(60)])
+  wait(500ms)
+  expect tab.is_visible("Drag a desk to move it.")
+
+  tab.click("Paint aisles")
+  viewer.drag(tab, [middle_of(3)])
+  wait(500ms)
+  expect tab.is_visible("Drag along an aisle, the way that robots should go.")
+
+  press_all(tab, ["m", "shift+up", "shift+right", "g"])
+  expect tab.is_visible("Put the marker on a desk to grab it.")
+  expect saved_plan(tab) == seal(plain_text)
+    and tab.count(css(".products [aria-pressed=true]")) == 0
 }
 
 test "a ride centers on a robot, rings it and says what it's doing, until the viewer leaves" {
@@ -595,6 +655,22 @@ test "S unpauses and starts a shift, which counts down until the same button aba
   tab.click("Abandon the shift")
   wait(100ms)
   expect tab.is_visible("Run a shift") and tab.count(css(".countdown")) == 0
+}
+
+test "a shift stays on Slow, and a reload abandons it" {
+  set_time_limit(20m)
+  tab = open_warehouse()
+  tab.set_frame_rate(4)
+  tab.press("2")
+  tab.press("s")
+  wait(52s)
+  expect tab.attribute("Slow", "aria-pressed") == "true"
+  expect tab.texts(css(".countdown b:first-child")) == ["2:50"]
+
+  tab.reload()
+  wait(1s)
+  expect tab.count(css(".countdown")) == 0 and tab.attribute("Normal", "aria-pressed") == "true"
+  expect tab.is_disabled("Result") and listed(tab) == ["Plain floor: 3,253"]
 }
 
 test "the painted lanes are counted, and a shift with too many is refused" {

@@ -124,3 +124,10 @@ test "a phone's opening zoom is only for when it's upright, and the viewer's own
   camera.resize(vec2(430, 334))
   expect camera.can_zoom_out()
 }
+
+test "an upright canvas opens closer in, even if it had no size at first" {
+  var camera = Camera()
+  camera.resize(vec2(0, 0))
+  camera.resize(vec2(390, 540))
+  expect camera.can_zoom_out()
+}

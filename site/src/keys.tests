@@ -2,19 +2,13 @@
 import test_tabs { BrowserTab, css, wait }
 import ./input { Tool }
 import ./spelling { seal, spell }
-import ./viewer { middle_of, middle_of_block, open_warehouse }
-import ./warehouse/grid
+import ./viewer {
+  middle_of_block, middle_of_crossing, open_warehouse, press_all, saved_plan, watch,
+}
 import ./warehouse/places { lane_from }
 import ./warehouse/sample_plans { plain_text, with_paint }
 
 with test_tabs
-
-fn press_all(tab: BrowserTab, keys: [Str]) {
-  for key in keys { tab.press(key) }
-  wait(500ms)
-}
-
-fn saved_plan(tab: BrowserTab) -> Text { tab.stored(:local, "plan") else seal(plain_text) }
 
 // The plain floor, with a lane painted east from each of these crossings of row 6.
 fn painted_east_from(columns: [Int]) -> Text {
@@ -78,7 +72,7 @@ test "any other tool empties the pointer's hand, and the same tool doesn't" {
   for held in Tool.all {
     for chosen in Tool.all {
       start_over(tab, held)
-      from = if held == :move { middle_of_block(60) } else { middle_of(18 * grid.width + 36) }
+      from = if held == :move { middle_of_block(60) } else { middle_of_crossing((6, 6)) }
       viewer.hold(tab, [from])
       tab.press(names_of(chosen).0)
       (x, y) = viewer.pixel_of(tab, from.plus(12.0, 0.0))
@@ -108,4 +102,31 @@ test "+ and = each zoom in by the button's step, and - zooms out again" {
 
     tab.click("Show all")
   }
+}
+
+// Whether the middle desk is drawn this many pixels to the right of the canvas's middle, and this
+// many below it, at twice the size.
+fn has_desk_at(tab: BrowserTab, across: F64, down: F64) -> Bool {
+  middle = middle_of_block(60)
+  scale = viewer.pixel_of(tab, middle.plus(1.0, 0.0), zoom: 2.0).0
+    - viewer.pixel_of(tab, middle, zoom: 2.0).0
+  viewer.has_desk_round(tab, middle.plus(across / scale, down / scale), zoom: 2.0)
+}
+
+test "an arrow moves the floor by 80 pixels, unless all of it shows" {
+  set_time_limit(20m)
+  tab = open_warehouse(size: (1100, 700))
+  press_all(tab, ["1", "="])
+  for (key, across, down) in [
+    ("right", -80.0, 0.0), ("down", -80.0, -80.0), ("left", 0.0, -80.0), ("up", 0.0, 0.0),
+  ] {
+    tab.press(key)
+    watch(tab, 200ms)
+    expect has_desk_at(tab, across, down)
+    expect not has_desk_at(tab, across + 10.0, down) and not has_desk_at(tab, across, down + 10.0)
+  }
+
+  press_all(tab, ["-", "right"])
+  watch(tab, 200ms)
+  expect tab.is_disabled("Zoom out") and viewer.has_desk(tab, 60)
 }

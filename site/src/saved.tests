@@ -1,18 +1,11 @@
 import test_tabs { BrowserTab, css, open_tab, wait }
-import ./viewer { middle_of, middle_of_block, open_warehouse, paint_lanes, run_shift }
+import ./viewer { listed, middle_of, middle_of_block, open_warehouse, paint_lanes, run_shift }
 import ./warehouse/aisles { Lane }
 import ./warehouse/sample_plans {
   dead_end_text, older_plans, plain_text, round_the_desks, with_paint,
 }
 
 with test_tabs
-
-fn listed(tab: BrowserTab) -> List<Text> {
-  tab.click("Best plans")
-  titles = tab.texts(css(".choices li span"))
-  tab.press("escape")
-  titles
-}
 
 const damage_notice = "The saved plan was damaged, so this is the plain floor."
 

@@ -1,8 +1,7 @@
 // The page on a phone that's held sideways.
 import test_tabs { BrowserTab, css, wait }
-import ./viewer { Point, check_apart, drag_finger, middle_of, open_warehouse, run_shift }
+import ./viewer { Point, check_apart, drag_finger, middle_of_crossing, open_warehouse, run_shift }
 import ./warehouse/catalog { Product }
-import ./warehouse/places { crossing_at }
 
 with test_tabs
 
@@ -77,7 +76,7 @@ test "in any sideways window the floor gets half, and no control is smaller, cov
 // Drags a finger along a lane of the top wall and one of the bottom, which are close to controls.
 fn stroke_two_lanes(tab: BrowserTab) {
   for row in [0, 11] {
-    drag_finger(tab, [5, 6].map(column => middle_of(crossing_at(column, row))))
+    drag_finger(tab, [(5, row), (6, row)].map(middle_of_crossing))
   }
 
   wait(500ms)

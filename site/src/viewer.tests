@@ -2,8 +2,11 @@
 // themselves, from a twin of the page's warehouse.
 import shading { Rgb }
 import test_tabs { BrowserTab, TestColor, css, open_blank_tab, wait }
+import ./spelling { seal }
 import ./warehouse/aisles { Lane }
 import ./warehouse/grid { Square }
+import ./warehouse/places { crossing_at }
+import ./warehouse/sample_plans { plain_text }
 import ./warehouse/warehouse { Warehouse }
 
 // ## Running the page
@@ -38,6 +41,22 @@ pub fn run_shift(tab: BrowserTab) {
   tab.set_frame_rate(10)
 }
 
+pub fn press_all(tab: BrowserTab, keys: [Str]) {
+  for key in keys { tab.press(key) }
+  wait(500ms)
+}
+
+// Nothing is saved until the plain floor is changed.
+pub fn saved_plan(tab: BrowserTab) -> Text { tab.stored(:local, "plan") else seal(plain_text) }
+
+// What "Best plans" has.
+pub fn listed(tab: BrowserTab) -> List<Text> {
+  tab.click("Best plans")
+  titles = tab.texts(css(".choices li span"))
+  tab.press("escape")
+  titles
+}
+
 // The page's warehouse as it is when `open_warehouse` returns, twelve seconds into its day.
 pub fn twin() -> Warehouse {
   var house = Warehouse(1)
@@ -65,6 +84,10 @@ pub data Point { x: F64, y: F64 }
 
 pub fn middle_of(square: Square) -> Point {
   Point { x: F64(grid.column(square)) + 0.5, y: F64(grid.row(square)) + 0.5 }
+}
+
+pub fn middle_of_crossing(crossing: (Int, Int)) -> Point {
+  middle_of(crossing_at(crossing.0, crossing.1))
 }
 
 pub fn middle_of_block(block: grid.Block) -> Point {
@@ -125,9 +148,12 @@ pub fn is_close(seen: TestColor, expected: Rgb) -> Bool {
 }
 
 pub fn has_desk(tab: BrowserTab, block: grid.Block) -> Bool {
-  middle = middle_of_block(block)
-  vest = color_on(tab, middle.plus(0.22, 0.48))
-  is_pale(color_on(tab, middle.plus(0.4, 0.0))) and vest.g > 180 and vest.b < 120
+  has_desk_round(tab, middle_of_block(block))
+}
+
+pub fn has_desk_round(tab: BrowserTab, middle: Point, zoom: F64 = 1.0) -> Bool {
+  vest = color_on(tab, middle.plus(0.22, 0.48), zoom)
+  is_pale(color_on(tab, middle.plus(0.4, 0.0), zoom)) and vest.g > 180 and vest.b < 120
 }
 
 // Checks that these elements are all inside a window of this size, and that none covers another.
