@@ -73,6 +73,9 @@ pub fn Camera.zoom_by(edit self, factor: F32) {
   @stay_over_floor()
 }
 
+// No zoom goes farther out than the whole floor.
+pub fn Camera.show_whole_floor(edit self) { @zoom_by(0) }
+
 // Pans just far enough that a point on the floor is well inside the view.
 pub fn Camera.keep_in_view(edit self, point: Vec2) {
   reach = @view().size * 0.3
@@ -107,7 +110,7 @@ test "zooming keeps the point under the pointer, and no drag loses the floor" {
   camera.follow(Motion { x: 0.0, y: 0.0, dx: 9000.0, dy: 9000.0 })
   expect (camera.view().top_left + margin).length() < 0.01
 
-  camera.zoom_by(0)
+  camera.show_whole_floor()
   expect (camera.point_under(vec2(108, 108)) - vec2(10, 10)).length() < 0.01
 }
 

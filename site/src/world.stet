@@ -27,12 +27,14 @@ import ./warehouse/warehouse { Warehouse }
 const head_start_seconds = 11.0
 
 // What a drag will do. With an empty hand, it pans.
-type Hand = empty | holding(Grip) | painting(Brush) | rubbing(Eraser)
+type Hand = empty | holding(Grip) | painting(Brush) | rubbing(Rubbing)
+
+// One stroke of the eraser. `rubbed` has the lanes that it has taken paint off.
+type Rubbing { eraser: Eraser, rubbed: List<Lane> = [] }
 
 // `time` is in ticks, and runs up to one ahead of the warehouse's. `ticks_passed` is how far the
 // latest frame moved it. While the keyboard's `marker` is out, the hand goes with that and not with
-// the pointer. `rubbed` has the lanes that the eraser's stroke has taken paint off. With no
-// `shift`, it's free play.
+// the pointer. With no `shift`, it's free play.
 pub type World {
   house: Warehouse,
   shift: Shift? = none,
@@ -45,7 +47,6 @@ pub type World {
   ridden: RobotId? = none,
   hand: Hand = :empty,
   marker: Vec2? = none,
-  rubbed: List<Lane> = [],
   notices: List<Text> = [],
 }
   // The floor never slides by itself under a brush or an eraser, or under a desk that's held.
@@ -69,20 +70,17 @@ pub fn World.handle(edit self, input: Input) {
 
   match input {
     :press(pixel, tool) => {
-      @marker = none
+      @put_all_away()
       @take_hold(@camera.point_under(pixel), tool)
     }
     :gesture(motion) => @follow(motion)
     :release => @let_go()
-    :cancel => (@hand, @marker) = (:empty, none)
-    :empty_hand => @hand = :empty
+    :cancel => @put_all_away()
+    :empty_hand => @empty_hand()
     :zoom(factor) => @zoom_by(factor)
-    :toggle_ride => if @ridden is none { @catch_ride() } else { @zoom_by(0) }
+    :toggle_ride => if @ridden is none { @catch_ride() } else { @leave_ride() }
     :toggle_shift => if @shift is none { @begin_shift() } else { @shift = none }
-    :choose_plan(plan) => if @allows_change() {
-      @rubbed = []
-      @start_afresh(plan)
-    }
+    :choose_plan(plan) => if @allows_change() { @start_afresh(plan) }
     :tap(pixel, tool) => @tap(@camera.point_under(pixel), tool)
     :move_marker(direction) => @move_marker(direction)
     :use_marker(tool) => @use_marker(tool)
@@ -90,8 +88,6 @@ pub fn World.handle(edit self, input: Input) {
     :toggle_craze(product) => if @allows_change() { @toggle_craze(product) }
     :highlight(product) => @highlight = product
   }
-
-  if @hand is not :rubbing(_) or input is :press(_, _) { @end_rubbing() }
 }
 
 // Whether an input takes up an eraser, moves it or lets it go.
@@ -117,10 +113,13 @@ fn World.begin_shift(edit self) {
     return
   }
 
+  // The plan carries over, so a stroke on it ends as any other does.
+  @empty_hand()
   @start_afresh(shift.plan)
   @shift = shift
 }
 
+// A stroke that's under way is thrown out with the old warehouse, and nothing is said of its lanes.
 fn World.start_afresh(edit self, plan: Plan) {
   proved require @shift is none
   claim is_opening(@house, plan) and @hand is :empty and identical(@ridden, old @ridden)
@@ -141,15 +140,21 @@ fn World.toggle_craze(edit self, product: Product) {
   if @house.is_craze(product) { @house.end_craze(product) } else { @house.start_craze(product) }
 }
 
+fn World.start_craze_under(edit self, point: Vec2) {
+  slot = shelves.slot_under(@house, point, @time) else return
+  if @allows_change() { @house.start_craze(@house.errands.stock.labels[slot]) }
+}
+
 fn World.take_hold(edit self, point: Vec2, tool: Tool) {
+  proved require @hand is :empty
+
   hand = match tool {
     :move => @grasp(point)
     :paint => :painting(Brush(point))
-    :rub => :rubbing(Eraser(point))
+    :rub => :rubbing(Rubbing { eraser: Eraser(point) })
   }
 
-  @hand = if hand is not :empty and @allows_change() { hand } else { :empty }
-  if @hand is not :empty { @ridden = none }
+  if hand is not :empty and @allows_change() { (@hand, @ridden) = (hand, none) }
 }
 
 fn World.grasp(self, point: Vec2) -> Hand {
@@ -178,26 +183,75 @@ fn World.move_hand(edit self, point: Vec2) {
     :painting(brush) => for lane in brush.drag_to(point) {
       if not @house.paint(lane) { @notices.push_unique("That would make a dead end.") }
     }
-    :rubbing(eraser) => for lane in eraser.drag_to(point) {
-      invariant has_only_rubbed(@house, old @house)
-
-      @rub_out(lane)
-    }
+    :rubbing(stroke) => stroke.drag_to(point, edit @house)
   }
 }
 
-fn World.rub_out(edit self, lane: Lane) {
-  proved require @shift is none
+// Finishes what the hand was doing.
+fn World.let_go(edit self) {
+  match edit @hand {
+    :empty | :painting(_) => {}
+    :holding(grip) => if not @house.move_desk(grip.desk, grip.block) {
+      @notices.push("Another desk has that block.")
+    }
+    :rubbing(stroke) => stroke.lift(edit @house)
+  }
 
-  if @house.aisles.has_paint(lane) { @rubbed.push(lane) }
-  @house.rub_out(lane)
+  @empty_hand()
 }
 
-// The notice waits for the end of a stroke, since the rest of it may let a lane turn back.
-fn World.end_rubbing(edit self) {
-  rubbed = @rubbed.take()
-  if not rubbed.any(lane => @house.aisles.is_turned(lane)) { return }
-  @notices.push_unique("The paint is off, but turning that lane back now would make a dead end.")
+// A tap is a press that's let go without moving.
+fn World.tap(edit self, point: Vec2, tool: Tool) {
+  match @hand {
+    :empty => if tool != :rub { @start_craze_under(point) }
+    :holding(_) => @drop_with_hint("Drag a desk to move it.")
+    :painting(_) => @drop_with_hint("Drag along an aisle, the way that robots should go.")
+    :rubbing(_) => @let_go()
+  }
+}
+
+fn World.drop_with_hint(edit self, hint: Str) {
+  @notices.push(hint)
+  @empty_hand()
+}
+
+// Drops whatever is in hand, with no more done by it. This is where a stroke ends. The eraser's
+// notice waits until now, since the rest of a stroke may let a lane turn back.
+fn World.empty_hand(edit self) {
+  if @hand is :rubbing(stroke) and stroke.has_left_a_lane_turned(@house) {
+    @notices.push_unique("The paint is off, but turning that lane back now would make a dead end.")
+  }
+
+  @hand = :empty
+}
+
+fn World.put_all_away(edit self) {
+  @empty_hand()
+  @marker = none
+}
+
+fn Rubbing.drag_to(edit self, point: Vec2, edit house: Warehouse) {
+  claim has_only_rubbed(house, old house)
+
+  for lane in @eraser.drag_to(point) {
+    invariant has_only_rubbed(house, old house)
+
+    @rub_out(lane, edit house)
+  }
+}
+
+// A click, or a stroke that never left one lane, takes that lane as the eraser comes up.
+fn Rubbing.lift(edit self, edit house: Warehouse) {
+  if @eraser.only_lane is some(lane) { @rub_out(lane, edit house) }
+}
+
+fn Rubbing.rub_out(edit self, lane: Lane, edit house: Warehouse) {
+  if house.aisles.has_paint(lane) { @rubbed.push(lane) }
+  house.rub_out(lane)
+}
+
+fn Rubbing.has_left_a_lane_turned(self, house: Warehouse) -> Bool {
+  @rubbed.any(lane => house.aisles.is_turned(lane))
 }
 
 // A desk goes from block to block, and a brush or an eraser from crossing to crossing.
@@ -219,7 +273,7 @@ fn World.use_marker(edit self, tool: Tool) {
 }
 
 fn World.show_marker(edit self) {
-  @hand = :empty
+  @empty_hand()
   @place_marker(marker.stop_nearest(@camera.center))
 }
 
@@ -234,29 +288,14 @@ fn World.zoom_by(edit self, factor: F32) {
 }
 
 fn World.catch_ride(edit self) {
-  (@hand, @marker) = (:empty, none)
+  @put_all_away()
   @ridden = ride.choose_robot(@house, shapes.square_nearest(@camera.center))
 }
 
-fn World.let_go(edit self) {
-  if @hand is :holding(grip) and not @house.move_desk(grip.desk, grip.block) {
-    @notices.push("Another desk has that block.")
-  }
-
-  if @hand is :rubbing(eraser) and eraser.only_lane is some(lane) { @rub_out(lane) }
-  @hand = :empty
-}
-
-fn World.tap(edit self, point: Vec2, tool: Tool) {
-  match replace(edit @hand, :empty) {
-    :empty if tool == :rub => {}
-    :empty => if @product_under(point) is some(product) and @allows_change() {
-      @house.start_craze(product)
-    }
-    :holding(_) => @notices.push("Drag a desk to move it.")
-    :painting(_) => @notices.push("Drag along an aisle, the way that robots should go.")
-    :rubbing(eraser) => if eraser.only_lane is some(lane) { @rub_out(lane) }
-  }
+// The ride had zoomed in on a robot, so this goes back to the whole floor.
+fn World.leave_ride(edit self) {
+  @ridden = none
+  @camera.show_whole_floor()
 }
 
 // What the viewer should be told, since this was last called.
@@ -268,10 +307,6 @@ pub fn World.take_outcome(edit self) -> Outcome? { @outcome.take() }
 pub fn World.plan(self) -> Plan { @house.plan() }
 
 pub fn World.is_in_shift(self) -> Bool { @shift is not none }
-
-fn World.product_under(self, point: Vec2) -> Product? {
-  @house.errands.stock.labels[try shelves.slot_under(@house, point, @time)]
-}
 
 // `seconds` are the viewer's, and the warehouse runs `speed` times as fast.
 pub fn World.advance(edit self, seconds: F64, speed: F64) {

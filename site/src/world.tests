@@ -552,7 +552,10 @@ test "the notice comes as a stroke ends, however it ends, if a lane that it rubb
     :empty_hand,
     :toggle_ride,
     :move_marker(:east),
+    :use_marker(:rub),
+    :tap(vec2(0, 0), :rub),
     :press(vec2(0, 0), :move),
+    :press(vec2(0, 0), :rub),
   )
   for _ in 0..30 {
     paths = List.filled_by(5, _ => List.filled_by(4, _ => (rng.below(3), rng.below(3))))
@@ -572,6 +575,13 @@ test "the notice comes as a stroke ends, however it ends, if a lane that it rubb
   }
 
   expect 0 < told < 30
+}
+
+test "a shift that begins in the middle of a stroke ends it, with its notice" {
+  var world = painted([[(1, 0), (0, 0), (0, 1)]])
+  world.hold(:rub, [(1, 0), (0, 0)].map(point_of))
+  world.handle(:toggle_shift)
+  expect world.is_in_shift() and world.notices == [still_turned]
 }
 
 test "choosing a plan in the middle of a stroke says nothing of the lanes that it rubbed" {
