@@ -2,7 +2,7 @@ import math { tau }
 import shading
 import test_tabs { BrowserTab, TestColor, css, open_tab, wait }
 import ./picture/palette
-import ./ride
+import ./world
 import ./viewer {
   Point, check_apart, color_on, colors_along_row, cubby_in, has_desk, has_no_green, is_close,
   is_cool, is_dark, is_green, is_pale, is_warm, line_in, listed, middle_of, middle_of_block,
@@ -417,11 +417,11 @@ test "a click that should be a drag, or a grab at no desk, only gets a hint" {
 test "a ride centers on a robot, rings it and says what it's doing, until the viewer leaves" {
   set_time_limit(20m)
   (tab, house) = (open_warehouse(), twin())
-  robot = ride.choose_robot(house, 17 * grid.width + 33)
+  robot = world.choose_robot(house, 17 * grid.width + 33)
   tab.click("Pause")
   tab.click("Ride along")
   watch(tab, 4s)
-  expect tab.texts(css(".caption")) == [ride.describe(house, robot)]
+  expect tab.texts(css(".caption")) == [world.ride_caption(house, robot)]
 
   // The canvas is twelve squares high by now.
   box = tab.bounding_box(css("canvas"))

@@ -1,9 +1,24 @@
 // Riding along with one robot, and being told what it's doing and why.
-import ./warehouse/catalog { ShelfId, first_slot, slots_per_shelf }
-import ./warehouse/errands { Errand }
-import ./warehouse/grid { Square }
-import ./warehouse/traffic { RobotId, all_robots }
-import ./warehouse/warehouse { Warehouse }
+part of world
+
+fn World.catch_ride(edit self) {
+  @put_all_away()
+  @ridden = choose_robot(@house, shapes.square_nearest(@camera.center))
+}
+
+// The ride had zoomed in on a robot, so this goes back to the whole floor.
+fn World.leave_ride(edit self) {
+  @ridden = none
+  @camera.show_whole_floor()
+}
+
+fn World.ride_on(edit self, seconds: F32) {
+  robot = @ridden else return
+  @camera.chase(robot_center(@house, robot, @time), seconds)
+
+  // A robot may rest for a long while, so the viewer hops onto another.
+  if @house.errands.of_robot[robot] is :rest { @catch_ride() }
+}
 
 // The nearest of the robots that have most of their trip ahead, so that the viewer sees all they
 // can.
@@ -23,7 +38,7 @@ table legs_done(errand: Errand) -> Int {
   :rest        => 3
 }
 
-pub fn describe(house: Warehouse, robot: RobotId) -> Text {
+pub fn ride_caption(house: Warehouse, robot: RobotId) -> Text {
   orders = house.trips[robot].orders_served.with_noun("order", "orders")
   doing = match house.errands.of_robot[robot] {
     :rest => "is resting"
@@ -59,7 +74,7 @@ test "a ride tells the story of a whole trip" {
   robot = choose_robot(house, 0)
   shelf = house.errands.of_robot[robot].shelf() else panic("it's fetching")
   while house.errands.of_robot[robot].shelf() == shelf {
-    story.push_unique(describe(house, robot).split(' ').list()[3])
+    story.push_unique(ride_caption(house, robot).split(' ').list()[3])
     house.tick()
   }
 
