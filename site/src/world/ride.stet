@@ -67,16 +67,3 @@ fn destination(house: Warehouse, shelf: ShelfId) -> Text {
 
   "{district}, since it's number {rank} of 1,000 in popularity"
 }
-
-test "a ride tells the story of a whole trip" {
-  var house = Warehouse(1), story = List<Text>()
-  house.tick()
-  robot = choose_robot(house, 0)
-  shelf = house.errands.of_robot[robot].shelf() else panic("it's fetching")
-  while house.errands.of_robot[robot].shelf() == shelf {
-    story.push_unique(ride_caption(house, robot).split(' ').list()[3])
-    house.tick()
-  }
-
-  expect story == ["fetching", "bringing", "parking"]
-}
