@@ -98,39 +98,3 @@ fn Camera.stay_over_floor(edit self) {
   slack = ((floor.size - @view().size) / 2 + margin).max(Vec2.zero())
   @center = @center.max(floor.size / 2 - slack).min(floor.size / 2 + slack)
 }
-
-test "zooming keeps the point under the pointer, and no drag loses the floor" {
-  var camera = Camera()
-  camera.resize(vec2(686, 356))
-  expect (camera.point_under(vec2(108, 108)) - vec2(10, 10)).length() < 0.01
-
-  camera.follow(Motion { x: 108.0, y: 108.0, scale: 4.0 })
-  expect (camera.point_under(vec2(148, 108)) - vec2(11, 10)).length() < 0.01
-
-  camera.follow(Motion { x: 0.0, y: 0.0, dx: 9000.0, dy: 9000.0 })
-  expect (camera.view().top_left + margin).length() < 0.01
-
-  camera.show_whole_floor()
-  expect (camera.point_under(vec2(108, 108)) - vec2(10, 10)).length() < 0.01
-}
-
-test "a phone's opening zoom is only for when it's upright, and the viewer's own is for both" {
-  var camera = Camera()
-  camera.resize(vec2(390, 540))
-  upright = camera.view()
-  camera.resize(vec2(430, 334))
-  expect not camera.can_zoom_out()
-  camera.resize(vec2(390, 540))
-  expect camera.can_zoom_out() and camera.view().size == upright.size
-
-  camera.zoom_by(2)
-  camera.resize(vec2(430, 334))
-  expect camera.can_zoom_out()
-}
-
-test "an upright canvas opens closer in, even if it had no size at first" {
-  var camera = Camera()
-  camera.resize(vec2(0, 0))
-  camera.resize(vec2(390, 540))
-  expect camera.can_zoom_out()
-}

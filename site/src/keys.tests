@@ -130,3 +130,17 @@ test "an arrow moves the floor by 80 pixels, unless all of it shows" {
   watch(tab, 200ms)
   expect tab.is_disabled("Zoom out") and viewer.has_desk(tab, 60)
 }
+
+test "Tab reaches everything that has a tip for the mouse, and shows the tip" {
+  set_time_limit(20m)
+  tab = open_warehouse()
+  tab.press("1")
+  var tips = Set<Text>()
+  for _ in 0..45 {
+    tab.press("tab")
+    wait(400ms)
+    for tip in tab.texts(test_tabs.role(:tooltip)) { tips.add(tip) }
+  }
+
+  expect tips.size == tab.count(css("[data-tip]:not(:disabled)"))
+}

@@ -4,6 +4,7 @@ import shading { Rgb }
 import test_tabs { BrowserTab, TestColor, css, open_blank_tab, wait }
 import ./spelling { seal }
 import ./warehouse/aisles { Lane }
+import ./warehouse/catalog { Product }
 import ./warehouse/grid { Square }
 import ./warehouse/places { crossing_at }
 import ./warehouse/sample_plans { plain_text }
@@ -75,6 +76,20 @@ pub fn watch_until(tab: BrowserTab, is_ready: fn(Warehouse) -> Bool) -> Warehous
 
   watch(tab, 100ms * frames)
   house
+}
+
+// The spots of a few full shelves that are mostly this product, and that no robot has been sent
+// for.
+pub fn spots_with(house: Warehouse, product: Product) -> List<Square> {
+  var spots = List<Square>()
+  for shelf, home in house.parking.homes {
+    is_full =
+      house.errands.stock.slots[shelf * 100..shelf * 100 + 100].all(slot => slot is :stocked(_))
+    if house.errands.stock.labels[shelf * 100 + 50] != product or not is_full { continue }
+    if house.errands.handlers[shelf] is none and home is some(spot) { spots.push(spot) }
+  }
+
+  spots[..4].list()
 }
 
 // ## Places

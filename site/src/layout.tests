@@ -1,9 +1,57 @@
-// The page on a phone that's held sideways.
-import test_tabs { BrowserTab, css, wait }
+// Where style.css puts the floor and the controls, in windows of every shape.
+import test_tabs { BrowserTab, css, open_tab, wait }
 import ./viewer { Point, check_apart, drag_finger, middle_of_crossing, open_warehouse, run_shift }
 import ./warehouse/catalog { Product }
 
 with test_tabs
+
+test "the controls fit a phone, and leave most of it for the floor" {
+  set_time_limit(20m)
+  tab = open_warehouse()
+  tab.resize(390, 800)
+  expect tab.bounding_box(css("canvas")).height > 560.0
+  check_apart(tab, "footer > .row, .products, .figures", 390, 800)
+}
+
+test "the zoom buttons cover neither the floor nor the heading, in a window of any shape" {
+  set_time_limit(20m)
+  tab = open_tab("/")
+  for (width, height) in [
+    (1100, 700), (1920, 1080), (700, 500), (844, 390), (390, 800), (320, 568),
+  ] {
+    tab.resize(width, height)
+    expect ["Zoom in", "Zoom out", "Show all"].map(button => tab.bounding_box(button)).list()
+      == tab.bounding_boxes(css(".zoom button"))
+    check_apart(tab, ".zoom button, canvas, h1, .figures, .products, footer > .row", width, height)
+  }
+}
+
+test "a shift's countdown and controls fit a window of any shape" {
+  set_time_limit(20m)
+  tab = open_warehouse()
+  tab.click("Fast")
+  tab.click("Run a shift")
+  wait(14s)
+  for (width, height) in [
+    (1250, 700), (1060, 700), (700, 500), (844, 390), (390, 800), (320, 568),
+  ] {
+    tab.resize(width, height)
+    check_apart(tab, ".countdown, .figures, canvas, .lanes, main > footer button", width, height)
+  }
+}
+
+test "the three tools share a line with the speeds, on a phone and when they have their words" {
+  set_time_limit(20m)
+  tab = open_warehouse()
+  tab.click("Run a shift")
+  wait(500ms)
+  for width in [360, 390, 844, 1090, 1091] {
+    tab.resize(width, 700)
+    expect tab.bounding_box("Rub out").y == tab.bounding_box("Fast").y
+  }
+}
+
+// ## A phone that's held sideways
 
 const phones: List<(Int, Int)> = [(568, 260), (667, 320), (844, 340)]
 
