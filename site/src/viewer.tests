@@ -2,12 +2,12 @@
 // themselves, from a twin of the page's warehouse.
 import shading { Rgb }
 import test_tabs { BrowserTab, TestColor, css, open_blank_tab, wait }
-import ./spelling { seal }
+import ./spelling { seal, spell }
 import ./warehouse/aisles { Lane }
 import ./warehouse/catalog { Product }
 import ./warehouse/grid { Square }
 import ./warehouse/places { crossing_at }
-import ./warehouse/sample_plans { plain_text }
+import ./warehouse/sample_plans { plain_text, with_paint }
 import ./warehouse/warehouse { Warehouse }
 
 // ## Running the page
@@ -45,6 +45,11 @@ pub fn run_shift(tab: BrowserTab) {
 pub fn press_all(tab: BrowserTab, keys: [Str]) {
   for key in keys { tab.press(key) }
   wait(500ms)
+}
+
+// Whether the saved plan is the first desks with this paint.
+pub fn has_saved(tab: BrowserTab, lanes: [Lane]) -> Bool {
+  tab.stored(:local, "plan") == seal(spell(with_paint(lanes)))
 }
 
 // Nothing is saved until the plain floor is changed.
@@ -169,6 +174,11 @@ pub fn has_desk(tab: BrowserTab, block: grid.Block) -> Bool {
 pub fn has_desk_round(tab: BrowserTab, middle: Point, zoom: F64 = 1.0) -> Bool {
   vest = color_on(tab, middle.plus(0.22, 0.48), zoom)
   is_pale(color_on(tab, middle.plus(0.4, 0.0), zoom)) and vest.g > 180 and vest.b < 120
+}
+
+pub fn is_hazard_striped(tab: BrowserTab, block: grid.Block) -> Bool {
+  border = List.filled_by(8, k => color_on(tab, middle_of_block(block).plus(F64(k) * 0.1, -1.12)))
+  border.any(color => color.r > 220 and color.g > 190 and color.b < 90) and border.any(is_dark)
 }
 
 // Checks that these elements are all inside a window of this size, and that none covers another.

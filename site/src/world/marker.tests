@@ -1,7 +1,13 @@
+import test_tabs { wait }
+import ../viewer {
+  Point, color_on, colors_along_row, has_no_green, has_saved, is_green, is_hazard_striped, is_pale,
+  open_warehouse, paint_row, watch,
+}
 import ../warehouse/aisles { Aisles }
 import ../warehouse/desks { DeskId }
 import ../warehouse/links { Arrow }
 import ../warehouse/places { AisleNumber }
+import ../warehouse/sample_plans { top_rows }
 
 test "the keys move any desk to any block, just as the mouse does" (
   desk: DeskId,
@@ -75,4 +81,39 @@ test "putting the marker away leaves a desk that it held where it was" {
   }
 
   expect world.house.desks.all(desk => desk.next_block is none) and world.notices == []
+}
+
+// ## On the page
+
+test "the keyboard alone can paint an aisle and move a desk" with test_tabs {
+  set_time_limit(20m)
+  tab = open_warehouse()
+
+  // The marker appears on the middle desk, and goes half a block at a time until it holds
+  // something.
+  for key in ["shift+up", "g", "shift+up", "shift+right", "g"] { tab.press(key) }
+  watch(tab, 200ms)
+  expect is_hazard_striped(tab, 50)
+
+  for key in ["p", "shift+up"] + List.filled(5, "shift+left") { tab.press(key) }
+  for key in ["g", "shift+left", "shift+left", "g"] { tab.press(key) }
+  watch(tab, 1s)
+  expect colors_along_row(tab, 4).count(is_green) >= 8
+    and colors_along_row(tab, 5).all(has_no_green)
+
+  ring = [-0.636, 0.636].map(offset => Point { x: 12.5 + offset, y: 12.5 + offset })
+  expect ring.all(point => is_pale(color_on(tab, point)))
+  tab.press("escape")
+  watch(tab, 200ms)
+  expect not ring.any(point => is_pale(color_on(tab, point)))
+}
+
+test "the keyboard alone can rub out" with test_tabs {
+  set_time_limit(20m)
+  tab = open_warehouse()
+  paint_row(tab, 0)
+  for key in ["e"] + List.filled(12, "shift+up") + List.filled(11, "shift+left") { tab.press(key) }
+  for key in ["g", "shift+right", "shift+right", "g"] { tab.press(key) }
+  wait(500ms)
+  expect tab.is_visible("9 of 40 lanes") and has_saved(tab, top_rows()[2..11])
 }

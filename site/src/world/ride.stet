@@ -22,7 +22,7 @@ fn World.ride_on(edit self, seconds: F32) {
 
 // The nearest of the robots that have most of their trip ahead, so that the viewer sees all they
 // can.
-pub fn choose_robot(house: Warehouse, near: Square) -> RobotId {
+fn choose_robot(house: Warehouse, near: Square) -> RobotId {
   all_robots.min_by(robot => {
     (
       legs_done(house.errands.of_robot[robot]),
@@ -38,7 +38,7 @@ table legs_done(errand: Errand) -> Int {
   :rest        => 3
 }
 
-pub fn ride_caption(house: Warehouse, robot: RobotId) -> Text {
+fn ride_caption(house: Warehouse, robot: RobotId) -> Text {
   orders = house.trips[robot].orders_served.with_noun("order", "orders")
   doing = match house.errands.of_robot[robot] {
     :rest => "is resting"

@@ -1,3 +1,6 @@
+import test_tabs { css }
+import ../viewer { has_desk, is_pale, open_warehouse, twin, watch }
+
 test "a ride tells the story of a whole trip" {
   var house = Warehouse(1), story = List<Text>()
   house.tick()
@@ -52,4 +55,45 @@ test "a stroke that's begun during a ride runs the way that it's drawn" {
 
   lanes = world.house.aisles.painted_lanes()
   expect Set.of(lanes.map(lane => lane.direction)) == Set.of([Direction.east])
+}
+
+test "a ride centers on a robot, rings it and says what it's doing, until the viewer leaves"
+    with test_tabs {
+  set_time_limit(20m)
+  (tab, house) = (open_warehouse(), twin())
+  robot = choose_robot(house, 17 * grid.width + 33)
+  tab.click("Pause")
+  tab.click("Ride along")
+  watch(tab, 4s)
+  expect tab.texts(css(".caption")) == [ride_caption(house, robot)]
+
+  // The canvas is twelve squares high by now.
+  box = tab.bounding_box(css("canvas"))
+  for (x, y) in [(0.566, 0.566), (-0.566, 0.566), (0.566, -0.566), (-0.566, -0.566)] {
+    expect is_pale(
+      tab.color_at(
+        css("canvas"),
+        box.width / 2.0 + x * box.height / 12.0,
+        box.height * (0.5 + y / 12.0),
+      )
+    )
+  }
+
+  // Its route is dotted, starting from the square after the one that it's entering.
+  (position, driver) = (house.fleet.traffic.positions[robot], house.fleet.drivers[robot])
+  left = if position.is_moving() { F64(driver.step_ends - house.now) / 5.0 } else { 0.0 }
+  next = driver.route.last() else panic("it has some way to go")
+  (across, down) =
+    (F64(driver.heading.dx) * left + F64(next.dx), F64(driver.heading.dy) * left + F64(next.dy))
+  expect is_pale(
+    tab.color_at(
+      css("canvas"),
+      box.width / 2.0 + across * box.height / 12.0,
+      box.height * (0.5 + down / 12.0),
+    )
+  )
+
+  tab.click("Ride along")
+  watch(tab, 1s)
+  expect tab.count(css(".caption")) == 0 and has_desk(tab, 60)
 }

@@ -1,4 +1,7 @@
 import random
+import test_tabs { css, wait }
+import ../viewer { listed, open_warehouse, paint_row }
+import ../warehouse/audit
 import ../warehouse/sample_plans {
   corner_blocks, round_the_desks, top_rows, with_desks_on, with_paint,
 }
@@ -127,4 +130,60 @@ test "choosing a plan starts the warehouse afresh with it, in free play and with
   world.handle(:release)
   expect world.plan() == with_desks_on(corner_blocks) and not world.is_in_shift()
   expect world.house.now == 0 and world.crazes() == [] and world.report().in_orders == 0
+}
+
+// ## On the page
+
+test "S unpauses and starts a shift, which counts down until the same button abandons it"
+    with test_tabs {
+  set_time_limit(20m)
+  tab = open_warehouse()
+  expect tab.is_visible("0 of 40 lanes") and tab.count(css(".countdown")) == 0
+  tab.click("Pause")
+  tab.key_down("s")
+  tab.key_repeat("s")
+  tab.key_up("s")
+  wait(100ms)
+  expect tab.texts(css(".countdown")) == ["3:00 left, 0 shipped"]
+  expect tab.attribute("Normal", "aria-pressed") == "true"
+
+  wait(20900ms)
+  tab.click("Pause")
+  tab.click("Coffee")
+  wait(1s)
+  var house = Warehouse(1)
+  audit.run_for(edit house, 21)
+  expect tab.texts(css(".countdown")) == ["2:39 left, {house.orders.shipped_count} shipped"]
+  expect tab.is_visible("The plan and the crazes can't be changed during a shift.")
+
+  tab.click("Abandon the shift")
+  wait(100ms)
+  expect tab.is_visible("Run a shift") and tab.count(css(".countdown")) == 0
+}
+
+test "a shift stays on Slow, and a reload abandons it" with test_tabs {
+  set_time_limit(20m)
+  tab = open_warehouse()
+  tab.set_frame_rate(4)
+  tab.press("2")
+  tab.press("s")
+  wait(52s)
+  expect tab.attribute("Slow", "aria-pressed") == "true"
+  expect tab.texts(css(".countdown b:first-child")) == ["2:50"]
+
+  tab.reload()
+  wait(1s)
+  expect tab.count(css(".countdown")) == 0 and tab.attribute("Normal", "aria-pressed") == "true"
+  expect tab.is_disabled("Result") and listed(tab) == ["Plain floor: 3,253"]
+}
+
+test "the painted lanes are counted, and a shift with too many is refused" with test_tabs {
+  set_time_limit(20m)
+  tab = open_warehouse()
+  tab.click("Pause")
+  for row in 0..4 { paint_row(tab, row) }
+  tab.click("Run a shift")
+  wait(1s)
+  expect tab.is_visible("44 of 40 lanes") and tab.attribute("Pause", "aria-pressed") == "true"
+  expect tab.is_visible("A shift allows 40 painted lanes, and this plan has 4 too many.")
 }
