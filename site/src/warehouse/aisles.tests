@@ -1,6 +1,8 @@
 import random
 import ./places { at, lane_from }
 
+// ## The tests' own searches
+
 // How many squares can be reached from the corner, or can reach it.
 fn count_linked(aisles: Aisles, is_inward: Bool) -> Int {
   var seen = Set<Square>.of([0]), stack: List<Square> = [0]
@@ -26,6 +28,95 @@ fn is_all_linked(aisles: Aisles) -> Bool {
   count_linked(aisles, false) == square_count and count_linked(aisles, true) == square_count
 }
 
+// Whether these lanes lead from the corner to every crossing, and back.
+fn link_all(lanes: [Lane]) -> Bool {
+  [lanes.list(), lanes.map(lane => lane.reversed())].all(ways => {
+    var seen = Set<Square>.of([0]), size = 0
+    while size < seen.size {
+      size = seen.size
+      for lane in ways {
+        if seen.has(lane.start) { seen.add(lane.end() else never) }
+      }
+    }
+
+    seen.size == 144
+  })
+}
+
+// Whether some turning of the unpainted lanes avoids a dead end. One does just if there's none
+// with all of them two-way, since no lane of a grid is the only link between its ends.
+fn can_be_linked(paint: [Lane]) -> Bool {
+  both_ways = all_lanes().flat_map(lane => [lane, lane.reversed()])
+  link_all(both_ways.filter(lane => not paint.has(lane.reversed())))
+}
+
+// How many lanes it is from one lane to the nearer end of another.
+fn lanes_between(a: Lane, b: Lane) -> Int {
+  [a, a.reversed()]
+      .flat_map(from => {
+        [b, b.reversed()].map(to => {
+          (grid.column(from.start) - grid.column(to.start)).abs() / 6
+            + (grid.row(from.start) - grid.row(to.start)).abs() / 3
+        })
+      })
+      .min()
+    else never
+}
+
+// ## Checking each change
+
+type Change = paint | rub_out
+
+// Paints or rubs out a lane, and checks all that should hold of one step. A lane that's painted may
+// run off the floor.
+fn change_and_check(edit aisles: Aisles, change: Change, lane: Lane) {
+  before = aisles
+  var paint = before.painted_lanes().filter(other => other != lane and other.reversed() != lane)
+  match change {
+    :paint => {
+      paint.push(lane)
+      is_possible = lane.end() is not none and can_be_linked(paint)
+      expect aisles.paint(lane) == is_possible
+      if not is_possible { paint = before.painted_lanes() }
+    }
+    :rub_out => {
+      aisles.rub_out(lane)
+      expect aisles.step_ticks(lane.square(1) else never) == 5
+    }
+  }
+
+  expect Set.of(aisles.painted_lanes()) == Set.of(paint) and is_all_linked(aisles)
+  expect Aisles.of(aisles.lane_arrows()) == aisles
+  if aisles.painted_lanes() == before.painted_lanes() {
+    expect aisles == before
+  } else {
+    check_turned_lanes(aisles)
+  }
+}
+
+// No lane is turned unless the paint makes a dead end. Each one that's turned is within a lane of
+// the paint, and couldn't turn back by itself.
+fn check_turned_lanes(aisles: Aisles) {
+  (paint, lanes, plain) = (aisles.painted_lanes(), aisles.lanes(), Aisles())
+  turned = lanes.filter(lane => not paint.has(lane) and not plain.runs(lane))
+  turning_back = lanes.map(lane => if turned.has(lane) { lane.reversed() } else { lane })
+  expect turned.is_empty() == link_all(turning_back)
+  for lane in turned {
+    expect paint.any(other => lanes_between(lane, other) <= 1)
+    expect not link_all(lanes.map(other => if other == lane { lane.reversed() } else { other }))
+  }
+}
+
+// The strokes are kept to one corner, so that they run into each other and into the walls.
+type NearCorner = Int where 0 <= it <= 3
+
+// It starts up to `reach` aisles from the top left corner, and may run off the floor.
+fn random_lane(edit rng: random.Rng, reach: Int) -> Lane {
+  lane_from(rng.below(reach), rng.below(reach), Direction.all[rng.below(4)])
+}
+
+// ## The plain floor
+
 expect is_all_linked(Aisles())
 
 test "a robot follows the arrows, and only enters a spot by its door" {
@@ -35,6 +126,19 @@ test "a robot follows the arrows, and only enters a spot by its door" {
   expect aisles.step(at(1, 0), :south) == at(1, 1) and aisles.step(at(0, 1), :east) is none
   expect aisles.step(at(1, 1), :south) is none and aisles.step(at(1, 1), :east) is none
 }
+
+test "a square that can't be left, or can't be reached, is noticed" {
+  for lane in [
+    lane_from(1, 0, :west), lane_from(0, 0, :south), lane_from(10, 11, :east),
+    lane_from(11, 11, :north),
+  ] {
+    var arrows = Aisles().arrows
+    mark(edit arrows, lane, Arrow { direction: lane.direction })
+    expect not links.is_linked(arrows)
+  }
+}
+
+// ## Painting
 
 test "paint reverses a lane and makes it quicker, and leaves the next lane alone" {
   var aisles = Aisles()
@@ -58,54 +162,19 @@ test "a second stroke into that corner is refused, since it would be a dead end"
   expect aisles == before
 }
 
-// Paints each lane in turn.
-fn paint_all(lanes: [Lane]) {
-  var aisles = Aisles()
-  for lane in lanes {
-    before = aisles
-    if aisles.paint(lane) {
-      expect aisles.arrow_along(lane) == some(Arrow { direction: lane.direction, is_painted: true })
-    } else {
-      expect aisles == before and (lane.end() is none or is_hemmed_in(aisles, lane))
-    }
-
-    // No paint is undone, except by painting over it.
-    for other in before.painted_lanes() {
-      is_painted_over = other.start == lane.end() and other.end() == lane.start
-      expect is_painted_over or aisles.arrow_along(other) == before.arrow_along(other)
-    }
-  }
-
-  expect is_all_linked(aisles)
-}
-
-// Whether painting this lane would cut a square off, however the unpainted lanes were turned.
-fn is_hemmed_in(aisles: Aisles, lane: Lane) -> Bool {
-  not can_be_linked(aisles.painted_lanes().filter(other => other != lane.reversed()) + [lane])
-}
-
-// The strokes are kept to one corner, so that they run into each other and into the walls.
-type NearCorner = Int where 0 <= it <= 3
-
 test "no painting cuts any square off" (strokes: List<(NearCorner, NearCorner, Direction)>) {
-  paint_all(strokes.map(((x, y, direction)) => lane_from(x, y, direction)))
+  set_time_limit(5m)
+  var aisles = Aisles()
+  for (x, y, direction) in strokes {
+    change_and_check(edit aisles, :paint, lane_from(x, y, direction))
+  }
 }
 
 test "nor does painting the whole floor, over and over" {
-  var rng = random.new(each(0..4))
-  paint_all(
-    List.filled_by(800, _ => lane_from(rng.below(12), rng.below(12), Direction.all[rng.below(4)]))
-  )
-}
-
-test "a square that can't be left, or can't be reached, is noticed" {
-  for lane in [
-    lane_from(1, 0, :west), lane_from(0, 0, :south), lane_from(10, 11, :east),
-    lane_from(11, 11, :north),
-  ] {
-    var arrows = Aisles().arrows
-    mark(edit arrows, lane, Arrow { direction: lane.direction })
-    expect not links.is_linked(arrows)
+  set_time_limit(5m)
+  var aisles = Aisles(), rng = random.new(each(0..4))
+  for _ in 0..800 {
+    change_and_check(edit aisles, :paint, random_lane(edit rng, 12))
   }
 }
 
@@ -142,34 +211,15 @@ test "a lane in a row that was painted backward is like any other once it's rubb
   var aisles = Aisles()
   for lane in row { expect aisles.paint(lane) }
   lane = row[each(0..11)]
-  change_and_check(edit aisles, true, lane)
+  change_and_check(edit aisles, :rub_out, lane)
   var never_painted = Aisles()
   for other in row.filter(other => other != lane) { expect never_painted.paint(other) }
   expect aisles == never_painted
 }
 
-// Whether these lanes lead from the corner to every crossing, and back.
-fn link_all(lanes: [Lane]) -> Bool {
-  [lanes.list(), lanes.map(lane => lane.reversed())].all(ways => {
-    var seen = Set<Square>.of([0]), size = 0
-    while size < seen.size {
-      size = seen.size
-      for lane in ways {
-        if seen.has(lane.start) { seen.add(lane.end() else never) }
-      }
-    }
-
-    seen.size == 144
-  })
-}
-
-// Paints at random, from the crossings that are up to `reach` aisles from the top left corner.
 fn scribbled(edit rng: random.Rng, reach: Int, strokes: Int) -> Aisles {
   var aisles = Aisles()
-  for _ in 0..strokes {
-    _ = aisles.paint(lane_from(rng.below(reach), rng.below(reach), Direction.all[rng.below(4)]))
-  }
-
+  for _ in 0..strokes { _ = aisles.paint(random_lane(edit rng, reach)) }
   aisles
 }
 
@@ -180,7 +230,7 @@ test "a scribbled floor can be rubbed back to the plain one, a lane at a time an
   var aisles = scribbled(edit rng, reach, strokes)
   var lanes = aisles.painted_lanes()
   rng.shuffle(edit lanes)
-  for lane in lanes { change_and_check(edit aisles, true, lane) }
+  for lane in lanes { change_and_check(edit aisles, :rub_out, lane) }
   expect aisles == Aisles()
 }
 
@@ -197,61 +247,6 @@ test "trying a lane and rubbing it out leaves far-off lanes as they were, even t
 
 // ## The arrows depend on the paint alone
 
-// Whether some turning of the unpainted lanes avoids a dead end. One does just if there's none
-// with all of them two-way, since no lane of a grid is the only link between its ends.
-fn can_be_linked(paint: [Lane]) -> Bool {
-  both_ways = all_lanes().flat_map(lane => [lane, lane.reversed()])
-  link_all(both_ways.filter(lane => not paint.has(lane.reversed())))
-}
-
-// How many lanes it is from one lane to the nearer end of another.
-fn lanes_between(a: Lane, b: Lane) -> Int {
-  [a, a.reversed()]
-      .flat_map(from => {
-        [b, b.reversed()].map(to => {
-          (grid.column(from.start) - grid.column(to.start)).abs() / 6
-            + (grid.row(from.start) - grid.row(to.start)).abs() / 3
-        })
-      })
-      .min()
-    else never
-}
-
-// Checks the unpainted lanes against the ticket's words.
-fn check_turned_lanes(aisles: Aisles) {
-  (paint, lanes, plain) = (aisles.painted_lanes(), aisles.lanes(), Aisles())
-  turned = lanes.filter(lane => not paint.has(lane) and not plain.runs(lane))
-  turning_back = lanes.map(lane => if turned.has(lane) { lane.reversed() } else { lane })
-  expect turned.is_empty() == link_all(turning_back)
-  for lane in turned {
-    expect paint.any(other => lanes_between(lane, other) <= 1)
-    expect not link_all(lanes.map(other => if other == lane { lane.reversed() } else { other }))
-  }
-}
-
-// Paints or rubs out a lane, and checks all that should hold of one step.
-fn change_and_check(edit aisles: Aisles, is_rub: Bool, lane: Lane) {
-  before = aisles
-  var paint = before.painted_lanes().filter(other => other != lane and other != lane.reversed())
-  if is_rub {
-    aisles.rub_out(lane)
-    expect aisles.step_ticks(lane.square(1) else never) == 5
-  } else {
-    paint.push(lane)
-    is_possible = can_be_linked(paint)
-    expect aisles.paint(lane) == is_possible
-    if not is_possible { paint = before.painted_lanes() }
-  }
-
-  expect Set.of(aisles.painted_lanes()) == Set.of(paint) and is_all_linked(aisles)
-  expect Aisles.of(aisles.lane_arrows()) == aisles
-  if aisles.painted_lanes() == before.painted_lanes() {
-    expect aisles == before
-  } else {
-    check_turned_lanes(aisles)
-  }
-}
-
 // The plain floor with just the same paint, put on in a random order.
 fn painted_afresh(aisles: Aisles, edit rng: random.Rng) -> Aisles {
   var afresh = Aisles(), paint = aisles.painted_lanes()
@@ -261,14 +256,14 @@ fn painted_afresh(aisles: Aisles, edit rng: random.Rng) -> Aisles {
 }
 
 test "however paint got there, it has the same arrows, and only turns lanes that it has to" (
-  steps: List<(Bool, NearCorner, NearCorner, Direction)>,
+  steps: List<(Change, NearCorner, NearCorner, Direction)>,
   seed: u8,
 ) {
   set_time_limit(5m)
   var aisles = Aisles(), rng = random.new(seed)
-  for (is_rub, x, y, direction) in steps {
+  for (change, x, y, direction) in steps {
     lane = lane_from(x, y, direction)
-    if lane.end() is not none { change_and_check(edit aisles, is_rub, lane) }
+    if lane.end() is not none { change_and_check(edit aisles, change, lane) }
   }
 
   expect painted_afresh(aisles, edit rng) == aisles
@@ -278,11 +273,11 @@ test "so does paint in straight lines, anywhere on the floor" {
   set_time_limit(5m)
   var aisles = Aisles(), rng = random.new(each(0..6))
   for _ in 0..25 {
-    is_rub = rng.below(4) == 0
-    var lane = lane_from(rng.below(12), rng.below(12), Direction.all[rng.below(4)])
+    change = if rng.below(4) == 0 { Change.rub_out } else { Change.paint }
+    var lane = random_lane(edit rng, 12)
     for _ in 0..rng.between(1, 11) {
       end = lane.end() else break
-      change_and_check(edit aisles, is_rub, lane)
+      change_and_check(edit aisles, change, lane)
       lane = Lane { ..lane, start: end }
     }
   }

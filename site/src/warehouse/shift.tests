@@ -51,8 +51,9 @@ test "the only craze is for anchors, from one minute" {
   }
 }
 
-// It runs a shift by the ticket's words, under audit, and goes by other signs than the tally does:
-// the orders' own stages, the parcels that leave, and robots that stay put with somewhere to go.
+// It runs a fresh warehouse for three minutes, with a craze for anchors from one, under audit. It
+// goes by other signs than the tally does: the orders' own stages, the parcels that leave, and
+// robots that stay put with somewhere to go.
 test "a shift passes the audit, and its figures match an inspector's own" {
   set_time_limit(5m)
   plan = each(Plan.plain(), with_desks_on(corner_blocks), with_paint(top_rows()[..40]))
