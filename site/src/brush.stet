@@ -1,8 +1,8 @@
 // Turns a freehand stroke into the lanes that it passes along.
 import shading { Vec2, vec2 }
 import ./picture/shapes { center_of, square_nearest }
-import ./warehouse/aisles { Lane }
 import ./warehouse/grid { Direction, Square }
+import ./warehouse/lanes { Lane }
 
 const pitch = vec2(F32(grid.pitch_across), F32(grid.pitch_down))
 

@@ -2,8 +2,8 @@
 // brush jumps to the nearest crossing, so it can run along a lane that the pointer only crossed.
 import shading { Vec2, vec2 }
 import ./picture/shapes
-import ./warehouse/aisles { Lane }
 import ./warehouse/grid { Direction }
+import ./warehouse/lanes { Lane }
 
 const pitch = vec2(F32(grid.pitch_across), F32(grid.pitch_down))
 

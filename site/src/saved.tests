@@ -1,6 +1,6 @@
 import test_tabs { BrowserTab, css, open_tab, wait }
 import ./viewer { listed, middle_of, middle_of_block, open_warehouse, paint_lanes, run_shift }
-import ./warehouse/aisles { Lane }
+import ./warehouse/lanes { Lane }
 import ./warehouse/sample_plans {
   dead_end_text, older_plans, plain_text, round_the_desks, with_paint,
 }

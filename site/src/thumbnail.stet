@@ -1,8 +1,8 @@
 // A small picture of a plan, in the floor's own squares.
 import ./picture/shapes { center_of, center_of_block }
-import ./warehouse/aisles { Lane }
-import ./warehouse/plan { Plan }
 import ./warehouse/grid
+import ./warehouse/lanes { Lane }
+import ./warehouse/plan { Plan }
 
 pub view Thumbnail(plan: Plan, label: Str, numbers_desks: Bool = false) {
   <svg

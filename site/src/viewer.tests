@@ -3,9 +3,9 @@
 import shading { Rgb }
 import test_tabs { BrowserTab, TestColor, css, open_blank_tab, wait }
 import ./spelling { seal, spell }
-import ./warehouse/aisles { Lane }
 import ./warehouse/catalog { Product }
 import ./warehouse/grid { Square }
+import ./warehouse/lanes { Lane }
 import ./warehouse/places { crossing_at }
 import ./warehouse/sample_plans { plain_text, with_paint }
 import ./warehouse/warehouse { Warehouse }

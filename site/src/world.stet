@@ -13,10 +13,10 @@ import ./picture/shapes
 import ./picture/shelves
 import ./picture/sites { Grip }
 import ./report { Meter, Report, ShiftReport }
-import ./warehouse/aisles { Lane }
 import ./warehouse/catalog { Product, ShelfId, first_slot, slots_per_shelf }
 import ./warehouse/errands { Errand }
 import ./warehouse/grid { Direction, Square }
+import ./warehouse/lanes { Lane }
 import ./warehouse/plan { Plan }
 import ./warehouse/shift { Outcome, Shift, is_opening, most_painted, opening }
 import ./warehouse/ticks { ticks_per_second }

@@ -1,6 +1,7 @@
 // Which way each aisle runs. Every stretch between two crossings is one-way, and however the viewer
 // paints them, a robot can always get from any square to any other.
 import ./grid { Direction, Square, square_count }
+import ./lanes { Lane, all_lanes, plain_arrow, plain_lanes }
 import ./links { Arrow }
 import ./turning
 
@@ -8,80 +9,23 @@ import ./turning
 pub const plain_step_ticks = 5
 pub const painted_step_ticks = 3
 
-// The stretch of aisle that leaves a crossing in one direction, as far as the next crossing.
-pub data Lane { start: Square, direction: Direction }
-
-pub fn Lane.length(self) -> Int {
-  if @direction.dx == 0 { grid.pitch_down } else { grid.pitch_across }
-}
-
-// None if the lane would leave the floor.
-pub fn Lane.end(self) -> Square? { @square(@length()) }
-
-fn Lane.square(self, steps: Int) -> Square? {
-  grid.square_at(
-    grid.column(@start) + @direction.dx * steps,
-    grid.row(@start) + @direction.dy * steps,
-  )
-}
-
-// The same stretch of aisle, the other way.
-pub fn Lane.reversed(self) -> Lane {
-  Lane {
-    start: @end() else panic("only a lane that's on the floor is reversed"),
-    direction: grid.opposite(@direction),
-  }
-}
-
-// The same stretch of aisle, in one of the two directions that it lies along.
-fn Lane.toward(self, direction: Direction) -> Lane {
-  if direction == @direction { self } else { @reversed() }
-}
-
-// Whether a square is between the lane's two crossings.
-pub fn Lane.has(self, square: Square) -> Bool {
-  (across, down) = (grid.column(square) - grid.column(@start), grid.row(square) - grid.row(@start))
-  match @direction {
-    :east => down == 0 and 0 < across < grid.pitch_across
-    :south => across == 0 and 0 < down < grid.pitch_down
-    :west => down == 0 and 0 < -across < grid.pitch_across
-    :north => across == 0 and 0 < -down < grid.pitch_down
-  }
-}
-
 // Crossings and spots have no arrow.
 pub type Aisles { pub readonly arrows: List<Arrow?> } where arrows.size == square_count
   // No square is ever cut off.
   claim links.has_no_trap(@arrows)
   claim every method { @follows_its_paint(old self) }
 
-// The aisles alternate, like the streets of Manhattan, and the outermost ones run clockwise.
+// The plain floor's.
 pub fn Aisles.new() -> Aisles {
-  arrows = List.filled_by(square_count, square => first_arrow(square))
-  if not links.is_linked(arrows) { panic("the first aisles link every square to every other") }
+  arrows = List.filled_by(square_count, square => plain_arrow(square))
+  if not links.is_linked(arrows) { panic("the plain floor links every square to every other") }
   Aisles { arrows }
-}
-
-// Every lane once, as if it ran east or south, in the order of the crossings that they leave.
-fn all_lanes() -> List<Lane> {
-  List<Square>
-    .filled_by(square_count, square => square)
-    .filter(square => grid.is_crossing(square))
-    .flat_map(start => [Lane { start, direction: :east }, Lane { start, direction: :south }])
-    .filter(lane => lane.end() is not none)
-}
-
-// Every lane once, the way that it runs on the plain floor.
-pub fn plain_lanes() -> List<Lane> {
-  all_lanes().filter_map(lane => lane.toward((try first_arrow(try lane.square(1))).direction))
 }
 
 // One arrow for each lane, which is all that there is to know of the aisles.
 pub fn Aisles.lane_arrows(self) -> List<Arrow> {
-  all_lanes().map(lane => lane.first_arrow_in(@arrows) else panic("every lane has an arrow"))
+  all_lanes().map(lane => lane.arrow_in(@arrows) else panic("every lane has an arrow"))
 }
-
-fn Lane.first_arrow_in(self, arrows: [Arrow?]) -> Arrow? { arrows[try @square(1)] }
 
 // The reverse of `lane_arrows`. Returns none unless each lane has an arrow that lies along it, and
 // no square is cut off.
@@ -95,20 +39,10 @@ pub fn Aisles.of(lane_arrows: [Arrow]) -> Aisles? {
       return none
     }
 
-    mark(edit arrows, lane, arrow)
+    lane.mark(edit arrows, arrow)
   }
 
   if links.is_linked(arrows) { Aisles { arrows } } else { none }
-}
-
-fn first_arrow(square: Square) -> Arrow? {
-  (x, y) = (grid.column(square), grid.row(square))
-  if grid.is_spot(square) or grid.is_crossing(square) { return none }
-  if y % grid.pitch_down == 0 {
-    return Arrow { direction: if y / grid.pitch_down % 2 == 0 { :east } else { :west } }
-  }
-
-  Arrow { direction: if x / grid.pitch_across % 2 == 0 { :north } else { :south } }
 }
 
 pub fn Aisles.step(self, from: Square, direction: Direction) -> Square? {
@@ -171,7 +105,7 @@ fn Aisles.for_paint(paint: Paint) -> Aisles? {
 fn Aisles.painted_over(lanes: [Lane], paint: Paint) -> Aisles? {
   var proposal = List<Arrow?>.filled(square_count, none)
   for lane in lanes {
-    mark(edit proposal, lane, Arrow { direction: lane.direction })
+    lane.mark(edit proposal, Arrow { direction: lane.direction })
   }
 
   // The proposal has no say over the paint.
@@ -242,11 +176,6 @@ pub fn Aisles.has_paint(self, lane: Lane) -> Bool {
   false
 }
 
-// Every lane once, the way that it runs.
-pub fn Aisles.lanes(self) -> List<Lane> {
-  all_lanes().map(lane => if @runs(lane) { lane } else { lane.reversed() })
-}
-
 pub fn Aisles.runs(self, lane: Lane) -> Bool { @arrow_along(lane) is not none }
 
 // Whether a lane, which may be given either way round, runs against its way on the plain floor.
@@ -263,13 +192,6 @@ pub fn Aisles.painted_lanes(self) -> List<Lane> {
   }
 
   lanes
-}
-
-fn mark(edit arrows: [Arrow?], lane: Lane, arrow: Arrow) {
-  for steps in 1..lane.length() {
-    square = lane.square(steps) else panic("a lane that has an end is on the floor")
-    arrows[square] = arrow
-  }
 }
 
 // The lane's arrow, if traffic runs in the lane's direction.

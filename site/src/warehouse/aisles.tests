@@ -3,6 +3,11 @@ import ./places { at, lane_from }
 
 // ## The tests' own searches
 
+// Every lane once, the way that it runs.
+pub fn lanes_of(aisles: Aisles) -> List<Lane> {
+  all_lanes().map(lane => if aisles.runs(lane) { lane } else { lane.reversed() })
+}
+
 // How many squares can be reached from the corner, or can reach it.
 fn count_linked(aisles: Aisles, is_inward: Bool) -> Int {
   var seen = Set<Square>.of([0]), stack: List<Square> = [0]
@@ -97,7 +102,7 @@ fn change_and_check(edit aisles: Aisles, change: Change, lane: Lane) {
 // No lane is turned unless the paint makes a dead end. Each one that's turned is within a lane of
 // the paint, and couldn't turn back by itself.
 fn check_turned_lanes(aisles: Aisles) {
-  (paint, lanes, plain) = (aisles.painted_lanes(), aisles.lanes(), Aisles())
+  (paint, lanes, plain) = (aisles.painted_lanes(), lanes_of(aisles), Aisles())
   turned = lanes.filter(lane => not paint.has(lane) and not plain.runs(lane))
   turning_back = lanes.map(lane => if turned.has(lane) { lane.reversed() } else { lane })
   expect turned.is_empty() == link_all(turning_back)
@@ -133,7 +138,7 @@ test "a square that can't be left, or can't be reached, is noticed" {
     lane_from(11, 11, :north),
   ] {
     var arrows = Aisles().arrows
-    mark(edit arrows, lane, Arrow { direction: lane.direction })
+    lane.mark(edit arrows, Arrow { direction: lane.direction })
     expect not links.is_linked(arrows)
   }
 }
@@ -240,7 +245,7 @@ test "trying a lane and rubbing it out leaves far-off lanes as they were, even t
   lane = each(lane_from(8, 8, :east), lane_from(8, 8, :west), lane_from(10, 11, :east))
   var aisles = copy before
   expect aisles.paint(lane)
-  expect before.lanes().all(other => grid.column(other.start) > 36 or aisles.runs(other))
+  expect lanes_of(before).all(other => grid.column(other.start) > 36 or aisles.runs(other))
   aisles.rub_out(lane)
   expect aisles == before
 }

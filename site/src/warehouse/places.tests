@@ -1,7 +1,7 @@
 // Places on the floor, for tests to share. They have their own figures for its geometry, so that
 // they don't share a slip with the code.
-import ./aisles { Lane }
 import ./grid { Direction, Square }
+import ./lanes { Lane }
 
 // A crossing is (column, row), counting aisles from (0, 0) at the top left to (11, 11).
 pub type AisleNumber = Int where 0 <= it <= 11

@@ -1,5 +1,5 @@
-import ./aisles { Lane }
 import ./audit
+import ./lanes { Lane }
 import ./sample_plans { corner_blocks, round_the_desks, top_rows, with_desks_on, with_paint }
 import ./warehouse { Warehouse }
 

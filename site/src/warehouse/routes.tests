@@ -1,4 +1,4 @@
-import ./aisles { Lane }
+import ./lanes { Lane }
 import ./places { at }
 
 // The squares that a route enters. It panics at a step that isn't allowed.

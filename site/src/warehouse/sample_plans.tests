@@ -1,6 +1,7 @@
 // Plans for tests to share.
-import ./aisles { Aisles, Lane }
+import ./aisles { Aisles }
 import ./grid { Block, Direction }
+import ./lanes { Lane }
 import ./plan { Plan }
 
 // The first two blocks of each of the top two rows, and the first of the third.

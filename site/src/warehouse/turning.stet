@@ -1,6 +1,6 @@
 // Proposes which way the unpainted lanes should run round paint that makes a dead end.
-import ./aisles { Lane, plain_lanes }
 import ./grid { Direction, Square }
+import ./lanes { Lane, plain_lanes }
 
 // Every lane that has no paint, the way that it should run. They all begin as two-way, and each in
 // turn gets its way on the plain floor, unless that would cut a crossing off. Then the other way is

@@ -1,7 +1,7 @@
 // Just which lanes turn, where others would have done as well. Scores depend on it. The rules that
 // any turning has to keep are in aisles.tests.
 import ../spelling { read_plan }
-import ./aisles { Aisles }
+import ./aisles { Aisles, lanes_of }
 import ./places { lane_from }
 import ./plan { Plan }
 import ./sample_plans { jammed_text, with_paint }
@@ -9,7 +9,7 @@ import ./shift { outcome_of }
 
 fn turned_in(plan: Plan) -> Set<Lane> {
   (paint, plain) = (plan.aisles.painted_lanes(), Aisles())
-  Set.of(plan.aisles.lanes().filter(lane => not paint.has(lane) and not plain.runs(lane)))
+  Set.of(lanes_of(plan.aisles).filter(lane => not paint.has(lane) and not plain.runs(lane)))
 }
 
 test "a lane that's painted backward on a wall turns the lanes before and after it" {

@@ -1,6 +1,6 @@
 // The whole warehouse, and what happens in one tick of it. Nothing here knows of the screen.
 import random { Rng }
-import ./aisles { Aisles, Lane }
+import ./aisles { Aisles }
 import ./catalog { Product, ShelfId, shelf_count, shelf_of }
 import ./demand { Demand }
 import ./desks { Cubby, CubbyId, Desk, DeskId, Side, cubbies_per_desk, desk_count }
@@ -10,6 +10,7 @@ import ./errands { Errands }
 import ./events { Event, Happening, remembered_ticks }
 import ./fleet { Fleet }
 import ./grid { Block, Square }
+import ./lanes { Lane }
 import ./orders { Orders }
 import ./parking { Parking }
 import ./plan { Plan }

@@ -5,7 +5,7 @@ import ../viewer {
   color_on, drag_finger, has_no_green, has_saved, is_green, middle_of, middle_of_block,
   open_warehouse, paint_lanes, paint_row, run_shift, watch,
 }
-import ../warehouse/aisles { Aisles }
+import ../warehouse/aisles { Aisles, lanes_of }
 import ../warehouse/places { lane_from }
 import ../warehouse/sample_plans { round_the_desks, top_rows, with_paint }
 
@@ -30,7 +30,7 @@ test "four lanes rubbed out either way bring 44 down to the 40 that score 3,371"
 test "a lane that was painted backward runs the plain way again, and scores as the plain floor" {
   var world = open_world()
   world.stroke(:paint, [(5, 5), (6, 5)])
-  expect world.house.aisles.lanes().count(lane => not Plan.plain().aisles.runs(lane)) == 1
+  expect lanes_of(world.house.aisles).count(lane => not Plan.plain().aisles.runs(lane)) == 1
   world.handle(:toggle_shift)
   expect world.finish_shift().score == 3293
 
