@@ -28,7 +28,7 @@ pub fn Lane.reversed(self) -> Lane {
 }
 
 // The same stretch of aisle, in one of the two directions that it lies along.
-pub fn Lane.toward(self, direction: Direction) -> Lane {
+fn Lane.toward(self, direction: Direction) -> Lane {
   if direction == @direction { self } else { @reversed() }
 }
 
@@ -57,6 +57,9 @@ pub fn all_lanes() -> List<Lane> {
 
 // ## A lane's arrows
 
+// Each square's arrow. Crossings and spots have none.
+pub type Arrows = List<Arrow?> where it.size == square_count
+
 // All of a lane's squares have the same arrow, which may point either way along it.
 pub fn Lane.arrow_in(self, arrows: [Arrow?]) -> Arrow? { arrows[try @square(1)] }
 
@@ -69,8 +72,10 @@ pub fn Lane.mark(self, edit arrows: [Arrow?], arrow: Arrow) {
 
 // ## The plain floor
 
+pub fn plain_arrows() -> Arrows { List.filled_by(square_count, square => plain_arrow(square)) }
+
 // The aisles alternate, like the streets of Manhattan, and the outermost ones run clockwise.
-pub fn plain_arrow(square: Square) -> Arrow? {
+fn plain_arrow(square: Square) -> Arrow? {
   (x, y) = (grid.column(square), grid.row(square))
   if grid.is_spot(square) or grid.is_crossing(square) { return none }
   if y % grid.pitch_down == 0 {
