@@ -1,10 +1,8 @@
 // Turns a freehand stroke into the lanes that it passes along.
 import shading { Vec2, vec2 }
-import ./picture/shapes { center_of, square_nearest }
+import ./picture/shapes { center_of, pitch, square_nearest }
 import ./warehouse/grid { Direction, Square }
 import ./warehouse/lanes { Lane }
-
-const pitch = vec2(F32(grid.pitch_across), F32(grid.pitch_down))
 
 // The brush moves on when the pointer is this much of the way to the next crossing. It's over a
 // half, so that a stroke down the middle of a block doesn't flit between the aisles on either side.

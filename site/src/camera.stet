@@ -15,10 +15,13 @@ const chase_squares: F32 = 12
 // A canvas is this much wider than it's high on any phone that's held sideways.
 const sideways_ratio: F32 = 1.25
 
-// `window` is the canvas's size in CSS pixels. At a `zoom` of 1.0 the whole floor fits.
-// `upright_zoom` is the closer one that it opened with, until the viewer chooses their own.
+// `window` is the canvas's size in CSS pixels, and is at least one each way, so it can be divided
+// by. `has_size` is false until the canvas is first measured, and whenever it's no larger than
+// that. At a `zoom` of 1.0 the whole floor fits. `upright_zoom` is the closer one that it opened
+// with, until the viewer chooses their own.
 pub type Camera {
   window: Vec2 = vec2(1, 1),
+  has_size: Bool = false,
   pub readonly center: Vec2 = floor.size / 2,
   zoom: F32 = 1,
   upright_zoom: F32? = none,
@@ -27,20 +30,20 @@ pub type Camera {
 pub fn Camera.new() -> Camera { Camera {} }
 
 pub fn Camera.resize(edit self, window: Vec2) {
-  is_first = @window == vec2(1, 1)
   @window = window.max(vec2(1, 1))
-
-  // On a phone that's held upright, the whole floor would be a thin strip, so it opens closer in.
-  if is_first and @window.y > @window.x {
-    @zoom_by(@view().size.y / (floor.size.y + 2 * margin))
-    @upright_zoom = @zoom
-  }
-
+  if not @has_size and @window.y > @window.x { @open_upright() }
+  @has_size = window.x > 1 or window.y > 1
   if @upright_zoom is some(zoom) {
     @zoom = if @window.x > @window.y * sideways_ratio { 1 } else { zoom }
   }
 
   @stay_over_floor()
+}
+
+// On a phone that's held upright, the whole floor would be a thin strip, so it opens closer in.
+fn Camera.open_upright(edit self) {
+  @zoom_by(@view().size.y / (floor.size.y + 2 * margin))
+  @upright_zoom = @zoom
 }
 
 fn Camera.pixels_per_square(self) -> F32 {

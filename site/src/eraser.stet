@@ -1,11 +1,9 @@
 // Turns a click or a freehand stroke into the lanes to rub out. It follows the pointer itself. The
 // brush jumps to the nearest crossing, so it can run along a lane that the pointer only crossed.
 import shading { Vec2, vec2 }
-import ./picture/shapes
+import ./picture/shapes { pitch }
 import ./warehouse/grid { Direction }
 import ./warehouse/lanes { Lane }
-
-const pitch = vec2(F32(grid.pitch_across), F32(grid.pitch_down))
 
 // The eraser moves this many squares at a time, and judges its latest five moves. That's a
 // little under half of a short lane.

@@ -7,11 +7,11 @@ import ../warehouse/catalog { Product }
 import ../warehouse/shift { Outcome }
 import ../warehouse/traffic { RobotId }
 import ../warehouse/warehouse { Warehouse }
-import ./crosshair
 import ./desks
 import ./flights
 import ./floor { lit_area }
 import ./jams
+import ./marker
 import ./paint
 import ./palette
 import ./robots
@@ -69,6 +69,6 @@ pub fn draw(canvas: HTMLCanvasElement, house: Warehouse, mapped: Outcome?, shot:
       paint.draw(edit pass, house.aisles, time, pixel_size)
     }
 
-    if shot.marker is some(marker) { crosshair.draw(edit pass, marker, pixel_size) }
+    if shot.marker is some(point) { marker.draw(edit pass, point, pixel_size) }
   })
 }

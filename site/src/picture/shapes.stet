@@ -3,6 +3,9 @@
 import shading { Vec2, saturate, vec2 }
 import ../warehouse/grid { Block, Square }
 
+// How far it is from one crossing to the next, across and down.
+pub const pitch = vec2(F32(grid.pitch_across), F32(grid.pitch_down))
+
 pub fn center_of(square: Square) -> Vec2 {
   vec2(F32(grid.column(square)) + 0.5, F32(grid.row(square)) + 0.5)
 }
@@ -16,9 +19,7 @@ pub fn square_nearest(point: Vec2) -> Square {
     + point.x.to_int_clamped(0, grid.width - 1)
 }
 
-pub fn center_of_block(block: Block) -> Vec2 {
-  center_of(grid.corner_of(block)) + vec2(F32(grid.pitch_across), F32(grid.pitch_down)) / 2
-}
+pub fn center_of_block(block: Block) -> Vec2 { center_of(grid.corner_of(block)) + pitch / 2 }
 
 pub fn box(at: Vec2, half_size: Vec2, corner_radius: F32) -> F32 {
   beyond = at.abs() - half_size + corner_radius

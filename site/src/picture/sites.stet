@@ -1,5 +1,5 @@
-// Markers for a desk that's being moved: the block that's under the viewer's hand, and the block
-// that's being cleared for it.
+// The outlines of where a desk is being moved to: the block that's under the viewer's hand, and the
+// block that's being cleared for it.
 import gpu
 import graphics { RenderPass }
 import shading { Quad, Rgb, Rgba, Vec2, fract, rgb, vec2 }
@@ -20,10 +20,10 @@ const stripe_ticks = 20.0
 pub data Grip { desk: DeskId, block: Block }
 
 // A line leads from the desk at `from` to the outline at `to`.
-data Marker { from: Vec2, to: Vec2, color: Rgb, stripes: F32 }
+data Outline { from: Vec2, to: Vec2, color: Rgb, stripes: F32 }
 
 pub fn draw(edit pass: RenderPass, house: Warehouse, grip: Grip?, time: F64, pixel_size: F32) {
-  var markers = house.desks.filter_map(desk => Marker {
+  var outlines = house.desks.filter_map(desk => Outline {
     from: center_of_block(desk.block),
     to: center_of_block(try desk.next_block),
     color: hazard_color,
@@ -31,7 +31,7 @@ pub fn draw(edit pass: RenderPass, house: Warehouse, grip: Grip?, time: F64, pix
   })
 
   if grip is some(Grip { desk, block }) {
-    markers.push(Marker {
+    outlines.push(Outline {
       from: center_of_block(house.desks[desk].block),
       to: center_of_block(block),
       color: if house.can_move_desk(desk, block) { allowed_color } else { refused_color },
@@ -41,14 +41,14 @@ pub fn draw(edit pass: RenderPass, house: Warehouse, grip: Grip?, time: F64, pix
 
   phase = F32(time % stripe_ticks / stripe_ticks)
   pass.draw_quads(
-    gpu.Buffer.of(markers),
+    gpu.Buffer.of(outlines),
     :alpha,
-    marker => Quad.stroke(marker.from, marker.to + vec2(0.001, 0), 3),
-    (pixel, marker) => marker.color_at(pixel.position_2d(), phase, pixel_size),
+    outline => Quad.stroke(outline.from, outline.to + vec2(0.001, 0), 3),
+    (pixel, outline) => outline.color_at(pixel.position_2d(), phase, pixel_size),
   )
 }
 
-fn Marker.color_at(self, at: Vec2, phase: F32, pixel_size: F32) -> Rgba {
+fn Outline.color_at(self, at: Vec2, phase: F32, pixel_size: F32) -> Rgba {
   edge = box(at - @to, half_size, 0.2)
   border = cover(edge.abs() - 0.1, pixel_size)
   stripe =

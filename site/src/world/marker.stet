@@ -1,8 +1,8 @@
-// The keyboard's marker, which does what the pointer does. picture/crosshair.stet draws it.
+// The keyboard's marker, which does what the pointer does. picture/marker.stet draws it.
 part of world
 
 // It moves by half a block, so it stops at every crossing and in the middle of every block.
-const marker_stride = vec2(F32(grid.pitch_across), F32(grid.pitch_down)) / 2
+const marker_stride = shapes.pitch / 2
 
 // A desk goes from block to block, and a brush or an eraser from crossing to crossing.
 fn World.move_marker(edit self, direction: Direction) {

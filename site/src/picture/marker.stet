@@ -5,9 +5,9 @@ import graphics { RenderPass }
 import shading { Quad, Rgba, Vec2, vec2, white }
 import ./shapes { cover, disc, stroke }
 
-pub fn draw(edit pass: RenderPass, marker: Vec2, pixel_size: F32) {
+pub fn draw(edit pass: RenderPass, point: Vec2, pixel_size: F32) {
   pass.draw_quads(
-    gpu.Buffer.of([marker]),
+    gpu.Buffer.of([point]),
     :alpha,
     center => Quad.square(center, 1.8),
     (pixel, center) => color_at((pixel.position_2d() - center).abs(), pixel_size),
