@@ -7,7 +7,7 @@ main { display: flex; flex-direction: column; height: 100dvh; background: var(--
 main > header, main > footer { display: flex; align-items: center; justify-content: space-between; gap: 8px 20px; padding: 10px 20px; }
 main > footer { flex-wrap: wrap; column-gap: 12px; }
 main > footer > .row { flex: none; flex-wrap: nowrap; }
-.top-row { display: flex; flex-basis: 100%; align-items: center; gap: 20px; min-width: 0; }
+.products-and-zoom { display: flex; flex-basis: 100%; align-items: center; gap: 20px; min-width: 0; }
 
 /* The zoom buttons keep off the canvas, where they'd cover a corner of the floor. */
 .zoom > * { position: static; }
@@ -83,26 +83,36 @@ dialog.choices { width: min(42rem, 94vw); }
 .thumbnail path { fill: #6dff8a; }
 .thumbnail text { fill: var(--night); font-size: 3px; font-weight: 700; text-anchor: middle; dominant-baseline: central; }
 
+/* Words that have no room are left for screen readers. A layout below asks for that by giving them an empty --unseen. Where that isn't set at all, this rule does nothing. */
+header hgroup, main > footer > .row button > span { position: var(--unseen) absolute; width: var(--unseen) 1px; height: var(--unseen) 1px; overflow: var(--unseen) hidden; clip-path: var(--unseen) inset(50%); }
+
 @media (max-width: 1200px) {
   header hgroup p { display: none; }
 }
 
-/* In a narrow window the buttons keep their icons, and their words are left for screen readers. So is the title, while a countdown needs its place. */
+/* In a narrow window the buttons show just their icons, and a countdown takes the title's place. */
 @media (max-width: 1090px) {
   main > footer > .row :is(button.ghost, .segmented button) { width: 36px; min-width: 0; padding-inline: 0; }
-  main > footer > .row button > span, header:has(.countdown) hgroup { position: absolute; width: 1px; height: 1px; overflow: hidden; clip-path: inset(50%); }
+  main > footer > .row button > span, header:has(.countdown) hgroup { --unseen: ; }
 }
 
+/* A phone that's held either way. */
+@media (max-width: 680px), (max-width: 932px) and (max-height: 430px) {
+  main > footer > .row { --gap: 2px; }
+  h1 { font-size: 1.05rem; }
+  .lanes { margin-inline: 6px auto; }
+  .products { display: grid; }
+  .products > span { display: none; }
+}
+
+/* A phone that's upright. This also applies to a small one that's sideways, where the next layout overrides some of it. */
 @media (max-width: 680px) {
   main > header, main > footer { flex-wrap: wrap; gap: 4px 0; padding: 4px 10px; }
-  main > footer > .row { --gap: 2px; }
   main > footer > .shift { order: 1; flex-basis: 100%; flex-wrap: wrap; }
   main > footer > .row :is(button.ghost, .segmented button) { width: 31px; }
-  .lanes { margin-inline: 6px auto; }
   dialog:is(.result, .choices) { padding-inline: 14px; }
-  .products { display: grid; grid-template-columns: repeat(10, 1fr); }
-  .products > span { display: none; }
-  h1 { font-size: 1.05rem; line-height: 32px; }
+  .products { grid-template-columns: repeat(10, 1fr); }
+  h1 { line-height: 32px; }
   .zoom { position: absolute; inset: 4px 10px auto auto; }
   .figures { flex-basis: 100%; justify-content: space-between; }
   .figures div { text-align: start; }
@@ -122,30 +132,29 @@ dialog.choices { width: min(42rem, 94vw); }
 
   main > header { grid-area: figures; flex-wrap: nowrap; gap: 12px; padding: 0; }
   main > footer { display: contents; }
-  main > footer > .row { grid-area: tools; --gap: 2px; }
+  main > footer > .tools { grid-area: tools; }
   main > footer > .shift { grid-area: shift; flex-wrap: nowrap; }
-  main > footer > .row:last-child { grid-area: speeds; }
+  main > footer > .speeds { grid-area: speeds; }
   .stage { grid-area: floor; margin-inline: -10px calc(var(--side-width) + 4px); }
-  .top-row { grid-area: floor; justify-self: end; flex-direction: column-reverse; align-items: end; gap: 4px; }
+  .products-and-zoom { grid-area: floor; justify-self: end; flex-direction: column-reverse; align-items: end; gap: 4px; }
   .zoom { position: static; }
-  .products { display: grid; grid-template-columns: repeat(var(--columns), var(--product-width)); align-content: start; min-height: 0; overflow-y: auto; scrollbar-width: none; }
-  .products > span { display: none; }
-  h1 { font-size: 1.05rem; white-space: nowrap; }
+  .products { grid-template-columns: repeat(var(--columns), var(--product-width)); align-content: start; min-height: 0; overflow-y: auto; scrollbar-width: none; }
+  h1 { white-space: nowrap; }
   .figures { flex-basis: auto; gap: 12px; }
   .countdown { line-height: 20px; }
   .countdown b { font-size: 1.15rem; }
   .countdown b + b::before { content: "\A"; white-space: pre; }
-  .lanes { margin-inline: 6px auto; }
   .caption { inset: 4px 4px auto; padding: 2px 10px; font-size: 0.85rem; }
   .toasts { --toasts-inset: -6px auto auto 10px; }
   .toast { padding-block: 2px; font-size: 0.85rem; }
   .toast button { min-height: 28px; }
 
   @media (max-width: 843px) {
-    header hgroup { position: absolute; width: 1px; height: 1px; overflow: hidden; clip-path: inset(50%); }
+    header hgroup { --unseen: ; }
   }
 
+  /* A product is as wide as when upright, where ten share the window's width, less its padding on two sides and their nine gaps. */
   @media (max-width: 680px) {
-    main { --columns: 2; --product-width: calc((100vw - 38px) / 10); }
+    main { --columns: 2; --product-width: calc((100vw - 2 * 10px - 9 * 2px) / 10); }
   }
 }

@@ -111,14 +111,14 @@ view Page() {
       if @has_gpu == false { <p class="no-gpu">"This page needs WebGPU."</p> }
     </div>
     <footer>
-      <div class="top-row">
+      <div class="products-and-zoom">
         <Products reports={@report.products}/>
         <controls.ZoomButtons
           can_zoom_in={@report.can_zoom_in}
           can_zoom_out={@report.can_zoom_out}
         />
       </div>
-      <div class="row"><controls.ToolButtons has_paint={@report.painted_count > 0}/></div>
+      <div class="row tools"><controls.ToolButtons has_paint={@report.painted_count > 0}/></div>
       <div class="row shift">
         <controls.ShiftButton
           is_in_shift={@report.shift is not none}
@@ -127,7 +127,7 @@ view Page() {
         <results.ResultButtons/>
         <choices.ChoicesButton/>
       </div>
-      <div class="row">
+      <div class="row speeds">
         <controls.RideButton is_riding={@report.ride is not none}/>
         <controls.SpeedButtons/>
         <help.Help/>
