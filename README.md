@@ -1,105 +1,128 @@
 # The Shelves Come to You
 
-A warehouse seen from above, drawn in the browser by WebGPU. The packers stand still, and 110 robots bring them 1,000 shelves that hold 100,000 goods. Each of five desks calls for the shelf that serves the most of its open orders, and the robot then parks it as near or as far as its recent popularity deserves. Popular goods are warm and the rest are cool, so in a couple of minutes the confetti sorts itself into glowing districts round the desks.
+This is a warehouse to watch and to play with, seen from above and drawn in the browser by WebGPU. The packers stand still at five desks, and 110 robots bring them 1,000 shelves that hold 100,000 goods. Popular goods have warm colors and are parked near the desks, so in a couple of minutes the floor sorts itself into districts. You can move the desks, paint fast lanes and start crazes, and then run a timed shift to see whether your plan ships more orders.
+
+## Run it and score a plan
 
     stet run     # serves it at http://127.0.0.1:8080, for a browser that has WebGPU
     stet prove   # proves the rules
-    stet test    # runs the tests, some of which need Chromium
+    stet test    # runs the tests, many of which need Chromium
 
-- **Drag a desk** to another block. Robots clear that block, the desk moves in, and its warm district follows.
-- **Paint an aisle** to make it a faster lane that runs the way you drew it. You can speed up the shipping, or snarl it. The unpainted arrows are bold while you paint or rub out.
-- **Rub out** (`E`) a painted lane by clicking it, or several by dragging along them either way. Each is like any other unpainted lane again, at once. One that you only cross is left alone, and a click on anything else does nothing.
-- **Start a craze** by clicking a product, in the bar or on any shelf. Its goods turn yellow and stream in toward the desks. If you leave the warehouse alone, word of mouth starts one.
-- **Run a shift** to score your plan, and try to beat your best five.
-- **Zoom in** (`+` or `=`, with or without Shift) to see single goods fly into their orders, or **ride along** with a robot, which says what it's doing and why. You can also pause, slow down or speed up. `?` lists the keys.
-- **Without a mouse,** Shift and an arrow brings out a marker and moves it. `G` grabs or drops the desk under it, or the brush or the eraser if that's your tool, and Escape puts it away.
+A *lane* is the stretch of aisle between two crossings. A *plan* is the blocks that the desks stand on, with every lane's direction and paint. The page first opens on the *plain floor*, which has the first desks and no paint, and scores 3,253. From there, this paints a loop round the middle desk and scores it.
 
-## Shifts
+1. Press `P` to paint, and Shift+Up to bring out the keyboard's marker.
+2. Press `G` to grab the brush, and then Shift+Up, Shift+Left, Shift+Down and Shift+Right.
+3. Press `S` to run a shift, and `4` to speed it up.
 
-A **plan** is the five desks' blocks, and every lane's direction and paint. A moving desk counts where it's going, and which desk is on which block makes no difference. The *plain floor* has the first desks and no paint. After a reload, the page opens with the plan in place.
+After about 36 seconds, the result says "3,268 orders shipped". This command scores the same plan without a browser, and prints 3268. It names each lane by the column and row of the crossing that it leaves, from (0, 0) at the top left to (11, 11).
 
-- **"Run a shift"** (`S`) starts the warehouse afresh with the plan, the opening stock and nothing yet ordered, and runs it for three minutes of its own time. It unpauses, and drops anything in hand. The only craze is anchors, from one minute. The same button abandons it, unscored, and either way the warehouse runs on in free play.
-- **A shift allows 40 painted lanes.** With more it's refused, and nothing is disturbed. Free play has no limit.
-- **During a shift** you can pause, change speed, zoom and ride. Moving a desk, painting, rubbing out, clearing paint, starting or ending a craze and choosing another plan are refused with a notice.
-- **The result** has the score, which is the orders shipped, and a chart of each ten seconds, both against the plain floor's. For each desk it gives the orders shipped, the longest wait, counting orders still open, and the seconds for which a late shelf held back its calls. A map of where robots stood blocked stays over the floor until you hide it or start another shift, and paint shows on top of it.
-- **The best five plans** are kept in the browser, each once, highest first, and the earlier first on a tie. Choosing one, or the plain floor, starts the warehouse afresh with it, in free play. Anything saved that's damaged or breaks a rule is left out, with a notice. Where nothing can be saved, shifts still work.
+```sh
+stet eval site/src/warehouse/shift.stet <<'END'
+lanes = [lane_from(6, 6, :north), lane_from(6, 5, :west), lane_from(5, 5, :south), lane_from(5, 6, :east)]
+outcome_of(with_paint(lanes)).score
+END
+```
 
-The same plan always gets the same score, and only a whole shift within the paint limit puts one on the list. But **some of a score is luck.** The plain floor scores 3,253, and painting any one of its 264 lanes the way that it runs gives between 93 less and 52 more.
+Some of a score is luck. Painting any one of the plain floor's 264 lanes the way that it runs gives between 93 less and 52 more.
 
-## Its rules
+## The rules
 
-These are proved, for whatever the viewer and the rest of the code do.
+### Orders and shelves
 
-- **Every item is on a shelf or in exactly one order,** and never in two places. A slot only holds the product on its label. (warehouse/stock.stet)
-- **No item is promised twice.** An order that asks for an item is promised it if it's free and is the right product, and never otherwise. (stock.stet)
-- **A shelf is fetched only if an open order needs it.** From when a robot is sent for it until the last item is picked, the shelf holds something that's promised to an open order at the desk that it's going to. Every promised item has a robot sent for its shelf, and no shelf has two robots. (errands.stet, rules.stet)
-- **Two robots never occupy the same square.** A moving robot holds both the square that it's leaving and the one that it's entering. A step goes to the next square, and is refused only if that's taken or off the floor. (traffic.stet)
-- Every shelf has a parking spot or is on a robot's back, and no two have the same spot. No two desks have the same block. That shelves keep off the aisles and the desks is only tested. (parking.stet, warehouse.stet)
-- An order only ships once it's filled. It's then away for exactly 15 seconds, and nothing that was packed leaves it until it's back. That its items then find a shelf is only tested. (warehouse.stet, rules.stet)
-- A robot only takes or plans steps that the aisles allow, even just after paint is added, rubbed out or cleared. That the aisles allow just what their arrows show is only tested. (warehouse.stet, fleet.stet)
-- **After any change of paint, the same paint has the same arrows,** and a warehouse's arrows never change unless its paint does. Which lanes are turned is only tested. (aisles.stet, warehouse.stet)
-- The viewer is never on a ride while they hold a desk, the brush or the eraser. (world.stet)
-- **A shift's score and figures depend on nothing but its plan.** They come from a fresh warehouse that has run for exactly three minutes, touched by nothing but the craze for anchors. What came before, the speed and the frame rate make no difference. That this warehouse has the desks and lanes that the viewer laid out, and that the figures count the right things, are only tested. (shift.stet, world.stet)
-- The list of best plans has at most five, each once, highest first. Neither a listed plan nor a shift has more than 40 painted lanes. Counting the lanes, and the order on a tie, are only tested. (shift.stet, best.stet)
+Customers are always waiting, so each desk's 50 cubbyholes are always full. Everything is rented. A shipped order keeps its items, comes back after 15 seconds, and goes into the gaps of shelves that visit.
 
-All of them hold in a shift, and on a plan that's loaded or chosen.
+A desk calls for the shelf that *serves* the most of its orders. A shelf serves an order if it has an item that the order still wants, once the orders in earlier cubbyholes have taken theirs. On a tie, a shelf that's nearby or badly parked wins. Its robot then parks it as near or as far as its recent popularity deserves. A shelf only moves when an order needs it, even if it has cooled.
+
+To let a jam drain, a desk calls no more shelves while one of its own has been on the way for over 15 seconds, and no desk does while any has for over 30. An order that has waited never goes ahead of a fuller shelf, so nothing bounds a wait. The longest that's known is about 232 seconds, in ten minutes' running of an older saved plan with its desks in the bottom right corner. "Orders a visit" is the average of each robot's latest trip, so it lags in a jam.
+
+### Desks and crazes
+
+Drag a desk to another block, and it moves in once robots have cleared that. Its warm district follows. A shelf that's in its way is fetched first, though still only when an order needs it. If a desk moves off during a visit, the shelf follows it for any picks that are left, but not just for returns.
+
+Click a product, in the bar or on a shelf, to start a craze. Its goods turn yellow and stream in toward the desks for 75 seconds. After 210 seconds with no craze, word of mouth starts one. A product's tip gives its share of the recently ordered items.
+
+### Paint and arrows
+
+Every lane is one-way. Drag along an aisle to paint it, which makes it faster and runs it the way that you drew it. The unpainted arrows are bold while you paint or rub out. A stroke is judged one lane at a time, and a lane is refused only if no turning of unpainted lanes would avoid a dead end.
+
+The bin clears all the paint. To rub out less, click a painted lane with the eraser, or drag along several either way. A stroke runs along a lane if it keeps roughly in line with it for a little over a square, on it or over the shelves beside it, or if it never leaves that lane. A lane that you only cross is left alone, a crossing belongs to no lane, and a click on anything else changes nothing in the warehouse.
+
+The arrows depend on the paint alone, however it got there, and painting or rubbing out a lane changes no other lane's paint. Every unpainted lane runs as on the plain floor, unless that makes a dead end. Then some are *turned* near the paint, and none of those could turn back by itself. A rubbed lane is at once like any other, so it may be turned too. A notice says so if it still is when the stroke ends, however that ends.
+
+An older saved or listed plan keeps its arrows and its score until its paint is changed. Moving a desk, painting a lane as it's already painted and rubbing a bare lane don't change it. So two listed plans may have the same desks and paint.
+
+### Shifts
+
+"Run a shift" starts the warehouse afresh with your plan, the opening stock and nothing yet ordered, and runs it for three minutes of its own time. The only craze is for anchors, from one minute. The score is the orders shipped, and the same plan always gets the same score. A moving desk counts where it's going, and which desk is on which block makes no difference.
+
+A shift allows 40 painted lanes, though free play has no limit. With more it's refused, and nothing is disturbed. Otherwise it drops anything in hand and turns Pause to Normal, while any other speed stays, as does a ride. You can then pause, change speed, zoom and ride, but changing the plan or the crazes is refused with a notice. The same button abandons a shift, unscored. Either way, the warehouse runs on in free play.
+
+The result compares the score, and a chart of each ten seconds, with the plain floor's. It numbers the desks in rows from the top left. For each it gives the orders shipped, the longest wait, counting orders still open, and the seconds for which any late shelf barred its calls, whether or not it had one to make.
+
+A map of where robots stood blocked then lies over the floor. It dims the goods, and numbers the desks where they stood. Paint shows on top of it, and its scale is the same for every shift. It stays until you hide it or start another shift, even if you choose another plan.
+
+### What's saved
+
+The browser keeps your plan and the five best, and nothing else. So each visit begins with the same stock, and a reload forgets the latest result and abandons a shift. Tabs share the list, and a reload gets the plan that any of them changed last.
+
+Only a whole shift puts a plan on the list, which has each plan once, highest first, and the earlier first on a tie. Choosing one, or the plain floor, starts the warehouse afresh with it in free play. Anything saved that's damaged or breaks a rule is left out, with a notice. Where nothing can be saved, shifts still work.
+
+### Keys, tools and rides
+
+`?` lists the keys. `M`, `P` and `E` choose the tools for moving, painting and rubbing out, and `1` to `4` pause or set the speed. `+` or `=` zooms in, with or without Shift, until you can see single goods. Shift and an arrow brings out the marker and moves it, and Escape puts it away. `G` grabs or drops the desk under it, or the brush or the eraser if that's your tool. Choosing a different tool drops whatever is in hand, unused, and leaves the marker where it is.
+
+"Ride along" follows the nearest robot that's going for a shelf, or else one that's carrying a shelf, and says what it's doing and why. Panning, zooming, bringing out the marker, or taking a desk, the brush or the eraser ends the ride.
+
+### Phones
+
+A phone that's upright opens closer in. It shows the whole floor when it's turned, unless you've zoomed. Held sideways, from 568 by 260 to 932 by 430, the whole floor is at least half as high as the window, and no control is smaller than in a taller one. The zoom and the products go beside the floor, where the products scroll if they have to. A window under 568 px wide keeps the upright layout.
+
+## What's proved
+
+The proofs are about calls that return, so none rules out a panic or an endless loop. These hold whatever you or the rest of the code do, in a shift and on a loaded plan too.
+
+- Every item is on a shelf or in exactly one order, and a slot only holds the product on its label.
+- No item is promised twice. An order that asks for one is promised it just when it's free and is the right product.
+- A shelf is fetched only if an open order needs it. Until its last pick, it holds something promised to an open order at the desk that it's going to. Every promised item has a robot sent for its shelf, and no shelf has two.
+- Two robots never occupy the same square, and a moving one holds both of its squares. A step goes to the next square, and is refused only if that's taken or off the floor. A robot only takes or plans steps that the aisles allow, even just after the paint changes.
+- Every shelf has a spot of its own or is on a robot's back, and no two desks have the same block.
+- An order only ships once it's filled. It's then away for exactly 15 seconds, and keeps what was packed until it's back.
+- After any change of paint, the same paint has the same arrows. A warehouse's arrows never change unless its paint does.
+- You're never on a ride while you hold a desk, the brush or the eraser.
+- A shift's score and figures depend on nothing but its plan. They come from a fresh warehouse that has run for exactly three minutes, touched only by the craze for anchors.
+- The list has at most five plans, each once, highest first. Neither a listed plan nor a shift has more than 40 painted lanes.
 
 These are proved of the code that does each job today. If new code did the job another way, only tests would check it.
 
-- When a desk calls for a shelf, a robot is sent for the free one that serves the most of its orders, and they're promised all that they want from it. The exception is a shelf in the way of a moving desk, which goes first if it serves any. Which shelves are in the way, how ties are broken and when a desk calls are only tested. (dispatcher.stet, serving.stet)
-- Goods are only picked from a shelf, or put back on it, while its robot stands at the desk that called for it. (warehouse.stet)
-- **Painting a lane paints all of it, and rubbing it out takes off all of its paint.** All other paint stays, and keeps its direction. Paint that's refused leaves the aisles as they were, and rubbing an unpainted lane changes nothing in the warehouse. Using the eraser adds no paint and starts no craze. Where each lane begins and ends, and which lanes a click or a stroke picks, are only tested. (aisles.stet, warehouse.stet, world.stet)
-- Asking for a ride always begins one, and time passing never ends it. That its robot is at work is only tested. (world.stet)
-- A finished shift adds nothing to the list but its own plan with its own score. It only leaves a plan off, or pushes one off, if five that are as good are listed. That the list keeps its plans and scores when it's saved, loaded or shared between tabs is only tested. A saved score is believed if its checksum is right, and isn't run again. (best.stet)
+- When a desk calls, a robot is sent for the free shelf that serves the most of its orders, and they're promised all that they want from it. A shelf in the way of a moving desk goes first, if it serves any.
+- Goods only leave a shelf, or go back on it, while its robot stands at the desk that called for it.
+- Painting a lane paints all of it, and rubbing it out takes off all of its paint. Other paint stays, and keeps its direction. Refused paint leaves the aisles as they were, and rubbing a bare lane changes nothing in the warehouse. The eraser adds no paint and starts no craze.
+- Asking for a ride always begins one, and time passing never ends it.
+- A finished shift adds only its own plan and score to the list. A plan is only left off, or pushed off, if five that are as good are listed.
 
-One rule is checked whenever the aisles change, by a check that's proved never to miss a breach.
+That no square is ever cut off is checked whenever the aisles change, and paint or a saved plan that fails is refused. The check is proved never to miss a breach. From that it's proved that a robot's search for a route never comes up empty, and that the route ends at its goal.
 
-- No square is ever cut off. Paint or a saved plan that would cut one off is refused. From that it's proved that a robot's search for a route never comes up empty, and that the route ends at its goal. That paint is only refused when no turning would do, and that rubbing out or clearing never fails the check, which would be a panic, are only tested. (links.stet, aisles.stet, routes.stet)
+## What's only tested
 
-The proofs are about calls that return. None rules out a panic or an endless loop.
+The other rules above are at most tested, and that includes these parts of the proved ones.
 
-These are only tested.
+- **In the warehouse,** tests check that robots lift and set down shelves at the right squares, keep out of desks, and park nothing in an aisle, on a desk or on a block that's being cleared. They check when a desk calls, how ties are broken, which shelves are in a desk's way, that an empty cubbyhole gets an order at the next tick, and that a visiting shelf takes every return that fits. An audit inspects every tick while desks and paint change at random.
+- **For shipping,** tests check that returns keep up, and that popular shelves follow the desks and the crazes. The tested orders ship within 90 seconds on the plain floor, and within three minutes with the desks crowded and scribbled round, apart from the older plan above. Nothing proves that traffic can't jam.
+- **For paint,** tests check where each lane begins and ends, which lanes a click or a stroke picks, and that the aisles allow just what their arrows show. They check which lanes are turned, that each is within a lane of the paint, and when paint is refused. They also check that rubbing out and clearing never cut a square off, which would be a panic.
+- **For shifts and saving,** tests check that a shift has the desks and lanes that you laid out, and that its figures and the count of lanes are right. They check the order on a tie, and that plans and scores survive being saved, loaded and shared between tabs. A saved score is believed if its checksum is right, and isn't run again.
+- **On the page,** tests check that the picture matches a twin of the warehouse, that a click finds what's drawn under it, and that the keys do what the mouse does. They check the notices, the tips and that Tab reaches them, the layouts, that a ride's robot is at work, and that jumbles of inputs cause no panic.
 
-- Robots lift and set down shelves at the right squares, never drive into a desk, and park nothing on a block that's being cleared. An empty cubbyhole gets an order at the next tick, and a visiting shelf takes every return that fits it. warehouse/audit.tests checks all this at every tick, along with the arrows, the docks, the rentals and each of the dispatcher's choices, while desks are moved and aisles are painted, rubbed out and cleared at random.
-- Orders keep shipping, none is passed over for long, and returns keep up. With the first desks and no paint, the tested orders ship within 90 seconds. In the tested layouts with the desks crowded together and the aisles round them scribbled on, none waits three minutes. Other layouts can be worse: REVIEWS.md has one where an order waits nearly four, with the arrows that its paint got then. Nothing proves that traffic can't jam.
-- Popular shelves gather round the desks, and follow a craze or a desk that moves.
-- A click finds the good or the desk that's drawn under it, and a straight stroke paints just the nearest aisle. The eraser takes the lanes that it runs along, and none that it crosses. The keys move desks, paint and rub out as the mouse does, a change of tool empties the hand, and Tab reaches every tip. Jumbles of inputs cause no panic.
-- No lane is turned unless the paint makes a dead end, none that's turned could turn back by itself, and each is within a lane of the paint. A rubbed lane's notice comes just when it should.
-- On a sideways phone the floor gets its half, the controls keep their sizes, and a finger reaches them.
-- A product's tip gives its share of the recently ordered items.
-- A shift's figures match an inspector's own count, and the page shows them. A shift that's abandoned isn't listed, and each refusal has its notice.
-- Plans and the list read back as they were saved, older ones too. One that's cut short, altered or against a rule is left out, and another tab's scores are kept.
-- What's drawn matches the warehouse. site/src/app.tests runs a twin of it, and looks in the picture for the shelves, goods, robots, desks, drones, arrows and markers, results.tests for the map, and rubbing.tests for the paint on top of it. The packers' arms and the twinkle of a craze aren't tested.
-
-## Where the brief was silent
-
-- Everything is rented. A shipped order keeps its items, comes back after 15 seconds, and is put into the gaps of shelves that visit. If a desk moves off during a visit, the shelf follows it for any picks that are left, but not just for returns. That's how the same 100,000 goods last forever.
-- Customers are always waiting, so a desk's 50 cubbyholes are always full, and the rate of orders shows how well the warehouse is running.
-- A shelf *serves* an order if it has at least one item that the order still wants, once the orders in earlier cubbyholes have taken theirs. Among shelves that serve as many, one that's nearby or badly parked wins.
-- There's one exception to choosing the best shelf. One that's in the way of a moving desk goes first, though still only when an order needs it. For the same reason, a shelf that has cooled stays near a desk until somebody orders from it.
-- A desk calls no more shelves while one of its own has been on the way for over 15 seconds, and no desk does while any has for over 30. That lets a jam drain, where more robots would only feed it, so a jam may stop every desk.
-- An order that has waited never goes ahead of a fuller shelf, so nothing bounds a wait. A long wait means three minutes.
-- Every aisle is one-way from the start, and **the arrows depend on the paint alone,** however it got there. If the paint makes no dead end, every unpainted lane runs as on the plain floor. Otherwise some turn, near the paint, and none of those could turn back by itself without making a dead end.
-- Painting or rubbing out a lane changes no other lane's paint, or the way that it points. A stroke paints one lane at a time, and a lane is refused only if no turning of unpainted lanes would avoid a dead end.
-- **A rubbed lane may be one of those that are turned,** as the first of two lanes painted backward round a corner of the floor is. A notice says so if it's still turned when the stroke ends, however that ends.
-- A plan that was saved or listed with other arrows keeps them, and its score, until its paint is changed. Moving a desk, painting a lane as it's already painted and rubbing a bare lane don't change it. So the list may have two plans with the same desks and paint.
-- A stroke runs along a lane if it keeps roughly in line with it for a little over a square, on it or over the shelves beside it, or if it never leaves that lane. A crossing belongs to no lane.
-- Choosing a different tool drops whatever is in hand, unused, and leaves the marker where it is.
-- A ride follows the nearest robot that's going for a shelf, or else one that's carrying a shelf. Panning, zooming, bringing out the marker, or taking a desk or the brush ends it.
-- **On a phone that's held sideways,** from 568 by 260 to 932 by 430, the whole floor is at least half as high as the window. The zoom and the products go beside it, where the products scroll if they have to, and no control is smaller than in a taller window. A phone that's upright opens closer in, and shows the whole floor when it's turned, unless the viewer has zoomed.
-- "Orders a visit" is the average of each robot's latest trip, so it lags in a jam, when many robots rest.
-- Each visit begins with the same stock. Only the plan and the best five are saved, so a reload forgets the latest result and abandons a shift. Tabs share the list, and a reload gets the plan that any of them changed last.
-- A result numbers the desks in rows from the top left. The map shows those numbers where the desks stood, and dims the goods. Its scale is the same for every shift, and it stays when another plan is chosen.
-- A desk counts as held back for as long as a late shelf bars its calls, its own or another's, whether or not it had one to make.
-- A shift that begins while paused runs at Normal. Any other speed stays, as does a ride.
+The packers' arms and the twinkle of a craze aren't tested. No real phone or GPU has been tried, and no browser but Chromium.
 
 ## The code
 
-It's all in site/src.
+It's all in site/src. A file's tests are beside it, along with the page's tests of the same subject.
 
-- **warehouse/** is the simulation, and knows nothing of the screen. Start with warehouse.stet. shift.stet tries a plan, and has the plain floor's figures written out, which a test keeps true. The dispatcher, the routes, the districts and turning only propose, and stock, errands, traffic, parking and aisles decide. rules.stet, serving.stet and proofs/ are only for the proofs.
-- **picture/** draws it, from scene.stet. There are no images: each shape is cut out of a quad by its shader.
-- **world.stet** joins those two to a clock, a camera and the viewer's hand, and **app.stet** is the page.
+- **warehouse/** is the simulation, and knows nothing of the screen. Start with warehouse.stet. The dispatcher, the routes, the districts and turning only propose, while stock, errands, traffic, parking and aisles decide. shift.stet scores a plan.
+- **world.stet** joins that to a clock and a camera. Its parts in **world/** have the hand, the marker, rubbing out, rides and shifts.
+- **picture/** draws it, from scene.stet, and **app.stet** is the page. layout.tests and keys.tests check the page as a whole.
 - **best.stet** is the list, **spelling.stet** writes plans down, and **saved.stet** keeps both in the browser.
 
-The page uses Stet's look, icons, dialog, toasts, tooltips and shortcuts, extra/data_table, extra/gestures, and extra/zoomable's buttons. The best plans are pictures to press, so they aren't a table, and the chart is drawn by hand, since there's no part for one. It leaves out extra/zoomable's frame, which enlarges markup, because the canvas has to be drawn afresh at each zoom and a drag may be moving a desk or painting.
+Tests share the helpers in viewer.tests, warehouse/places.tests and warehouse/sample_plans.tests. Some code looks like a copy because it checks the real thing, and has to stay apart from it. That's the spec functions, rules.stet, serving.stet, proofs/, `one_tick_on`, audit.tests, and the tests' own geometry and searches.
+
+The page uses Stet's look, icons, dialog, toasts, tooltips and shortcuts, extra/data_table, extra/gestures, and extra/zoomable's buttons. The best plans are pictures to press, so they aren't a table, and the chart is drawn by hand, since there's no part for one. It leaves out extra/zoomable's frame, which enlarges markup, because the canvas is drawn afresh at each zoom and a drag may be moving a desk or painting.

@@ -1,9 +1,10 @@
 import ./audit { Audit }
 import ./catalog { Product }
+import ./grid
+import ./places { lane_from }
 import ./sample_plans { corner_blocks, round_the_desks, top_rows, with_desks_on, with_paint }
 import ./stock { OrderId }
 import ./tally { DeskTally }
-import ./grid
 import ./traffic
 
 pub fn outcome_of(plan: Plan) -> Outcome {
@@ -23,6 +24,15 @@ test "the plain floor scores 3,253, and its desks and its 18 parts each add up t
 
 test "paint round the desks scores 3,458" {
   expect outcome_of(with_paint(round_the_desks())).score == 3458
+}
+
+// README.md's example runs `stet eval` on this module, and uses these helpers.
+test "a loop round the middle desk scores 3,268" {
+  lanes = [
+    lane_from(6, 6, :north), lane_from(6, 5, :west), lane_from(5, 5, :south),
+    lane_from(5, 6, :east),
+  ]
+  expect outcome_of(with_paint(lanes)).score == 3268
 }
 
 test "a shift allows 40 painted lanes, and says how many more than that there are" {

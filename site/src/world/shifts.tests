@@ -1,6 +1,6 @@
 import random
 import test_tabs { css, wait }
-import ../viewer { listed, open_warehouse, paint_row }
+import ../viewer { listed, open_warehouse, paint_row, press_all }
 import ../warehouse/audit
 import ../warehouse/sample_plans {
   corner_blocks, round_the_desks, top_rows, with_desks_on, with_paint,
@@ -133,6 +133,16 @@ test "choosing a plan starts the warehouse afresh with it, in free play and with
 }
 
 // ## On the page
+
+test "the keys of README.md's example score 3,268" with test_tabs {
+  set_time_limit(20m)
+  tab = open_warehouse()
+  press_all(tab, ["p", "shift+up", "g", "shift+up", "shift+left", "shift+down", "shift+right"])
+  press_all(tab, ["s", "4"])
+  tab.set_frame_rate(4)
+  wait(36s)
+  expect tab.is_visible("3,268 orders shipped")
+}
 
 test "S unpauses and starts a shift, which counts down until the same button abandons it"
     with test_tabs {
