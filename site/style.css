@@ -83,8 +83,8 @@ dialog.choices { width: min(42rem, 94vw); }
 .thumbnail path { fill: #6dff8a; }
 .thumbnail text { fill: var(--night); font-size: 3px; font-weight: 700; text-anchor: middle; dominant-baseline: central; }
 
-/* Words that have no room are left for screen readers. A layout below asks for that by giving them an empty --unseen. Where that isn't set at all, this rule does nothing. */
-header hgroup, main > footer > .row button > span { position: var(--unseen) absolute; width: var(--unseen) 1px; height: var(--unseen) 1px; overflow: var(--unseen) hidden; clip-path: var(--unseen) inset(50%); }
+/* Words that have no room are left for screen readers. `clip` only acts on what's out of the flow, so a layout below hides them by `position: absolute`. */
+header hgroup, main > footer > .row button > span { clip: rect(0 0 0 0); }
 
 @media (max-width: 1200px) {
   header hgroup p { display: none; }
@@ -93,7 +93,7 @@ header hgroup, main > footer > .row button > span { position: var(--unseen) abso
 /* In a narrow window the buttons show just their icons, and a countdown takes the title's place. */
 @media (max-width: 1090px) {
   main > footer > .row :is(button.ghost, .segmented button) { width: 36px; min-width: 0; padding-inline: 0; }
-  main > footer > .row button > span, header:has(.countdown) hgroup { --unseen: ; }
+  main > footer > .row button > span, header:has(.countdown) hgroup { position: absolute; }
 }
 
 /* A phone that's held either way. */
@@ -150,7 +150,7 @@ header hgroup, main > footer > .row button > span { position: var(--unseen) abso
   .toast button { min-height: 28px; }
 
   @media (max-width: 843px) {
-    header hgroup { --unseen: ; }
+    header hgroup { position: absolute; }
   }
 
   /* A product is as wide as when upright, where ten share the window's width, less its padding on two sides and their nine gaps. */
